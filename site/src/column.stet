@@ -1,0 +1,73 @@
+// A column of two-way switches.
+//
+// Lines keep their numbers all the way across the board. A switch at level 3 joins the two lines
+// whose numbers differ only in bit 3, and crossing it trades them. layout.stet bends the lines so
+// that those two are drawn side by side.
+
+pub const max_lines = 256
+
+pub type Line = u8
+pub type Level = Int where 0 <= it <= 7
+
+// Each switch is filed under the lower of its two lines.
+pub type Column {
+  pub readonly level: Level,
+  crossed: [Bool; max_lines] = [false; max_lines],
+  jammed: [Bool; max_lines] = [false; max_lines],
+}
+
+// All of its switches are straight, and free to move.
+pub fn Column.new(level: Level) -> Column { Column { level } }
+
+pub fn Column.bit(self) -> u8 { u8(1) << @level }
+
+// The other line of this line's switch.
+pub fn Column.twin(self, line: Line) -> Line { line ^ @bit() }
+
+// The lower line of this line's switch.
+pub fn Column.switch_of(self, line: Line) -> Line { line & ~@bit() }
+
+pub fn Column.is_crossed(self, line: Line) -> Bool { @crossed[@switch_of(line)] }
+
+pub fn Column.is_jammed(self, line: Line) -> Bool { @jammed[@switch_of(line)] }
+
+// The line that a bead leaves by, if it comes in on this one.
+pub fn Column.pass(self, line: Line) -> Line {
+  claim @is_crossed(result) == @is_crossed(line)
+
+  if @is_crossed(line) { @twin(line) } else { line }
+}
+
+// However its switches are set, a column never puts two lines onto one, and works the same in both
+// directions.
+pub proof fn keeps_lines_apart(column: Column, a: Line, b: Line) {
+  claim (column.pass(a) == column.pass(b)) == (a == b)
+  claim column.pass(column.pass(a)) == a
+}
+
+// Throws this line's switch the other way.
+pub fn Column.flip(edit self, line: Line) {
+  proved require not @is_jammed(line)
+  claim @level == old @level and @jammed == old @jammed
+  claim every other: Line {
+    @is_crossed(other) == ((old self).is_crossed(other) != (other == line or other == @twin(line)))
+  }
+
+  @crossed[@switch_of(line)] = not @is_crossed(line)
+}
+
+// Jams this line's switch where it stands, or frees it.
+pub fn Column.set_jammed(edit self, line: Line, is_jammed: Bool) {
+  claim @level == old @level and @crossed == old @crossed
+  claim every other: Line {
+    is_same_switch = other == line or other == @twin(line)
+    @is_jammed(other) == if is_same_switch { is_jammed } else { (old self).is_jammed(other) }
+  }
+
+  @jammed[@switch_of(line)] = is_jammed
+}
+
+// The line that a bead ends up on, after it has crossed all of these columns.
+pub spec fn exit(columns: [Column], line: Line) -> Line {
+  if columns.is_empty() { line } else { exit(columns[1..], columns[0].pass(line)) }
+}

@@ -1,0 +1,70 @@
+// Which input is connected to which output.
+import ./column { Column, Line, max_lines }
+
+pub type Pairing {
+  pub readonly output_of: [Line?; max_lines] = [none; max_lines],
+  pub readonly input_of: [Line?; max_lines] = [none; max_lines],
+}
+  // The two directions agree, so no two inputs have the same output.
+  claim every input: Line {
+    if @output_of[input] is some(output) { @input_of[output] == input }
+  }
+  claim every output: Line {
+    if @input_of[output] is some(input) { @output_of[input] == output }
+  }
+
+pub fn Pairing.new() -> Pairing { Pairing {} }
+
+pub fn Pairing.stream_count(self) -> Size { @output_of.count(output => output is not none) }
+
+// Gives an input this output. If another input has it, the two trade, which leaves the other idle
+// if this one was.
+pub fn Pairing.connect(edit self, input: Line, output: Line) {
+  claim @output_of[input] == output
+  claim every other: Line {
+    had = (old @output_of)[other]
+    other == input or @output_of[other] == if had == output { (old @output_of)[input] } else { had }
+  }
+
+  (given_up, displaced) = (copy @output_of[input], copy @input_of[output])
+  if given_up is some(line) { @input_of[line] = displaced }
+  if displaced is some(line) { @output_of[line] = given_up }
+  @output_of[input] = output
+  @input_of[output] = input
+}
+
+pub fn Pairing.hang_up(edit self, input: Line) {
+  claim @output_of[input] is none
+  claim every other: Line {
+    other == input or @output_of[other] == (old @output_of)[other]
+  }
+
+  output = @output_of[input] else return
+  @input_of[output] = none
+  @output_of[input] = none
+}
+
+// The same streams, as they're seen from between two columns.
+pub fn Pairing.between(self, left: Column, right: Column) -> Pairing {
+  claim every line: Line {
+    result.output_of[line] == @output_of[left.pass(line)].map(output => right.pass(output))
+  }
+
+  Pairing {
+    output_of: seen_through(@output_of, left, right),
+    input_of: seen_through(@input_of, right, left),
+  }
+}
+
+fn seen_through(ends: [Line?; max_lines], near: Column, far: Column) -> [Line?; max_lines] {
+  claim every line: Line {
+    result[line] == ends[near.pass(line)].map(end => far.pass(end))
+  }
+
+  var seen: [Line?; max_lines] = [none; max_lines]
+  for line in 0..max_lines {
+    seen[line] = ends[near.pass(Line(line))].map(end => far.pass(end))
+  }
+
+  seen
+}
