@@ -38,6 +38,21 @@ pub fn Column.pass(self, line: Line) -> Line {
   if @is_crossed(line) { @twin(line) } else { line }
 }
 
+// Which of the two smaller networks beyond this column a line is sent to.
+pub fn Column.half_for(self, line: Line) -> Bool { @pass(line) & @bit() != 0 }
+
+pub spec fn Column.is_undamaged(self) -> Bool {
+  every line: Line { not @is_jammed(line) }
+}
+
+// This differs from the earlier column only in switches that aren't jammed.
+pub spec fn Column.follows(self, earlier: Column) -> Bool {
+  @level == earlier.level and every line: Line {
+    @is_jammed(line) == earlier.is_jammed(line)
+      and (not @is_jammed(line) or @is_crossed(line) == earlier.is_crossed(line))
+  }
+}
+
 // However its switches are set, a column never puts two lines onto one, and works the same in both
 // directions.
 pub proof fn keeps_lines_apart(column: Column, a: Line, b: Line) {
@@ -48,9 +63,9 @@ pub proof fn keeps_lines_apart(column: Column, a: Line, b: Line) {
 // Throws this line's switch the other way.
 pub fn Column.flip(edit self, line: Line) {
   proved require not @is_jammed(line)
-  claim @level == old @level and @jammed == old @jammed
+  claim @follows(old self)
   claim every other: Line {
-    @is_crossed(other) == ((old self).is_crossed(other) != (other == line or other == @twin(line)))
+    @half_for(other) == ((old self).half_for(other) != (other == line or other == @twin(line)))
   }
 
   @crossed[@switch_of(line)] = not @is_crossed(line)
