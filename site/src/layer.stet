@@ -132,17 +132,20 @@ fn Layer.mend_stream(edit self, near: End) -> List<End> {
   from_near else fail Blocked { line: near.line }
 }
 
-// Flips switches until both ends of every stream choose the same half. Only a jam can prevent that.
+// Both ends of every stream choose the same half.
+pub spec fn Layer.is_mended(self) -> Bool {
+  every input: Line {
+    if @pairing.output_of[input] is some(output) {
+      @left.half_for(input) == @right.half_for(output)
+    }
+  }
+}
+
+// Flips switches until no stream is in conflict. Only a jam can prevent that.
 pub fn Layer.mend(edit self) -> List<Chain> {
   claim @follows(old self)
   claim if (old self).is_undamaged() { succeeds }
-  claim if succeeds {
-    every input: Line {
-      if @pairing.output_of[input] is some(output) {
-        @left.half_for(input) == @right.half_for(output)
-      }
-    }
-  }
+  claim if succeeds { @is_mended() }
 
   var chains = List<Chain>()
   for index in 0..max_lines {
@@ -159,3 +162,6 @@ pub fn Layer.mend(edit self) -> List<Chain> {
 
   chains
 }
+
+// What the networks inside this layer have to carry.
+pub fn Layer.inner_pairing(self) -> Pairing { @pairing.between(@left, @right) }

@@ -1,0 +1,67 @@
+// A setting for every switch on the board, together with the pairing that it carries.
+import ./column { Column, Line, exit }
+import ./layer { Chain }
+import ./pairing { Pairing }
+import ./router { all_follow, are_undamaged, carries, is_network }
+
+// A board has 2 to the power of its depth lines.
+pub type Depth = Int where 1 <= it <= 8
+
+pub fn line_count(depth: Depth) -> Int { 1 << depth }
+
+pub fn column_count(depth: Depth) -> Int { 2 * depth - 1 }
+
+// The pairing uses only the inputs and outputs that a board of this depth has.
+pub spec fn fits(pairing: Pairing, depth: Depth) -> Bool {
+  every input: Line {
+    if pairing.output_of[input] is some(output) {
+      input < line_count(depth) and output < line_count(depth)
+    }
+  }
+}
+
+pub type Plan {
+  pub readonly depth: Depth,
+  pub readonly columns: List<Column>,
+  pub readonly pairing: Pairing,
+}
+  claim @columns.size == column_count(@depth) and is_network(@columns) and @columns[0].level == 0
+  claim fits(@pairing, @depth)
+  // Every stream's route ends at its own output.
+  claim carries(@columns, @pairing)
+
+// An undamaged board with no streams.
+pub fn Plan.new(depth: Depth) -> Plan {
+  claim result.depth == depth and are_undamaged(result.columns)
+
+  last = column_count(depth) - 1
+  columns = List.filled_by(last + 1, at => Column.new(min(at, last - at)))
+  Plan { depth, columns, pairing: Pairing() }
+}
+
+// Changes to another pairing, and returns the chains of flips that made room for it.
+pub fn Plan.rearrange(edit self, wanted: Pairing) -> List<Chain> {
+  proved require fits(wanted, @depth)
+
+  // Any pairing is accepted on an undamaged board.
+  claim if are_undamaged(old @columns) { succeeds }
+  claim if succeeds { identical(@pairing, wanted) } else { identical(self, old self) }
+
+  // No jammed switch ever moves.
+  claim @depth == old @depth and all_follow(@columns, old @columns)
+
+  routing = router.route(@columns, wanted)
+  (@columns, @pairing) = (routing.columns, wanted)
+  routing.chains
+}
+
+// The lines that a bead from this input is on: before each column, and then after the last.
+pub fn Plan.route_of(self, input: Line) -> List<Line> {
+  var lines: List<Line> = [input], line = input
+  for column in @columns {
+    line = column.pass(line)
+    lines.push(line)
+  }
+
+  lines
+}

@@ -1,0 +1,127 @@
+// Sets the switches of a Benes network, one layer at a time from the outside in.
+import ./column { Column, Level, Line, exit, max_lines }
+import ./layer { Blocked, Chain, Layer }
+import ./pairing { Pairing }
+
+// `chains` has every flip that was made, in order.
+pub data Routing { columns: List<Column>, chains: List<Chain> }
+
+// The columns' levels go up by one as far as the middle, and then back down.
+pub spec fn is_network(columns: [Column]) -> Bool {
+  columns.size % 2 == 1 and every at, column in columns {
+    column.level == columns[0].level + min(at, columns.size - 1 - at)
+  }
+}
+
+// A bead that's put on any connected input comes out at that input's output.
+pub spec fn carries(columns: [Column], pairing: Pairing) -> Bool {
+  every input: Line {
+    if pairing.output_of[input] is some(output) { exit(columns, input) == output }
+  }
+}
+
+// Every stream's two lines differ only in bits that switches of these levels can change.
+pub spec fn is_within(pairing: Pairing, lowest: Level, highest: Level) -> Bool {
+  every input: Line {
+    if pairing.output_of[input] is some(output) { differ_within(input, output, lowest, highest) }
+  }
+}
+
+pub spec fn differ_within(a: Line, b: Line, lowest: Level, highest: Level) -> Bool {
+  (a >> highest) >> 1 == (b >> highest) >> 1 and ((a ^ b) >> lowest) << lowest == a ^ b
+}
+
+// The jams are the same, and no jammed switch has moved.
+pub spec fn all_follow(columns: [Column], earlier: [Column]) -> Bool {
+  columns.size == earlier.size and every at, column in columns { column.follows(earlier[at]) }
+}
+
+pub spec fn are_undamaged(columns: [Column]) -> Bool {
+  every column in columns { column.is_undamaged() }
+}
+
+// Rearranges the switches to carry this pairing. It starts from where they stand, so a stream that
+// isn't in anyone's way keeps its route.
+pub fn route(columns: [Column], pairing: Pairing) -> Routing fails Blocked {
+  proved require is_network(columns)
+  proved require is_within(pairing, columns[0].level, columns[columns.size / 2].level)
+  claim if are_undamaged(columns) { succeeds }
+  claim if succeeds {
+    carries(result.columns, pairing) and all_follow(result.columns, columns)
+  }
+
+  decreases columns.size
+
+  if columns.size == 1 { return route_middle(columns[0], pairing) }
+
+  last = columns.size - 1
+  var layer = Layer { left: columns[0], right: columns[last], pairing }
+  chains = layer.mend()
+  proof narrows(layer, columns[columns.size / 2].level)
+  inner = route(columns[1..last], layer.inner_pairing()) catch blocked {
+    fail Blocked { line: layer.left.pass(blocked.line) }
+  }
+
+  proof wraps(layer, inner.columns)
+  Routing { columns: [layer.left] + inner.columns + [layer.right], chains: chains + inner.chains }
+}
+
+// By the middle column, each stream's two ends are on the same switch.
+fn route_middle(column: Column, pairing: Pairing) -> Routing {
+  proved require is_within(pairing, column.level, column.level)
+  claim if column.is_undamaged() { succeeds }
+  claim if succeeds {
+    carries(result.columns, pairing) and all_follow(result.columns, [column])
+  }
+
+  var middle = column, chains = List<Chain>()
+  for index in 0..max_lines {
+    invariant middle.follows(column)
+    invariant every input: Line {
+      if input < index and pairing.output_of[input] is some(output) { middle.pass(input) == output }
+    }
+
+    line = Line(index)
+    output = pairing.output_of[line] else continue
+    if middle.pass(line) == output { continue }
+    if middle.is_jammed(line) { fail Blocked { line } }
+
+    // The flip suits the switch's other stream too, since that has the other output.
+    twin = middle.twin(line)
+    prove middle.pass(twin) == output
+    prove if pairing.output_of[twin] is some(other) {
+      other != output and other == middle.pass(line)
+    }
+
+    middle.flip(line)
+    chains.push(Chain { level: middle.level, flipped: [layer.End { is_right: false, line }] })
+  }
+
+  Routing { columns: [middle], chains }
+}
+
+// A mended layer has dealt with its own bit, so the networks inside it don't have to.
+proof fn narrows(layer: Layer, highest: Level) {
+  require layer.left.level < highest
+  require layer.is_mended() and is_within(layer.pairing, layer.left.level, highest)
+  claim if layer.inner_pairing() returns inner { is_within(inner, layer.left.level + 1, highest) }
+}
+
+proof fn wraps(layer: Layer, inner: [Column]) {
+  claim every line: Line {
+    exit([layer.left] + inner + [layer.right], line)
+      == layer.right.pass(exit(inner, layer.left.pass(line)))
+  }
+
+  prove every line: Line {
+    exit(inner + [layer.right], line) == layer.right.pass(exit(inner, line))
+  } by {
+    ends_with(inner, layer.right, line)
+  }
+}
+
+proof fn ends_with(columns: [Column], last: Column, line: Line) {
+  claim exit(columns + [last], line) == last.pass(exit(columns, line))
+
+  if columns.size > 0 { ends_with(columns[1..], last, columns[0].pass(line)) }
+}
