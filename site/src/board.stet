@@ -1,0 +1,115 @@
+// The board in motion: its switches as they stand now, and the beads that are crossing them.
+//
+// Time goes in ticks, and each tick moves every rank of beads on by one slot. A change of plan
+// doesn't throw any switch at once. It rides with the next rank to be launched, and sets each
+// column as it gets there, by when the beads that were launched earlier have all gone through.
+import ./column { Column, exit }
+import ./layer { Chain }
+import ./pairing { Pairing }
+import ./plan { Depth, Plan, column_count, fits }
+import ./rank { Bead, Rank }
+import ./router { are_undamaged }
+
+pub const slots_per_gap = 4
+
+// The inputs are in slot 0, and the outputs are where one more column would be.
+pub fn slot_of_column(column: Size) -> Int { (column + 1) * slots_per_gap }
+
+// A rank has been through the column in its own slot, and all those before it.
+pub fn columns_passed(slot: Int, column_count: Int) -> Int {
+  min(slot / slots_per_gap, column_count)
+}
+
+// `settings` is how the switches were planned when the rank was launched.
+pub type Slot {
+  pub readonly rank: Rank,
+  pub readonly change: List<Column>?,
+  settings: ProofOnly<List<Column>>,
+}
+  claim @change is none or identical(@change, some(@settings))
+
+// `plan` has the latest request. `columns` are the real switches, which lag behind it.
+pub type Board {
+  pub readonly plan: Plan,
+  pub readonly columns: List<Column>,
+  pub readonly slots: List<Slot>,
+  pub readonly has_change_waiting: Bool = false,
+}
+  claim @columns.size == @plan.columns.size and @slots.size == slot_of_column(@columns.size) + 1
+  claim every slot in @slots { slot.settings.size == @columns.size }
+  // Every bead is on course, if the switches ahead of it are as they were planned at its launch.
+  claim every at, slot in @slots { slot.is_on_course(columns_passed(at, @columns.size)) }
+  // And they will be, since each column is set for the rank that's in it, and a rank that brings no
+  // change needs the same settings as the one ahead.
+  claim every at, column in @columns { identical(column, @slots[slot_of_column(at)].settings[at]) }
+  claim every at in 1..@slots.size {
+    @slots[at - 1].change is not none or identical(@slots[at - 1].settings, @slots[at].settings)
+  }
+  claim @has_change_waiting or identical(@plan.columns, @slots[0].settings)
+
+spec fn Slot.is_on_course(self, passed: Int) -> Bool {
+  0 <= passed <= @settings.size
+    and every bead in @rank.beads { exit(@settings[passed..], bead.line) == bead.sent_to }
+}
+
+// These are the same beads, from the same inputs and with the same labels.
+spec fn are_same_beads(now: [Bead], before: [Bead]) -> Bool {
+  now.size == before.size and every at, bead in now {
+    bead.input == before[at].input and bead.sent_to == before[at].sent_to
+  }
+}
+
+pub fn Board.new(depth: Depth) -> Board {
+  claim result.plan.depth == depth and are_undamaged(result.plan.columns)
+
+  plan = Plan.new(depth)
+  empty = Slot { rank: Rank.empty(), change: none, settings: proof_only(plan.columns) }
+  slots = List.filled(slot_of_column(column_count(depth)) + 1, empty)
+  Board { plan, columns: plan.columns, slots }
+}
+
+// Asks for a new pairing, which the next beads to be launched will follow.
+pub fn Board.request(edit self, wanted: Pairing) -> List<Chain> {
+  proved require fits(wanted, @plan.depth)
+  claim if are_undamaged(old @plan.columns) { succeeds }
+  claim if succeeds { identical(@plan.pairing, wanted) } else { identical(self, old self) }
+  claim identical(@columns, old @columns) and identical(@slots, old @slots)
+
+  chains = @plan.rearrange(wanted)
+  @has_change_waiting = true
+  chains
+}
+
+// Launches a rank, moves the others on, and returns the beads that have left by the outputs.
+pub fn Board.tick(edit self) -> List<Bead> {
+  // Every bead reaches the output that it was sent to.
+  claim every bead in result { bead.line == bead.sent_to }
+
+  // Each stream launches a bead to its output, and no bead is lost or held up on the way.
+  claim @slots[0].rank.starts(@plan.pairing) and identical(@plan, old @plan)
+  claim every at in 1..@slots.size {
+    are_same_beads(@slots[at].rank.beads, (old @slots)[at - 1].rank.beads)
+  }
+
+  claim result == (old @slots)[@slots.size - 1].rank.beads
+
+  arrived = @slots.pop() else panic("a board has slots")
+  @slots.insert(0, Slot {
+    rank: Rank.launch(@plan.pairing),
+    change: if @has_change_waiting { @plan.columns } else { none },
+    settings: proof_only(@plan.columns),
+  })
+
+  @has_change_waiting = false
+  cross_columns(edit @slots, edit @columns)
+  arrived.rank.beads
+}
+
+// Each rank that has come to a column sets it, if it brings a change, and then goes through it.
+fn cross_columns(edit slots: List<Slot>, edit columns: List<Column>) {
+  for at in 0..columns.size {
+    edit slot = slots[slot_of_column(at)]
+    if slot.change is some(change) { columns[at] = change[at] }
+    slot.rank = slot.rank.past(columns[at])
+  }
+}

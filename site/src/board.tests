@@ -1,0 +1,48 @@
+import ./column { Line }
+
+type Port = Line where it < 8
+type Step = connect(Port, Port) | hang_up(Port) | tick
+
+fn connect(edit board: Board, input: Line, output: Line) {
+  var wanted = copy board.plan.pairing
+  wanted.connect(input, output)
+  _ = board.request(wanted)
+}
+
+// The model is a plain queue of who was connected to whom at each launch.
+test "beads arrive where they were sent, however the requests and ticks are mixed" (
+  steps: List<Step>,
+) {
+  var board = Board.new(3)
+  var launched = List.filled(board.slots.size, Pairing())
+  for step in steps + List.filled(board.slots.size + 1, Step.tick) {
+    match step {
+      :connect(input, output) => connect(edit board, input, output)
+      :hang_up(input) => {
+        var wanted = copy board.plan.pairing
+        wanted.hang_up(input)
+        _ = board.request(wanted)
+      }
+      :tick => {
+        launched.push(board.plan.pairing)
+        var arrivals = Pairing()
+        for bead in board.tick() { arrivals.connect(bead.input, bead.line) }
+        expect arrivals == launched.remove(0)
+      }
+    }
+  }
+}
+
+test "a change throws each column only when it gets there" {
+  var board = Board.new(2)
+  before = copy board.columns
+  connect(edit board, 0, 3)
+  expect board.plan.columns.count(column => column != Column.new(column.level)) == 2
+
+  for front in 0..board.slots.size {
+    _ = board.tick()
+    for at, column in board.columns {
+      expect column == if slot_of_column(at) <= front { board.plan.columns[at] } else { before[at] }
+    }
+  }
+}
