@@ -3,7 +3,7 @@
 // Time goes in ticks, and each tick moves every rank of beads on by one slot. A change of plan
 // doesn't throw any switch at once. It rides with the next rank to be launched, and sets each
 // column as it gets there, by when the beads that were launched earlier have all gone through.
-import ./column { Column, exit }
+import ./column { Column, Line, exit }
 import ./layer { Chain }
 import ./pairing { Pairing }
 import ./plan { Depth, Plan, column_count, fits }
@@ -112,4 +112,11 @@ fn cross_columns(edit slots: List<Slot>, edit columns: List<Column>) {
     if slot.change is some(change) { columns[at] = change[at] }
     slot.rank = slot.rank.past(columns[at])
   }
+}
+
+// The line that a bead in this slot was on one tick ago.
+pub fn Board.line_before(self, slot: Size, bead: Bead) -> Line {
+  post = slot / slots_per_gap
+  is_in_switch = slot % slots_per_gap == 0 and 1 <= post <= @columns.size
+  if is_in_switch { @columns[post - 1].pass(bead.line) } else { bead.line }
 }

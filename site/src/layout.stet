@@ -1,0 +1,65 @@
+// Where things are on the board, in CSS pixels at its natural size. Both the CPU and the shaders
+// use this, so it keeps to numbers that are quick on a GPU.
+//
+// A post is an upright that wires run between. Post 0 has the inputs, the last has the outputs, and
+// each of the others is a column of switches.
+import shading { Vec2, vec2 }
+import ./plan { Depth }
+
+// The outer wires climb the farthest, so they get the widest gaps. A gap's share of the width is 1,
+// and a bonus that shrinks at each level.
+const outer_bonus: F32 = 7.0
+const bonus_kept: F32 = 0.58
+const lead_in_share: F32 = 1.1
+
+pub data Layout { depth: u32, top_left: Vec2, size: Vec2 }
+
+pub fn Layout.new(depth: Depth, window: Vec2) -> Layout {
+  margin = vec2(min(window.x * 0.05, 52), 12)
+  Layout { depth: u32(depth), top_left: margin, size: (window - margin * 2).max(vec2(1, 1)) }
+}
+
+pub fn Layout.line_count(self) -> u32 { u32(1) <<% @depth }
+
+pub fn Layout.last_post(self) -> u32 { 2 *% @depth }
+
+pub fn Layout.row_height(self) -> F32 { @size.y / F32(@line_count()) }
+
+// Half the width and half the height of a switch.
+pub fn Layout.switch_reach(self) -> Vec2 {
+  narrowest_gap = @size.x / (2 * share_before(@depth))
+  vec2(min(2 + @row_height() * 0.8, narrowest_gap * 0.42), @row_height() * 0.9)
+}
+
+pub fn Layout.post_x(self, post: u32) -> F32 {
+  part = share_before(@posts_from_edge(post)) / (2 * share_before(@depth))
+  @top_left.x + @size.x * (if post <= @depth { part } else { 1 - part })
+}
+
+fn Layout.posts_from_edge(self, post: u32) -> u32 { min(post, @last_post() -% post) }
+
+// The shares of all the gaps between the edge and a post, added up.
+fn share_before(post: u32) -> F32 {
+  if post == 0 { return 0 }
+  levels = F32(post) - 1
+  lead_in_share + levels + outer_bonus * (1 - bonus_kept.pow(levels)) / (1 - bonus_kept)
+}
+
+// Each level's bit sends a line to the upper or the lower half of what's left of the board. That
+// brings the two lines of every switch next to each other.
+pub fn Layout.row_of(self, post: u32, line: u32) -> u32 {
+  level = max(@posts_from_edge(post), 1) -% 1
+  used_bits = line & ((u32(1) <<% level) -% 1)
+  (used_bits.reverse_bits() >> ((32 -% @depth) & 31)) | (line >> (level & 31))
+}
+
+// Where a line crosses the middle of a post.
+pub fn Layout.point(self, post: u32, line: u32) -> Vec2 {
+  vec2(@post_x(post), @top_left.y + (F32(@row_of(post, line)) + 0.5) * @row_height())
+}
+
+// Where a line's wire leaves this post, and where it reaches the next.
+pub fn Layout.wire(self, post: u32, line: u32) -> (Vec2, Vec2) {
+  reach = vec2(@switch_reach().x, 0)
+  (@point(post, line) + reach, @point(post +% 1, line) - reach)
+}

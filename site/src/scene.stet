@@ -1,0 +1,41 @@
+// Draws the board, from the back to the front.
+import browser
+import gpu
+import graphics { Frame, Texture }
+import shading { Camera2d, Rgb, Vec2, black, direction, exp, rgb, transparent, vec2 }
+import ./exchange { Exchange }
+import ./layout { Layout }
+import ./stage { Stage }
+import ./threads
+
+const night = rgb(0.003, 0.004, 0.009)
+
+// The parts of the picture that only change at a tick, which are kept on the GPU in between.
+pub type Scene { wires: gpu.Buffer<threads.Wire> }
+
+pub fn Scene.of(exchange: Exchange) -> Scene {
+  Scene { wires: gpu.Buffer.of(threads.wires(exchange)) }
+}
+
+pub fn Scene.draw(
+  self,
+  canvas: HTMLCanvasElement,
+  exchange: Exchange,
+  layout: Layout,
+  camera: Camera2d,
+) {
+  var frame = Frame.new(canvas)
+  stage = Stage { layout, phase: F32(exchange.phase), pixel: camera.size.y / F32(frame.height) }
+  light = frame.render_to_texture(frame.width, frame.height, night.opaque(), (edit pass) => {
+    pass.camera = camera
+    threads.draw(edit pass, @wires, stage)
+  })
+
+  frame.render_to_screen(
+    black,
+    (edit pass) => pass.fill(pixel => expose(pixel.sample(light, pixel.uv).rgb())),
+  )
+}
+
+// Lets bright colors fade gently to white, as they do on film.
+fn expose(light: Rgb) -> Rgb { light.map(amount => 1 - exp(-1.3 * amount)) }

@@ -1,0 +1,27 @@
+// What every shader needs to know about this frame.
+import shading { Vec2, clamp, saturate }
+import ./board { slots_per_gap }
+import ./layout { Layout }
+
+// `pixel` is the size of one of the screen's pixels, in the layout's units.
+pub data Stage { layout: Layout, phase: F32, pixel: F32 }
+
+// How much of a pixel a shape covers, if the pixel's center is this far outside it.
+pub fn Stage.coverage(self, outside: F32) -> F32 { saturate(0.5 - outside / @pixel) }
+
+// The part of one slot that a bead spends inside a switch. It's more for a wider switch, which
+// keeps a bead's speed fairly even.
+pub fn Stage.switch_span(self) -> F32 {
+  slot_width = @layout.size.x / F32(@layout.last_post()) / slots_per_gap
+  clamp(2 * @layout.switch_reach().x / slot_width, 0.3, 1)
+}
+
+pub fn Stage.thread_radius(self) -> F32 {
+  min(@layout.row_height() * 0.22, 0.9 + @layout.row_height() * 0.03)
+}
+
+// How far a point is from the nearest part of a straight line between two others.
+pub fn distance_to_segment(at: Vec2, from: Vec2, to: Vec2) -> F32 {
+  along = saturate((at - from).dot(to - from) / max((to - from).length_squared(), 1e-9))
+  (at - from.mix(to, along)).length()
+}

@@ -1,0 +1,27 @@
+// The streams' colors. The inputs are dyed in bands, as the warp of a tartan is, so that the wires
+// make a plaid wherever they cross.
+import shading { Rgb, srgb }
+import ./column { Line }
+import ./plan { Depth, line_count }
+
+const crimson = srgb(0xf0283c)
+const gold = srgb(0xffb81e)
+const emerald = srgb(0x14c864)
+const azure = srgb(0x2878ff)
+const flame = srgb(0xff6a1e)
+const violet = srgb(0x9646ff)
+const teal = srgb(0x14d2dc)
+const rose = srgb(0xff46a0)
+const cream = srgb(0xfff0d2)
+
+// A small board gets every second or fourth band, so those differ from their neighbors too.
+const bands: [Rgb; 32] = [
+  crimson, crimson, cream, crimson, gold, gold, flame, gold,
+  emerald, emerald, teal, emerald, azure, azure, violet, azure,
+  flame, flame, gold, flame, violet, violet, rose, violet,
+  teal, teal, azure, teal, rose, rose, crimson, rose,
+]
+
+pub fn color_of(input: Line, depth: Depth) -> Rgb {
+  bands[Int(input) * bands.size / line_count(depth)]
+}
