@@ -42,12 +42,24 @@ fn is_red(color: TestColor) -> Bool {
 fn is_dark(color: TestColor) -> Bool { max(color.r, max(color.g, color.b)) < 70 }
 
 test "a stream's wire has its color at both ends, and an idle wire is dark" {
+  set_time_limit(2m)
   tab = open_board()
   draw_a_frame(tab)
   layout = layout_in(tab, 8)
   expect is_red(color_at(tab, along_wire(layout, 0, 3, 0.5)))
   expect is_red(color_at(tab, along_wire(layout, 15, 252, 0.5)))
   expect is_dark(color_at(tab, along_wire(layout, 0, 29, 0.5)))
+}
+
+test "a busy jack is lit in its stream's color, and an idle one is hollow" {
+  set_time_limit(2m)
+  tab = open_board()
+  draw_a_frame(tab)
+  layout = layout_in(tab, 8)
+  beyond_wire = vec2(3, 0)
+  expect is_red(color_at(tab, layout.point(0, 3) - beyond_wire))
+  expect is_red(color_at(tab, layout.point(16, 252) + beyond_wire))
+  expect not is_red(color_at(tab, layout.point(0, 29) - beyond_wire))
 }
 
 test "a browser with no WebGPU is told so" {

@@ -28,7 +28,13 @@ pub fn Layout.row_height(self) -> F32 { @size.y / F32(@line_count()) }
 // Half the width and half the height of a switch.
 pub fn Layout.switch_reach(self) -> Vec2 {
   narrowest_gap = @size.x / (2 * share_before(@depth))
-  vec2(min(2 + @row_height() * 0.8, narrowest_gap * 0.42), @row_height() * 0.9)
+  vec2(min(2 + @row_height() * 0.8, narrowest_gap * 0.42), @row_height() * 0.86)
+}
+
+// Half the width and half the height of an input or an output.
+pub fn Layout.jack_reach(self) -> Vec2 {
+  radius = min(@row_height() * 0.42, min(@size.x * 0.025, 14))
+  vec2(max(radius, 7), radius)
 }
 
 pub fn Layout.post_x(self, post: u32) -> F32 {
@@ -60,6 +66,14 @@ pub fn Layout.point(self, post: u32, line: u32) -> Vec2 {
 
 // Where a line's wire leaves this post, and where it reaches the next.
 pub fn Layout.wire(self, post: u32, line: u32) -> (Vec2, Vec2) {
-  reach = vec2(@switch_reach().x, 0)
-  (@point(post, line) + reach, @point(post +% 1, line) - reach)
+  (@point(post, line) + @inset(post), @point(post +% 1, line) - @inset(post +% 1))
+}
+
+// A wire stops at the side of a switch, but runs to the middle of a jack.
+fn Layout.inset(self, post: u32) -> Vec2 {
+  vec2(if @posts_from_edge(post) == 0 { 0 } else { @switch_reach().x }, 0)
+}
+
+pub fn Layout.switch_center(self, post: u32, line: u32) -> Vec2 {
+  vec2(@post_x(post), @top_left.y + F32(@row_of(post, line) | 1) * @row_height())
 }

@@ -4,17 +4,28 @@ import gpu
 import graphics { Frame, Texture }
 import shading { Camera2d, Rgb, Vec2, black, direction, exp, rgb, transparent, vec2 }
 import ./exchange { Exchange }
+import ./jacks
 import ./layout { Layout }
 import ./stage { Stage }
+import ./switches
 import ./threads
 
 const night = rgb(0.003, 0.004, 0.009)
 
 // The parts of the picture that only change at a tick, which are kept on the GPU in between.
-pub type Scene { wires: gpu.Buffer<threads.Wire> }
+pub type Scene {
+  wires: gpu.Buffer<threads.Wire>,
+  switches: gpu.Buffer<switches.Switch>,
+  jacks: gpu.Buffer<jacks.Jack>,
+}
 
 pub fn Scene.of(exchange: Exchange) -> Scene {
-  Scene { wires: gpu.Buffer.of(threads.wires(exchange)) }
+  wires = threads.wires(exchange)
+  Scene {
+    wires: gpu.Buffer.of(wires),
+    switches: gpu.Buffer.of(switches.all(exchange, wires)),
+    jacks: gpu.Buffer.of(jacks.all(exchange)),
+  }
 }
 
 pub fn Scene.draw(
@@ -29,6 +40,8 @@ pub fn Scene.draw(
   light = frame.render_to_texture(frame.width, frame.height, night.opaque(), (edit pass) => {
     pass.camera = camera
     threads.draw(edit pass, @wires, stage)
+    switches.draw(edit pass, @switches, stage)
+    jacks.draw(edit pass, @jacks, stage)
   })
 
   frame.render_to_screen(

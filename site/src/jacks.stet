@@ -1,0 +1,63 @@
+// The sockets down the two edges, where beads come in and go out. An idle one is an empty ring.
+import gpu
+import graphics { RenderPass }
+import shading { Quad, Rgb, Rgba, Vec2, rgb, vec2 }
+import ./column { Line }
+import ./exchange { Exchange }
+import ./plan { line_count }
+import ./stage { Stage, distance_to_segment }
+import ./tartan
+
+const steel = rgb(0.16, 0.19, 0.26)
+
+pub data Jack { post: u32, line: u32, is_busy: Bool, color: Rgb }
+
+// An input shows what has been asked of it. An output shows what's arriving, which can be some
+// seconds behind.
+pub fn all(exchange: Exchange) -> List<Jack> {
+  (board, depth) = (exchange.board, exchange.depth())
+  var jacks = List.filled_by(line_count(depth), line => Jack {
+    post: u32(board.columns.size + 1),
+    line: u32(line),
+    is_busy: false,
+    color: steel,
+  })
+
+  for bead in board.slots[board.slots.size - 1].rank.beads {
+    jacks[bead.line].is_busy = true
+    jacks[bead.line].color = tartan.color_of(bead.input, depth)
+  }
+
+  for line in 0..line_count(depth) {
+    is_busy = board.plan.pairing.output_of[line] is not none
+    color = if is_busy { tartan.color_of(Line(line), depth) } else { steel }
+    jacks.push(Jack { post: 0, line: u32(line), is_busy, color })
+  }
+
+  jacks
+}
+
+pub fn draw(edit pass: RenderPass, jacks: gpu.Buffer<Jack>, stage: Stage) {
+  pass.draw_quads(
+    jacks,
+    :alpha,
+    jack => Quad.square(
+      stage.layout.point(jack.post, jack.line),
+      stage.layout.jack_reach().x + stage.pixel,
+    ),
+    (pixel, jack) => jack.color_at(
+      pixel.position_2d() - stage.layout.point(jack.post, jack.line),
+      stage,
+    ),
+  )
+}
+
+// `at` is measured from the jack's center. It's round if there's room, and otherwise a thin tab.
+fn Jack.color_at(self, at: Vec2, stage: Stage) -> Rgba {
+  reach = stage.layout.jack_reach()
+  end = vec2(reach.x - reach.y, 0)
+  from_middle = distance_to_segment(at, end * -1, end) / reach.y
+  ring = stage.coverage((0.72 - from_middle) * reach.y)
+  middle = if @is_busy { @color * (1.5 - from_middle * 1.7) } else { @color * 0.03 }
+  middle.mix(@color * 0.9, ring).with_alpha(stage.coverage((from_middle - 1) * reach.y))
+}

@@ -1,0 +1,93 @@
+// The switches. A crossed one is brass and a straight one is slate, so that a column can be read
+// even when it's too small to show the tracks inside.
+import gpu
+import graphics { RenderPass }
+import shading { Quad, Rgb, Rgba, Vec2, exp, mix, rgb, saturate, smoothstep, vec2 }
+import ./board { slots_per_gap }
+import ./column { Line }
+import ./exchange { Exchange }
+import ./plan { line_count }
+import ./stage { Stage }
+import ./threads { Wire }
+
+const slate = rgb(0.014, 0.022, 0.045)
+const brass = rgb(0.11, 0.062, 0.014)
+const spark = rgb(3.0, 2.4, 1.5)
+
+// A throw takes this part of a tick, and then its flash fades over a few more.
+const throw_ticks: F32 = 0.25
+const flash_ticks: F32 = 2.0
+
+// `line` is the upper of its two, and the colors are those of the streams that come in.
+pub data Switch {
+  post: u32,
+  line: u32,
+  is_crossed: Bool,
+  ticks_since_throw: F32,
+  upper_color: Rgb,
+  lower_color: Rgb,
+}
+
+pub fn all(exchange: Exchange, wires: [Wire]) -> List<Switch> {
+  lines = line_count(exchange.depth())
+  var switches = List<Switch>()
+  for at, column in exchange.board.columns {
+    for index in 0..lines {
+      line = Line(index)
+      if column.switch_of(line) != line { continue }
+      switches.push(Switch {
+        post: u32(at + 1),
+        line,
+        is_crossed: column.is_crossed(line),
+        ticks_since_throw: F32(exchange.ticks_since_throw(at, line)),
+        upper_color: wires[at * lines + line].colors[slots_per_gap],
+        lower_color: wires[at * lines + column.twin(line)].colors[slots_per_gap],
+      })
+    }
+  }
+
+  switches
+}
+
+pub fn draw(edit pass: RenderPass, switches: gpu.Buffer<Switch>, stage: Stage) {
+  pass.draw_quads(
+    switches,
+    :alpha,
+    switch => Quad.rectangle(
+      switch.center(stage),
+      (stage.layout.switch_reach() + stage.pixel) * 2,
+      0,
+    ),
+    (pixel, switch) => switch.color_at(pixel.position_2d() - switch.center(stage), stage),
+  )
+}
+
+fn Switch.center(self, stage: Stage) -> Vec2 { stage.layout.switch_center(@post, @line) }
+
+// `at` is measured from the switch's center.
+fn Switch.color_at(self, at: Vec2, stage: Stage) -> Rgba {
+  reach = stage.layout.switch_reach()
+  age = @ticks_since_throw + stage.phase
+  thrown = smoothstep(0, throw_ticks, age)
+  crossing = if @is_crossed { thrown } else { 1 - thrown }
+
+  corner = min(reach.x, reach.y) * 0.35
+  outside = (at.abs() - reach + corner).max(Vec2.zero()).length() - corner
+  rim = stage.coverage(-outside - min(corner * 0.3, 1.2))
+  flash = spark * exp(-age / flash_ticks) * mix(saturate(4 / reach.y).powi(2), 1, rim)
+  body = slate.mix(brass, crossing) * (1 + rim * 2.2 - at.y / reach.y * 0.3) + flash
+
+  upper = track_coverage(at, crossing, stage)
+  lower = track_coverage(vec2(at.x, -at.y), crossing, stage)
+  color = body.mix(@lower_color * 0.6, lower).mix(@upper_color * 0.6, upper)
+  color.with_alpha(max(stage.coverage(outside), max(upper, lower)))
+}
+
+// The track that comes in at the upper left. It bends over as `crossing` goes from 0.0 to 1.0.
+fn track_coverage(at: Vec2, crossing: F32, stage: Stage) -> F32 {
+  (width, row_height) = (stage.layout.switch_reach().x * 2, stage.layout.row_height())
+  along = saturate(at.x / width + 0.5)
+  y = (smoothstep(0, 1, along) * crossing - 0.5) * row_height
+  slope = 6 * along * (1 - along) * crossing * row_height / width
+  stage.coverage((at.y - y).abs() / vec2(1, slope).length() - stage.thread_radius() * 0.8)
+}
