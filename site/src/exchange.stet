@@ -37,7 +37,7 @@ fn starts_idle(line: Int, depth: Depth) -> Bool {
 pub fn Exchange.depth(self) -> Depth { @board.plan.depth }
 
 // A small board's gaps are wider, so it needs fewer ticks to keep its beads moving as fast.
-fn Exchange.ticks_per_second(self) -> F64 { 2.0 + F64(@depth()) * 0.6 }
+pub fn Exchange.ticks_per_second(self) -> F64 { 2.0 + F64(@depth()) * 0.6 }
 
 pub fn Exchange.advance(edit self, seconds: F64) {
   @phase += seconds * @ticks_per_second()

@@ -8,8 +8,7 @@ import ./plan { Depth }
 
 // The outer wires climb the farthest, so they get the widest gaps. A gap's share of the width is 1,
 // and a bonus that shrinks at each level.
-const outer_bonus: F32 = 7.0
-const bonus_kept: F32 = 0.58
+const bonus_kept: F32 = 0.6
 const lead_in_share: F32 = 1.1
 
 pub data Layout { depth: u32, top_left: Vec2, size: Vec2 }
@@ -27,7 +26,7 @@ pub fn Layout.row_height(self) -> F32 { @size.y / F32(@line_count()) }
 
 // Half the width and half the height of a switch.
 pub fn Layout.switch_reach(self) -> Vec2 {
-  narrowest_gap = @size.x / (2 * share_before(@depth))
+  narrowest_gap = @size.x / (2 * @share_before(@depth))
   vec2(min(2 + @row_height() * 0.8, narrowest_gap * 0.42), @row_height() * 0.86)
 }
 
@@ -38,16 +37,16 @@ pub fn Layout.jack_reach(self) -> Vec2 {
 }
 
 pub fn Layout.post_x(self, post: u32) -> F32 {
-  part = share_before(@posts_from_edge(post)) / (2 * share_before(@depth))
+  part = @share_before(@posts_from_edge(post)) / (2 * @share_before(@depth))
   @top_left.x + @size.x * (if post <= @depth { part } else { 1 - part })
 }
 
 fn Layout.posts_from_edge(self, post: u32) -> u32 { min(post, @last_post() -% post) }
 
 // The shares of all the gaps between the edge and a post, added up.
-fn share_before(post: u32) -> F32 {
+fn Layout.share_before(self, post: u32) -> F32 {
   if post == 0 { return 0 }
-  levels = F32(post) - 1
+  (levels, outer_bonus) = (F32(post) - 1, F32(@depth).powi(2) * 0.085)
   lead_in_share + levels + outer_bonus * (1 - bonus_kept.pow(levels)) / (1 - bonus_kept)
 }
 
@@ -70,7 +69,7 @@ pub fn Layout.wire(self, post: u32, line: u32) -> (Vec2, Vec2) {
 }
 
 // A wire stops at the side of a switch, but runs to the middle of a jack.
-fn Layout.inset(self, post: u32) -> Vec2 {
+pub fn Layout.inset(self, post: u32) -> Vec2 {
   vec2(if @posts_from_edge(post) == 0 { 0 } else { @switch_reach().x }, 0)
 }
 

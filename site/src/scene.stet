@@ -3,6 +3,7 @@ import browser
 import gpu
 import graphics { Frame, Texture }
 import shading { Camera2d, Rgb, Vec2, black, direction, exp, rgb, transparent, vec2 }
+import ./beads
 import ./exchange { Exchange }
 import ./jacks
 import ./layout { Layout }
@@ -16,6 +17,7 @@ const night = rgb(0.003, 0.004, 0.009)
 pub type Scene {
   wires: gpu.Buffer<threads.Wire>,
   switches: gpu.Buffer<switches.Switch>,
+  beads: gpu.Buffer<beads.Bead>,
   jacks: gpu.Buffer<jacks.Jack>,
 }
 
@@ -24,6 +26,7 @@ pub fn Scene.of(exchange: Exchange) -> Scene {
   Scene {
     wires: gpu.Buffer.of(wires),
     switches: gpu.Buffer.of(switches.all(exchange, wires)),
+    beads: gpu.Buffer.of(beads.all(exchange)),
     jacks: gpu.Buffer.of(jacks.all(exchange)),
   }
 }
@@ -41,6 +44,7 @@ pub fn Scene.draw(
     pass.camera = camera
     threads.draw(edit pass, @wires, stage)
     switches.draw(edit pass, @switches, stage)
+    beads.draw(edit pass, @beads, stage)
     jacks.draw(edit pass, @jacks, stage)
   })
 

@@ -20,6 +20,10 @@ pub fn Stage.thread_radius(self) -> F32 {
   min(@layout.row_height() * 0.22, 0.9 + @layout.row_height() * 0.03)
 }
 
+pub fn Stage.bead_radius(self) -> F32 {
+  min(@layout.row_height() * 0.62, 2.2 + @layout.row_height() * 0.09)
+}
+
 // How far a point is from the nearest part of a straight line between two others.
 pub fn distance_to_segment(at: Vec2, from: Vec2, to: Vec2) -> F32 {
   along = saturate((at - from).dot(to - from) / max((to - from).length_squared(), 1e-9))

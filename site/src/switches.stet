@@ -10,8 +10,8 @@ import ./plan { line_count }
 import ./stage { Stage }
 import ./threads { Wire }
 
-const slate = rgb(0.014, 0.022, 0.045)
-const brass = rgb(0.11, 0.062, 0.014)
+const slate = rgb(0.009, 0.015, 0.034)
+const brass = rgb(0.075, 0.04, 0.008)
 const spark = rgb(3.0, 2.4, 1.5)
 
 // A throw takes this part of a tick, and then its flash fades over a few more.

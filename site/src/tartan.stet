@@ -25,3 +25,13 @@ const bands: [Rgb; 32] = [
 pub fn color_of(input: Line, depth: Depth) -> Rgb {
   bands[Int(input) * bands.size / line_count(depth)]
 }
+
+// The ranks are the weft. Their beads come large and small in a repeat, which makes upright
+// stripes.
+const weft: [F32; 8] = [1.0, 1.0, 1.0, 0.62, 0.62, 1.0, 0.62, 0.62]
+
+pub fn bead_size(launched_at: Int) -> F32 { weft[launched_at.floor_mod(weft.size)] }
+
+// How far a stream's beads lag behind their rank, from -0.5 to 0.5. It zigzags, as a herringbone
+// does.
+pub fn twill(input: Line) -> F32 { F32((Int(input) % 8 - 4).abs()) / 4 - 0.5 }

@@ -9,7 +9,7 @@ import ./plan { line_count }
 import ./stage { Stage, distance_to_segment }
 import ./tartan
 
-const bare_wire = rgb(0.012, 0.015, 0.026)
+const bare_wire = rgb(0.045, 0.055, 0.09)
 
 // A wire shows the ranks in its own gap, and the tail of the one that's in the next switch.
 const ranks_per_wire = slots_per_gap + 1
@@ -59,7 +59,7 @@ fn Wire.color_at(self, at: Vec2, stage: Stage) -> Rgba {
   along = (at.x - from.x) / (to.x - from.x)
   slot = mix(stage.switch_span() / 2, slots_per_gap - stage.switch_span() / 2, along)
   color = @colors[(slot - stage.phase + 1).to_int_clamped(0, slots_per_gap)]
-  (color * 0.5).with_alpha(
+  (color * 0.34).with_alpha(
     stage.coverage(distance_to_segment(at, from, to) - stage.thread_radius())
   )
 }
