@@ -3,13 +3,13 @@ import browser
 import gpu
 import graphics
 import shading { Camera2d, Vec2, vec2 }
-import ./exchange { Exchange }
 import ./layout { Layout }
+import ./panels
 import ./scene { Scene }
+import ./session
 
 var screen: HTMLCanvasElement? = none
 var has_gpu: Bool? = none
-var exchange = Exchange.new(8)
 
 // A browser may take its GPU away, as after a long sleep, and then have none for a while.
 task find_gpu {
@@ -27,21 +27,19 @@ task find_gpu {
 task play {
   run while @has_gpu == true and @screen is some(canvas)
 
-  var scene = Scene.of(@exchange), drawn_tick = @exchange.ticks
+  var scene = Scene.of(session.exchange)
   var last_frame = await Window.next_frame()
   loop {
     now = await Window.next_frame()
 
     // A hidden tab gets no frames, so the gap is limited.
-    @exchange.advance(min(now - last_frame, 250.0) / 1000.0)
+    session.advance(min(now - last_frame, 250.0) / 1000.0)
     last_frame = now
-    if drawn_tick != @exchange.ticks {
-      (scene, drawn_tick) = (Scene.of(@exchange), @exchange.ticks)
-    }
+    if not scene.shows(session.exchange) { scene = Scene.of(session.exchange) }
 
     graphics.resize_to_display(canvas)
     size = vec2(F32(canvas.client_width), F32(canvas.client_height))
-    scene.draw(canvas, @exchange, Layout.new(@exchange.depth(), size), Camera2d {
+    scene.draw(canvas, session.exchange, Layout.new(session.depth, size), Camera2d {
       top_left: Vec2.zero(),
       size,
     })
@@ -49,12 +47,16 @@ task play {
 }
 
 view Page() {
-  <main>
-    <canvas
-      role="img"
-      aria-label="Streams of colored beads cross a lattice of switches, from inputs on the left to outputs on the right."
-      on.mount={@screen = element}
-    ></canvas>
-    if @has_gpu == false { <p>"This page needs WebGPU."</p> }
+  <main class="dark">
+    <panels.Masthead/>
+    <div class="board">
+      <canvas
+        role="img"
+        aria-label="Streams of colored beads cross a lattice of switches, from inputs on the left to outputs on the right."
+        on.mount={@screen = element}
+      ></canvas>
+      if @has_gpu == false { <p class="alert">"This page needs WebGPU."</p> }
+    </div>
+    <panels.Controls/>
   </main>
 }

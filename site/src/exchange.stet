@@ -1,9 +1,13 @@
 // The board, with the clock that drives it.
+import random
 import ./board { Board }
+import ./change { Change }
 import ./column { Line, max_lines }
 import ./pairing { Pairing }
-import ./plan { Depth, line_count }
+import ./patterns { Pattern }
+import ./plan { Depth, fits, line_count }
 
+const opening_seed = 3
 const long_ago = -1000
 
 // `phase` runs from 0.0 to 1.0 between one tick and the next. `thrown_at` has the tick at which
@@ -12,26 +16,40 @@ pub type Exchange {
   pub readonly board: Board,
   pub readonly ticks: Int = 0,
   pub readonly phase: F64 = 0.0,
+  pub readonly delivered: Int = 0,
+  pub readonly astray: Int = 0,
+  edits: Int = 0,
   thrown_at: List<[Int; max_lines]>,
 }
 
 // It opens with the board already full of beads.
 pub fn Exchange.new(depth: Depth) -> Exchange {
-  var board = Board.new(depth), pairing = Pairing()
-  for line in 0..line_count(depth) {
-    if not starts_idle(line, depth) {
-      pairing.connect(Line(line), Line(line_count(depth) - 1 - line))
-    }
-  }
-
-  _ = board.request(pairing) catch _ { panic("a new board is undamaged") }
+  var board = Board.new(depth), rng = random.new(opening_seed)
+  streams = line_count(depth) * 27 / 32
+  opening = Pattern.tartan.pairing(depth, streams, edit rng)
+  _ = request_on(edit board, opening) catch _ { panic("a new board is undamaged") }
   for _ in 0..board.slots.size { _ = board.tick() }
   Exchange { board, thrown_at: List.filled(board.columns.size, [long_ago; max_lines]) }
 }
 
-// The idle inputs come in small groups, which make the plaid's dark stripes.
-fn starts_idle(line: Int, depth: Depth) -> Bool {
-  if depth <= 5 { line % 4 == 3 and line % 16 != 11 } else { line % 32 >= 27 }
+pub fn Exchange.request(edit self, wanted: Pairing) -> Change {
+  @edits += 1
+  request_on(edit @board, wanted)
+}
+
+fn request_on(edit board: Board, wanted: Pairing) -> Change {
+  require fits(wanted, board.plan.depth)
+
+  before = copy board.plan
+  chains = board.request(wanted)
+  Change.between(before, board.plan, chains)
+}
+
+// Two moments that have the same version differ only in their phase.
+pub data Version { depth: Depth, ticks: Int, edits: Int }
+
+pub fn Exchange.version(self) -> Version {
+  Version { depth: @depth(), ticks: @ticks, edits: @edits }
 }
 
 pub fn Exchange.depth(self) -> Depth { @board.plan.depth }
@@ -49,7 +67,10 @@ pub fn Exchange.advance(edit self, seconds: F64) {
 
 fn Exchange.tick(edit self) {
   before = copy @board.columns
-  _ = @board.tick()
+  for bead in @board.tick() {
+    if bead.line == bead.sent_to { @delivered += 1 } else { @astray += 1 }
+  }
+
   @ticks += 1
   for at, column in @board.columns {
     for line in 0..line_count(@depth()) {

@@ -17,6 +17,11 @@ pub fn Pairing.new() -> Pairing { Pairing {} }
 
 pub fn Pairing.stream_count(self) -> Size { @output_of.count(output => output is not none) }
 
+// The outputs that no stream has, among the first so many.
+pub fn Pairing.free_outputs(self, lines: Size) -> List<Line> {
+  List.filled_by(lines, line => Line(line)).filter(line => @input_of[line] is none)
+}
+
 // Gives an input this output. If another input has it, the two trade, which leaves the other idle
 // if this one was.
 pub fn Pairing.connect(edit self, input: Line, output: Line) {

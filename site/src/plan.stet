@@ -12,11 +12,9 @@ pub fn line_count(depth: Depth) -> Int { 1 << depth }
 pub fn column_count(depth: Depth) -> Int { 2 * depth - 1 }
 
 // The pairing uses only the inputs and outputs that a board of this depth has.
-pub spec fn fits(pairing: Pairing, depth: Depth) -> Bool {
-  every input: Line {
-    if pairing.output_of[input] is some(output) {
-      input < line_count(depth) and output < line_count(depth)
-    }
+pub fn fits(pairing: Pairing, depth: Depth) -> Bool {
+  every input, wanted in pairing.output_of {
+    wanted is none or (wanted is some(output) and max(input, output) < line_count(depth))
   }
 }
 

@@ -4,7 +4,7 @@ import gpu
 import graphics { Frame, Texture }
 import shading { Camera2d, Rgb, Vec2, black, direction, exp, rgb, transparent, vec2 }
 import ./beads
-import ./exchange { Exchange }
+import ./exchange { Exchange, Version }
 import ./jacks
 import ./layout { Layout }
 import ./stage { Stage }
@@ -13,8 +13,10 @@ import ./threads
 
 const night = rgb(0.003, 0.004, 0.009)
 
-// The parts of the picture that only change at a tick, which are kept on the GPU in between.
+// The parts of the picture that only change at a tick or a request, which are kept on the GPU in
+// between.
 pub type Scene {
+  version: Version,
   wires: gpu.Buffer<threads.Wire>,
   switches: gpu.Buffer<switches.Switch>,
   beads: gpu.Buffer<beads.Bead>,
@@ -24,12 +26,15 @@ pub type Scene {
 pub fn Scene.of(exchange: Exchange) -> Scene {
   wires = threads.wires(exchange)
   Scene {
+    version: exchange.version(),
     wires: gpu.Buffer.of(wires),
     switches: gpu.Buffer.of(switches.all(exchange, wires)),
     beads: gpu.Buffer.of(beads.all(exchange)),
     jacks: gpu.Buffer.of(jacks.all(exchange)),
   }
 }
+
+pub fn Scene.shows(self, exchange: Exchange) -> Bool { @version == exchange.version() }
 
 pub fn Scene.draw(
   self,

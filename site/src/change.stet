@@ -1,0 +1,35 @@
+// What a request did to the board.
+import ./column { Line }
+import ./layer { Chain }
+import ./plan { Plan, line_count }
+
+// `redirected` are the inputs that have a new output. `disturbed` are those that kept their output,
+// but were given another route to make room.
+pub data Change {
+  redirected: List<Line>,
+  disturbed: List<Line>,
+  flip_count: Int,
+  chains: List<Chain>,
+}
+
+pub fn Change.between(before: Plan, after: Plan, take chains: List<Chain>) -> Change {
+  var change = Change { redirected: [], disturbed: [], flip_count: 0, chains }
+  for index in 0..line_count(after.depth) {
+    line = Line(index)
+    for at, column in after.columns {
+      if column.switch_of(line) == line
+          and column.is_crossed(line) != before.columns[at].is_crossed(line) {
+        change.flip_count += 1
+      }
+    }
+
+    output = after.pairing.output_of[line] else continue
+    if before.pairing.output_of[line] != output {
+      change.redirected.push(line)
+    } else if before.route_of(line) != after.route_of(line) {
+      change.disturbed.push(line)
+    }
+  }
+
+  change
+}

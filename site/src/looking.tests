@@ -1,0 +1,46 @@
+// Helpers for the tests that open the page and look at it.
+import shading { Vec2, vec2 }
+import test_tabs { BrowserTab, TestColor, css, open_blank_tab, wait }
+import ./layout { Layout }
+import ./plan { Depth }
+
+// Drawing in software is slow, so it's off except while a test is looking.
+pub fn open_board(lines: Int) -> BrowserTab {
+  tab = open_blank_tab()
+  tab.add_gpu()
+  tab.resize(900, 640)
+  tab.set_frame_rate(10)
+  tab.set_gpu_drawing(false)
+  tab.visit("/")
+  wait(200ms)
+  if lines != 256 { tab.click("{lines} lines") }
+  tab
+}
+
+pub fn draw_a_frame(tab: BrowserTab) {
+  tab.set_gpu_drawing(true)
+  wait(100ms)
+  tab.set_gpu_drawing(false)
+}
+
+pub fn layout_in(tab: BrowserTab, depth: Depth) -> Layout {
+  box = tab.bounding_box(css("canvas"))
+  Layout.new(depth, vec2(F32(box.width), F32(box.height)))
+}
+
+pub fn color_at(tab: BrowserTab, at: Vec2) -> TestColor {
+  tab.color_at(css("canvas"), F64(at.x), F64(at.y))
+}
+
+pub fn along_wire(layout: Layout, post: u32, line: u32, part: F32) -> Vec2 {
+  (from, to) = layout.wire(post, line)
+  from.mix(to, part)
+}
+
+pub fn is_red(color: TestColor) -> Bool {
+  color.r > 100 and Int(color.r) > Int(max(color.g, color.b)) + 50
+}
+
+pub fn is_dark(color: TestColor) -> Bool { max(color.r, max(color.g, color.b)) < 70 }
+
+pub fn notice(tab: BrowserTab) -> Text { tab.texts(css("header p")).join("") }

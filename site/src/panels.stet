@@ -1,0 +1,55 @@
+// The words and controls above and below the board.
+import widgets/tooltips
+import ./patterns { Pattern }
+import ./plan { Depth, line_count }
+import ./session
+
+const depths: [Depth; _] = [3, 4, 5, 6, 7, 8]
+
+pub view Masthead() {
+  <header>
+    <h1>"The Great Crossover Board"</h1>
+    <p role="status">{session.notice}</p>
+    <dl>
+      <div><dt>"Streams"</dt><dd>"{session.stream_count}"</dd></div>
+      <div><dt>"Delivered"</dt><dd>{session.exchange.delivered.with_commas()}</dd></div>
+      <div><dt>"Astray"</dt><dd>{session.exchange.astray.with_commas()}</dd></div>
+    </dl>
+  </header>
+}
+
+pub view Controls() {
+  <footer>
+    <div class="segmented" role="group" aria-label="Lines">
+      for depth in depths {
+        <button
+          aria-label="{line_count(depth)} lines"
+          aria-pressed={depth == session.depth}
+          data-tip="Start again with {line_count(depth)} lines"
+          on.click={session.rebuild(depth)}
+        >
+          "{line_count(depth)}"
+        </button>
+      }
+    </div>
+    <div class="patterns" role="group" aria-label="Patterns">
+      for pattern in Pattern.all {
+        <button class="ghost" data-tip={pattern.summary} on.click={session.weave(pattern)}>
+          {pattern.label}
+        </button>
+      }
+    </div>
+    <label>
+      "Traffic"
+      <input
+        type="range"
+        min="0"
+        max={line_count(session.depth)}
+        key={session.depth}
+        value={session.stream_count}
+        on.input={session.set_traffic(value)}
+      />
+    </label>
+    <tooltips.Tooltips/>
+  </footer>
+}

@@ -1,0 +1,71 @@
+// Ways to pair up the whole board at once.
+import random { Rng }
+import ./column { Line }
+import ./pairing { Pairing }
+import ./plan { Depth, line_count }
+
+pub table Pattern | label: Str | summary: Str {
+  tartan          | "Tartan"   | "The bands of color are dealt out in a new order"
+  straight        | "Straight" | "Each input goes to the output that's level with it"
+  mirror          | "Mirror"   | "The top goes to the bottom, and the bottom to the top"
+  riffle          | "Riffle"   | "The two halves are interleaved, as cards are"
+  fold            | "Fold"     | "The lower half turns over, and the two are interleaved in bundles"
+  scatter         | "Scatter"  | "Every input gets an output at random"
+}
+
+// This many inputs are busy, and each is paired as the pattern says.
+pub fn Pattern.pairing(self, depth: Depth, streams: Size, edit rng: Rng) -> Pairing {
+  outputs = @outputs(line_count(depth), edit rng)
+  var pairing = Pairing()
+  for input in inputs_by_priority(depth)[..streams] { pairing.connect(input, Line(outputs[input])) }
+  pairing
+}
+
+fn Pattern.outputs(self, lines: Size, edit rng: Rng) -> List<Int> {
+  (half, bundle) = (lines / 2, max(lines / 32, 1))
+  match self {
+    :tartan => dealt(lines, max(lines / 16, 2), edit rng)
+    :straight => List.filled_by(lines, line => line)
+    :mirror => List.filled_by(lines, line => lines - 1 - line)
+    :riffle => List.filled_by(lines, line => interleaved(line % half, line / half, 1))
+    :fold =>
+      List.filled_by(lines, line => interleaved(min(line, lines - 1 - line), line / half, bundle))
+    :scatter => dealt(lines, 1, edit rng)
+  }
+}
+
+// Where a line of the first or second half goes, if the halves take turns to lay down a bundle.
+fn interleaved(place: Int, half: Int, bundle: Int) -> Int {
+  (place / bundle * 2 + half) * bundle + place % bundle
+}
+
+// The lines stay together in bands, and the bands are shuffled.
+fn dealt(lines: Size, band: Int, edit rng: Rng) -> List<Int> {
+  var order = List.filled_by(lines / band, at => Int(at))
+  rng.shuffle(edit order)
+  List.filled_by(lines, line => order[line / band] * band + line % band)
+}
+
+// The order in which inputs are given streams. The last come in small groups, so that idle inputs
+// make dark stripes in the plaid.
+fn inputs_by_priority(depth: Depth) -> List<Line> {
+  repeat = max(line_count(depth) / 8, 4)
+  List.filled_by(line_count(depth), line => Line(line)).sorted_by(line => Int(line) % repeat)
+}
+
+// Adds or hangs up streams until there are this many, and leaves the rest as they are.
+pub fn with_streams(take pairing: Pairing, depth: Depth, streams: Size, edit rng: Rng) -> Pairing {
+  inputs = inputs_by_priority(depth)
+  var free = pairing.free_outputs(line_count(depth))
+  rng.shuffle(edit free)
+  for input in inputs {
+    if pairing.stream_count() >= streams or pairing.output_of[input] is not none { continue }
+    pairing.connect(input, free.pop() else break)
+  }
+
+  for input in reverse inputs {
+    if pairing.stream_count() > streams { pairing.hang_up(input) }
+  }
+
+  pairing
+}

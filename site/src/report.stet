@@ -1,0 +1,19 @@
+// The sentences that the page says about what happens.
+import ./change { Change }
+import ./plan { Depth, column_count, line_count }
+
+pub const refusal = "No way was found around the jammed switches, so nothing has changed."
+
+pub fn new_board(depth: Depth) -> Text {
+  (lines, columns) = (line_count(depth), column_count(depth))
+  "A new board, with {lines} lines and {(columns * lines / 2).with_commas()} switches in {columns} columns."
+}
+
+pub fn traffic(streams: Int, lines: Int) -> Text { "Streams on {streams} of the {lines} lines." }
+
+pub fn cost(change: Change) -> Text {
+  if change.flip_count == 0 { return "No switch has to move." }
+  flips = change.flip_count.with_noun("switch flips", "switches flip")
+  if change.disturbed.is_empty() { return "{flips}." }
+  "{flips}, and {change.disturbed.size.with_noun("other stream makes", "other streams make")} way."
+}

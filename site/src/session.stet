@@ -1,0 +1,39 @@
+// The page's state, and the things that a person can ask for.
+import random
+import ./exchange { Exchange }
+import ./pairing { Pairing }
+import ./patterns { Pattern }
+import ./plan { Depth, line_count }
+import ./report
+
+pub var exchange = Exchange.new(8)
+pub var notice = "Drag an input on the left to an output on the right."
+var rng = random.new(Random.below(1_000_000_000))
+
+pub live depth = @exchange.depth()
+pub live stream_count = @exchange.board.plan.pairing.stream_count()
+
+pub fn advance(seconds: F64) { @exchange.advance(seconds) }
+
+pub fn rebuild(new_depth: Depth) {
+  @exchange = Exchange.new(new_depth)
+  @notice = report.new_board(new_depth)
+}
+
+pub fn weave(pattern: Pattern) {
+  request(pattern.pairing(@depth, @stream_count, edit @rng), "{pattern.summary}.")
+}
+
+pub fn set_traffic(streams: Size) {
+  wanted = patterns.with_streams(@exchange.board.plan.pairing, @depth, streams, edit @rng)
+  request(wanted, report.traffic(streams, line_count(@depth)))
+}
+
+fn request(wanted: Pairing, headline: Str) {
+  change = @exchange.request(wanted) catch _ {
+    @notice = report.refusal
+    return
+  }
+
+  @notice = "{headline} {report.cost(change)}"
+}
