@@ -4,7 +4,7 @@
 :root { --font-size: 14px; --spacing: 3.5px; --night: #0d0f1b; --brass: #e8bd6e; }
 html, body { height: 100%; overflow: hidden; background: var(--night); }
 
-main { display: grid; grid-template: auto minmax(0, 1fr) auto / minmax(0, 1fr); height: 100dvh; }
+main.dark { display: grid; grid-template: auto minmax(0, 1fr) auto / minmax(0, 1fr); height: 100dvh; background: var(--night); }
 
 .board { position: relative; overflow: hidden; }
 .board canvas { position: absolute; inset: 0; width: 100%; height: 100%; touch-action: none; }

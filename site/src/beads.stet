@@ -15,13 +15,14 @@ pub fn all(exchange: Exchange) -> List<Bead> {
   for at, slot in exchange.board.slots {
     size = tartan.bead_size(exchange.ticks - at)
     for bead in slot.rank.beads {
+      dye = exchange.dye(at, bead.input)
       beads.push(Bead {
         slot: u32(at),
         line: bead.line,
         line_before: exchange.board.line_before(at, bead),
         lag: tartan.twill(bead.input),
-        size,
-        color: tartan.color_of(bead.input, exchange.depth()),
+        size: size * (1 + dye.glow * 0.4),
+        color: dye.color,
       })
     }
   }
@@ -69,6 +70,6 @@ pub fn Bead.position(self, stage: Stage) -> Vec2 {
 fn Bead.color_at(self, at: Vec2, stage: Stage) -> Rgba {
   on_ball = at / @radius(stage)
   shine = exp(-(on_ball + 0.35).length_squared() * 9)
-  color = @color * max(1.9 - (on_ball + 0.2).length_squared() * 0.9, 0.2) + white * (shine * 0.9)
+  color = @color * max(1.5 - (on_ball + 0.2).length_squared() * 0.75, 0.2) + white * (shine * 0.7)
   color.with_alpha(stage.coverage(at.length() - @radius(stage)))
 }

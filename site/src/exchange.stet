@@ -3,9 +3,11 @@ import random
 import ./board { Board }
 import ./change { Change }
 import ./column { Line, max_lines }
+import ./glow { Dye, Glow }
 import ./pairing { Pairing }
 import ./patterns { Pattern }
 import ./plan { Depth, fits, line_count }
+import ./tartan
 
 const opening_seed = 3
 const long_ago = -1000
@@ -18,6 +20,7 @@ pub type Exchange {
   pub readonly phase: F64 = 0.0,
   pub readonly delivered: Int = 0,
   pub readonly astray: Int = 0,
+  glow: Glow,
   edits: Int = 0,
   thrown_at: List<[Int; max_lines]>,
 }
@@ -29,12 +32,18 @@ pub fn Exchange.new(depth: Depth) -> Exchange {
   opening = Pattern.tartan.pairing(depth, streams, edit rng)
   _ = request_on(edit board, opening) catch _ { panic("a new board is undamaged") }
   for _ in 0..board.slots.size { _ = board.tick() }
-  Exchange { board, thrown_at: List.filled(board.columns.size, [long_ago; max_lines]) }
+  Exchange {
+    board,
+    glow: Glow.new(board.slots.size),
+    thrown_at: List.filled(board.columns.size, [long_ago; max_lines]),
+  }
 }
 
 pub fn Exchange.request(edit self, wanted: Pairing) -> Change {
   @edits += 1
-  request_on(edit @board, wanted)
+  change = request_on(edit @board, wanted)
+  @glow.stir(change)
+  change
 }
 
 fn request_on(edit board: Board, wanted: Pairing) -> Change {
@@ -72,6 +81,7 @@ fn Exchange.tick(edit self) {
   }
 
   @ticks += 1
+  @glow.tick()
   for at, column in @board.columns {
     for line in 0..line_count(@depth()) {
       if column.is_crossed(Line(line)) != before[at].is_crossed(Line(line)) {
@@ -83,4 +93,9 @@ fn Exchange.tick(edit self) {
 
 pub fn Exchange.ticks_since_throw(self, column: Size, line: Line) -> Int {
   @ticks - @thrown_at[column][line]
+}
+
+// How the stream from this input looks in this slot.
+pub fn Exchange.dye(self, slot: Size, input: Line) -> Dye {
+  @glow.dye(slot, input, tartan.color_of(input, @depth()))
 }

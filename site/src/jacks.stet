@@ -23,18 +23,24 @@ pub fn all(exchange: Exchange) -> List<Jack> {
     color: steel,
   })
 
-  for bead in board.slots[board.slots.size - 1].rank.beads {
+  last_slot = board.slots.size - 1
+  for bead in board.slots[last_slot].rank.beads {
     jacks[bead.line].is_busy = true
-    jacks[bead.line].color = tartan.color_of(bead.input, depth)
+    jacks[bead.line].color = lamp(exchange, last_slot, bead.input)
   }
 
   for line in 0..line_count(depth) {
     is_busy = board.plan.pairing.output_of[line] is not none
-    color = if is_busy { tartan.color_of(Line(line), depth) } else { steel }
+    color = if is_busy { lamp(exchange, 0, Line(line)) } else { steel }
     jacks.push(Jack { post: 0, line: u32(line), is_busy, color })
   }
 
   jacks
+}
+
+// A jack is far wider than a thread, so it takes only a little of the glow, or it would turn white.
+fn lamp(exchange: Exchange, slot: Size, input: Line) -> Rgb {
+  tartan.color_of(input, exchange.depth()) * (0.8 + exchange.dye(slot, input).glow * 0.9)
 }
 
 pub fn draw(edit pass: RenderPass, jacks: gpu.Buffer<Jack>, stage: Stage) {

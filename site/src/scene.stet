@@ -1,10 +1,11 @@
 // Draws the board, from the back to the front.
 import browser
 import gpu
-import graphics { Frame, Texture }
-import shading { Camera2d, Rgb, Vec2, black, direction, exp, rgb, transparent, vec2 }
+import graphics { Frame }
+import shading { Camera2d, rgb }
 import ./beads
 import ./exchange { Exchange, Version }
+import ./film
 import ./jacks
 import ./layout { Layout }
 import ./stage { Stage }
@@ -53,11 +54,5 @@ pub fn Scene.draw(
     jacks.draw(edit pass, @jacks, stage)
   })
 
-  frame.render_to_screen(
-    black,
-    (edit pass) => pass.fill(pixel => expose(pixel.sample(light, pixel.uv).rgb())),
-  )
+  film.develop(frame, light)
 }
-
-// Lets bright colors fade gently to white, as they do on film.
-fn expose(light: Rgb) -> Rgb { light.map(amount => 1 - exp(-1.3 * amount)) }

@@ -40,8 +40,8 @@ pub fn all(exchange: Exchange, wires: [Wire]) -> List<Switch> {
         line,
         is_crossed: column.is_crossed(line),
         ticks_since_throw: F32(exchange.ticks_since_throw(at, line)),
-        upper_color: wires[at * lines + line].colors[slots_per_gap],
-        lower_color: wires[at * lines + column.twin(line)].colors[slots_per_gap],
+        upper_color: wires[at * lines + line].dyes[slots_per_gap].color,
+        lower_color: wires[at * lines + column.twin(line)].dyes[slots_per_gap].color,
       })
     }
   }

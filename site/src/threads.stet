@@ -2,20 +2,21 @@
 // be seen to run along the board.
 import gpu
 import graphics { RenderPass }
-import shading { Quad, Rgb, Rgba, Vec2, mix, rgb }
+import shading { Quad, Rgba, Vec2, mix, rgb }
 import ./board { slots_per_gap }
 import ./exchange { Exchange }
+import ./glow { Dye }
 import ./plan { line_count }
 import ./stage { Stage, distance_to_segment }
-import ./tartan
 
-const bare_wire = rgb(0.045, 0.055, 0.09)
+const bare_wire = Dye { color: rgb(0.045, 0.055, 0.09) }
+const glow_swell: F32 = 0.45
 
 // A wire shows the ranks in its own gap, and the tail of the one that's in the next switch.
 const ranks_per_wire = slots_per_gap + 1
 
-// It runs from this post to the next. `colors` has one for each rank, from left to right.
-pub data Wire { post: u32, line: u32, colors: [Rgb; ranks_per_wire] = [bare_wire; ranks_per_wire] }
+// It runs from this post to the next. `dyes` has one for each rank, from left to right.
+pub data Wire { post: u32, line: u32, dyes: [Dye; ranks_per_wire] = [bare_wire; ranks_per_wire] }
 
 // They're in order of post, and then of line.
 pub fn wires(exchange: Exchange) -> List<Wire> {
@@ -29,10 +30,10 @@ pub fn wires(exchange: Exchange) -> List<Wire> {
   for at, slot in board.slots {
     (post, place) = (at / slots_per_gap, at % slots_per_gap)
     for bead in slot.rank.beads {
-      color = tartan.color_of(bead.input, exchange.depth())
-      if post <= board.columns.size { all[post * lines + bead.line].colors[place] = color }
+      dye = exchange.dye(at, bead.input)
+      if post <= board.columns.size { all[post * lines + bead.line].dyes[place] = dye }
       if post > 0 and place == 0 {
-        all[(post - 1) * lines + board.line_before(at, bead)].colors[slots_per_gap] = color
+        all[(post - 1) * lines + board.line_before(at, bead)].dyes[slots_per_gap] = dye
       }
     }
   }
@@ -51,15 +52,14 @@ pub fn draw(edit pass: RenderPass, wires: gpu.Buffer<Wire>, stage: Stage) {
 
 fn Wire.quad(self, stage: Stage) -> Quad {
   (from, to) = stage.layout.wire(@post, @line)
-  Quad.stroke(from, to, stage.thread_radius() + stage.pixel)
+  Quad.stroke(from, to, stage.thread_radius() * (1 + glow_swell) + stage.pixel)
 }
 
 fn Wire.color_at(self, at: Vec2, stage: Stage) -> Rgba {
   (from, to) = stage.layout.wire(@post, @line)
   along = (at.x - from.x) / (to.x - from.x)
   slot = mix(stage.switch_span() / 2, slots_per_gap - stage.switch_span() / 2, along)
-  color = @colors[(slot - stage.phase + 1).to_int_clamped(0, slots_per_gap)]
-  (color * 0.34).with_alpha(
-    stage.coverage(distance_to_segment(at, from, to) - stage.thread_radius())
-  )
+  dye = @dyes[(slot - stage.phase + 1).to_int_clamped(0, slots_per_gap)]
+  radius = stage.thread_radius() * (1 + dye.glow * glow_swell)
+  (dye.color * 0.34).with_alpha(stage.coverage(distance_to_segment(at, from, to) - radius))
 }
