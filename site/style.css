@@ -10,6 +10,15 @@ main.dark { display: grid; grid-template: auto minmax(0, 1fr) auto / minmax(0, 1
 .board canvas { position: absolute; inset: 0; width: 100%; height: 100%; touch-action: none; }
 .board .alert { position: absolute; inset: 40% 1rem auto; width: fit-content; margin: auto; }
 
+.pointer-label {
+  --across: 18px; --down: 14px;
+  position: absolute; translate: var(--across) var(--down); margin: 0; padding: 3px 9px;
+  border: 1px solid #ffffff30; border-radius: 6px; background: #0d0f1be6;
+  white-space: pre; pointer-events: none;
+}
+.pointer-label.leftward { --across: calc(-100% - 18px); }
+.pointer-label.upward { --down: calc(-100% - 14px); }
+
 /* The masthead's height is fixed, so that the board doesn't move as the notice changes. */
 main > header { display: flex; align-items: center; gap: 2rem; height: 56px; padding: 6px 44px 0; }
 h1 { margin: 0; font: italic 500 22px/1 Georgia, "Times New Roman", serif; color: var(--brass); white-space: nowrap; }

@@ -2,9 +2,10 @@
 import browser
 import gpu
 import graphics
-import shading { Camera2d, Vec2, vec2 }
-import ./layout { Layout }
+import shading { vec2 }
+import ./labels
 import ./panels
+import ./pointer
 import ./scene { Scene }
 import ./session
 
@@ -38,11 +39,9 @@ task play {
     if not scene.shows(session.exchange) { scene = Scene.of(session.exchange) }
 
     graphics.resize_to_display(canvas)
-    size = vec2(F32(canvas.client_width), F32(canvas.client_height))
-    scene.draw(canvas, session.exchange, Layout.new(session.depth, size), Camera2d {
-      top_left: Vec2.zero(),
-      size,
-    })
+    pointer.resize(vec2(F32(canvas.client_width), F32(canvas.client_height)))
+    marks = pointer.hand.marks(session.plan, pointer.layout)
+    scene.draw(canvas, session.exchange, pointer.layout, pointer.camera, marks)
   }
 }
 
@@ -54,7 +53,10 @@ view Page() {
         role="img"
         aria-label="Streams of colored beads cross a lattice of switches, from inputs on the left to outputs on the right."
         on.mount={@screen = element}
+        on.pointermove={pointer.move(event)}
+        on.pointerleave={pointer.leave()}
       ></canvas>
+      <labels.PointerLabel/>
       if @has_gpu == false { <p class="alert">"This page needs WebGPU."</p> }
     </div>
     <panels.Controls/>

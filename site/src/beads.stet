@@ -1,10 +1,10 @@
 // The beads. The rules move them a whole slot at each tick, and here they glide in between.
 import gpu
 import graphics { RenderPass }
-import shading { Quad, Rgb, Rgba, Vec2, exp, mix, saturate, smoothstep, vec2, white }
+import shading { Quad, Rgb, Rgba, Vec2, exp, mix, saturate, white }
 import ./board { slots_per_gap }
 import ./exchange { Exchange }
-import ./stage { Stage }
+import ./stage { Stage, on_track }
 import ./tartan
 
 // `lag` runs from -0.5 to 0.5. It staggers a rank's beads, so that neighbors don't run together.
@@ -60,10 +60,9 @@ pub fn Bead.position(self, stage: Stage) -> Vec2 {
     return to.mix(from, (-past_post - span / 2) / (slots_per_gap - span))
   }
 
-  along = saturate(past_post / span + 0.5)
   entry = layout.point(post, @line_before) - layout.inset(post)
   exit = layout.point(post, @line) + layout.inset(post)
-  vec2(mix(entry.x, exit.x, along), mix(entry.y, exit.y, smoothstep(0, 1, along)))
+  on_track(entry, exit, saturate(past_post / span + 0.5))
 }
 
 // `at` is measured from the bead's center. It's a ball of glass, lit from the upper left.

@@ -44,3 +44,18 @@ pub fn is_red(color: TestColor) -> Bool {
 pub fn is_dark(color: TestColor) -> Bool { max(color.r, max(color.g, color.b)) < 70 }
 
 pub fn notice(tab: BrowserTab) -> Text { tab.texts(css("header p")).join("") }
+
+pub fn point_at(tab: BrowserTab, at: Vec2) { tab.point_at(css("canvas"), F64(at.x), F64(at.y)) }
+
+pub fn label(tab: BrowserTab) -> Text { tab.texts(css(".pointer-label")).join("") }
+
+pub fn brightness(color: TestColor) -> Int { Int(color.r) + color.g + color.b }
+
+// A board of eight lines that has settled with each input going straight across, except that the
+// fourth and the eighth are idle.
+pub fn open_straight_board() -> (BrowserTab, Layout) {
+  tab = open_board(8)
+  tab.click("Straight")
+  wait(40s)
+  (tab, layout_in(tab, 3))
+}

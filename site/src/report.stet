@@ -1,6 +1,8 @@
 // The sentences that the page says about what happens.
 import ./change { Change }
-import ./plan { Depth, column_count, line_count }
+import ./column { Line }
+import ./plan { Depth, Plan, column_count, line_count }
+import ./target { Target }
 
 pub const refusal = "No way was found around the jammed switches, so nothing has changed."
 
@@ -16,4 +18,25 @@ pub fn cost(change: Change) -> Text {
   flips = change.flip_count.with_noun("switch flips", "switches flip")
   if change.disturbed.is_empty() { return "{flips}." }
   "{flips}, and {change.disturbed.size.with_noun("other stream makes", "other streams make")} way."
+}
+
+// People count lines from 1.
+pub fn number(line: Line) -> Int { Int(line) + 1 }
+
+pub fn stream(input: Line, output: Line) -> Text {
+  "Input {number(input)} → output {number(output)}"
+}
+
+pub fn describe(target: Target, plan: Plan) -> Text {
+  match target {
+    :input(input) | :stream(input) =>
+      stream(input, plan.pairing.output_of[input] else return "Input {number(input)} is idle")
+    :output(output) =>
+      stream(plan.pairing.input_of[output] else return "Output {number(output)} is free", output)
+    :switch(column, line) => if plan.columns[column].is_crossed(line) {
+      "Crossed"
+    } else {
+      "Straight"
+    }
+  }
 }

@@ -8,6 +8,7 @@ import ./exchange { Exchange, Version }
 import ./film
 import ./jacks
 import ./layout { Layout }
+import ./marks { Mark }
 import ./stage { Stage }
 import ./switches
 import ./threads
@@ -43,6 +44,7 @@ pub fn Scene.draw(
   exchange: Exchange,
   layout: Layout,
   camera: Camera2d,
+  marks_on_top: [Mark],
 ) {
   var frame = Frame.new(canvas)
   stage = Stage { layout, phase: F32(exchange.phase), pixel: camera.size.y / F32(frame.height) }
@@ -52,6 +54,7 @@ pub fn Scene.draw(
     switches.draw(edit pass, @switches, stage)
     beads.draw(edit pass, @beads, stage)
     jacks.draw(edit pass, @jacks, stage)
+    marks.draw(edit pass, marks_on_top, stage)
   })
 
   film.develop(frame, light)

@@ -10,8 +10,9 @@ pub var exchange = Exchange.new(8)
 pub var notice = "Drag an input on the left to an output on the right."
 var rng = random.new(Random.below(1_000_000_000))
 
+pub live plan = @exchange.board.plan
 pub live depth = @exchange.depth()
-pub live stream_count = @exchange.board.plan.pairing.stream_count()
+pub live stream_count = @plan.pairing.stream_count()
 
 pub fn advance(seconds: F64) { @exchange.advance(seconds) }
 
@@ -25,7 +26,7 @@ pub fn weave(pattern: Pattern) {
 }
 
 pub fn set_traffic(streams: Size) {
-  wanted = patterns.with_streams(@exchange.board.plan.pairing, @depth, streams, edit @rng)
+  wanted = patterns.with_streams(@plan.pairing, @depth, streams, edit @rng)
   request(wanted, report.traffic(streams, line_count(@depth)))
 }
 

@@ -1,10 +1,10 @@
 // What every shader needs to know about this frame.
-import shading { Vec2, clamp, saturate }
+import shading { Vec2, clamp, mix, saturate, smoothstep, vec2 }
 import ./board { slots_per_gap }
 import ./layout { Layout }
 
 // `pixel` is the size of one of the screen's pixels, in the layout's units.
-pub data Stage { layout: Layout, phase: F32, pixel: F32 }
+pub data Stage { layout: Layout, phase: F32, pixel: F32, zoom: F32 = 1 }
 
 // How much of a pixel a shape covers, if the pixel's center is this far outside it.
 pub fn Stage.coverage(self, outside: F32) -> F32 { saturate(0.5 - outside / @pixel) }
@@ -28,4 +28,9 @@ pub fn Stage.bead_radius(self) -> F32 {
 pub fn distance_to_segment(at: Vec2, from: Vec2, to: Vec2) -> F32 {
   along = saturate((at - from).dot(to - from) / max((to - from).length_squared(), 1e-9))
   (at - from.mix(to, along)).length()
+}
+
+// A place on the track inside a switch, which leaves and arrives level.
+pub fn on_track(entry: Vec2, exit: Vec2, along: F32) -> Vec2 {
+  vec2(mix(entry.x, exit.x, along), mix(entry.y, exit.y, smoothstep(0, 1, along)))
 }
