@@ -40,8 +40,7 @@ task play {
 
     graphics.resize_to_display(canvas)
     pointer.resize(vec2(F32(canvas.client_width), F32(canvas.client_height)))
-    marks = pointer.hand.marks(session.plan, pointer.layout)
-    scene.draw(canvas, session.exchange, pointer.layout, pointer.camera, marks)
+    scene.draw(canvas, session.exchange, pointer.layout, pointer.camera, pointer.overlay)
   }
 }
 
@@ -53,7 +52,10 @@ view Page() {
         role="img"
         aria-label="Streams of colored beads cross a lattice of switches, from inputs on the left to outputs on the right."
         on.mount={@screen = element}
+        on.pointerdown={pointer.press(event)}
         on.pointermove={pointer.move(event)}
+        on.pointerup={pointer.lift(event)}
+        on.pointercancel={pointer.cancel(event)}
         on.pointerleave={pointer.leave()}
       ></canvas>
       <labels.PointerLabel/>

@@ -1,13 +1,16 @@
 // What the pointer is doing, and how that's shown on the board.
-import shading { Rgb, Vec2, white }
+import shading { Rgb, vec2, white }
 import ./column { Line }
+import ./drag { Drag }
 import ./layout { Layout }
 import ./marks { Mark }
-import ./plan { Plan }
+import ./plan { Plan, line_count }
 import ./target { Target }
 import ./tartan
 
-pub type Hand = away | over(Target)
+const cable_pieces = 24
+
+pub type Hand = away | over(Target) | dragging(Drag)
 
 pub fn Hand.marks(self, plan: Plan, layout: Layout) -> List<Mark> {
   match self {
@@ -17,7 +20,39 @@ pub fn Hand.marks(self, plan: Plan, layout: Layout) -> List<Mark> {
       marks.around_jack(layout, layout.last_post(), line, white),
     ]
     :over(target) => highlight(target.input_in(plan) else return [], plan, layout)
+    :dragging(drag) => preview(drag, plan, layout)
   }
+}
+
+// The routes that a drop would make, or else a loose cable if it would make none.
+fn preview(drag: Drag, plan: Plan, layout: Layout) -> List<Mark> {
+  trial = drag.aim?.trial else return loose_cable(drag, plan, layout)
+  var shown = List<Mark>()
+  for input in trial.change.disturbed {
+    shown += marks.along_route(layout, trial.plan.route_of(input), 1.5, tartan.color_of(input, plan.depth) * 0.9)
+  }
+
+  for input in trial.change.redirected { shown += highlight(input, trial.plan, layout) }
+  shown
+}
+
+// It sags from the input to the pointer, and the outputs that are free are lit to receive it.
+fn loose_cable(drag: Drag, plan: Plan, layout: Layout) -> List<Mark> {
+  (start, color) = (layout.point(0, drag.input), lit_color(drag.input, plan))
+  sag = vec2(0, (drag.at - start).length() * 0.12)
+  points = List.filled_by(cable_pieces + 1, piece => {
+    along = F32(piece) / cable_pieces
+    start.mix(drag.at, along) + sag * (4 * along * (1 - along))
+  })
+
+  var shown = List.filled_by(cable_pieces, piece => Mark { from: points[piece], to: points[piece + 1], width: 3.5, color })
+  shown += [marks.around_jack(layout, 0, drag.input, color), marks.ring(drag.at, 7, color)]
+  for output in plan.pairing.free_outputs(line_count(plan.depth)) {
+    beside = layout.point(layout.last_post(), output) + vec2(layout.jack_reach().x + 6, 0)
+    shown.push(Mark { from: beside, to: beside + vec2(9, 0), width: 2, color: white })
+  }
+
+  shown
 }
 
 // An input's jack, and its route and its output if it has them.

@@ -59,3 +59,12 @@ pub fn open_straight_board() -> (BrowserTab, Layout) {
   wait(40s)
   (tab, layout_in(tab, 3))
 }
+
+pub fn drag(tab: BrowserTab, from: Vec2, to: Vec2) {
+  point_at(tab, from)
+  tab.pointer_down()
+  point_at(tab, to)
+  tab.pointer_up()
+}
+
+pub fn tap(tab: BrowserTab, at: Vec2) { drag(tab, at, at) }

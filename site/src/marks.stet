@@ -4,13 +4,15 @@ import graphics { RenderPass }
 import shading { Quad, Rgb, Rgba, Vec2, vec2 }
 import ./column { Line }
 import ./layout { Layout }
-import ./stage { Stage, distance_to_segment, on_track }
+import ./stage { Stage, distance_to_segment, night, on_track }
 
 const pieces_in_a_switch = 6
 
 // A stroke with round ends. If it's `hollow`, it's the outline that's that far from the stroke's
 // middle. Its `width` is on the screen, and stays the same at any zoom.
 pub data Mark { from: Vec2, to: Vec2, width: F32, color: Rgb, hollow: F32 = 0 }
+
+pub data Overlay { marks: List<Mark>, dims_board: Bool }
 
 pub fn ring(center: Vec2, radius: F32, color: Rgb) -> Mark {
   Mark { from: center, to: center, width: 1.6, color, hollow: radius }
@@ -47,12 +49,13 @@ pub fn along_route(layout: Layout, route: [Line], width: F32, color: Rgb) -> Lis
   marks
 }
 
-pub fn draw(edit pass: RenderPass, marks: [Mark], stage: Stage) {
-  if marks.is_empty() { return }
+pub fn draw(edit pass: RenderPass, overlay: Overlay, stage: Stage) {
+  if overlay.dims_board { pass.fill_with_alpha(:alpha, _ => night.with_alpha(0.8)) }
+  if overlay.marks.is_empty() { return }
 
   // Blending by the brighter color keeps the joints of a line from showing.
   pass.draw_quads(
-    gpu.Buffer.of(marks),
+    gpu.Buffer.of(overlay.marks),
     :max,
     mark => Quad.stroke(mark.from, mark.to, mark.hollow + mark.width / stage.zoom + stage.pixel),
     (pixel, mark) => mark.color_at(pixel.position_2d(), stage),

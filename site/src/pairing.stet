@@ -38,6 +38,11 @@ pub fn Pairing.connect(edit self, input: Line, output: Line) {
   @input_of[output] = input
 }
 
+pub fn Pairing.with_connection(take self, input: Line, output: Line) -> Pairing {
+  @connect(input, output)
+  self
+}
+
 pub fn Pairing.hang_up(edit self, input: Line) {
   claim @output_of[input] is none
   claim every other: Line {

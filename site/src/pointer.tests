@@ -1,6 +1,8 @@
 import test_tabs
+import test_tabs { css, wait }
 import ./looking {
-  along_wire, brightness, color_at, draw_a_frame, label, open_straight_board, point_at,
+  brightness, color_at, drag, draw_a_frame, is_dark, is_red, label, notice, open_straight_board,
+  point_at, tap,
 }
 
 with test_tabs
@@ -21,4 +23,51 @@ test "pointing at a stream names it, and lights it as far as its output" {
   expect label(tab) == "Input 4 is idle"
   point_at(tab, board.point(6, 7))
   expect label(tab) == "Output 8 is free"
+}
+
+test "a dragged stream leaves its old output only once the earlier beads have arrived" {
+  set_time_limit(3m)
+  (tab, board) = open_straight_board()
+  (old_output, new_output) = (board.point(6, 0), board.point(6, 7))
+  drag(tab, board.point(0, 0), new_output)
+  expect notice(tab).starts_with("Input 1 → output 8. ")
+
+  wait(5s)
+  draw_a_frame(tab)
+  expect is_red(color_at(tab, old_output)) and is_dark(color_at(tab, new_output))
+
+  wait(2s)
+  draw_a_frame(tab)
+  expect is_dark(color_at(tab, old_output)) and is_red(color_at(tab, new_output))
+  expect tab.texts(css("dd")) is ["6", _, "0"]
+}
+
+test "a drag says what it would do, and does nothing if it's dropped short" {
+  set_time_limit(3m)
+  (tab, board) = open_straight_board()
+  before = notice(tab)
+  point_at(tab, board.point(0, 0))
+  tab.pointer_down()
+  point_at(tab, board.point(6, 5))
+  expect label(tab).starts_with("Input 1 → output 6, trading with input 6")
+
+  loose_end = board.point(0, 0) + vec2(300, 130)
+  point_at(tab, loose_end)
+  draw_a_frame(tab)
+  expect label(tab) == "Drag input 1 to an output"
+  expect brightness(color_at(tab, loose_end)) > 450
+
+  tab.pointer_up()
+  expect notice(tab) == before and label(tab) == ""
+}
+
+test "a tap hangs up a busy input, and connects an idle one" {
+  set_time_limit(3m)
+  (tab, board) = open_straight_board()
+  tap(tab, board.point(0, 1))
+  expect notice(tab) == "Input 2 hangs up. No switch has to move."
+  expect tab.texts(css("dd")) is ["5", ..]
+
+  tap(tab, board.point(0, 3))
+  expect notice(tab).starts_with("Input 4 → output ") and tab.texts(css("dd")) is ["6", ..]
 }

@@ -1,6 +1,7 @@
 // The sentences that the page says about what happens.
 import ./change { Change }
 import ./column { Line }
+import ./drag { Drag }
 import ./plan { Depth, Plan, column_count, line_count }
 import ./target { Target }
 
@@ -25,6 +26,22 @@ pub fn number(line: Line) -> Int { Int(line) + 1 }
 
 pub fn stream(input: Line, output: Line) -> Text {
   "Input {number(input)} → output {number(output)}"
+}
+
+// `plan` is from before the connection is made.
+pub fn connection(input: Line, output: Line, plan: Plan) -> Text {
+  match plan.pairing.input_of[output] {
+    some(other) if other != input => "{stream(input, output)}, trading with input {number(other)}"
+    else => stream(input, output)
+  }
+}
+
+pub fn hanging_up(input: Line) -> Text { "Input {number(input)} hangs up" }
+
+pub fn dragging(drag: Drag, plan: Plan) -> Text {
+  aim = drag.aim else return "Drag input {number(drag.input)} to an output"
+  outlook = aim.trial.map(trial => cost(trial.change)) else "The jammed switches are in the way."
+  "{connection(drag.input, aim.output, plan)}\n{outlook}"
 }
 
 pub fn describe(target: Target, plan: Plan) -> Text {

@@ -2,18 +2,16 @@
 import browser
 import gpu
 import graphics { Frame }
-import shading { Camera2d, rgb }
+import shading { Camera2d }
 import ./beads
 import ./exchange { Exchange, Version }
 import ./film
 import ./jacks
 import ./layout { Layout }
-import ./marks { Mark }
-import ./stage { Stage }
+import ./marks { Overlay }
+import ./stage { Stage, night }
 import ./switches
 import ./threads
-
-const night = rgb(0.003, 0.004, 0.009)
 
 // The parts of the picture that only change at a tick or a request, which are kept on the GPU in
 // between.
@@ -44,7 +42,7 @@ pub fn Scene.draw(
   exchange: Exchange,
   layout: Layout,
   camera: Camera2d,
-  marks_on_top: [Mark],
+  overlay: Overlay,
 ) {
   var frame = Frame.new(canvas)
   stage = Stage { layout, phase: F32(exchange.phase), pixel: camera.size.y / F32(frame.height) }
@@ -54,7 +52,7 @@ pub fn Scene.draw(
     switches.draw(edit pass, @switches, stage)
     beads.draw(edit pass, @beads, stage)
     jacks.draw(edit pass, @jacks, stage)
-    marks.draw(edit pass, marks_on_top, stage)
+    marks.draw(edit pass, overlay, stage)
   })
 
   film.develop(frame, light)

@@ -1,5 +1,6 @@
 // The page's state, and the things that a person can ask for.
 import random
+import ./column { Line }
 import ./exchange { Exchange }
 import ./pairing { Pairing }
 import ./patterns { Pattern }
@@ -28,6 +29,22 @@ pub fn weave(pattern: Pattern) {
 pub fn set_traffic(streams: Size) {
   wanted = patterns.with_streams(@plan.pairing, @depth, streams, edit @rng)
   request(wanted, report.traffic(streams, line_count(@depth)))
+}
+
+pub fn connect(input: Line, output: Line) {
+  request(@plan.pairing.with_connection(input, output), "{report.connection(input, output, @plan)}.")
+}
+
+// Hangs up a busy input, and gives an idle one any free output.
+pub fn toggle(input: Line) {
+  if @plan.pairing.output_of[input] is none {
+    connect(input, @rng.choice(@plan.pairing.free_outputs(line_count(@depth))) else return)
+    return
+  }
+
+  var wanted = copy @plan.pairing
+  wanted.hang_up(input)
+  request(wanted, "{report.hanging_up(input)}.")
 }
 
 fn request(wanted: Pairing, headline: Str) {

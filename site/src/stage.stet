@@ -1,7 +1,10 @@
 // What every shader needs to know about this frame.
-import shading { Vec2, clamp, mix, saturate, smoothstep, vec2 }
+import shading { Vec2, clamp, mix, rgb, saturate, smoothstep, vec2 }
 import ./board { slots_per_gap }
 import ./layout { Layout }
+
+// The background. style.css has the same color, as it comes out on the screen.
+pub const night = rgb(0.003, 0.004, 0.009)
 
 // `pixel` is the size of one of the screen's pixels, in the layout's units.
 pub data Stage { layout: Layout, phase: F32, pixel: F32, zoom: F32 = 1 }
