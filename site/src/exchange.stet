@@ -7,6 +7,7 @@ import ./glow { Dye, Glow }
 import ./pairing { Pairing }
 import ./patterns { Pattern }
 import ./plan { Depth, fits, line_count }
+import ./search { Search }
 import ./tartan
 
 const opening_seed = 3
@@ -20,6 +21,7 @@ pub type Exchange {
   pub readonly phase: F64 = 0.0,
   pub readonly delivered: Int = 0,
   pub readonly astray: Int = 0,
+  pub readonly searches: List<Search> = [],
   glow: Glow,
   edits: Int = 0,
   thrown_at: List<[Int; max_lines]>,
@@ -43,6 +45,7 @@ pub fn Exchange.request(edit self, wanted: Pairing) -> Change {
   @edits += 1
   change = request_on(edit @board, wanted)
   @glow.stir(change)
+  @searches.push(Search.new(change.chains, @depth()))
   change
 }
 
@@ -67,7 +70,11 @@ pub fn Exchange.depth(self) -> Depth { @board.plan.depth }
 pub fn Exchange.ticks_per_second(self) -> F64 { 2.0 + F64(@depth()) * 0.6 }
 
 pub fn Exchange.advance(edit self, seconds: F64) {
-  @phase += seconds * @ticks_per_second()
+  ticks = seconds * @ticks_per_second()
+  for edit search in @searches { search.advance(F32(ticks)) }
+  @searches.retain(search => not search.is_over())
+
+  @phase += ticks
   while @phase >= 1.0 {
     @phase -= 1.0
     @tick()

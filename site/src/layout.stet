@@ -27,8 +27,10 @@ pub fn Layout.row_height(self) -> F32 { @size.y / F32(@line_count()) }
 // Half the width and half the height of a switch.
 pub fn Layout.switch_reach(self) -> Vec2 {
   narrowest_gap = @size.x / (2 * @share_before(@depth))
-  vec2(min(2 + @row_height() * 0.8, narrowest_gap * 0.42), @row_height() * 0.86)
+  vec2(min(2 + @row_height() * 0.68, narrowest_gap * 0.4), @row_height() * 0.82)
 }
+
+pub fn Layout.switch_corner(self) -> F32 { min(@switch_reach().x, @switch_reach().y) * 0.35 }
 
 // Half the width and half the height of an input or an output.
 pub fn Layout.jack_reach(self) -> Vec2 {

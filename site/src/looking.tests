@@ -68,3 +68,8 @@ pub fn drag(tab: BrowserTab, from: Vec2, to: Vec2) {
 }
 
 pub fn tap(tab: BrowserTab, at: Vec2) { drag(tab, at, at) }
+
+// The brightness at evenly spaced places from one point to another.
+pub fn brightness_along(tab: BrowserTab, from: Vec2, to: Vec2, places: Size) -> List<Int> {
+  List.filled_by(places, at => brightness(color_at(tab, from.mix(to, F32(at) / F32(places - 1)))))
+}

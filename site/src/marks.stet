@@ -1,21 +1,25 @@
 // Lines of light that are drawn over the board, to point things out.
 import gpu
 import graphics { RenderPass }
-import shading { Quad, Rgb, Rgba, Vec2, vec2 }
+import shading { Quad, Rgb, Rgba, Vec2, fract, transparent }
 import ./column { Line }
 import ./layout { Layout }
-import ./stage { Stage, distance_to_segment, night, on_track }
+import ./stage { Stage, distance_to_box, distance_to_segment, on_track }
 
 const pieces_in_a_switch = 6
+const dash_length: F32 = 6
 
-// A stroke with round ends. If it's `hollow`, it's the outline that's that far from the stroke's
-// middle. Its `width` is on the screen, and stays the same at any zoom.
-pub data Mark { from: Vec2, to: Vec2, width: F32, color: Rgb, hollow: F32 = 0 }
+// A line or dashes run between two points. An outline goes round the box that has them as its
+// corners, and keeps `margin` away from it.
+pub type Shape = line | dashes | outline
+
+// Its `width` is measured on the screen, and stays the same at any zoom.
+pub data Mark { from: Vec2, to: Vec2, width: F32, color: Rgb, shape: Shape = :line, margin: F32 = 0 }
 
 pub data Overlay { marks: List<Mark>, dims_board: Bool }
 
 pub fn ring(center: Vec2, radius: F32, color: Rgb) -> Mark {
-  Mark { from: center, to: center, width: 1.6, color, hollow: radius }
+  Mark { from: center, to: center, width: 1.6, color, shape: :outline, margin: radius }
 }
 
 pub fn around_jack(layout: Layout, post: u32, line: Line, color: Rgb) -> Mark {
@@ -24,8 +28,9 @@ pub fn around_jack(layout: Layout, post: u32, line: Line, color: Rgb) -> Mark {
 
 pub fn around_switch(layout: Layout, post: u32, line: Line, color: Rgb) -> Mark {
   (center, reach) = (layout.switch_center(post, line), layout.switch_reach())
-  end = vec2(0, max(reach.y - reach.x * 0.6, 0))
-  Mark { ..ring(center, reach.x * 1.1 + 2.5, color), from: center - end, to: center + end }
+  corner = layout.switch_corner()
+  gap = min(layout.row_height() * 0.5, 3)
+  Mark { ..ring(center, corner + gap, color), from: center - reach + corner, to: center + reach - corner }
 }
 
 // Follows a route, which has a line for each gap.
@@ -49,20 +54,32 @@ pub fn along_route(layout: Layout, route: [Line], width: F32, color: Rgb) -> Lis
   marks
 }
 
-pub fn draw(edit pass: RenderPass, overlay: Overlay, stage: Stage) {
-  if overlay.dims_board { pass.fill_with_alpha(:alpha, _ => night.with_alpha(0.8)) }
-  if overlay.marks.is_empty() { return }
+pub fn draw(edit pass: RenderPass, marks: [Mark], stage: Stage) {
+  if marks.is_empty() { return }
 
   // Blending by the brighter color keeps the joints of a line from showing.
   pass.draw_quads(
-    gpu.Buffer.of(overlay.marks),
+    gpu.Buffer.of(marks),
     :max,
-    mark => Quad.stroke(mark.from, mark.to, mark.hollow + mark.width / stage.zoom + stage.pixel),
+    mark => mark.quad(stage),
     (pixel, mark) => mark.color_at(pixel.position_2d(), stage),
   )
 }
 
+fn Mark.quad(self, stage: Stage) -> Quad {
+  padding = @margin + @width / stage.zoom + stage.pixel
+  if @shape is not :outline { return Quad.stroke(@from, @to, padding) }
+  Quad.rectangle(@from.mix(@to, 0.5), @to - @from + padding * 2, 0)
+}
+
 fn Mark.color_at(self, at: Vec2, stage: Stage) -> Rgba {
-  off_line = (distance_to_segment(at, @from, @to) - @hollow).abs()
-  (@color * stage.coverage(off_line - @width / 2 / stage.zoom)).opaque()
+  distance = if @shape is :outline {
+    (distance_to_box(at, @from, @to) - @margin).abs()
+  } else {
+    distance_to_segment(at, @from, @to)
+  }
+
+  dashes_along = (at - @from).length() * stage.zoom / dash_length
+  if @shape is :dashes and fract(dashes_along / 2) > 0.5 { return transparent }
+  (@color * stage.coverage(distance - @width / 2 / stage.zoom)).opaque()
 }

@@ -52,7 +52,9 @@ pub fn Scene.draw(
     switches.draw(edit pass, @switches, stage)
     beads.draw(edit pass, @beads, stage)
     jacks.draw(edit pass, @jacks, stage)
-    marks.draw(edit pass, overlay, stage)
+    marks.draw(edit pass, exchange.searches.flat_map(search => search.marks(layout)), stage)
+    if overlay.dims_board { pass.fill_with_alpha(:alpha, _ => night.with_alpha(0.8)) }
+    marks.draw(edit pass, overlay.marks, stage)
   })
 
   film.develop(frame, light)

@@ -33,6 +33,11 @@ pub fn distance_to_segment(at: Vec2, from: Vec2, to: Vec2) -> F32 {
   (at - from.mix(to, along)).length()
 }
 
+// How far a point is from the box that has these corners, which is 0.0 if it's inside.
+pub fn distance_to_box(at: Vec2, top_left: Vec2, bottom_right: Vec2) -> F32 {
+  (at - at.max(top_left).min(bottom_right)).length()
+}
+
 // A place on the track inside a switch, which leaves and arrives level.
 pub fn on_track(entry: Vec2, exit: Vec2, along: F32) -> Vec2 {
   vec2(mix(entry.x, exit.x, along), mix(entry.y, exit.y, smoothstep(0, 1, along)))

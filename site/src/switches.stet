@@ -2,27 +2,29 @@
 // even when it's too small to show the tracks inside.
 import gpu
 import graphics { RenderPass }
-import shading { Quad, Rgb, Rgba, Vec2, exp, mix, rgb, saturate, smoothstep, vec2 }
+import shading { Quad, Rgb, Rgba, Vec2, black, exp, mix, rgb, saturate, smoothstep, vec2 }
 import ./board { slots_per_gap }
 import ./column { Line }
 import ./exchange { Exchange }
 import ./plan { line_count }
-import ./stage { Stage }
+import ./stage { Stage, distance_to_box }
 import ./threads { Wire }
 
 const slate = rgb(0.009, 0.015, 0.034)
 const brass = rgb(0.075, 0.04, 0.008)
+const amber = rgb(1.3, 0.75, 0.15)
 const spark = rgb(3.0, 2.4, 1.5)
 
 // A throw takes this part of a tick, and then its flash fades over a few more.
 const throw_ticks: F32 = 0.25
 const flash_ticks: F32 = 2.0
 
-// `line` is the upper of its two, and the colors are those of the streams that come in.
+// `line` is the upper of its two, and the colors are those of the streams that come in. It's due if a change that will throw it is on its way.
 pub data Switch {
   post: u32,
   line: u32,
   is_crossed: Bool,
+  is_due: Bool,
   ticks_since_throw: F32,
   upper_color: Rgb,
   lower_color: Rgb,
@@ -39,6 +41,7 @@ pub fn all(exchange: Exchange, wires: [Wire]) -> List<Switch> {
         post: u32(at + 1),
         line,
         is_crossed: column.is_crossed(line),
+        is_due: column.is_crossed(line) != exchange.board.plan.columns[at].is_crossed(line),
         ticks_since_throw: F32(exchange.ticks_since_throw(at, line)),
         upper_color: wires[at * lines + line].dyes[slots_per_gap].color,
         lower_color: wires[at * lines + column.twin(line)].dyes[slots_per_gap].color,
@@ -71,11 +74,12 @@ fn Switch.color_at(self, at: Vec2, stage: Stage) -> Rgba {
   thrown = smoothstep(0, throw_ticks, age)
   crossing = if @is_crossed { thrown } else { 1 - thrown }
 
-  corner = min(reach.x, reach.y) * 0.35
-  outside = (at.abs() - reach + corner).max(Vec2.zero()).length() - corner
+  corner = stage.layout.switch_corner()
+  outside = distance_to_box(at, reach * -1 + corner, reach - corner) - corner
   rim = stage.coverage(-outside - min(corner * 0.3, 1.2))
   flash = spark * exp(-age / flash_ticks) * mix(saturate(4 / reach.y).powi(2), 1, rim)
-  body = slate.mix(brass, crossing) * (1 + rim * 2.2 - at.y / reach.y * 0.3) + flash
+  lamp = if @is_due { amber * rim } else { black }
+  body = slate.mix(brass, crossing) * (1 + rim * 2.2 - at.y / reach.y * 0.3) + flash + lamp
 
   upper = track_coverage(at, crossing, stage)
   lower = track_coverage(vec2(at.x, -at.y), crossing, stage)

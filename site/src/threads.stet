@@ -10,7 +10,9 @@ import ./plan { line_count }
 import ./stage { Stage, distance_to_segment }
 
 const bare_wire = Dye { color: rgb(0.045, 0.055, 0.09) }
-const glow_swell: F32 = 0.45
+
+// A glowing thread's radius is greater by up to this much.
+const glow_swell: F32 = 0.8
 
 // A wire shows the ranks in its own gap, and the tail of the one that's in the next switch.
 const ranks_per_wire = slots_per_gap + 1
@@ -52,7 +54,7 @@ pub fn draw(edit pass: RenderPass, wires: gpu.Buffer<Wire>, stage: Stage) {
 
 fn Wire.quad(self, stage: Stage) -> Quad {
   (from, to) = stage.layout.wire(@post, @line)
-  Quad.stroke(from, to, stage.thread_radius() * (1 + glow_swell) + stage.pixel)
+  Quad.stroke(from, to, stage.thread_radius() + glow_swell / stage.zoom + stage.pixel)
 }
 
 fn Wire.color_at(self, at: Vec2, stage: Stage) -> Rgba {
@@ -60,6 +62,6 @@ fn Wire.color_at(self, at: Vec2, stage: Stage) -> Rgba {
   along = (at.x - from.x) / (to.x - from.x)
   slot = mix(stage.switch_span() / 2, slots_per_gap - stage.switch_span() / 2, along)
   dye = @dyes[(slot - stage.phase + 1).to_int_clamped(0, slots_per_gap)]
-  radius = stage.thread_radius() * (1 + dye.glow * glow_swell)
+  radius = stage.thread_radius() + dye.glow * glow_swell / stage.zoom
   (dye.color * 0.34).with_alpha(stage.coverage(distance_to_segment(at, from, to) - radius))
 }

@@ -1,0 +1,112 @@
+import shading { Vec2, vec2 }
+import test_tabs { BrowserTab, wait }
+import ./column { Line }
+import ./looking {
+  along_wire, brightness, brightness_along, color_at, drag, draw_a_frame, is_red, layout_in, notice,
+  open_board,
+}
+import ./plan { Plan }
+
+with test_tabs
+
+// A new board of eight lines has the streams 0 → 6, 1 → 7, 2 → 0, 4 → 2, 5 → 3 and 6 → 4. This is
+// its plan after some more connections.
+fn plan_after(connections: [(Line, Line)]) -> Plan {
+  var plan = copy Exchange.new(3).board.plan
+  for (input, output) in connections {
+    _ = plan.rearrange(plan.pairing.with_connection(input, output))
+  }
+
+  plan
+}
+
+fn expect_switches(tab: BrowserTab, layout: Layout, plan: Plan) {
+  for at, column in plan.columns {
+    for line in 0..8 {
+      // This is above the tracks, where only the body shows.
+      body = layout.switch_center(u32(at + 1), u32(line)) - vec2(0, layout.switch_reach().y * 0.85)
+      color = color_at(tab, body)
+      expect (color.r > color.b) == column.is_crossed(Line(line)) and brightness(color) > 90
+    }
+  }
+}
+
+fn expect_red_route(tab: BrowserTab, layout: Layout, route: [Line]) {
+  for post in 1..5 {
+    expect is_red(color_at(tab, along_wire(layout, u32(post), route[post], 0.08)))
+  }
+}
+
+test "every switch is brass or slate as it's set, and a stream's thread follows them" {
+  set_time_limit(3m)
+  tab = open_board(8)
+  layout = layout_in(tab, 3)
+  draw_a_frame(tab)
+  expect_switches(tab, layout, plan_after([]))
+  expect_red_route(tab, layout, plan_after([]).route_of(0))
+
+  drag(tab, layout.point(0, 0), layout.point(6, 3))
+  wait(40s)
+  draw_a_frame(tab)
+  expect_switches(tab, layout, plan_after([(0, 3)]))
+  expect_red_route(tab, layout, plan_after([(0, 3)]).route_of(0))
+}
+
+test "the beads stand out from their wire, and move along it" {
+  set_time_limit(3m)
+  tab = open_board(8)
+  layout = layout_in(tab, 3)
+
+  // This runs just beside the thread, where only a bead reaches.
+  (from, to) = (layout.point(0, 2) + vec2(20, 4.5), layout.wire(0, 2).1 + vec2(-2, 4.5))
+  draw_a_frame(tab)
+  before = brightness_along(tab, from, to, 16).map(level => level > 300)
+  draw_a_frame(tab)
+  after = brightness_along(tab, from, to, 16).map(level => level > 300)
+  expect before.has(true) and before.has(false) and after.has(true) and before != after
+}
+
+// Sending 0 to 3 flips the first column's top switch, then the last column's bottom one, and then
+// one in the middle. Stream 1 makes way, and stream 2 is left alone.
+test "a request rings the switches of its chain, and marks those that are due to move" {
+  set_time_limit(3m)
+  tab = open_board(8)
+  layout = layout_in(tab, 3)
+  side = vec2(layout.switch_reach().x, 0)
+  (flipped, untouched) = (layout.switch_center(5, 7) + side, layout.switch_center(5, 3) + side)
+  (to_ring, to_rim) = (vec2(3, 0), vec2(-0.7, 0))
+  drag(tab, layout.point(0, 0), layout.point(6, 3))
+  expect notice(tab)
+    == "Input 1 → output 4, trading with input 6. 3 switches flip, and 1 other stream makes way."
+
+  wait(600ms)
+  draw_a_frame(tab)
+  expect brightness(color_at(tab, flipped + to_ring)) > 450
+  expect brightness(color_at(tab, untouched + to_ring)) < 200
+
+  wait(4s)
+  draw_a_frame(tab)
+  expect brightness(color_at(tab, flipped + to_ring)) < 250
+  expect brightness(color_at(tab, flipped + to_rim))
+    > brightness(color_at(tab, untouched + to_rim)) + 100
+}
+
+// A bead may be over any one place, so this takes the dimmest of several.
+fn lead_in_brightness(tab: BrowserTab, layout: Layout, input: u32) -> Int {
+  (from, to) = (along_wire(layout, 0, input, 0.4), along_wire(layout, 0, input, 0.95))
+  brightness_along(tab, from, to, 8).min() else panic("there are eight")
+}
+
+test "a disturbed stream glows, and one that's left alone doesn't" {
+  set_time_limit(3m)
+  tab = open_board(8)
+  layout = layout_in(tab, 3)
+  draw_a_frame(tab)
+  (disturbed, left_alone) = (lead_in_brightness(tab, layout, 1), lead_in_brightness(tab, layout, 2))
+
+  drag(tab, layout.point(0, 0), layout.point(6, 3))
+  wait(1500ms)
+  draw_a_frame(tab)
+  expect lead_in_brightness(tab, layout, 1) > disturbed + 100
+  expect lead_in_brightness(tab, layout, 2) < left_alone
+}

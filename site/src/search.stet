@@ -1,0 +1,82 @@
+// A replay of the router's work. A spark jumps from each switch that it flipped to the next, back
+// and forth between a layer's two columns, and from the outer layers inward.
+import shading { rgb, saturate }
+import ./column { Line }
+import ./layer { Chain }
+import ./layout { Layout }
+import ./marks { Mark }
+import ./plan { Depth, column_count }
+
+const gold = rgb(2.6, 1.7, 0.55)
+
+// More flips than this would only be a scribble.
+const most_flips = 120
+
+// All of these are in ticks.
+const slowest_jump: F32 = 2
+const longest_replay: F32 = 18
+const fade: F32 = 12
+
+// `follows` is true if this flip was made necessary by the one before.
+data Flip { post: u32, line: Line, follows: Bool }
+
+pub type Search { flips: List<Flip>, age: F32 = 0 }
+
+pub fn Search.new(chains: [Chain], depth: Depth) -> Search {
+  var flips = List<Flip>()
+  for chain in chains {
+    for at, end in chain.flipped {
+      post = if end.is_right { column_count(depth) - chain.level } else { chain.level + 1 }
+      flips.push(Flip { post: u32(post), line: end.line, follows: at > 0 })
+    }
+  }
+
+  Search { flips: if flips.size <= most_flips { flips } else { [] } }
+}
+
+pub fn Search.advance(edit self, ticks: F32) { @age += ticks }
+
+pub fn Search.is_over(self) -> Bool { @age > F32(@flips.size) * @jump_ticks() + fade }
+
+fn Search.jump_ticks(self) -> F32 { min(slowest_jump, longest_replay / F32(max(@flips.size, 1))) }
+
+// As far as the replay has got.
+pub fn Search.marks(self, layout: Layout) -> List<Mark> {
+  var shown = List<Mark>()
+  for at in 0..@flips.size {
+    since_landing = @age - F32(at) * @jump_ticks()
+    progress = saturate(1 + since_landing / @jump_ticks())
+    if progress > 0 {
+      shown += @marks_for(at, progress, saturate(1 - since_landing / fade), layout)
+    }
+  }
+
+  shown
+}
+
+// The whole of it at once.
+pub fn Search.outline(self, layout: Layout) -> List<Mark> {
+  var shown = List<Mark>()
+  for at in 0..@flips.size { shown += @marks_for(at, 1, 0.7, layout) }
+  shown
+}
+
+// The jump to one flip, and then a ring where it lands. `progress` runs from 0.0 to 1.0.
+fn Search.marks_for(self, at: Size, progress: F32, strength: F32, layout: Layout) -> List<Mark> {
+  (flip, color) = (@flips[at], gold * (strength * strength))
+  var shown = List<Mark>()
+  if progress == 1 {
+    shown.push(marks.around_switch(layout, flip.post, flip.line, color))
+  }
+
+  if not flip.follows { return shown }
+
+  from = layout.switch_center(@flips[at - 1].post, @flips[at - 1].line)
+  spark = from.mix(layout.switch_center(flip.post, flip.line), progress)
+  shown.push(Mark { from, to: spark, width: 1.6, color: color, shape: :dashes })
+  if progress < 1 {
+    shown.push(Mark { from: spark, to: spark, width: 8, color: color * 3 })
+  }
+
+  shown
+}
