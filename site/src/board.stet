@@ -80,6 +80,15 @@ pub fn Board.request(edit self, wanted: Pairing) -> List<Chain> {
   chains
 }
 
+// A jam travels as any other change does, so a switch first makes the moves that are already due.
+pub fn Board.set_jammed(edit self, column: Size, line: Line, is_jammed: Bool) {
+  require column < @columns.size
+  claim identical(@columns, old @columns) and identical(@slots, old @slots)
+
+  @plan.set_jammed(column, line, is_jammed)
+  @has_change_waiting = true
+}
+
 // Launches a rank, moves the others on, and returns the beads that have left by the outputs.
 pub fn Board.tick(edit self) -> List<Bead> {
   // Every bead reaches the output that it was sent to.

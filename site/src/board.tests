@@ -1,16 +1,19 @@
 import ./column { Line }
 
 type Port = Line where it < 8
-type Step = connect(Port, Port) | hang_up(Port) | tick
+type ColumnIndex = Size where it < 5
+type Step = connect(Port, Port) | hang_up(Port) | jam(ColumnIndex, Port, Bool) | tick
 
 fn connect(edit board: Board, input: Line, output: Line) {
   var wanted = copy board.plan.pairing
   wanted.connect(input, output)
-  _ = board.request(wanted)
+  _ = board.request(wanted) catch _ {
+    expect board.plan.columns.any(column => any line in 0..8 { column.is_jammed(Line(line)) })
+  }
 }
 
 // The model is a plain queue of who was connected to whom at each launch.
-test "beads arrive where they were sent, however the requests and ticks are mixed" (
+test "beads arrive where they were sent, however the requests, jams and ticks are mixed" (
   steps: List<Step>,
 ) {
   var board = Board.new(3)
@@ -23,6 +26,7 @@ test "beads arrive where they were sent, however the requests and ticks are mixe
         wanted.hang_up(input)
         _ = board.request(wanted)
       }
+      :jam(column, line, is_jammed) => board.set_jammed(column, line, is_jammed)
       :tick => {
         launched.push(board.plan.pairing)
         var arrivals = Pairing()

@@ -163,5 +163,19 @@ pub fn Layer.mend(edit self) -> List<Chain> {
   chains
 }
 
+// Sends the stream from this input through the other half, and mends the conflicts that follow.
+pub fn Layer.divert(edit self, input: Line) -> List<Chain> {
+  claim if succeeds { self.follows(old self) and @is_mended() }
+
+  if @left.is_jammed(input) { fail Blocked { line: input } }
+  @left.flip(input)
+
+  // The switch is held meanwhile, or the quickest mend would be to flip it back.
+  @left.set_jammed(input, true)
+  chains = @mend()
+  @left.set_jammed(input, false)
+  [Chain { level: @left.level, flipped: [End { is_right: false, line: input }] }] + chains
+}
+
 // What the networks inside this layer have to carry.
 pub fn Layer.inner_pairing(self) -> Pairing { @pairing.between(@left, @right) }

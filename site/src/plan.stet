@@ -42,6 +42,8 @@ pub fn Plan.rearrange(edit self, wanted: Pairing) -> List<Chain> {
   proved require fits(wanted, @depth)
 
   // Any pairing is accepted on an undamaged board.
+  claim terminates
+  claim never panics except ["deep recursion"]
   claim if are_undamaged(old @columns) { succeeds }
   claim if succeeds { identical(@pairing, wanted) } else { identical(self, old self) }
 
@@ -51,6 +53,30 @@ pub fn Plan.rearrange(edit self, wanted: Pairing) -> List<Chain> {
   routing = router.route(@columns, wanted)
   (@columns, @pairing) = (routing.columns, wanted)
   routing.chains
+}
+
+// Jams a switch where it's planned to stand, or frees it. No route changes.
+pub fn Plan.set_jammed(edit self, column: Size, line: Line, is_jammed: Bool) {
+  require column < @columns.size
+  claim @columns[column].is_jammed(line) == is_jammed
+  claim @depth == old @depth and identical(@pairing, old @pairing)
+
+  spec before = @columns
+  @columns[column].set_jammed(line, is_jammed)
+  prove every input: Line { exit(@columns, input) == exit(before, input) } by {
+    same_exit(@columns, before, input)
+  }
+}
+
+proof fn same_exit(these: [Column], those: [Column], line: Line) {
+  require these.size == those.size
+  require every at, column in these {
+    every other: Line { column.pass(other) == those[at].pass(other) }
+  }
+
+  claim exit(these, line) == exit(those, line)
+
+  if these.size > 0 { same_exit(these[1..], those[1..], these[0].pass(line)) }
 }
 
 // The lines that a bead from this input is on: before each column, and then after the last.

@@ -37,3 +37,36 @@ test "a stream that's in nobody's way keeps its route" {
   _ = plan.rearrange(pairing_to([5, 2]))
   expect plan.route_of(0) == before
 }
+
+test "a stream goes round a jam in the middle" {
+  var plan = Plan.new(2)
+  plan.set_jammed(1, 0, true)
+  _ = plan.rearrange(pairing_to([2]))
+  expect plan.route_of(0) == [0, 1, 3, 2]
+}
+
+test "a request that the jams rule out is refused, and changes nothing" {
+  var plan = Plan.new(2)
+  _ = plan.rearrange(pairing_to([1, 0]))
+  plan.set_jammed(1, 0, true)
+  plan.set_jammed(1, 1, true)
+  before = copy plan
+  expect plan.rearrange(pairing_to([2, 0])) fails
+  expect plan == before
+}
+
+// The search round jams isn't complete, so this measures it.
+test "eight jams on the full board seldom stop a request" {
+  var rng = random.new(1), plan = Plan.new(8), outputs = List.filled_by(256, line => Int(line))
+  rng.shuffle(edit outputs)
+  _ = plan.rearrange(pairing_to(outputs[..216]))
+  for _ in 0..8 { plan.set_jammed(rng.below(15), Line(rng.below(256)), true) }
+
+  var refused = 0
+  for _ in 0..200 {
+    wanted = plan.pairing.with_connection(Line(rng.below(216)), Line(rng.below(256)))
+    _ = plan.rearrange(wanted) catch _ { refused += 1 }
+  }
+
+  expect refused <= 10
+}

@@ -50,20 +50,44 @@ pub fn route(columns: [Column], pairing: Pairing) -> Routing fails Blocked {
     carries(result.columns, pairing) and all_follow(result.columns, columns)
   }
 
-  decreases columns.size
+  decreases (columns.size, 0)
 
   if columns.size == 1 { return route_middle(columns[0], pairing) }
 
   last = columns.size - 1
   var layer = Layer { left: columns[0], right: columns[last], pairing }
-  chains = layer.mend()
-  proof narrows(layer, columns[columns.size / 2].level)
-  inner = route(columns[1..last], layer.inner_pairing()) catch blocked {
-    fail Blocked { line: layer.left.pass(blocked.line) }
+  var chains = layer.mend()
+
+  // A stream that meets a jam further in gets one more try, through this layer's other half.
+  inner = route_inside(layer, columns[1..last]) catch blocked {
+    chains += layer.divert(blocked.line)
+    route_inside(layer, columns[1..last])
   }
 
   proof wraps(layer, inner.columns)
   Routing { columns: [layer.left] + inner.columns + [layer.right], chains: chains + inner.chains }
+}
+
+// Routes the columns between a layer's two. If a stream is blocked, it's named by the line on which it
+// comes to the layer.
+fn route_inside(layer: Layer, inner: [Column]) -> Routing fails Blocked {
+  proved require is_network(inner) and inner[0].level == layer.left.level + 1
+  proved require layer.is_mended() and is_within(layer.pairing, layer.left.level, inner[inner.size / 2].level)
+  claim if are_undamaged(inner) { succeeds }
+  claim if succeeds { all_follow(result.columns, inner) }
+  claim if succeeds {
+    every input: Line {
+      if layer.pairing.output_of[input] is some(output) {
+        exit(result.columns, layer.left.pass(input)) == layer.right.pass(output)
+      }
+    }
+  }
+  decreases (inner.size, 1)
+
+  proof narrows(layer, inner[inner.size / 2].level)
+  route(inner, layer.inner_pairing()) catch blocked {
+    fail Blocked { line: layer.left.pass(blocked.line) }
+  }
 }
 
 // By the middle column, each stream's two ends are on the same switch.
