@@ -14,15 +14,13 @@ pub data Change {
 
 pub fn Change.between(before: Plan, after: Plan, take chains: List<Chain>) -> Change {
   var change = Change { redirected: [], disturbed: [], flip_count: 0, chains }
+  for at, column in after.columns {
+    change.flip_count += column.switches(line_count(after.depth))
+      .count(line => column.is_crossed(line) != before.columns[at].is_crossed(line))
+  }
+
   for index in 0..line_count(after.depth) {
     line = Line(index)
-    for at, column in after.columns {
-      if column.switch_of(line) == line
-          and column.is_crossed(line) != before.columns[at].is_crossed(line) {
-        change.flip_count += 1
-      }
-    }
-
     output = after.pairing.output_of[line] else continue
     if before.pairing.output_of[line] != output {
       change.redirected.push(line)

@@ -27,6 +27,11 @@ pub fn Column.twin(self, line: Line) -> Line { line ^ @bit() }
 // The lower line of this line's switch.
 pub fn Column.switch_of(self, line: Line) -> Line { line & ~@bit() }
 
+// The lower line of each switch, on a board that has this many lines.
+pub fn Column.switches(self, lines: Size) -> List<Line> {
+  List.filled_by(lines, line => Line(line)).filter(line => @switch_of(line) == line)
+}
+
 pub fn Column.is_crossed(self, line: Line) -> Bool { @crossed[@switch_of(line)] }
 
 pub fn Column.is_jammed(self, line: Line) -> Bool { @jammed[@switch_of(line)] }

@@ -6,7 +6,7 @@ import ./column { Line, max_lines }
 import ./glow { Dye, Glow }
 import ./pairing { Pairing }
 import ./patterns { Pattern }
-import ./plan { Depth, fits, line_count }
+import ./plan { Depth, SwitchId, fits, line_count }
 import ./search { Search }
 import ./tartan
 
@@ -47,6 +47,11 @@ pub fn Exchange.request(edit self, wanted: Pairing) -> Change {
   @glow.stir(change)
   @searches.push(Search.new(change.chains, @depth()))
   change
+}
+
+pub fn Exchange.set_jammed(edit self, switch: SwitchId, is_jammed: Bool) {
+  @edits += 1
+  @board.set_jammed(switch.column, switch.line, is_jammed)
 }
 
 fn request_on(edit board: Board, wanted: Pairing) -> Change {

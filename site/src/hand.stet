@@ -4,7 +4,7 @@ import ./column { Line }
 import ./drag { Drag }
 import ./layout { Layout }
 import ./marks { Mark }
-import ./plan { Plan, line_count }
+import ./plan { Plan, SwitchId, line_count }
 import ./search { Search }
 import ./target { Target }
 import ./tartan
@@ -16,7 +16,7 @@ pub type Hand = away | over(Target) | dragging(Drag)
 pub fn Hand.marks(self, plan: Plan, layout: Layout) -> List<Mark> {
   match self {
     :away => []
-    :over(:switch(column, line)) => [marks.around_switch(layout, u32(column + 1), line, white)]
+    :over(:switch(SwitchId { column, line })) => [marks.around_switch(layout, u32(column + 1), line, white)]
     :over(:output(line)) if plan.pairing.input_of[line] is none => [
       marks.around_jack(layout, layout.last_post(), line, white),
     ]

@@ -1,4 +1,5 @@
 // The words and controls above and below the board.
+import icons { Icon }
 import widgets/tooltips
 import ./patterns { Pattern }
 import ./plan { Depth, line_count }
@@ -50,6 +51,9 @@ pub view Controls() {
         on.input={session.set_traffic(value)}
       />
     </label>
+    <button class="ghost" disabled={session.jams.is_empty()} data-tip="Free every jammed switch" on.click={session.repair()}>
+      <Icon name={icons.wrench}/>"Repair"
+    </button>
     <tooltips.Tooltips/>
   </footer>
 }

@@ -79,6 +79,20 @@ proof fn same_exit(these: [Column], those: [Column], line: Line) {
   if these.size > 0 { same_exit(these[1..], those[1..], these[0].pass(line)) }
 }
 
+// A switch is named by its lower-numbered line.
+pub data SwitchId { column: Size, line: Line }
+
+pub fn Plan.jams(self) -> List<SwitchId> {
+  var jams = List<SwitchId>()
+  for at, column in @columns {
+    for line in column.switches(line_count(@depth)) {
+      if column.is_jammed(line) { jams.push(SwitchId { column: at, line }) }
+    }
+  }
+
+  jams
+}
+
 // The lines that a bead from this input is on: before each column, and then after the last.
 pub fn Plan.route_of(self, input: Line) -> List<Line> {
   var lines: List<Line> = [input], line = input

@@ -66,6 +66,7 @@ pub fn lift(event: PointerEvent) {
   match @hand {
     :dragging(Drag { input, aim: some(aim), .. }) => session.connect(input, aim.output)
     :over(:input(input)) if is_tap => session.toggle(input)
+    :over(:switch(switch)) if is_tap => session.toggle_jam(switch)
     else => {}
   }
 

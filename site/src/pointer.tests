@@ -1,8 +1,8 @@
 import test_tabs
 import test_tabs { css, wait }
 import ./looking {
-  brightness, color_at, drag, draw_a_frame, is_dark, is_red, label, notice, open_straight_board,
-  point_at, tap,
+  brightness, color_at, drag, draw_a_frame, is_dark, is_red, label, layout_in, open_board, notice,
+  open_straight_board, point_at, tap,
 }
 
 with test_tabs
@@ -70,4 +70,32 @@ test "a tap hangs up a busy input, and connects an idle one" {
 
   tap(tab, board.point(0, 3))
   expect notice(tab).starts_with("Input 4 → output ") and tab.texts(css("dd")) is ["6", ..]
+}
+
+// With the first and last columns' top switches both jammed straight, input 1 has to take the upper
+// half and output 2 the lower.
+test "jammed switches turn red, and refuse what they rule out until they're repaired" {
+  set_time_limit(3m)
+  tab = open_board(8)
+  board = layout_in(tab, 3)
+  (first, last) = (board.switch_center(1, 0), board.switch_center(5, 0))
+  point_at(tab, first)
+  expect label(tab) == "A straight switch. Click to jam it"
+  tap(tab, first)
+  tap(tab, last)
+  expect notice(tab) == "2 switches are jammed, so some requests may be refused."
+
+  wait(7s)
+  draw_a_frame(tab)
+  beside = vec2(board.switch_reach().x + 3, 0)
+  expect is_red(color_at(tab, last)) and is_red(color_at(tab, last + beside))
+  expect not is_red(color_at(tab, board.switch_center(5, 2)))
+
+  drag(tab, board.point(0, 0), board.point(6, 1))
+  expect notice(tab) == "No way was found around the jammed switches, so nothing has changed."
+
+  tab.click("Repair")
+  expect tab.is_disabled("Repair")
+  drag(tab, board.point(0, 0), board.point(6, 1))
+  expect notice(tab).starts_with("Input 1 → output 2. ")
 }

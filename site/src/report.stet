@@ -1,6 +1,6 @@
 // The sentences that the page says about what happens.
 import ./change { Change }
-import ./column { Line }
+import ./column { Column, Line }
 import ./drag { Drag }
 import ./plan { Depth, Plan, column_count, line_count }
 import ./target { Target }
@@ -50,10 +50,16 @@ pub fn describe(target: Target, plan: Plan) -> Text {
       stream(input, plan.pairing.output_of[input] else return "Input {number(input)} is idle")
     :output(output) =>
       stream(plan.pairing.input_of[output] else return "Output {number(output)} is free", output)
-    :switch(column, line) => if plan.columns[column].is_crossed(line) {
-      "Crossed"
-    } else {
-      "Straight"
-    }
+    :switch(switch) => describe_switch(plan.columns[switch.column], switch.line)
   }
+}
+
+fn describe_switch(column: Column, line: Line) -> Text {
+  setting = if column.is_crossed(line) { "crossed" } else { "straight" }
+  if column.is_jammed(line) { "Jammed {setting}. Click to free it" } else { "A {setting} switch. Click to jam it" }
+}
+
+pub fn jams(count: Int) -> Text {
+  if count == 0 { return "Every switch is free, so any pairing will be accepted." }
+  "{count.with_noun("switch is", "switches are")} jammed, so some requests may be refused."
 }

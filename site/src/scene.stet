@@ -9,6 +9,7 @@ import ./film
 import ./jacks
 import ./layout { Layout }
 import ./marks { Overlay }
+import ./plan { SwitchId }
 import ./stage { Stage, night }
 import ./switches
 import ./threads
@@ -17,6 +18,7 @@ import ./threads
 // between.
 pub type Scene {
   version: Version,
+  jams: List<SwitchId>,
   wires: gpu.Buffer<threads.Wire>,
   switches: gpu.Buffer<switches.Switch>,
   beads: gpu.Buffer<beads.Bead>,
@@ -27,6 +29,7 @@ pub fn Scene.of(exchange: Exchange) -> Scene {
   wires = threads.wires(exchange)
   Scene {
     version: exchange.version(),
+    jams: exchange.board.plan.jams(),
     wires: gpu.Buffer.of(wires),
     switches: gpu.Buffer.of(switches.all(exchange, wires)),
     beads: gpu.Buffer.of(beads.all(exchange)),
@@ -54,7 +57,7 @@ pub fn Scene.draw(
     jacks.draw(edit pass, @jacks, stage)
     marks.draw(edit pass, exchange.searches.flat_map(search => search.marks(layout)), stage)
     if overlay.dims_board { pass.fill_with_alpha(:alpha, _ => night.with_alpha(0.8)) }
-    marks.draw(edit pass, overlay.marks, stage)
+    marks.draw(edit pass, switches.jam_marks(@jams, layout) + overlay.marks, stage)
   })
 
   film.develop(frame, light)

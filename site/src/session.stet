@@ -4,7 +4,7 @@ import ./column { Line }
 import ./exchange { Exchange }
 import ./pairing { Pairing }
 import ./patterns { Pattern }
-import ./plan { Depth, line_count }
+import ./plan { Depth, SwitchId, line_count }
 import ./report
 
 pub var exchange = Exchange.new(8)
@@ -13,6 +13,7 @@ var rng = random.new(Random.below(1_000_000_000))
 
 pub live plan = @exchange.board.plan
 pub live depth = @exchange.depth()
+pub live jams = @plan.jams()
 pub live stream_count = @plan.pairing.stream_count()
 
 pub fn advance(seconds: F64) { @exchange.advance(seconds) }
@@ -45,6 +46,16 @@ pub fn toggle(input: Line) {
   var wanted = copy @plan.pairing
   wanted.hang_up(input)
   request(wanted, "{report.hanging_up(input)}.")
+}
+
+pub fn toggle_jam(switch: SwitchId) {
+  @exchange.set_jammed(switch, not @jams.has(switch))
+  @notice = report.jams(@jams.size)
+}
+
+pub fn repair() {
+  for switch in copy @jams { @exchange.set_jammed(switch, false) }
+  @notice = report.jams(0)
 }
 
 fn request(wanted: Pairing, headline: Str) {

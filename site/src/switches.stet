@@ -4,15 +4,17 @@ import gpu
 import graphics { RenderPass }
 import shading { Quad, Rgb, Rgba, Vec2, black, exp, mix, rgb, saturate, smoothstep, vec2 }
 import ./board { slots_per_gap }
-import ./column { Line }
 import ./exchange { Exchange }
-import ./plan { line_count }
+import ./layout { Layout }
+import ./marks { Mark }
+import ./plan { SwitchId, line_count }
 import ./stage { Stage, distance_to_box }
 import ./threads { Wire }
 
 const slate = rgb(0.009, 0.015, 0.034)
 const brass = rgb(0.075, 0.04, 0.008)
 const amber = rgb(1.3, 0.75, 0.15)
+const alarm = rgb(7.0, 0.12, 0.08)
 const spark = rgb(3.0, 2.4, 1.5)
 
 // A throw takes this part of a tick, and then its flash fades over a few more.
@@ -25,6 +27,7 @@ pub data Switch {
   line: u32,
   is_crossed: Bool,
   is_due: Bool,
+  is_jammed: Bool,
   ticks_since_throw: F32,
   upper_color: Rgb,
   lower_color: Rgb,
@@ -34,14 +37,13 @@ pub fn all(exchange: Exchange, wires: [Wire]) -> List<Switch> {
   lines = line_count(exchange.depth())
   var switches = List<Switch>()
   for at, column in exchange.board.columns {
-    for index in 0..lines {
-      line = Line(index)
-      if column.switch_of(line) != line { continue }
+    for line in column.switches(lines) {
       switches.push(Switch {
         post: u32(at + 1),
         line,
         is_crossed: column.is_crossed(line),
         is_due: column.is_crossed(line) != exchange.board.plan.columns[at].is_crossed(line),
+        is_jammed: column.is_jammed(line),
         ticks_since_throw: F32(exchange.ticks_since_throw(at, line)),
         upper_color: wires[at * lines + line].dyes[slots_per_gap].color,
         lower_color: wires[at * lines + column.twin(line)].dyes[slots_per_gap].color,
@@ -50,6 +52,12 @@ pub fn all(exchange: Exchange, wires: [Wire]) -> List<Switch> {
   }
 
   switches
+}
+
+// A switch can be tiny, so each jam is ringed too. The ring shows at once, even before the jam has
+// travelled to its switch.
+pub fn jam_marks(jams: [SwitchId], layout: Layout) -> List<Mark> {
+  jams.map(jam => Mark { ..marks.around_switch(layout, u32(jam.column + 1), jam.line, alarm), width: 3 })
 }
 
 pub fn draw(edit pass: RenderPass, switches: gpu.Buffer<Switch>, stage: Stage) {
@@ -79,13 +87,17 @@ fn Switch.color_at(self, at: Vec2, stage: Stage) -> Rgba {
   rim = stage.coverage(-outside - min(corner * 0.3, 1.2))
   flash = spark * exp(-age / flash_ticks) * mix(saturate(4 / reach.y).powi(2), 1, rim)
   lamp = if @is_due { amber * rim } else { black }
-  body = slate.mix(brass, crossing) * (1 + rim * 2.2 - at.y / reach.y * 0.3) + flash + lamp
+  metal = if @is_jammed { rust(at / reach.y) } else { slate.mix(brass, crossing) }
+  body = metal * (1 + rim * 2.2 - at.y / reach.y * 0.3) + flash + lamp
 
   upper = track_coverage(at, crossing, stage)
   lower = track_coverage(vec2(at.x, -at.y), crossing, stage)
   color = body.mix(@lower_color * 0.6, lower).mix(@upper_color * 0.6, upper)
   color.with_alpha(max(stage.coverage(outside), max(upper, lower)))
 }
+
+// A jammed switch has warning stripes.
+fn rust(at: Vec2) -> Rgb { rgb(0.3, 0.008, 0.006) * (0.65 + 0.35 * smoothstep(-0.2, 0.2, ((at.x + at.y) * 9).sin())) }
 
 // The track that comes in at the upper left. It bends over as `crossing` goes from 0.0 to 1.0.
 fn track_coverage(at: Vec2, crossing: F32, stage: Stage) -> F32 {

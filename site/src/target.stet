@@ -2,11 +2,11 @@
 import shading { Vec2 }
 import ./column { Line }
 import ./layout { Layout }
-import ./plan { Plan, line_count }
+import ./plan { Plan, SwitchId, line_count }
 import ./stage { distance_to_segment }
 
-// A switch is named by its lower-numbered line, and a stream by its input.
-pub type Target = input(Line) | output(Line) | switch(column: Size, line: Line) | stream(Line)
+// A stream is named by its input.
+pub type Target = input(Line) | output(Line) | switch(SwitchId) | stream(Line)
 
 // `slack` is how far off a thing the pointer may be.
 pub fn at(point: Vec2, plan: Plan, layout: Layout, slack: F32) -> Target? {
@@ -37,7 +37,9 @@ fn switch_at(point: Vec2, plan: Plan, layout: Layout, slack: F32) -> Target? {
     post = u32(at + 1)
     if (point.x - layout.post_x(post)).abs() > layout.switch_reach().x + slack / 2 { continue }
     for line in 0..layout.line_count() {
-      if layout.row_of(post, line) == row { return :switch(at, column.switch_of(Line(line))) }
+      if layout.row_of(post, line) == row {
+        return :switch(SwitchId { column: at, line: column.switch_of(Line(line)) })
+      }
     }
   }
 
@@ -64,6 +66,6 @@ pub fn Target.input_in(self, plan: Plan) -> Line? {
   match self {
     :input(line) | :stream(line) => line
     :output(line) => plan.pairing.input_of[line]
-    :switch(_, _) => none
+    :switch(_) => none
   }
 }
