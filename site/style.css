@@ -22,7 +22,9 @@ main.dark { display: grid; grid-template: auto minmax(0, 1fr) auto / minmax(0, 1
 /* The masthead's height is fixed, so that the board doesn't move as the notice changes. */
 main > header { display: flex; align-items: center; gap: 2rem; height: 56px; padding: 6px 44px 0; }
 h1 { margin: 0; font: italic 500 22px/1 Georgia, "Times New Roman", serif; color: var(--brass); white-space: nowrap; }
-header p { flex: 1; margin: 0; line-height: 1.25; }
+.words { flex: 1; min-width: 0; }
+.words p { margin: 0; line-height: 1.35; overflow: hidden; text-overflow: ellipsis; white-space: nowrap; }
+.words .hint { font-size: 12px; color: var(--brass); opacity: 0.85; }
 header dl { display: flex; gap: 1.5rem; margin: 0; text-align: right; }
 header dt { font-size: 10px; letter-spacing: 0.1em; text-transform: uppercase; color: var(--muted-foreground); }
 header dd { margin: 0; line-height: 1.2; font-variant-numeric: tabular-nums; }

@@ -34,7 +34,7 @@ task play {
     now = await Window.next_frame()
 
     // A hidden tab gets no frames, so the gap is limited.
-    session.advance(min(now - last_frame, 250.0) / 1000.0)
+    session.advance(min(now - last_frame, 250.0) / 1000.0, pointer.hand is :dragging(_))
     last_frame = now
     if not scene.shows(session.exchange) { scene = Scene.of(session.exchange) }
 

@@ -44,6 +44,32 @@ test "the counts follow the traffic, and no bead goes astray" {
   expect tab.texts(css("dd")) is ["8", _, "0"]
 }
 
+test "the operator makes calls, but rests after a person's request" {
+  set_time_limit(3m)
+  tab = open_board(8)
+  tab.click("Operator")
+  wait(1s)
+  expect notice(tab).starts_with("Operator: Inputs ")
+
+  tab.click("Mirror")
+  wait(29s)
+  expect notice(tab).starts_with("The top goes to the bottom")
+  wait(2s)
+  expect notice(tab).starts_with("Operator: ")
+}
+
+test "a pause stops the beads" {
+  set_time_limit(3m)
+  tab = open_board(8)
+  tab.click("Pause")
+  wait(5s)
+  expect tab.texts(css("dd")) == ["6", "0", "0"]
+
+  tab.click("Play")
+  wait(2s)
+  expect tab.texts(css("dd")) == ["6", "42", "0"]
+}
+
 test "a browser with no WebGPU is told so" {
   expect open_tab("/").is_visible("This page needs WebGPU.")
 }

@@ -9,6 +9,8 @@ pub const max_lines = 256
 pub type Line = u8
 pub type Level = Int where 0 <= it <= 7
 
+pub fn first_lines(count: Size) -> List<Line> { List.filled_by(count, line => Line(line)) }
+
 // Each switch is filed under the lower of its two lines.
 pub type Column {
   pub readonly level: Level,
@@ -29,7 +31,7 @@ pub fn Column.switch_of(self, line: Line) -> Line { line & ~@bit() }
 
 // The lower line of each switch, on a board that has this many lines.
 pub fn Column.switches(self, lines: Size) -> List<Line> {
-  List.filled_by(lines, line => Line(line)).filter(line => @switch_of(line) == line)
+  first_lines(lines).filter(line => @switch_of(line) == line)
 }
 
 pub fn Column.is_crossed(self, line: Line) -> Bool { @crossed[@switch_of(line)] }

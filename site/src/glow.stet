@@ -4,7 +4,9 @@ import shading { Rgb, white }
 import ./change { Change }
 import ./column { Line, max_lines }
 
-const kept_each_tick: F32 = 0.965
+// How much of each is left after a tick.
+const glow_kept: F32 = 0.965
+const hush_kept: F32 = 0.91
 
 // A few streams can blaze, but a whole board that did would only be white.
 const most_at_full_glow: F32 = 14
@@ -39,8 +41,8 @@ pub fn Glow.stir(edit self, change: Change) {
 pub fn Glow.tick(edit self) {
   _ = @by_slot.pop()
   @by_slot.insert(0, @next)
-  for edit level in @next.streams { level *= kept_each_tick }
-  @next.hush *= kept_each_tick
+  for edit level in @next.streams { level *= glow_kept }
+  @next.hush *= hush_kept
 }
 
 pub fn Glow.dye(self, slot: Size, input: Line, color: Rgb) -> Dye {

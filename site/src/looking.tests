@@ -4,7 +4,7 @@ import test_tabs { BrowserTab, TestColor, css, open_blank_tab, wait }
 import ./layout { Layout }
 import ./plan { Depth }
 
-// Drawing in software is slow, so it's off except while a test is looking.
+// Drawing in software is slow, so it's off except while a test is looking. The operator is turned off too.
 pub fn open_board(lines: Int) -> BrowserTab {
   tab = open_blank_tab()
   tab.add_gpu()
@@ -12,6 +12,7 @@ pub fn open_board(lines: Int) -> BrowserTab {
   tab.set_frame_rate(10)
   tab.set_gpu_drawing(false)
   tab.visit("/")
+  tab.click("Operator")
   wait(200ms)
   if lines != 256 { tab.click("{lines} lines") }
   tab
@@ -43,7 +44,7 @@ pub fn is_red(color: TestColor) -> Bool {
 
 pub fn is_dark(color: TestColor) -> Bool { max(color.r, max(color.g, color.b)) < 70 }
 
-pub fn notice(tab: BrowserTab) -> Text { tab.texts(css("header p")).join("") }
+pub fn notice(tab: BrowserTab) -> Text { tab.texts(css(".notice")).join("") }
 
 pub fn point_at(tab: BrowserTab, at: Vec2) { tab.point_at(css("canvas"), F64(at.x), F64(at.y)) }
 

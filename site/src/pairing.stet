@@ -1,5 +1,5 @@
 // Which input is connected to which output.
-import ./column { Column, Line, max_lines }
+import ./column { Column, Line, first_lines, max_lines }
 
 pub type Pairing {
   pub readonly output_of: [Line?; max_lines] = [none; max_lines],
@@ -17,9 +17,14 @@ pub fn Pairing.new() -> Pairing { Pairing {} }
 
 pub fn Pairing.stream_count(self) -> Size { @output_of.count(output => output is not none) }
 
+pub fn Pairing.busy_inputs(self) -> List<Line> { first_lines(max_lines).filter(line => @output_of[line] is not none) }
+
+// The inputs that have no stream, among the first so many.
+pub fn Pairing.idle_inputs(self, lines: Size) -> List<Line> { first_lines(lines).filter(line => @output_of[line] is none) }
+
 // The outputs that no stream has, among the first so many.
 pub fn Pairing.free_outputs(self, lines: Size) -> List<Line> {
-  List.filled_by(lines, line => Line(line)).filter(line => @input_of[line] is none)
+  first_lines(lines).filter(line => @input_of[line] is none)
 }
 
 // Gives an input this output. If another input has it, the two trade, which leaves the other idle

@@ -10,7 +10,10 @@ const depths: [Depth; _] = [3, 4, 5, 6, 7, 8]
 pub view Masthead() {
   <header>
     <h1>"The Great Crossover Board"</h1>
-    <p role="status">{session.notice}</p>
+    <div class="words">
+      <p class="notice" aria-live={if session.is_operators_notice { "off" } else { "polite" }}>{session.notice}</p>
+      <p class="hint">"Drag an input on the left to an output on the right. Click a switch to jam it."</p>
+    </div>
     <dl>
       <div><dt>"Streams"</dt><dd>"{session.stream_count}"</dd></div>
       <div><dt>"Delivered"</dt><dd>{session.exchange.delivered.with_commas()}</dd></div>
@@ -51,6 +54,13 @@ pub view Controls() {
         on.input={session.set_traffic(value)}
       />
     </label>
+    <label data-tip="Makes calls of its own while you leave the board alone">
+      <input type="checkbox" role="switch" checked={session.has_operator} on.change={session.toggle_operator()}/>
+      "Operator"
+    </label>
+    <button class="ghost" on.click={session.toggle_pause()}>
+      if session.is_paused { <Icon name={icons.play}/>"Play" } else { <Icon name={icons.pause}/>"Pause" }
+    </button>
     <button class="ghost" disabled={session.jams.is_empty()} data-tip="Free every jammed switch" on.click={session.repair()}>
       <Icon name={icons.wrench}/>"Repair"
     </button>

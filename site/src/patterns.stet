@@ -1,6 +1,6 @@
 // Ways to pair up the whole board at once.
 import random { Rng }
-import ./column { Line }
+import ./column { Line, first_lines }
 import ./pairing { Pairing }
 import ./plan { Depth, line_count }
 
@@ -50,7 +50,7 @@ fn dealt(lines: Size, band: Int, edit rng: Rng) -> List<Int> {
 // make dark stripes in the plaid.
 fn inputs_by_priority(depth: Depth) -> List<Line> {
   repeat = max(line_count(depth) / 8, 4)
-  List.filled_by(line_count(depth), line => Line(line)).sorted_by(line => Int(line) % repeat)
+  first_lines(line_count(depth)).sorted_by(line => Int(line) % repeat)
 }
 
 // Adds or hangs up streams until there are this many, and leaves the rest as they are.

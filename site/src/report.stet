@@ -12,7 +12,7 @@ pub fn new_board(depth: Depth) -> Text {
   "A new board, with {lines} lines and {(columns * lines / 2).with_commas()} switches in {columns} columns."
 }
 
-pub fn traffic(streams: Int, lines: Int) -> Text { "Streams on {streams} of the {lines} lines." }
+pub fn traffic(streams: Int, lines: Int) -> Text { "Streams on {streams} of the {lines} lines" }
 
 pub fn cost(change: Change) -> Text {
   if change.flip_count == 0 { return "No switch has to move." }
@@ -34,6 +34,11 @@ pub fn connection(input: Line, output: Line, plan: Plan) -> Text {
     some(other) if other != input => "{stream(input, output)}, trading with input {number(other)}"
     else => stream(input, output)
   }
+}
+
+pub fn band(first_input: Line, first_output: Line, width: Int) -> Text {
+  (input, output) = (number(first_input), number(first_output))
+  "Inputs {input}–{input + width - 1} → outputs {output}–{output + width - 1}"
 }
 
 pub fn hanging_up(input: Line) -> Text { "Input {number(input)} hangs up" }

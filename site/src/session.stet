@@ -2,13 +2,21 @@
 import random
 import ./column { Line }
 import ./exchange { Exchange }
+import ./operator { Operator }
 import ./pairing { Pairing }
 import ./patterns { Pattern }
 import ./plan { Depth, SwitchId, line_count }
 import ./report
 
 pub var exchange = Exchange.new(8)
-pub var notice = "Drag an input on the left to an output on the right."
+pub var is_paused = Window.matches_media("(prefers-reduced-motion: reduce)")
+pub var has_operator = true
+
+// The latest news. A screen reader is spared the operator's, which never stops coming.
+pub var notice: Text = report.new_board(8)
+pub var is_operators_notice = false
+
+var operator = Operator()
 var rng = random.new(Random.below(1_000_000_000))
 
 pub live plan = @exchange.board.plan
@@ -16,16 +24,29 @@ pub live depth = @exchange.depth()
 pub live jams = @plan.jams()
 pub live stream_count = @plan.pairing.stream_count()
 
-pub fn advance(seconds: F64) { @exchange.advance(seconds) }
+// The operator waits while a person has hold of an input, so that their preview stays true.
+pub fn advance(seconds: F64, is_dragging: Bool) {
+  if @is_paused { return }
+  @exchange.advance(seconds)
+  if not @has_operator or is_dragging { return }
+  errand = @operator.advance(seconds, @plan, edit @rng) else return
+  @notice = "Operator: {outcome_of(errand.wanted, errand.headline)}"
+  @is_operators_notice = true
+}
+
+pub fn toggle_pause() { @is_paused = not @is_paused }
+
+pub fn toggle_operator() {
+  @has_operator = not @has_operator
+  @operator.wake()
+}
 
 pub fn rebuild(new_depth: Depth) {
   @exchange = Exchange.new(new_depth)
-  @notice = report.new_board(new_depth)
+  announce(report.new_board(new_depth))
 }
 
-pub fn weave(pattern: Pattern) {
-  request(pattern.pairing(@depth, @stream_count, edit @rng), "{pattern.summary}.")
-}
+pub fn weave(pattern: Pattern) { request(pattern.pairing(@depth, @stream_count, edit @rng), pattern.summary) }
 
 pub fn set_traffic(streams: Size) {
   wanted = patterns.with_streams(@plan.pairing, @depth, streams, edit @rng)
@@ -33,7 +54,7 @@ pub fn set_traffic(streams: Size) {
 }
 
 pub fn connect(input: Line, output: Line) {
-  request(@plan.pairing.with_connection(input, output), "{report.connection(input, output, @plan)}.")
+  request(@plan.pairing.with_connection(input, output), report.connection(input, output, @plan))
 }
 
 // Hangs up a busy input, and gives an idle one any free output.
@@ -45,24 +66,28 @@ pub fn toggle(input: Line) {
 
   var wanted = copy @plan.pairing
   wanted.hang_up(input)
-  request(wanted, "{report.hanging_up(input)}.")
+  request(wanted, report.hanging_up(input))
 }
 
 pub fn toggle_jam(switch: SwitchId) {
   @exchange.set_jammed(switch, not @jams.has(switch))
-  @notice = report.jams(@jams.size)
+  announce(report.jams(@jams.size))
 }
 
 pub fn repair() {
   for switch in copy @jams { @exchange.set_jammed(switch, false) }
-  @notice = report.jams(0)
+  announce(report.jams(0))
 }
 
 fn request(wanted: Pairing, headline: Str) {
-  change = @exchange.request(wanted) catch _ {
-    @notice = report.refusal
-    return
-  }
-
-  @notice = "{headline} {report.cost(change)}"
+  @operator.rest()
+  announce(outcome_of(wanted, headline))
 }
+
+// Asks the exchange for a pairing, and says what came of it.
+fn outcome_of(wanted: Pairing, headline: Str) -> Text {
+  change = @exchange.request(wanted) catch _ { return report.refusal }
+  "{headline}. {report.cost(change)}"
+}
+
+fn announce(news: Str) { (@notice, @is_operators_notice) = (news, false) }
