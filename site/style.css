@@ -10,6 +10,9 @@ main.dark { display: grid; grid-template: auto minmax(0, 1fr) auto / minmax(0, 1
 .board canvas { position: absolute; inset: 0; width: 100%; height: 100%; touch-action: none; }
 .board .alert { position: absolute; inset: 40% 1rem auto; width: fit-content; margin: auto; }
 
+.jack-number { position: absolute; translate: 0 -50%; font-size: 11px; color: var(--muted-foreground); pointer-events: none; }
+.jack-number.leftward { translate: -100% -50%; }
+
 .pointer-label {
   --across: 18px; --down: 14px;
   position: absolute; translate: var(--across) var(--down); margin: 0; padding: 3px 9px;
@@ -33,3 +36,4 @@ main > footer { display: flex; flex-wrap: wrap; align-items: center; justify-con
 main > footer > *, main > footer label { display: flex; align-items: center; flex: none; }
 main > footer label { gap: 0.5rem; font-weight: normal; color: var(--muted-foreground); }
 main > footer input[type=range] { width: 7rem; }
+.zoom > * { position: static; }

@@ -34,13 +34,14 @@ task play {
     now = await Window.next_frame()
 
     // A hidden tab gets no frames, so the gap is limited.
-    session.advance(min(now - last_frame, 250.0) / 1000.0, pointer.hand is :dragging(_))
+    seconds = min(now - last_frame, 250.0) / 1000.0
     last_frame = now
-    if not scene.shows(session.exchange) { scene = Scene.of(session.exchange) }
+    session.advance(seconds, pointer.is_dragging)
+    pointer.advance(seconds, vec2(F32(canvas.client_width), F32(canvas.client_height)))
 
+    if not scene.shows(session.exchange) { scene = Scene.of(session.exchange) }
     graphics.resize_to_display(canvas)
-    pointer.resize(vec2(F32(canvas.client_width), F32(canvas.client_height)))
-    scene.draw(canvas, session.exchange, pointer.layout, pointer.camera, pointer.overlay)
+    scene.draw(canvas, session.exchange, pointer.layout, pointer.viewport, pointer.overlay)
   }
 }
 
@@ -57,7 +58,9 @@ view Page() {
         on.pointerup={pointer.lift(event)}
         on.pointercancel={pointer.cancel(event)}
         on.pointerleave={pointer.leave()}
+        on.wheel={pointer.turn_wheel(event)}
       ></canvas>
+      <labels.JackNumbers/>
       <labels.PointerLabel/>
       if @has_gpu == false { <p class="alert">"This page needs WebGPU."</p> }
     </div>

@@ -16,7 +16,9 @@ pub type Hand = away | over(Target) | dragging(Drag)
 pub fn Hand.marks(self, plan: Plan, layout: Layout) -> List<Mark> {
   match self {
     :away => []
-    :over(:switch(SwitchId { column, line })) => [marks.around_switch(layout, u32(column + 1), line, white)]
+    :over(:switch(SwitchId { column, line })) => [
+      marks.around_switch(layout, u32(column + 1), line, white),
+    ]
     :over(:output(line)) if plan.pairing.input_of[line] is none => [
       marks.around_jack(layout, layout.last_post(), line, white),
     ]
@@ -30,7 +32,12 @@ fn preview(drag: Drag, plan: Plan, layout: Layout) -> List<Mark> {
   trial = drag.aim?.trial else return loose_cable(drag, plan, layout)
   var shown = List<Mark>()
   for input in trial.change.disturbed {
-    shown += marks.along_route(layout, trial.plan.route_of(input), 1.5, tartan.color_of(input, plan.depth) * 0.9)
+    shown += marks.along_route(
+      layout,
+      trial.plan.route_of(input),
+      1.5,
+      tartan.color_of(input, plan.depth) * 0.9,
+    )
   }
 
   for input in trial.change.redirected { shown += highlight(input, trial.plan, layout) }
@@ -46,7 +53,13 @@ fn loose_cable(drag: Drag, plan: Plan, layout: Layout) -> List<Mark> {
     start.mix(drag.at, along) + sag * (4 * along * (1 - along))
   })
 
-  var shown = List.filled_by(cable_pieces, piece => Mark { from: points[piece], to: points[piece + 1], width: 3.5, color })
+  var shown = List.filled_by(cable_pieces, piece => Mark {
+    from: points[piece],
+    to: points[piece + 1],
+    width: 3.5,
+    color,
+  })
+
   shown += [marks.around_jack(layout, 0, drag.input, color), marks.ring(drag.at, 7, color)]
   for output in plan.pairing.free_outputs(line_count(plan.depth)) {
     beside = layout.point(layout.last_post(), output) + vec2(layout.jack_reach().x + 6, 0)

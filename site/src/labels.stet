@@ -1,5 +1,9 @@
 // The words that are laid over the board.
+import ./column { first_lines }
 import ./pointer
+import ./report
+
+const least_row_for_numbers: F32 = 15
 
 // It stays on the side of the pointer that's toward the middle, so that it's never cut off.
 pub view PointerLabel() {
@@ -7,11 +11,36 @@ pub view PointerLabel() {
 
   <p
     class="pointer-label"
-    class.leftward={pointer.on_screen.x > pointer.canvas_size.x / 2}
-    class.upward={pointer.on_screen.y > pointer.canvas_size.y / 2}
+    class.leftward={pointer.on_screen.x > pointer.viewport.size.x / 2}
+    class.upward={pointer.on_screen.y > pointer.viewport.size.y / 2}
     style.left="{pointer.on_screen.x.to_int_clamped()}px"
     style.top="{pointer.on_screen.y.to_int_clamped()}px"
   >
     {label}
   </p>
+}
+
+// Each input and output is numbered, once the rows are far enough apart to read.
+pub view JackNumbers() {
+  (layout, viewport) = (pointer.layout, pointer.viewport)
+
+  if layout.row_height() * F32(viewport.zoom()) < least_row_for_numbers { return }
+
+  clearance = layout.jack_reach().x * F32(viewport.zoom()) + 6
+
+  for post in [0, layout.last_post()] {
+    for line in first_lines(layout.line_count()) {
+      at = viewport.to_screen(layout.point(post, line))
+      if not (0 < at.x < viewport.size.x and 0 < at.y < viewport.size.y) { continue }
+      <span
+        class="jack-number"
+        class.leftward={post == 0}
+        aria-hidden="true"
+        style.left="{(at.x + (if post == 0 { -clearance } else { clearance })).to_int_clamped()}px"
+        style.top="{at.y.to_int_clamped()}px"
+      >
+        "{report.number(line)}"
+      </span>
+    }
+  }
 }

@@ -165,7 +165,7 @@ pub fn Layer.mend(edit self) -> List<Chain> {
 
 // Sends the stream from this input through the other half, and mends the conflicts that follow.
 pub fn Layer.divert(edit self, input: Line) -> List<Chain> {
-  claim if succeeds { self.follows(old self) and @is_mended() }
+  claim if succeeds { @follows(old self) and @is_mended() }
 
   if @left.is_jammed(input) { fail Blocked { line: input } }
   @left.flip(input)

@@ -4,7 +4,8 @@ import test_tabs { BrowserTab, TestColor, css, open_blank_tab, wait }
 import ./layout { Layout }
 import ./plan { Depth }
 
-// Drawing in software is slow, so it's off except while a test is looking. The operator is turned off too.
+// Drawing in software is slow, so it's off except while a test is looking. The operator is turned
+// off too.
 pub fn open_board(lines: Int) -> BrowserTab {
   tab = open_blank_tab()
   tab.add_gpu()

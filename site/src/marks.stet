@@ -1,7 +1,7 @@
 // Lines of light that are drawn over the board, to point things out.
 import gpu
 import graphics { RenderPass }
-import shading { Quad, Rgb, Rgba, Vec2, fract, transparent }
+import shading { Quad, Rgb, Rgba, Vec2, fract, transparent, vec2 }
 import ./column { Line }
 import ./layout { Layout }
 import ./stage { Stage, distance_to_box, distance_to_segment, on_track }
@@ -14,7 +14,14 @@ const dash_length: F32 = 6
 pub type Shape = line | dashes | outline
 
 // Its `width` is measured on the screen, and stays the same at any zoom.
-pub data Mark { from: Vec2, to: Vec2, width: F32, color: Rgb, shape: Shape = :line, margin: F32 = 0 }
+pub data Mark {
+  from: Vec2,
+  to: Vec2,
+  width: F32,
+  color: Rgb,
+  shape: Shape = :line,
+  margin: F32 = 0,
+}
 
 pub data Overlay { marks: List<Mark>, dims_board: Bool }
 
@@ -23,14 +30,21 @@ pub fn ring(center: Vec2, radius: F32, color: Rgb) -> Mark {
 }
 
 pub fn around_jack(layout: Layout, post: u32, line: Line, color: Rgb) -> Mark {
-  ring(layout.point(post, line), layout.jack_reach().x + 4, color)
+  (center, reach) = (layout.point(post, line), layout.jack_reach())
+  end = vec2(reach.x - reach.y, 0)
+  gap = min(layout.row_height() * 0.6, 4)
+  Mark { ..ring(center, reach.y + gap, color), from: center - end, to: center + end }
 }
 
 pub fn around_switch(layout: Layout, post: u32, line: Line, color: Rgb) -> Mark {
   (center, reach) = (layout.switch_center(post, line), layout.switch_reach())
   corner = layout.switch_corner()
   gap = min(layout.row_height() * 0.5, 3)
-  Mark { ..ring(center, corner + gap, color), from: center - reach + corner, to: center + reach - corner }
+  Mark {
+    ..ring(center, corner + gap, color),
+    from: center - reach + corner,
+    to: center + reach - corner,
+  }
 }
 
 // Follows a route, which has a line for each gap.

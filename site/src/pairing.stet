@@ -17,10 +17,14 @@ pub fn Pairing.new() -> Pairing { Pairing {} }
 
 pub fn Pairing.stream_count(self) -> Size { @output_of.count(output => output is not none) }
 
-pub fn Pairing.busy_inputs(self) -> List<Line> { first_lines(max_lines).filter(line => @output_of[line] is not none) }
+pub fn Pairing.busy_inputs(self) -> List<Line> {
+  first_lines(max_lines).filter(line => @output_of[line] is not none)
+}
 
 // The inputs that have no stream, among the first so many.
-pub fn Pairing.idle_inputs(self, lines: Size) -> List<Line> { first_lines(lines).filter(line => @output_of[line] is none) }
+pub fn Pairing.idle_inputs(self, lines: Size) -> List<Line> {
+  first_lines(lines).filter(line => @output_of[line] is none)
+}
 
 // The outputs that no stream has, among the first so many.
 pub fn Pairing.free_outputs(self, lines: Size) -> List<Line> {

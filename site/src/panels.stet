@@ -1,9 +1,12 @@
 // The words and controls above and below the board.
 import icons { Icon }
+import extra/zoomable/buttons
 import widgets/tooltips
 import ./patterns { Pattern }
 import ./plan { Depth, line_count }
+import ./pointer
 import ./session
+import ./viewport { most_zoom }
 
 const depths: [Depth; _] = [3, 4, 5, 6, 7, 8]
 
@@ -11,8 +14,12 @@ pub view Masthead() {
   <header>
     <h1>"The Great Crossover Board"</h1>
     <div class="words">
-      <p class="notice" aria-live={if session.is_operators_notice { "off" } else { "polite" }}>{session.notice}</p>
-      <p class="hint">"Drag an input on the left to an output on the right. Click a switch to jam it."</p>
+      <p class="notice" aria-live={if session.is_operators_notice { "off" } else { "polite" }}>
+        {session.notice}
+      </p>
+      <p class="hint">
+        "Drag an input on the left to an output on the right. Click a switch to jam it. Scroll or pinch to zoom."
+      </p>
     </div>
     <dl>
       <div><dt>"Streams"</dt><dd>"{session.stream_count}"</dd></div>
@@ -30,7 +37,10 @@ pub view Controls() {
           aria-label="{line_count(depth)} lines"
           aria-pressed={depth == session.depth}
           data-tip="Start again with {line_count(depth)} lines"
-          on.click={session.rebuild(depth)}
+          on.click={
+            pointer.let_go()
+            session.rebuild(depth)
+          }
         >
           "{line_count(depth)}"
         </button>
@@ -55,15 +65,36 @@ pub view Controls() {
       />
     </label>
     <label data-tip="Makes calls of its own while you leave the board alone">
-      <input type="checkbox" role="switch" checked={session.has_operator} on.change={session.toggle_operator()}/>
+      <input
+        type="checkbox"
+        role="switch"
+        checked={session.has_operator}
+        on.change={session.toggle_operator()}
+      />
       "Operator"
     </label>
     <button class="ghost" on.click={session.toggle_pause()}>
-      if session.is_paused { <Icon name={icons.play}/>"Play" } else { <Icon name={icons.pause}/>"Pause" }
+      if session.is_paused {
+        <Icon name={icons.play}/>"Play"
+      } else {
+        <Icon name={icons.pause}/>"Pause"
+      }
     </button>
-    <button class="ghost" disabled={session.jams.is_empty()} data-tip="Free every jammed switch" on.click={session.repair()}>
+    <button
+      class="ghost"
+      disabled={session.jams.is_empty()}
+      data-tip="Free every jammed switch"
+      on.click={session.repair()}
+    >
       <Icon name={icons.wrench}/>"Repair"
     </button>
+    <div class="zoom">
+      <buttons.Buttons
+        can_zoom_in={pointer.viewport.zoom() < most_zoom}
+        can_zoom_out={pointer.viewport.zoom() > 1.0}
+        on.zoom={pointer.zoom(value)}
+      />
+    </div>
     <tooltips.Tooltips/>
   </footer>
 }

@@ -1,5 +1,5 @@
-// Turns the pointer's events on the canvas into requests.
-import shading { Camera2d, Vec2, vec2 }
+// Turns the pointer's events on the canvas into requests, and into moves of the view.
+import shading { Vec2, vec2 }
 import extra/gestures
 import ./column { Line }
 import ./drag { Drag }
@@ -9,26 +9,23 @@ import ./marks { Overlay }
 import ./report
 import ./session
 import ./target
+import ./viewport { Viewport }
 
 // How many of the screen's pixels the pointer may miss by.
-const slack: F32 = 6
+const slack = 6.0
 
 pub var hand = Hand.away
 pub var on_screen = Vec2.zero()
-pub var canvas_size = vec2(1, 1)
+pub var viewport = Viewport()
 
 var pointers = gestures.Pointers.new()
 
 // The input that would be dragged if the pointer that's down were to move.
 var grasped: Line? = none
 
-pub live layout = Layout.new(session.depth, @canvas_size)
-pub live camera = Camera2d { top_left: Vec2.zero(), size: @canvas_size }
-
-pub live overlay = Overlay {
-  marks: @hand.marks(session.plan, @layout),
-  dims_board: @hand is :dragging(_),
-}
+pub live layout = Layout.new(session.depth, @viewport.size)
+pub live is_dragging = @hand is :dragging(_)
+pub live overlay = Overlay { marks: @hand.marks(session.plan, @layout), dims_board: @is_dragging }
 
 // The words beside the pointer.
 pub live label: Text? = match @hand {
@@ -37,8 +34,24 @@ pub live label: Text? = match @hand {
   :dragging(drag) => report.dragging(drag, session.plan)
 }
 
-pub fn resize(size: Vec2) {
-  if size != @canvas_size { @canvas_size = size }
+// Call this on each frame, with the canvas's size.
+pub fn advance(seconds: F64, size: Vec2) {
+  if size != @viewport.size { @viewport.resize(size) }
+
+  // A person can zoom in to pick out an input, and the view then pulls back to show the outputs.
+  are_outputs_hidden = @viewport.to_screen(@layout.point(@layout.last_post(), 0)).x > size.x
+  if @is_dragging and are_outputs_hidden {
+    @viewport.glide_out(seconds)
+    move_drag()
+  }
+}
+
+pub fn zoom(scale: F64) { @viewport.zoom_on_middle(scale) }
+
+pub fn turn_wheel(event: PointerEvent) {
+  event.prevent_default()
+  @viewport.follow(gestures.wheel(event, always_zooms: true))
+  if @pointers.count() == 0 { hover(event) }
 }
 
 pub fn press(event: PointerEvent) {
@@ -54,11 +67,15 @@ pub fn press(event: PointerEvent) {
 
 pub fn move(event: PointerEvent) {
   if @pointers.count() == 0 { return hover(event) }
-  _ = @pointers.move(event) else return
-  input = @grasped else return
-  @on_screen = vec2(F32(event.x), F32(event.y))
-  if @hand is not :dragging(_) { @hand = :dragging(Drag { input, at: @on_screen }) }
-  if edit @hand is :dragging(drag) { drag.move_to(@on_screen, session.plan, @layout) }
+  motion = @pointers.move(event) else return
+  if @grasped is some(input) {
+    @on_screen = position_of(event)
+    if not @is_dragging { @hand = :dragging(Drag { input, at: Vec2.zero() }) }
+    move_drag()
+  } else {
+    @hand = :away
+    @viewport.follow(motion)
+  }
 }
 
 pub fn lift(event: PointerEvent) {
@@ -71,6 +88,7 @@ pub fn lift(event: PointerEvent) {
   }
 
   let_go()
+  if is_tap and not event.touch { hover(event) }
 }
 
 pub fn cancel(event: PointerEvent) {
@@ -84,8 +102,17 @@ pub fn leave() {
 
 pub fn let_go() { (@hand, @grasped) = (:away, none) }
 
-fn hover(event: PointerEvent) {
-  @on_screen = vec2(F32(event.x), F32(event.y))
-  @hand =
-    target.at(@on_screen, session.plan, @layout, slack).map(found => Hand.over(found)) else :away
+fn move_drag() {
+  if edit @hand is :dragging(drag) {
+    drag.move_to(@viewport.to_board(@on_screen), session.plan, @layout)
+  }
 }
+
+fn hover(event: PointerEvent) {
+  @on_screen = position_of(event)
+  found =
+    target.at(@viewport.to_board(@on_screen), session.plan, @layout, F32(slack / @viewport.zoom()))
+  @hand = if found is some(thing) { :over(thing) } else { :away }
+}
+
+fn position_of(event: PointerEvent) -> Vec2 { vec2(F32(event.x), F32(event.y)) }

@@ -99,3 +99,43 @@ test "jammed switches turn red, and refuse what they rule out until they're repa
   drag(tab, board.point(0, 0), board.point(6, 1))
   expect notice(tab).starts_with("Input 1 → output 2. ")
 }
+
+test "pinching in numbers the jacks, and a drag from there pulls back to show the outputs" {
+  set_time_limit(3m)
+  tab = open_board(256)
+  board = layout_in(tab, 8)
+  jack = board.point(0, 5) - vec2(4, 0)
+  expect tab.count(css(".jack-number")) == 0
+
+  (x, y) = (F64(jack.x), F64(jack.y))
+  tab.finger_down(css("canvas"), x, y)
+  tab.finger_down(css("canvas"), x + 40.0, y, finger: 2)
+  tab.finger_move(css("canvas"), x + 400.0, y, finger: 2)
+  tab.finger_up(finger: 2)
+  tab.finger_up()
+  draw_a_frame(tab)
+  expect tab.texts(css(".jack-number")).has("6")
+
+  // At this zoom the jack is many pixels high, and then there's a gap before the next.
+  expect is_red(color_at(tab, jack + vec2(0, 5))) and is_dark(color_at(tab, jack + vec2(0, 10)))
+
+  point_at(tab, jack)
+  expect label(tab).starts_with("Input 6 → ")
+  tab.pointer_down()
+  point_at(tab, jack + vec2(50, 50))
+  wait(2s)
+  expect tab.count(css(".jack-number")) == 0
+  point_at(tab, board.point(16, 100))
+  tab.pointer_up()
+  expect notice(tab).starts_with("Input 6 → output 101")
+}
+
+test "the wheel zooms in, and a button shows the whole board again" {
+  set_time_limit(3m)
+  tab = open_board(8)
+  expect tab.count(css(".jack-number")) == 16
+  tab.scroll_by(css("canvas"), 0.0, -400.0)
+  expect tab.count(css(".jack-number")) == 0
+  tab.click("Show all")
+  expect tab.count(css(".jack-number")) == 16
+}

@@ -61,10 +61,17 @@ pub fn describe(target: Target, plan: Plan) -> Text {
 
 fn describe_switch(column: Column, line: Line) -> Text {
   setting = if column.is_crossed(line) { "crossed" } else { "straight" }
-  if column.is_jammed(line) { "Jammed {setting}. Click to free it" } else { "A {setting} switch. Click to jam it" }
+  if column.is_jammed(line) {
+    "Jammed {setting}. Click to free it"
+  } else {
+    "A {setting} switch. Click to jam it"
+  }
 }
 
 pub fn jams(count: Int) -> Text {
-  if count == 0 { return "Every switch is free, so any pairing will be accepted." }
+  if count == 0 {
+    return "Every switch is free, so any pairing will be accepted."
+  }
+
   "{count.with_noun("switch is", "switches are")} jammed, so some requests may be refused."
 }

@@ -68,11 +68,12 @@ pub fn route(columns: [Column], pairing: Pairing) -> Routing fails Blocked {
   Routing { columns: [layer.left] + inner.columns + [layer.right], chains: chains + inner.chains }
 }
 
-// Routes the columns between a layer's two. If a stream is blocked, it's named by the line on which it
-// comes to the layer.
+// Routes the columns between a layer's two. If a stream is blocked, it's named by the line on which
+// it comes to the layer.
 fn route_inside(layer: Layer, inner: [Column]) -> Routing fails Blocked {
   proved require is_network(inner) and inner[0].level == layer.left.level + 1
-  proved require layer.is_mended() and is_within(layer.pairing, layer.left.level, inner[inner.size / 2].level)
+  proved require layer.is_mended()
+    and is_within(layer.pairing, layer.left.level, inner[inner.size / 2].level)
   claim if are_undamaged(inner) { succeeds }
   claim if succeeds { all_follow(result.columns, inner) }
   claim if succeeds {
@@ -82,6 +83,7 @@ fn route_inside(layer: Layer, inner: [Column]) -> Routing fails Blocked {
       }
     }
   }
+
   decreases (inner.size, 1)
 
   proof narrows(layer, inner[inner.size / 2].level)

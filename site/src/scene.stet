@@ -2,7 +2,6 @@
 import browser
 import gpu
 import graphics { Frame }
-import shading { Camera2d }
 import ./beads
 import ./exchange { Exchange, Version }
 import ./film
@@ -13,6 +12,7 @@ import ./plan { SwitchId }
 import ./stage { Stage, night }
 import ./switches
 import ./threads
+import ./viewport { Viewport }
 
 // The parts of the picture that only change at a tick or a request, which are kept on the GPU in
 // between.
@@ -44,11 +44,18 @@ pub fn Scene.draw(
   canvas: HTMLCanvasElement,
   exchange: Exchange,
   layout: Layout,
-  camera: Camera2d,
+  viewport: Viewport,
   overlay: Overlay,
 ) {
   var frame = Frame.new(canvas)
-  stage = Stage { layout, phase: F32(exchange.phase), pixel: camera.size.y / F32(frame.height) }
+  camera = viewport.camera()
+  stage = Stage {
+    layout,
+    phase: F32(exchange.phase),
+    pixel: camera.size.y / F32(frame.height),
+    zoom: F32(viewport.zoom()),
+  }
+
   light = frame.render_to_texture(frame.width, frame.height, night.opaque(), (edit pass) => {
     pass.camera = camera
     threads.draw(edit pass, @wires, stage)

@@ -46,7 +46,9 @@ pub fn rebuild(new_depth: Depth) {
   announce(report.new_board(new_depth))
 }
 
-pub fn weave(pattern: Pattern) { request(pattern.pairing(@depth, @stream_count, edit @rng), pattern.summary) }
+pub fn weave(pattern: Pattern) {
+  request(pattern.pairing(@depth, @stream_count, edit @rng), pattern.summary)
+}
 
 pub fn set_traffic(streams: Size) {
   wanted = patterns.with_streams(@plan.pairing, @depth, streams, edit @rng)

@@ -19,12 +19,13 @@ pub fn Stage.switch_span(self) -> F32 {
   clamp(2 * @layout.switch_reach().x / slot_width, 0.3, 1)
 }
 
+// Threads and beads grow more slowly than the rows do, so that zooming in opens space between them.
 pub fn Stage.thread_radius(self) -> F32 {
-  min(@layout.row_height() * 0.22, 0.9 + @layout.row_height() * 0.03)
+  min(@layout.row_height() * 0.22, 0.9 / @zoom + @layout.row_height() * 0.03)
 }
 
 pub fn Stage.bead_radius(self) -> F32 {
-  min(@layout.row_height() * 0.62, 2.2 + @layout.row_height() * 0.09)
+  min(@layout.row_height() * 0.62, 2.4 / @zoom + @layout.row_height() * 0.09)
 }
 
 // How far a point is from the nearest part of a straight line between two others.

@@ -21,7 +21,8 @@ const spark = rgb(3.0, 2.4, 1.5)
 const throw_ticks: F32 = 0.25
 const flash_ticks: F32 = 2.0
 
-// `line` is the upper of its two, and the colors are those of the streams that come in. It's due if a change that will throw it is on its way.
+// `line` is the upper of its two, and the colors are those of the streams that come in. It's due if
+// a change that will throw it is on its way.
 pub data Switch {
   post: u32,
   line: u32,
@@ -57,7 +58,10 @@ pub fn all(exchange: Exchange, wires: [Wire]) -> List<Switch> {
 // A switch can be tiny, so each jam is ringed too. The ring shows at once, even before the jam has
 // travelled to its switch.
 pub fn jam_marks(jams: [SwitchId], layout: Layout) -> List<Mark> {
-  jams.map(jam => Mark { ..marks.around_switch(layout, u32(jam.column + 1), jam.line, alarm), width: 3 })
+  jams.map(jam => Mark {
+    ..marks.around_switch(layout, u32(jam.column + 1), jam.line, alarm),
+    width: 3,
+  })
 }
 
 pub fn draw(edit pass: RenderPass, switches: gpu.Buffer<Switch>, stage: Stage) {
@@ -84,8 +88,8 @@ fn Switch.color_at(self, at: Vec2, stage: Stage) -> Rgba {
 
   corner = stage.layout.switch_corner()
   outside = distance_to_box(at, reach * -1 + corner, reach - corner) - corner
-  rim = stage.coverage(-outside - min(corner * 0.3, 1.2))
-  flash = spark * exp(-age / flash_ticks) * mix(saturate(4 / reach.y).powi(2), 1, rim)
+  rim = stage.coverage(-outside - min(corner * 0.4, 1.2 / stage.zoom))
+  flash = spark * exp(-age / flash_ticks) * mix(saturate(4 / reach.y / stage.zoom).powi(2), 1, rim)
   lamp = if @is_due { amber * rim } else { black }
   metal = if @is_jammed { rust(at / reach.y) } else { slate.mix(brass, crossing) }
   body = metal * (1 + rim * 2.2 - at.y / reach.y * 0.3) + flash + lamp
@@ -97,7 +101,9 @@ fn Switch.color_at(self, at: Vec2, stage: Stage) -> Rgba {
 }
 
 // A jammed switch has warning stripes.
-fn rust(at: Vec2) -> Rgb { rgb(0.3, 0.008, 0.006) * (0.65 + 0.35 * smoothstep(-0.2, 0.2, ((at.x + at.y) * 9).sin())) }
+fn rust(at: Vec2) -> Rgb {
+  rgb(0.3, 0.008, 0.006) * (0.65 + 0.35 * smoothstep(-0.2, 0.2, ((at.x + at.y) * 9).sin()))
+}
 
 // The track that comes in at the upper left. It bends over as `crossing` goes from 0.0 to 1.0.
 fn track_coverage(at: Vec2, crossing: F32, stage: Stage) -> F32 {
