@@ -85,9 +85,10 @@ test "jammed switches turn red, and refuse what they rule out until they're repa
   tap(tab, last)
   expect notice(tab) == "2 switches are jammed, so some requests may be refused."
 
+  point_at(tab, vec2(0, 0))
   wait(7s)
   draw_a_frame(tab)
-  beside = vec2(board.switch_reach().x + 3, 0)
+  beside = vec2(board.switch_reach().x + 4, 0)
   expect is_red(color_at(tab, last)) and is_red(color_at(tab, last + beside))
   expect not is_red(color_at(tab, board.switch_center(5, 2)))
 

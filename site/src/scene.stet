@@ -6,6 +6,7 @@ import ./beads
 import ./exchange { Exchange, Version }
 import ./film
 import ./jacks
+import ./jams
 import ./layout { Layout }
 import ./marks { Overlay }
 import ./plan { SwitchId }
@@ -64,7 +65,8 @@ pub fn Scene.draw(
     jacks.draw(edit pass, @jacks, stage)
     marks.draw(edit pass, exchange.searches.flat_map(search => search.marks(layout)), stage)
     if overlay.dims_board { pass.fill_with_alpha(:alpha, _ => night.with_alpha(0.8)) }
-    marks.draw(edit pass, switches.jam_marks(@jams, layout) + overlay.marks, stage)
+    jams.draw(edit pass, @jams, stage)
+    marks.draw(edit pass, overlay.marks, stage)
   })
 
   film.develop(frame, light)

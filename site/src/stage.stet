@@ -28,6 +28,12 @@ pub fn Stage.bead_radius(self) -> F32 {
   min(@layout.row_height() * 0.62, 2.4 / @zoom + @layout.row_height() * 0.09)
 }
 
+// How far a point is outside a switch's rounded box. `at` is measured from its center.
+pub fn Stage.outside_switch(self, at: Vec2) -> F32 {
+  (reach, corner) = (@layout.switch_reach(), @layout.switch_corner())
+  distance_to_box(at, reach * -1 + corner, reach - corner) - corner
+}
+
 // How far a point is from the nearest part of a straight line between two others.
 pub fn distance_to_segment(at: Vec2, from: Vec2, to: Vec2) -> F32 {
   along = saturate((at - from).dot(to - from) / max((to - from).length_squared(), 1e-9))

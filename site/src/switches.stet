@@ -5,16 +5,13 @@ import graphics { RenderPass }
 import shading { Quad, Rgb, Rgba, Vec2, black, exp, mix, rgb, saturate, smoothstep, vec2 }
 import ./board { slots_per_gap }
 import ./exchange { Exchange }
-import ./layout { Layout }
-import ./marks { Mark }
-import ./plan { SwitchId, line_count }
-import ./stage { Stage, distance_to_box }
+import ./plan { line_count }
+import ./stage { Stage }
 import ./threads { Wire }
 
 const slate = rgb(0.009, 0.015, 0.034)
 const brass = rgb(0.075, 0.04, 0.008)
 const amber = rgb(1.3, 0.75, 0.15)
-const alarm = rgb(7.0, 0.12, 0.08)
 const spark = rgb(3.0, 2.4, 1.5)
 
 // A throw takes this part of a tick, and then its flash fades over a few more.
@@ -55,15 +52,6 @@ pub fn all(exchange: Exchange, wires: [Wire]) -> List<Switch> {
   switches
 }
 
-// A switch can be tiny, so each jam is ringed too. The ring shows at once, even before the jam has
-// travelled to its switch.
-pub fn jam_marks(jams: [SwitchId], layout: Layout) -> List<Mark> {
-  jams.map(jam => Mark {
-    ..marks.around_switch(layout, u32(jam.column + 1), jam.line, alarm),
-    width: 3,
-  })
-}
-
 pub fn draw(edit pass: RenderPass, switches: gpu.Buffer<Switch>, stage: Stage) {
   pass.draw_quads(
     switches,
@@ -86,9 +74,8 @@ fn Switch.color_at(self, at: Vec2, stage: Stage) -> Rgba {
   thrown = smoothstep(0, throw_ticks, age)
   crossing = if @is_crossed { thrown } else { 1 - thrown }
 
-  corner = stage.layout.switch_corner()
-  outside = distance_to_box(at, reach * -1 + corner, reach - corner) - corner
-  rim = stage.coverage(-outside - min(corner * 0.4, 1.2 / stage.zoom))
+  outside = stage.outside_switch(at)
+  rim = stage.coverage(-outside - min(stage.layout.switch_corner() * 0.4, 1.2 / stage.zoom))
   flash = spark * exp(-age / flash_ticks) * mix(saturate(4 / reach.y / stage.zoom).powi(2), 1, rim)
   lamp = if @is_due { amber * rim } else { black }
   metal = if @is_jammed { rust(at / reach.y) } else { slate.mix(brass, crossing) }
