@@ -18,7 +18,11 @@ pub fn draw(edit pass: RenderPass, jams: [SwitchId], stage: Stage) {
   pass.draw_quads(
     gpu.Buffer.of(centers),
     :alpha,
-    center => Quad.rectangle(center, (stage.layout.switch_reach() + shadow_reach / stage.zoom) * 2, 0),
+    center => Quad.rectangle(
+      center,
+      (stage.layout.switch_reach() + shadow_reach / stage.zoom) * 2,
+      0,
+    ),
     (pixel, center) => color_at(pixel.position_2d() - center, stage),
   )
 }

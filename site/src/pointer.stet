@@ -23,6 +23,9 @@ var pointers = gestures.Pointers.new()
 // The input that would be dragged if the pointer that's down were to move.
 var grasped: Line? = none
 
+// A person can zoom in to pick out an input, and the view then pulls back to show the outputs.
+var pulls_back = false
+
 pub live layout = Layout.new(session.depth, @viewport.size)
 pub live is_dragging = @hand is :dragging(_)
 pub live overlay = Overlay { marks: @hand.marks(session.plan, @layout), dims_board: @is_dragging }
@@ -38,9 +41,7 @@ pub live label: Text? = match @hand {
 pub fn advance(seconds: F64, size: Vec2) {
   if size != @viewport.size { @viewport.resize(size) }
 
-  // A person can zoom in to pick out an input, and the view then pulls back to show the outputs.
-  are_outputs_hidden = @viewport.to_screen(@layout.point(@layout.last_post(), 0)).x > size.x
-  if @is_dragging and are_outputs_hidden {
+  if @is_dragging and @pulls_back {
     @viewport.glide_out(seconds)
     move_drag()
   }
@@ -70,7 +71,7 @@ pub fn move(event: PointerEvent) {
   motion = @pointers.move(event) else return
   if @grasped is some(input) {
     @on_screen = position_of(event)
-    if not @is_dragging { @hand = :dragging(Drag { input, at: Vec2.zero() }) }
+    if not @is_dragging { start_drag(input) }
     move_drag()
   } else {
     @hand = :away
@@ -101,6 +102,11 @@ pub fn leave() {
 }
 
 pub fn let_go() { (@hand, @grasped) = (:away, none) }
+
+fn start_drag(input: Line) {
+  @hand = :dragging(Drag { input, at: Vec2.zero() })
+  @pulls_back = @viewport.to_screen(@layout.point(@layout.last_post(), 0)).x > @viewport.size.x
+}
 
 fn move_drag() {
   if edit @hand is :dragging(drag) {
