@@ -36,4 +36,20 @@ main > footer { display: flex; flex-wrap: wrap; align-items: center; justify-con
 main > footer > *, main > footer label { display: flex; align-items: center; flex: none; }
 main > footer label { gap: 0.5rem; font-weight: normal; color: var(--muted-foreground); }
 main > footer input[type=range] { width: 7rem; }
-.zoom > * { position: static; }
+.settings { gap: 1.25rem; }
+.tools { gap: 2px; }
+.tools > div { position: static; }
+
+dialog.help { width: 40rem; }
+
+@media (width < 900px) {
+  main > header { display: grid; grid-template-columns: 1fr auto; gap: 2px 0.75rem; align-content: start; height: 108px; padding: 8px 12px 0; }
+  h1 { font-size: 17px; white-space: normal; }
+  header dl { gap: 0.6rem; font-size: 12px; }
+  header dt { font-size: 8px; }
+  .words { order: 1; grid-column: span 2; font-size: 12px; }
+  .words p { white-space: normal; }
+  .words .notice { height: 2.7em; }
+  .words .hint { font-size: 11px; }
+  main > footer { flex-wrap: nowrap; overflow-x: auto; padding: 4px 12px 10px; }
+}

@@ -3,6 +3,7 @@ import browser
 import gpu
 import graphics
 import shading { vec2 }
+import ./commands
 import ./labels
 import ./panels
 import ./pointer
@@ -46,7 +47,7 @@ task play {
 }
 
 view Page() {
-  <main class="dark">
+  <main class="dark" on.keydown={commands.press(event)}>
     <panels.Masthead/>
     <div class="board">
       <canvas
@@ -65,5 +66,6 @@ view Page() {
       if @has_gpu == false { <p class="alert">"This page needs WebGPU."</p> }
     </div>
     <panels.Controls/>
+    <commands.Popups/>
   </main>
 }

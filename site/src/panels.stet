@@ -2,6 +2,7 @@
 import icons { Icon }
 import extra/zoomable/buttons
 import widgets/tooltips
+import ./commands { Action }
 import ./patterns { Pattern }
 import ./plan { Depth, line_count }
 import ./pointer
@@ -31,28 +32,42 @@ pub view Masthead() {
 
 pub view Controls() {
   <footer>
-    <div class="segmented" role="group" aria-label="Lines">
-      for depth in depths {
-        <button
-          aria-label="{line_count(depth)} lines"
-          aria-pressed={depth == session.depth}
-          data-tip="Start again with {line_count(depth)} lines"
-          on.click={
-            pointer.let_go()
-            session.rebuild(depth)
-          }
-        >
-          "{line_count(depth)}"
-        </button>
-      }
-    </div>
-    <div class="patterns" role="group" aria-label="Patterns">
-      for pattern in Pattern.all {
-        <button class="ghost" data-tip={pattern.summary} on.click={session.weave(pattern)}>
-          {pattern.label}
-        </button>
-      }
-    </div>
+    <Sizes/>
+    <Patterns/>
+    <Settings/>
+    <Tools/>
+    <tooltips.Tooltips/>
+  </footer>
+}
+
+// The pointer lets go first, since what it's over may not be on the new board.
+view Sizes() {
+  <div class="segmented" role="group" aria-label="Lines">
+    for depth in depths {
+      <button
+        aria-label="{line_count(depth)} lines"
+        aria-pressed={depth == session.depth}
+        data-tip="Start again with {line_count(depth)} lines"
+        on.click={pointer.let_go(); session.rebuild(depth)}
+      >
+        "{line_count(depth)}"
+      </button>
+    }
+  </div>
+}
+
+view Patterns() {
+  <div role="group" aria-label="Patterns">
+    for pattern in Pattern.all {
+      <button class="ghost" data-tip={pattern.summary} on.click={pointer.let_go(); session.weave(pattern)}>
+        {pattern.label}
+      </button>
+    }
+  </div>
+}
+
+view Settings() {
+  <div class="settings">
     <label>
       "Traffic"
       <input
@@ -61,40 +76,32 @@ pub view Controls() {
         max={line_count(session.depth)}
         key={session.depth}
         value={session.stream_count}
-        on.input={session.set_traffic(value)}
+        on.input={pointer.let_go(); session.set_traffic(value)}
       />
     </label>
     <label data-tip="Makes calls of its own while you leave the board alone">
-      <input
-        type="checkbox"
-        role="switch"
-        checked={session.has_operator}
-        on.change={session.toggle_operator()}
-      />
+      <input type="checkbox" role="switch" checked={session.has_operator} on.change={commands.run(:operator)}/>
       "Operator"
     </label>
-    <button class="ghost" on.click={session.toggle_pause()}>
-      if session.is_paused {
-        <Icon name={icons.play}/>"Play"
-      } else {
-        <Icon name={icons.pause}/>"Pause"
-      }
-    </button>
-    <button
-      class="ghost"
-      disabled={session.jams.is_empty()}
-      data-tip="Free every jammed switch"
-      on.click={session.repair()}
-    >
-      <Icon name={icons.wrench}/>"Repair"
-    </button>
-    <div class="zoom">
-      <buttons.Buttons
-        can_zoom_in={pointer.viewport.zoom() < most_zoom}
-        can_zoom_out={pointer.viewport.zoom() > 1.0}
-        on.zoom={pointer.zoom(value)}
-      />
-    </div>
-    <tooltips.Tooltips/>
-  </footer>
+  </div>
+}
+
+view Tools() {
+  <div class="tools">
+    <Tool label="Dial a call" command={:dial}><Icon name={icons.phone}/></Tool>
+    <Tool label="Repair" command={:repair} disabled={session.jams.is_empty()}><Icon name={icons.wrench}/></Tool>
+    <Tool label={if session.is_paused { "Play" } else { "Pause" }} command={:pause}>
+      <Icon name={if session.is_paused { icons.play } else { icons.pause }}/>
+    </Tool>
+    <Tool label="How it works" command={:help}><Icon name={icons.info}/></Tool>
+    <buttons.Buttons
+      can_zoom_in={pointer.viewport.zoom() < most_zoom}
+      can_zoom_out={pointer.viewport.zoom() > 1.0}
+      on.zoom={pointer.zoom(value)}
+    />
+  </div>
+}
+
+view Tool(label: Str, command: Action, children: view(), ...button) {
+  <button class="ghost icon" aria-label={label} data-tip={label} on.click={commands.run(command)} ...>children()</button>
 }

@@ -36,6 +36,12 @@ pub fn connection(input: Line, output: Line, plan: Plan) -> Text {
   }
 }
 
+// Why a connection shouldn't be made, if it would leave another input with no output.
+pub fn objection(input: Line, output: Line, plan: Plan) -> Text? {
+  if plan.pairing.output_of[input] is not none or plan.pairing.input_of[output] is none { return none }
+  "Output {number(output)} is busy, and input {number(input)} has no output to trade for it."
+}
+
 pub fn band(first_input: Line, first_output: Line, width: Int) -> Text {
   (input, output) = (number(first_input), number(first_output))
   "Inputs {input}–{input + width - 1} → outputs {output}–{output + width - 1}"

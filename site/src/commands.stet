@@ -1,0 +1,67 @@
+// The keyboard's commands, and the dialogs that they and the buttons open.
+import widgets/dialog
+import widgets/shortcuts { Command }
+import ./dial { Dial }
+import ./pointer
+import ./session
+
+pub type Action = dial | pause | operator | repair | help | let_go
+type Popup = dial | help
+
+const commands: List<Command<Action>> = [
+  Command { id: :dial, label: "Dial a call", keys: "d" },
+  Command { id: :pause, label: "Pause or play", keys: "p" },
+  Command { id: :operator, label: "Turn the operator on or off", keys: "o" },
+  Command { id: :repair, label: "Repair every switch", keys: "r" },
+  Command { id: :let_go, label: "Abandon a drag", keys: "escape" },
+  Command { id: :help, label: "Show this help", keys: "?" },
+]
+
+var listener = shortcuts.Listener()
+var popup: Popup? = none
+
+pub fn press(event: KeyEvent) {
+  if @listener.press(event, commands) is some(action) { run(action) }
+}
+
+pub fn run(command: Action) {
+  pointer.let_go()
+  match command {
+    :dial => @popup = :dial
+    :help => @popup = :help
+    :pause => session.toggle_pause()
+    :operator => session.toggle_operator()
+    :repair => session.repair()
+    :let_go => {}
+  }
+}
+
+pub view Popups() {
+  if @popup == :dial { <Dial on.close={@popup = none}/> }
+  if @popup == :help { <Help on.close={@popup = none}/> }
+}
+
+view Help(on.close) {
+  <dialog.Dialog class="help" aria-label="How it works" on.close={on.close()}>
+    <h2>"How it works"</h2>
+    <p>
+      "This is a Benes network. Each switch passes its two lines straight (slate) or crossed (brass). "
+      "The first column sends every stream to the upper or the lower half of the board, and the last column collects it from there. "
+      "Each half is a smaller board of the same kind."
+    </p>
+    <p>
+      "A new stream may find that its two ends have chosen different halves. Flipping one switch mends that, "
+      "but moves the stream that shares it, whose other end then has to flip too. "
+      "A gold spark shows this chain of conflicts. It always comes to an end, so there's always room."
+    </p>
+    <p>
+      "The changes then travel across the board behind the beads that have already set out, so none goes astray. "
+      "It's easiest to follow on 8 or 16 lines, with the traffic full."
+    </p>
+    <p>
+      "Click an input to hang it up or to make a call. Drop one on a busy output, and the two streams trade."
+    </p>
+    <shortcuts.Sheet commands={commands}/>
+    <footer><button on.click={on.close()}>"Close"</button></footer>
+  </dialog.Dialog>
+}
