@@ -41,6 +41,7 @@ main > footer input[type=range] { width: 7rem; }
 .tools > div { position: static; }
 
 dialog.help { width: 40rem; }
+dialog.help p { color: inherit; }
 
 @media (width < 900px) {
   main > header { display: grid; grid-template-columns: 1fr auto; gap: 2px 0.75rem; align-content: start; height: 108px; padding: 8px 12px 0; }
@@ -51,5 +52,14 @@ dialog.help { width: 40rem; }
   .words p { white-space: normal; }
   .words .notice { height: 2.7em; }
   .words .hint { font-size: 11px; }
-  main > footer { flex-wrap: nowrap; overflow-x: auto; padding: 4px 12px 10px; }
+  main > footer { justify-content: center; gap: 2px 0.5rem; padding: 4px 8px 10px; }
+  main > footer button { padding-inline: 8px; }
+}
+
+/* A phone on its side has no height to spare. */
+@media (height < 500px) {
+  main > header { display: flex; height: 40px; }
+  .words .notice { height: auto; }
+  .words .hint { display: none; }
+  main > footer { flex-wrap: nowrap; justify-content: start; overflow-x: auto; }
 }

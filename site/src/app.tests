@@ -73,3 +73,27 @@ test "a pause stops the beads" {
 test "a browser with no WebGPU is told so" {
   expect open_tab("/").is_visible("This page needs WebGPU.")
 }
+
+test "the board is drawn again, as it was left, after the GPU is lost" {
+  set_time_limit(3m)
+  tab = open_board(8)
+  tab.click("Mirror")
+  wait(8s)
+  tab.lose_gpu()
+  wait(12s)
+  draw_a_frame(tab)
+  expect is_red(color_at(tab, layout_in(tab, 3).point(6, 7)))
+}
+
+test "the controls fit on a phone, and leave most of it to the board" {
+  set_time_limit(3m)
+  tab = open_board(8)
+  tab.resize(390, 800)
+  expect not tab.overflows_horizontally(css("footer"))
+  expect tab.bounding_box(css("canvas")).height > 500.0
+}
+
+test "no run of presses and keys makes the page panic" {
+  set_time_limit(3m)
+  open_tab("/").run_random_steps(60)
+}

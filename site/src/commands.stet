@@ -52,7 +52,7 @@ view Help(on.close) {
     <p>
       "A new stream may find that its two ends have chosen different halves. Flipping one switch mends that, "
       "but moves the stream that shares it, whose other end then has to flip too. "
-      "A gold spark shows this chain of conflicts. It always comes to an end, so there's always room."
+      "A gold spark shows this chain of conflicts. It always comes to an end, so only a jammed switch can stop a call."
     </p>
     <p>
       "The changes then travel across the board behind the beads that have already set out, so none goes astray. "

@@ -3,7 +3,7 @@
 //
 // A post is an upright that wires run between. Post 0 has the inputs, the last has the outputs, and
 // each of the others is a column of switches.
-import shading { Vec2, vec2 }
+import shading { Vec2, clamp, vec2 }
 import ./plan { Depth }
 
 // The outer wires climb the farthest, so they get the widest gaps. A gap's share of the width is 1,
@@ -14,7 +14,7 @@ const lead_in_share: F32 = 1.1
 pub data Layout { depth: u32, top_left: Vec2, size: Vec2 }
 
 pub fn Layout.new(depth: Depth, window: Vec2) -> Layout {
-  margin = vec2(min(window.x * 0.05, 52), 12)
+  margin = vec2(clamp(window.x * 0.05, 32, 52), 12)
   Layout { depth: u32(depth), top_left: margin, size: (window - margin * 2).max(vec2(1, 1)) }
 }
 

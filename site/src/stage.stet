@@ -15,8 +15,7 @@ pub fn Stage.coverage(self, outside: F32) -> F32 { saturate(0.5 - outside / @pix
 // The part of one slot that a bead spends inside a switch. It's more for a wider switch, which
 // keeps a bead's speed fairly even.
 pub fn Stage.switch_span(self) -> F32 {
-  slot_width = @layout.size.x / F32(@layout.last_post()) / slots_per_gap
-  clamp(2 * @layout.switch_reach().x / slot_width, 0.3, 1)
+  clamp(2 * @layout.switch_reach().x / @slot_width(), 0.3, 1)
 }
 
 // Threads and beads grow more slowly than the rows do, so that zooming in opens space between them.
@@ -25,8 +24,11 @@ pub fn Stage.thread_radius(self) -> F32 {
 }
 
 pub fn Stage.bead_radius(self) -> F32 {
-  min(@layout.row_height() * 0.62, 2.4 / @zoom + @layout.row_height() * 0.09)
+  roomy = min(@layout.row_height() * 0.62, 2.4 / @zoom + @layout.row_height() * 0.09)
+  min(roomy, @slot_width() * 0.32)
 }
+
+fn Stage.slot_width(self) -> F32 { @layout.size.x / F32(@layout.last_post()) / slots_per_gap }
 
 // How far a point is outside a switch's rounded box. `at` is measured from its center.
 pub fn Stage.outside_switch(self, at: Vec2) -> F32 {
