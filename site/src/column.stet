@@ -60,17 +60,15 @@ pub spec fn Column.follows(self, earlier: Column) -> Bool {
   }
 }
 
-// However its switches are set, a column never puts two lines onto one, and works the same in both
-// directions.
-pub proof fn keeps_lines_apart(column: Column, a: Line, b: Line) {
-  claim (column.pass(a) == column.pass(b)) == (a == b)
-  claim column.pass(column.pass(a)) == a
-}
-
 // Throws this line's switch the other way.
 pub fn Column.flip(edit self, line: Line) {
   proved require not @is_jammed(line)
   claim @follows(old self)
+  claim every other: Line {
+    is_same_switch = other == line or other == @twin(line)
+    @pass(other) == (old self).pass(if is_same_switch { @twin(other) } else { other })
+  }
+
   claim every other: Line {
     @half_for(other) == ((old self).half_for(other) != (other == line or other == @twin(line)))
   }
@@ -92,4 +90,14 @@ pub fn Column.set_jammed(edit self, line: Line, is_jammed: Bool) {
 // The line that a bead ends up on, after it has crossed all of these columns.
 pub spec fn exit(columns: [Column], line: Line) -> Line {
   if columns.is_empty() { line } else { exit(columns[1..], columns[0].pass(line)) }
+}
+
+// However the switches are set, no two routes are ever on the same wire.
+pub proof fn routes_stay_apart(columns: [Column], a: Line, b: Line) {
+  require a != b
+  claim exit(columns, a) != exit(columns, b)
+
+  if columns.size > 0 {
+    routes_stay_apart(columns[1..], columns[0].pass(a), columns[0].pass(b))
+  }
 }

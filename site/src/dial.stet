@@ -23,10 +23,17 @@ pub view Dial(on.close) {
     <form on.submit={call()}>
       <label>"Input" <input inputmode="numeric" autofocus value={edit @input_number}/></label>
       <label>"Output" <input inputmode="numeric" value={edit @output_number}/></label>
-      <p class="muted">{@objection else "The lines are numbered from 1 at the top to {line_count(session.depth)}."}</p>
+      <p class="muted">
+        {@objection else "The lines are numbered from 1 at the top to {line_count(session.depth)}."}
+      </p>
       <footer>
         <button type="button" on.click={on.close()}>"Cancel"</button>
-        <button class="primary" disabled={@input is none or @output is none or @objection is not none}>"Connect"</button>
+        <button
+          class="primary"
+          disabled={@input is none or @output is none or @objection is not none}
+        >
+          "Connect"
+        </button>
       </footer>
     </form>
   </dialog.Dialog>

@@ -48,7 +48,10 @@ view Sizes() {
         aria-label="{line_count(depth)} lines"
         aria-pressed={depth == session.depth}
         data-tip="Start again with {line_count(depth)} lines"
-        on.click={pointer.let_go(); session.rebuild(depth)}
+        on.click={
+          pointer.let_go()
+          session.rebuild(depth)
+        }
       >
         "{line_count(depth)}"
       </button>
@@ -59,7 +62,14 @@ view Sizes() {
 view Patterns() {
   <div role="group" aria-label="Patterns">
     for pattern in Pattern.all {
-      <button class="ghost" data-tip={pattern.summary} on.click={pointer.let_go(); session.weave(pattern)}>
+      <button
+        class="ghost"
+        data-tip={pattern.summary}
+        on.click={
+          pointer.let_go()
+          session.weave(pattern)
+        }
+      >
         {pattern.label}
       </button>
     }
@@ -76,11 +86,19 @@ view Settings() {
         max={line_count(session.depth)}
         key={session.depth}
         value={session.stream_count}
-        on.input={pointer.let_go(); session.set_traffic(value)}
+        on.input={
+          pointer.let_go()
+          session.set_traffic(value)
+        }
       />
     </label>
     <label data-tip="Makes calls of its own while you leave the board alone">
-      <input type="checkbox" role="switch" checked={session.has_operator} on.change={commands.run(:operator)}/>
+      <input
+        type="checkbox"
+        role="switch"
+        checked={session.has_operator}
+        on.change={commands.run(:operator)}
+      />
       "Operator"
     </label>
   </div>
@@ -89,7 +107,9 @@ view Settings() {
 view Tools() {
   <div class="tools">
     <Tool label="Dial a call" command={:dial}><Icon name={icons.phone}/></Tool>
-    <Tool label="Repair" command={:repair} disabled={session.jams.is_empty()}><Icon name={icons.wrench}/></Tool>
+    <Tool label="Repair" command={:repair} disabled={session.jams.is_empty()}>
+      <Icon name={icons.wrench}/>
+    </Tool>
     <Tool label={if session.is_paused { "Play" } else { "Pause" }} command={:pause}>
       <Icon name={if session.is_paused { icons.play } else { icons.pause }}/>
     </Tool>
@@ -103,5 +123,13 @@ view Tools() {
 }
 
 view Tool(label: Str, command: Action, children: view(), ...button) {
-  <button class="ghost icon" aria-label={label} data-tip={label} on.click={commands.run(command)} ...>children()</button>
+  <button
+    class="ghost icon"
+    aria-label={label}
+    data-tip={label}
+    on.click={commands.run(command)}
+    ...
+  >
+    children()
+  </button>
 }

@@ -38,7 +38,10 @@ pub fn connection(input: Line, output: Line, plan: Plan) -> Text {
 
 // Why a connection shouldn't be made, if it would leave another input with no output.
 pub fn objection(input: Line, output: Line, plan: Plan) -> Text? {
-  if plan.pairing.output_of[input] is not none or plan.pairing.input_of[output] is none { return none }
+  if plan.pairing.output_of[input] is not none or plan.pairing.input_of[output] is none {
+    return none
+  }
+
   "Output {number(output)} is busy, and input {number(input)} has no output to trade for it."
 }
 

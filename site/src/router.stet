@@ -133,6 +133,7 @@ proof fn narrows(layer: Layer, highest: Level) {
   claim if layer.inner_pairing() returns inner { is_within(inner, layer.left.level + 1, highest) }
 }
 
+// A route through the whole is one through the left column, the inside and the right column.
 proof fn wraps(layer: Layer, inner: [Column]) {
   claim every line: Line {
     exit([layer.left] + inner + [layer.right], line)
