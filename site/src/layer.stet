@@ -79,15 +79,15 @@ fn Layer.follow_chain(edit self, start: End) -> List<End>? {
       }
     }
 
-    // The chain never comes back to a switch, so it has to end.
+    // The next end leans as the first did, and those that have been flipped lean the other way.
     invariant @leans(end) == lean
     invariant every done in flipped { @leans(done) != lean }
     invariant every done in flipped {
       @far_end(@twin(done)) is some(next) and (next == end or flipped.has(next))
     }
 
+    // So the chain never comes back to an end, and it has to stop.
     invariant flipped.all_distinct(done => number_of(done))
-    invariant flipped.size <= 2 * max_lines
     decreases 2 * max_lines - flipped.size
 
     if @column_at(end).is_jammed(end.line) { return none }

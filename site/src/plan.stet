@@ -61,22 +61,7 @@ pub fn Plan.set_jammed(edit self, column: Size, line: Line, is_jammed: Bool) {
   claim @columns[column].is_jammed(line) == is_jammed
   claim @depth == old @depth and identical(@pairing, old @pairing)
 
-  spec before = @columns
   @columns[column].set_jammed(line, is_jammed)
-  prove every input: Line { exit(@columns, input) == exit(before, input) } by {
-    same_exit(@columns, before, input)
-  }
-}
-
-proof fn same_exit(these: [Column], those: [Column], line: Line) {
-  require these.size == those.size
-  require every at, column in these {
-    every other: Line { column.pass(other) == those[at].pass(other) }
-  }
-
-  claim exit(these, line) == exit(those, line)
-
-  if these.size > 0 { same_exit(these[1..], those[1..], these[0].pass(line)) }
 }
 
 // A switch is named by its lower-numbered line.

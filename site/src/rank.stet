@@ -29,20 +29,6 @@ pub fn Rank.launch(pairing: Pairing) -> Rank {
 
   var beads = List<Bead>()
   for index in 0..max_lines {
-    invariant every bead in beads {
-      bead.line == bead.input < index and pairing.output_of[bead.input] == bead.sent_to
-    }
-
-    invariant every j in 0..beads.size {
-      every i in 0..j { beads[i].line < beads[j].line }
-    }
-
-    invariant every input: Line {
-      input >= index
-        or pairing.output_of[input] is none
-        or any bead in beads { bead.input == input }
-    }
-
     input = Line(index)
     if pairing.output_of[input] is some(sent_to) {
       beads.push(Bead { input, sent_to, line: input })

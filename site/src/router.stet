@@ -113,12 +113,7 @@ fn route_middle(column: Column, pairing: Pairing) -> Routing {
     if middle.is_jammed(line) { fail Blocked { line } }
 
     // The flip suits the switch's other stream too, since that has the other output.
-    twin = middle.twin(line)
-    prove middle.pass(twin) == output
-    prove if pairing.output_of[twin] is some(other) {
-      other != output and other == middle.pass(line)
-    }
-
+    prove middle.pass(middle.twin(line)) == output
     middle.flip(line)
     chains.push(Chain { level: middle.level, flipped: [layer.End { is_right: false, line }] })
   }
