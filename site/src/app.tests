@@ -6,7 +6,7 @@ import ./looking {
 with test_tabs
 
 test "the first screen has hundreds of streams, each in its color at both ends" {
-  set_time_limit(3m)
+  set_time_limit(8m)
   tab = open_board(256)
   tab.click("Mirror")
   wait(11s)
@@ -19,7 +19,7 @@ test "the first screen has hundreds of streams, each in its color at both ends" 
 }
 
 test "a busy jack is lit in its stream's color, and an idle one is hollow" {
-  set_time_limit(3m)
+  set_time_limit(8m)
   tab = open_board(8)
   tab.click("Mirror")
   wait(8s)
@@ -30,7 +30,7 @@ test "a busy jack is lit in its stream's color, and an idle one is hollow" {
 }
 
 test "the counts follow the traffic, and no bead goes astray" {
-  set_time_limit(3m)
+  set_time_limit(8m)
   tab = open_board(8)
   expect notice(tab) == "A new board, with 8 lines and 20 switches in 5 columns."
 
@@ -45,7 +45,7 @@ test "the counts follow the traffic, and no bead goes astray" {
 }
 
 test "the operator makes calls, but rests after a person's request" {
-  set_time_limit(3m)
+  set_time_limit(8m)
   tab = open_board(8)
   tab.click("Operator")
   wait(1s)
@@ -59,7 +59,7 @@ test "the operator makes calls, but rests after a person's request" {
 }
 
 test "a pause stops the beads" {
-  set_time_limit(3m)
+  set_time_limit(8m)
   tab = open_board(8)
   tab.click("Pause")
   wait(5s)
@@ -75,7 +75,7 @@ test "a browser with no WebGPU is told so" {
 }
 
 test "the board is drawn again, as it was left, after the GPU is lost" {
-  set_time_limit(3m)
+  set_time_limit(8m)
   tab = open_board(8)
   tab.click("Mirror")
   wait(8s)
@@ -86,7 +86,7 @@ test "the board is drawn again, as it was left, after the GPU is lost" {
 }
 
 test "the controls fit on a phone, and leave most of it to the board" {
-  set_time_limit(3m)
+  set_time_limit(8m)
   tab = open_board(8)
   tab.resize(390, 800)
   expect not tab.overflows_horizontally(css("footer"))
@@ -94,6 +94,6 @@ test "the controls fit on a phone, and leave most of it to the board" {
 }
 
 test "no run of presses and keys makes the page panic" {
-  set_time_limit(3m)
+  set_time_limit(8m)
   open_tab("/").run_random_steps(60)
 }

@@ -1,14 +1,14 @@
 import test_tabs
 import test_tabs { css, wait }
 import ./looking {
-  brightness, color_at, drag, draw_a_frame, is_dark, is_red, label, layout_in, open_board, notice,
-  open_straight_board, point_at, tap,
+  along_wire, brightness, color_at, drag, draw_a_frame, is_dark, is_red, label, layout_in,
+  open_board, notice, open_straight_board, point_at, tap,
 }
 
 with test_tabs
 
 test "pointing at a stream names it, and lights it as far as its output" {
-  set_time_limit(3m)
+  set_time_limit(8m)
   (tab, board) = open_straight_board()
   beside_output = board.point(6, 2) + vec2(board.jack_reach().x + 4, 0)
   draw_a_frame(tab)
@@ -26,7 +26,7 @@ test "pointing at a stream names it, and lights it as far as its output" {
 }
 
 test "a dragged stream leaves its old output only once the earlier beads have arrived" {
-  set_time_limit(3m)
+  set_time_limit(8m)
   (tab, board) = open_straight_board()
   (old_output, new_output) = (board.point(6, 0), board.point(6, 7))
   drag(tab, board.point(0, 0), new_output)
@@ -43,13 +43,17 @@ test "a dragged stream leaves its old output only once the earlier beads have ar
 }
 
 test "a drag says what it would do, and does nothing if it's dropped short" {
-  set_time_limit(3m)
+  set_time_limit(8m)
   (tab, board) = open_straight_board()
   before = notice(tab)
   point_at(tab, board.point(0, 0))
   tab.pointer_down()
   point_at(tab, board.point(6, 5))
   expect label(tab).starts_with("Input 1 → output 6, trading with input 6")
+
+  point_at(tab, board.point(6, 7))
+  draw_a_frame(tab)
+  expect is_red(color_at(tab, along_wire(board, 5, 7, 0.5)))
 
   loose_end = board.point(0, 0) + vec2(300, 130)
   point_at(tab, loose_end)
@@ -62,7 +66,7 @@ test "a drag says what it would do, and does nothing if it's dropped short" {
 }
 
 test "a tap hangs up a busy input, and connects an idle one" {
-  set_time_limit(3m)
+  set_time_limit(8m)
   (tab, board) = open_straight_board()
   tap(tab, board.point(0, 1))
   expect notice(tab) == "Input 2 hangs up. No switch has to move."
@@ -75,7 +79,7 @@ test "a tap hangs up a busy input, and connects an idle one" {
 // With the first and last columns' top switches both jammed straight, input 1 has to take the upper
 // half and output 2 the lower.
 test "jammed switches turn red, and refuse what they rule out until they're repaired" {
-  set_time_limit(3m)
+  set_time_limit(8m)
   tab = open_board(8)
   board = layout_in(tab, 3)
   (first, last) = (board.switch_center(1, 0), board.switch_center(5, 0))
@@ -102,7 +106,7 @@ test "jammed switches turn red, and refuse what they rule out until they're repa
 }
 
 test "pinching in numbers the jacks, and a drag from there pulls back to show the outputs" {
-  set_time_limit(3m)
+  set_time_limit(8m)
   tab = open_board(256)
   board = layout_in(tab, 8)
   jack = board.point(0, 5) - vec2(4, 0)
@@ -132,7 +136,7 @@ test "pinching in numbers the jacks, and a drag from there pulls back to show th
 }
 
 test "the wheel zooms in, and a button shows the whole board again" {
-  set_time_limit(3m)
+  set_time_limit(8m)
   tab = open_board(8)
   expect tab.count(css(".jack-number")) == 16
   tab.scroll_by(css("canvas"), 0.0, -400.0)

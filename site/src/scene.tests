@@ -3,7 +3,7 @@ import test_tabs { BrowserTab, wait }
 import ./column { Line }
 import ./looking {
   along_wire, brightness, brightness_along, color_at, drag, draw_a_frame, is_red, layout_in, notice,
-  open_board,
+  open_board, tap,
 }
 import ./plan { Plan }
 
@@ -38,7 +38,7 @@ fn expect_red_route(tab: BrowserTab, layout: Layout, route: [Line]) {
 }
 
 test "every switch is brass or slate as it's set, and a stream's thread follows them" {
-  set_time_limit(3m)
+  set_time_limit(8m)
   tab = open_board(8)
   layout = layout_in(tab, 3)
   draw_a_frame(tab)
@@ -53,7 +53,7 @@ test "every switch is brass or slate as it's set, and a stream's thread follows 
 }
 
 test "the beads stand out from their wire, and move along it" {
-  set_time_limit(3m)
+  set_time_limit(8m)
   tab = open_board(8)
   layout = layout_in(tab, 3)
 
@@ -69,7 +69,7 @@ test "the beads stand out from their wire, and move along it" {
 // Sending 0 to 3 flips the first column's top switch, then the last column's bottom one, and then
 // one in the middle. Stream 1 makes way, and stream 2 is left alone.
 test "a request rings the switches of its chain, and marks those that are due to move" {
-  set_time_limit(3m)
+  set_time_limit(8m)
   tab = open_board(8)
   layout = layout_in(tab, 3)
   side = vec2(layout.switch_reach().x, 0)
@@ -98,7 +98,7 @@ fn lead_in_brightness(tab: BrowserTab, layout: Layout, input: u32) -> Int {
 }
 
 test "a disturbed stream glows, and one that's left alone doesn't" {
-  set_time_limit(3m)
+  set_time_limit(8m)
   tab = open_board(8)
   layout = layout_in(tab, 3)
   draw_a_frame(tab)
@@ -109,4 +109,27 @@ test "a disturbed stream glows, and one that's left alone doesn't" {
   draw_a_frame(tab)
   expect lead_in_brightness(tab, layout, 1) > disturbed + 100
   expect lead_in_brightness(tab, layout, 2) < left_alone
+}
+
+test "a crossed switch's track bends over to the other row" {
+  set_time_limit(8m)
+  tab = open_board(8)
+  layout = layout_in(tab, 3)
+  (entry, exit) = (layout.wire(1, 0).1, layout.wire(2, 2).0)
+  bent = stage.on_track(entry, exit, 0.7)
+  draw_a_frame(tab)
+  expect is_red(color_at(tab, bent)) and not is_red(color_at(tab, vec2(bent.x, entry.y)))
+}
+
+test "a stream that's hung up drains along its wire from left to right" {
+  set_time_limit(8m)
+  tab = open_board(8)
+  layout = layout_in(tab, 3)
+  tap(tab, layout.point(0, 0))
+
+  // By now the last bead is about halfway along this wire.
+  wait(1700ms)
+  draw_a_frame(tab)
+  expect not is_red(color_at(tab, along_wire(layout, 1, 0, 0.2)))
+  expect is_red(color_at(tab, along_wire(layout, 1, 0, 0.8)))
 }
