@@ -22,7 +22,7 @@ Where the brief was silent:
 ## The rules
 These are proved, for every size of board and any order of requests, jams and ticks.
 
-1. **Any pairing of inputs with distinct outputs is accepted on an undamaged board.** The router ends, doesn't panic, and leaves every stream's route ending at its own output (`Plan` and `Plan.rearrange`). That leaves out running out of stack, and it recurses only once or twice for each of eight levels.
+1. **Any pairing of inputs with distinct outputs is accepted on an undamaged board.** The router ends, doesn't panic, and leaves every stream's route ending at its own output (`Plan` and `Plan.rearrange`). The proof leaves out running out of stack, though the recursion is at most 15 calls deep.
 2. **No two streams share a wire.** However the switches are set, routes from different inputs never meet (`routes_stay_apart`), and no two beads that were launched together are ever on the same line (`Rank`). While a change passes, a wire has one stream's last beads ahead of another's first.
 3. **Every bead reaches the output that it was sent to.** At each tick, every connected input launches a bead that's labeled with its output, every bead moves on by one slot, and each one that leaves is on the line of its label (`Board` and `Board.tick`). A request by itself moves no switch and no bead.
 4. **On a damaged board, a request is either carried in full or refused with nothing changed,** and the router never plans to move a jammed switch (`Plan.rearrange`).
