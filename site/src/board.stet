@@ -6,9 +6,9 @@
 import ./column { Column, Line, exit }
 import ./layer { Chain }
 import ./pairing { Pairing }
-import ./plan { Depth, Plan, column_count, fits }
+import ./plan { Depth, Plan, SwitchId, column_count, fits }
 import ./rank { Bead, Rank }
-import ./router { are_undamaged }
+import ./router { all_follow, are_undamaged }
 
 pub const slots_per_gap = 4
 
@@ -46,6 +46,8 @@ pub type Board {
     @slots[at - 1].change is not none or identical(@slots[at - 1].settings, @slots[at].settings)
   }
   claim @has_change_waiting or identical(@plan.columns, @slots[0].settings)
+  // A real switch stays still once its jam has reached it, for as long as it isn't freed.
+  claim every method { @keeps_stuck_switches(old self) }
 
 spec fn Slot.is_on_course(self, passed: Int) -> Bool {
   0 <= passed <= @settings.size
@@ -56,6 +58,48 @@ spec fn Slot.is_on_course(self, passed: Int) -> Bool {
 spec fn are_same_beads(now: [Bead], before: [Bead]) -> Bool {
   now.size == before.size and every at, bead in now {
     bead.input == before[at].input and bead.sent_to == before[at].sent_to
+  }
+}
+
+// The switch is jammed in the plan, and the ranks in this many slots set out knowing that.
+pub spec fn Board.has_jam_traveled(self, switch: SwitchId, distance: Int) -> Bool {
+  switch.column < @columns.size
+    and @plan.columns[switch.column].is_jammed(switch.line)
+    and every at, slot in @slots {
+      (known, planned) = (slot.settings[switch.column], @plan.columns[switch.column])
+      at >= distance
+        or (known.is_jammed(switch.line)
+          and known.is_crossed(switch.line) == planned.is_crossed(switch.line))
+    }
+}
+
+// Its jam has reached the real switch.
+pub spec fn Board.is_stuck(self, switch: SwitchId) -> Bool {
+  @has_jam_traveled(switch, slot_of_column(switch.column) + 1)
+}
+
+// No switch that was stuck has moved, and each is still stuck unless the plan has freed it.
+pub spec fn Board.keeps_stuck_switches(self, earlier: Board) -> Bool {
+  @columns.size == earlier.columns.size and every switch: SwitchId {
+    if earlier.is_stuck(switch) {
+      (now, was) = (@columns[switch.column], earlier.columns[switch.column])
+      now.is_jammed(switch.line)
+        and now.is_crossed(switch.line) == was.is_crossed(switch.line)
+        and (@is_stuck(switch) or not @plan.columns[switch.column].is_jammed(switch.line))
+    }
+  }
+}
+
+// Every jam that the plan still has is further on its way by this many slots.
+pub spec fn Board.carries_jams(self, earlier: Board, slots: Int) -> Bool {
+  every switch: SwitchId {
+    every distance in 0..=earlier.slots.size {
+      if earlier.has_jam_traveled(switch, distance) {
+        @has_jam_traveled(switch, distance + slots)
+          or (switch.column < @columns.size
+            and not @plan.columns[switch.column].is_jammed(switch.line))
+      }
+    }
   }
 }
 
@@ -74,6 +118,7 @@ pub fn Board.request(edit self, wanted: Pairing) -> List<Chain> {
   claim if are_undamaged(old @plan.columns) { succeeds }
   claim if succeeds { identical(@plan.pairing, wanted) } else { identical(self, old self) }
   claim identical(@columns, old @columns) and identical(@slots, old @slots)
+  claim all_follow(@plan.columns, old @plan.columns) and @carries_jams(old self, 0)
 
   chains = @plan.rearrange(wanted)
   @has_change_waiting = true
@@ -84,6 +129,8 @@ pub fn Board.request(edit self, wanted: Pairing) -> List<Chain> {
 pub fn Board.set_jammed(edit self, column: Size, line: Line, is_jammed: Bool) {
   require column < @columns.size
   claim identical(@columns, old @columns) and identical(@slots, old @slots)
+  claim @plan.has_one_jam_set(old @plan, SwitchId { column, line }, is_jammed)
+  claim @carries_jams(old self, 0)
 
   @plan.set_jammed(column, line, is_jammed)
   @has_change_waiting = true
@@ -101,6 +148,7 @@ pub fn Board.tick(edit self) -> List<Bead> {
   }
 
   claim result == (old @slots)[@slots.size - 1].rank.beads
+  claim @carries_jams(old self, 1)
 
   arrived = @slots.pop() else panic("a board has slots")
   @slots.insert(0, Slot {

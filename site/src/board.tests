@@ -50,3 +50,39 @@ test "a change throws each column only when it gets there" {
     }
   }
 }
+
+fn run_for(edit board: Board, ticks: Int) {
+  for _ in 0..ticks { _ = board.tick() }
+}
+
+// On a board of two lines there's one switch, which a change reaches at its fifth tick.
+test "a switch makes the move that was due before its jam, and then stays still" {
+  var board = Board.new(1)
+  connect(edit board, 0, 1)
+  run_for(edit board, 1)
+  board.set_jammed(0, 0, true)
+  run_for(edit board, 4)
+  expect board.columns[0].is_crossed(0) and not board.columns[0].is_jammed(0)
+
+  run_for(edit board, 1)
+  expect board.request(Pairing().with_connection(0, 0)) fails
+  for _ in 0..board.slots.size {
+    expect board.columns[0].is_crossed(0) and board.columns[0].is_jammed(0)
+    run_for(edit board, 1)
+  }
+}
+
+// A person can do all three during a pause, and they then travel as one change.
+test "a switch that's freed, moved and jammed again makes that move" {
+  var board = Board.new(1)
+  board.set_jammed(0, 0, true)
+  run_for(edit board, 5)
+  board.set_jammed(0, 0, false)
+  _ = board.request(Pairing().with_connection(0, 1))
+  board.set_jammed(0, 0, true)
+  run_for(edit board, 4)
+  expect not board.columns[0].is_crossed(0)
+
+  run_for(edit board, 1)
+  expect board.columns[0].is_crossed(0) and board.columns[0].is_jammed(0)
+}

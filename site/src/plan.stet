@@ -55,18 +55,47 @@ pub fn Plan.rearrange(edit self, wanted: Pairing) -> List<Chain> {
   routing.chains
 }
 
-// Jams a switch where it's planned to stand, or frees it. No route changes.
+// A switch is named by its column, and by one of its two lines.
+pub data SwitchId { column: Size, line: Line }
+
+pub spec fn Plan.is_same_switch(self, a: SwitchId, b: SwitchId) -> Bool {
+  a.column == b.column < @columns.size
+    and (a.line == b.line or a.line == @columns[a.column].twin(b.line))
+}
+
+// The pairing is the same, and every switch is set as it was, so no route has changed.
+pub spec fn Plan.has_routes_of(self, earlier: Plan) -> Bool {
+  @depth == earlier.depth
+    and identical(@pairing, earlier.pairing)
+    and every at, column in @columns {
+      every line: Line {
+        column.is_crossed(line) == earlier.columns[at].is_crossed(line)
+      }
+    }
+}
+
+// This switch has been jammed or freed, and nothing else has changed.
+pub spec fn Plan.has_one_jam_set(self, earlier: Plan, switch: SwitchId, is_jammed: Bool) -> Bool {
+  @has_routes_of(earlier) and every at, column in @columns {
+    every line: Line {
+      is_that_one = @is_same_switch(SwitchId { column: at, line }, switch)
+      column.is_jammed(line)
+        == if is_that_one { is_jammed } else { earlier.columns[at].is_jammed(line) }
+    }
+  }
+}
+
+// Jams a switch where it's planned to stand, or frees it.
 pub fn Plan.set_jammed(edit self, column: Size, line: Line, is_jammed: Bool) {
   require column < @columns.size
   claim @columns[column].is_jammed(line) == is_jammed
   claim @depth == old @depth and identical(@pairing, old @pairing)
+  claim @has_one_jam_set(old self, SwitchId { column, line }, is_jammed)
 
   @columns[column].set_jammed(line, is_jammed)
 }
 
-// A switch is named by its lower-numbered line.
-pub data SwitchId { column: Size, line: Line }
-
+// Each is named by its lower-numbered line.
 pub fn Plan.jams(self) -> List<SwitchId> {
   var jams = List<SwitchId>()
   for at, column in @columns {

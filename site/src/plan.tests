@@ -70,3 +70,16 @@ test "eight jams on the full board seldom stop a request" {
 
   expect refused <= 10
 }
+
+test "a jam changes no route, and leaves the other jams where they are" {
+  var plan = Plan.new(3)
+  _ = plan.rearrange(pairing_to([3, 7, 4, 0, 2, 6, 1, 5]))
+  before = copy plan
+  plan.set_jammed(1, 7, true)
+  plan.set_jammed(4, 2, true)
+  expect plan.jams() == [SwitchId { column: 1, line: 5 }, SwitchId { column: 4, line: 2 }]
+  expect every input in 0..8 { plan.route_of(Line(input)) == before.route_of(Line(input)) }
+
+  plan.set_jammed(1, 5, false)
+  expect plan.jams() == [SwitchId { column: 4, line: 2 }]
+}
