@@ -6,7 +6,10 @@ type Step = connect(Port, Port) | hang_up(Port) | jam(ColumnIndex, Port, Bool) |
 
 fn connect(edit board: Board, input: Line, output: Line) {
   var wanted = copy board.plan.pairing
-  wanted.connect(input, output)
+  wanted.connect(input, output) catch _ {
+    expect wanted.output_of[input] is none and wanted.input_of[output] is not none
+  }
+
   _ = board.request(wanted) catch _ {
     expect board.plan.columns.any(column => any line in 0..8 { column.is_jammed(Line(line)) })
   }

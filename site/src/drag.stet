@@ -37,7 +37,7 @@ fn output_near(row: Line, input: Line, plan: Plan) -> Line {
 }
 
 fn trial(plan: Plan, input: Line, output: Line) -> Trial? {
-  wanted = plan.pairing.with_connection(input, output)
+  wanted = plan.pairing.with_connection(input, output) catch _ { return none }
   if not fits(wanted, plan.depth) { panic("a drag stays on the board") }
   var after = plan
   chains = after.rearrange(wanted) catch _ { return none }

@@ -44,6 +44,32 @@ pub fn Operator.advance(edit self, seconds: F64, plan: Plan, edit rng: Rng) -> R
   @moves_made += 1
 
   caller = try rng.choice(plan.pairing.busy_inputs())
+  request_for(errand, caller, pattern, plan, edit rng) catch _ { panic("the caller is busy") }
+}
+
+fn request_for(
+  errand: Errand,
+  caller: Line,
+  pattern: Pattern,
+  plan: Plan,
+  edit rng: Rng,
+) -> Request {
+  proved require plan.pairing.output_of[caller] is not none
+  claim succeeds
+
+  // Only a caller who hangs up loses a stream, unless the whole board is rewoven.
+  claim if succeeds and errand is :move_one | :move_band {
+    result.wanted.cuts_nobody_off(plan.pairing)
+  }
+
+  claim if succeeds and errand is :new_caller {
+    every input: Line {
+      input == caller
+        or plan.pairing.output_of[input] is none
+        or result.wanted.output_of[input] is not none
+    }
+  }
+
   match errand {
     :move_one => move_one(caller, plan, edit rng)
     :move_band => move_band(caller, plan, edit rng)

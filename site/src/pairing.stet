@@ -31,15 +31,36 @@ pub fn Pairing.free_outputs(self, lines: Size) -> List<Line> {
   first_lines(lines).filter(line => @input_of[line] is none)
 }
 
-// Gives an input this output. If another input has it, the two trade, which leaves the other idle
-// if this one was.
+// An idle input asked for a busy output.
+pub data NothingToTrade {}
+
+pub fn Pairing.can_connect(self, input: Line, output: Line) -> Bool {
+  @output_of[input] is not none or @input_of[output] is none
+}
+
+// Every input that had a stream still has one.
+pub spec fn Pairing.cuts_nobody_off(self, earlier: Pairing) -> Bool {
+  every input: Line {
+    earlier.output_of[input] is none or @output_of[input] is not none
+  }
+}
+
+// Gives an input this output. If another input has it, the two trade.
 pub fn Pairing.connect(edit self, input: Line, output: Line) {
-  claim @output_of[input] == output
-  claim every other: Line {
-    had = (old @output_of)[other]
-    other == input or @output_of[other] == if had == output { (old @output_of)[input] } else { had }
+  claim fails == ((old @output_of)[input] is none and (old @input_of)[output] is not none)
+  claim if fails { identical(self, old self) } else { @output_of[input] == output }
+  claim if succeeds {
+    every other: Line {
+      had = (old @output_of)[other]
+      other == input
+        or @output_of[other] == if had == output { (old @output_of)[input] } else { had }
+    }
   }
 
+  // Nobody is cut off by another's call.
+  claim @cuts_nobody_off(old self)
+
+  if not @can_connect(input, output) { fail NothingToTrade {} }
   (given_up, displaced) = (copy @output_of[input], copy @input_of[output])
   if given_up is some(line) { @input_of[line] = displaced }
   if displaced is some(line) { @output_of[line] = given_up }
@@ -48,6 +69,11 @@ pub fn Pairing.connect(edit self, input: Line, output: Line) {
 }
 
 pub fn Pairing.with_connection(take self, input: Line, output: Line) -> Pairing {
+  claim succeeds == (old self).can_connect(input, output)
+  claim if succeeds {
+    result.output_of[input] == output and result.cuts_nobody_off(old self)
+  }
+
   @connect(input, output)
   self
 }

@@ -17,3 +17,9 @@ test "moving or hanging up frees the old output" {
   pairing.hang_up(1)
   expect pairing == Pairing()
 }
+
+test "an idle input can't take a busy output" {
+  var pairing = Pairing().with_connection(1, 5)
+  expect pairing.connect(2, 5) fails NothingToTrade {}
+  expect pairing == Pairing().with_connection(1, 5)
+}

@@ -17,7 +17,10 @@ pub table Pattern | label: Str | summary: Str {
 pub fn Pattern.pairing(self, depth: Depth, streams: Size, edit rng: Rng) -> Pairing {
   outputs = @outputs(line_count(depth), edit rng)
   var pairing = Pairing()
-  for input in inputs_by_priority(depth)[..streams] { pairing.connect(input, Line(outputs[input])) }
+  for input in inputs_by_priority(depth)[..streams] {
+    pairing.connect(input, Line(outputs[input])) catch _ { panic("a pattern has each output once") }
+  }
+
   pairing
 }
 
@@ -60,7 +63,7 @@ pub fn with_streams(take pairing: Pairing, depth: Depth, streams: Size, edit rng
   rng.shuffle(edit free)
   for input in inputs {
     if pairing.stream_count() >= streams or pairing.output_of[input] is not none { continue }
-    pairing.connect(input, free.pop() else break)
+    pairing.connect(input, free.pop() else break) catch _ { panic("the output is free") }
   }
 
   for input in reverse inputs {

@@ -36,12 +36,12 @@ pub fn connection(input: Line, output: Line, plan: Plan) -> Text {
   }
 }
 
-// Why a connection shouldn't be made, if it would leave another input with no output.
+// Why a connection would be refused, if it would leave another input with no output.
 pub fn objection(input: Line, output: Line, plan: Plan) -> Text? {
-  if plan.pairing.output_of[input] is not none or plan.pairing.input_of[output] is none {
-    return none
-  }
+  if plan.pairing.can_connect(input, output) { none } else { nothing_to_trade(input, output) }
+}
 
+pub fn nothing_to_trade(input: Line, output: Line) -> Text {
   "Output {number(output)} is busy, and input {number(input)} has no output to trade for it."
 }
 

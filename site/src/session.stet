@@ -56,7 +56,11 @@ pub fn set_traffic(streams: Size) {
 }
 
 pub fn connect(input: Line, output: Line) {
-  request(@plan.pairing.with_connection(input, output), report.connection(input, output, @plan))
+  wanted = @plan.pairing.with_connection(input, output) catch _ {
+    return announce(report.nothing_to_trade(input, output))
+  }
+
+  request(wanted, report.connection(input, output, @plan))
 }
 
 // Hangs up a busy input, and gives an idle one any free output.
