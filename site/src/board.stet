@@ -3,8 +3,8 @@
 // Time goes in ticks, and each tick moves every rank of beads on by one slot. A change of plan
 // doesn't throw any switch at once. It rides with the next rank to be launched, and sets each
 // column as it gets there, by when the beads that were launched earlier have all gone through.
+import ./chain { Chain }
 import ./column { Column, Line, exit }
-import ./layer { Chain }
 import ./pairing { Pairing }
 import ./plan { Depth, Plan, SwitchId, column_count, fits }
 import ./rank { Bead, Rank }

@@ -1,6 +1,6 @@
 // What a request did to the board.
+import ./chain { Chain }
 import ./column { Line }
-import ./layer { Chain }
 import ./plan { Plan, line_count }
 
 // `redirected` are the inputs that have a new output. `disturbed` are those that kept their output,

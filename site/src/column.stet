@@ -73,6 +73,10 @@ pub fn Column.flip(edit self, line: Line) {
     @half_for(other) == ((old self).half_for(other) != (other == line or other == @twin(line)))
   }
 
+  claim every other: Line {
+    @is_crossed(other) == ((old self).is_crossed(other) != (other == line or other == @twin(line)))
+  }
+
   @crossed[@switch_of(line)] = not @is_crossed(line)
 }
 

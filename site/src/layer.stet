@@ -4,14 +4,9 @@
 // has to cross one of those, so the switches at its two ends have to choose the same one. If they
 // don't, the stream is in conflict. Flipping either switch mends that, but may put the switch's
 // other stream in conflict, and so on along a chain.
-import ./column { Column, Level, Line, max_lines }
+import ./chain { Chain, End, is_flipped_by, is_toggled_among }
+import ./column { Column, Line, max_lines }
 import ./pairing { Pairing }
-
-// Where a line meets the layer's left column from the left, or its right column from the right.
-pub data End { is_right: Bool, line: Line }
-
-// The switches that were flipped to mend one conflict, in order. They're left and right by turns.
-pub data Chain { level: Level, flipped: List<End> }
 
 // No way was found for the stream that comes in on this line.
 pub data Blocked { line: Line }
@@ -31,6 +26,8 @@ fn Layer.far_end(self, end: End) -> End? {
   End { is_right: not end.is_right, line: try line }
 }
 
+spec fn Layer.is_crossed(self, end: End) -> Bool { @column_at(end).is_crossed(end.line) }
+
 fn Layer.half_at(self, end: End) -> Bool { @column_at(end).half_for(end.line) }
 
 fn Layer.has_conflict(self, end: End) -> Bool {
@@ -42,6 +39,10 @@ fn Layer.flip(edit self, end: End) {
   claim @follows(old self)
   claim every other: End {
     @half_at(other) == ((old self).half_at(other) != (other == end or other == @twin(end)))
+  }
+
+  claim every other: End {
+    @is_crossed(other) == ((old self).is_crossed(other) != (other == end or other == @twin(end)))
   }
 
   if end.is_right { @right.flip(end.line) } else { @left.flip(end.line) }
@@ -56,6 +57,26 @@ pub spec fn Layer.follows(self, earlier: Layer) -> Bool {
 
 pub spec fn Layer.is_undamaged(self) -> Bool { @left.is_undamaged() and @right.is_undamaged() }
 
+// These are the switches that were flipped to get here from the earlier layer.
+spec fn Layer.has_flipped(self, earlier: Layer, flipped: [End]) -> Bool {
+  every end: End {
+    (@is_crossed(end) != earlier.is_crossed(end)) == is_toggled_among(flipped, @left.level, end)
+  }
+}
+
+// Each flip moves the switch's other stream, and the next flip is at that stream's far end.
+spec fn Layer.is_chain(self, flipped: [End]) -> Bool {
+  not flipped.is_empty()
+    and every at in 1..flipped.size { @far_end(@twin(flipped[at - 1])) == flipped[at] }
+}
+
+// These are chains of this layer's, and making their flips turns the earlier layer into this one.
+pub spec fn Layer.is_reached_by(self, earlier: Layer, chains: [Chain]) -> Bool {
+  (every chain in chains { chain.level == @left.level and @is_chain(chain.flipped) })
+    and is_flipped_by(@left, earlier.left, false, chains)
+    and is_flipped_by(@right, earlier.right, true, chains)
+}
+
 // Mends the conflict at `start`, and each one that it causes. Returns the switches that it flipped,
 // or none if it came to a jammed one.
 fn Layer.follow_chain(edit self, start: End) -> List<End>? {
@@ -69,6 +90,10 @@ fn Layer.follow_chain(edit self, start: End) -> List<End>? {
     }
   }
 
+  claim if result is some(flipped) {
+    @is_chain(flipped) and flipped[0] == start and @has_flipped(old self, flipped)
+  }
+
   var flipped = List<End>(), end = start
   spec lean = @leans(start)
   loop {
@@ -78,6 +103,9 @@ fn Layer.follow_chain(edit self, start: End) -> List<End>? {
         (old self).has_conflict(other) and other != start and @far_end(other) != start
       }
     }
+
+    invariant @is_chain(flipped + [end]) and (flipped + [end])[0] == start
+    invariant @has_flipped(old self, flipped)
 
     // The next end leans as the first did, and those that have been flipped lean the other way.
     invariant @leans(end) == lean
@@ -120,6 +148,8 @@ fn Layer.mend_stream(edit self, near: End) -> List<End> {
     }
   }
 
+  claim if succeeds { @is_chain(result) and @has_flipped(old self, result) }
+
   far = @far_end(near) else panic("an end that has a conflict has a stream")
   var other_way = self
   from_far = other_way.follow_chain(far)
@@ -145,19 +175,17 @@ pub spec fn Layer.is_mended(self) -> Bool {
 pub fn Layer.mend(edit self) -> List<Chain> {
   claim @follows(old self)
   claim if (old self).is_undamaged() { succeeds }
-  claim if succeeds { @is_mended() }
+  claim if succeeds { @is_mended() and @is_reached_by(old self, result) }
 
   var chains = List<Chain>()
   for index in 0..max_lines {
-    invariant @follows(old self)
+    invariant @follows(old self) and @is_reached_by(old self, chains)
     invariant every input: Line {
       input >= index or not @has_conflict(End { is_right: false, line: input })
     }
 
     end = End { is_right: false, line: Line(index) }
-    if @has_conflict(end) {
-      chains.push(Chain { level: @left.level, flipped: @mend_stream(end) })
-    }
+    if @has_conflict(end) { chains.push(Chain(@left.level, @mend_stream(end))) }
   }
 
   chains
@@ -165,7 +193,9 @@ pub fn Layer.mend(edit self) -> List<Chain> {
 
 // Sends the stream from this input through the other half, and mends the conflicts that follow.
 pub fn Layer.divert(edit self, input: Line) -> List<Chain> {
-  claim if succeeds { @follows(old self) and @is_mended() }
+  claim if succeeds {
+    @follows(old self) and @is_mended() and @is_reached_by(old self, result)
+  }
 
   if @left.is_jammed(input) { fail Blocked { line: input } }
   @left.flip(input)
@@ -174,7 +204,7 @@ pub fn Layer.divert(edit self, input: Line) -> List<Chain> {
   @left.set_jammed(input, true)
   chains = @mend()
   @left.set_jammed(input, false)
-  [Chain { level: @left.level, flipped: [End { is_right: false, line: input }] }] + chains
+  [Chain(@left.level, [End { is_right: false, line: input }])] + chains
 }
 
 // What the networks inside this layer have to carry.

@@ -1,8 +1,8 @@
 // A setting for every switch on the board, together with the pairing that it carries.
+import ./chain { Chain }
 import ./column { Column, Line, exit }
-import ./layer { Chain }
 import ./pairing { Pairing }
-import ./router { all_follow, are_undamaged, carries, is_network }
+import ./router { all_follow, are_flipped_by, are_undamaged, carries, is_network }
 
 // A board has 2 to the power of its depth lines.
 pub type Depth = Int where 1 <= it <= 8
@@ -49,6 +49,9 @@ pub fn Plan.rearrange(edit self, wanted: Pairing) -> List<Chain> {
 
   // No jammed switch ever moves.
   claim @depth == old @depth and all_follow(@columns, old @columns)
+
+  // The chains are the flips that were made.
+  claim if succeeds { are_flipped_by(@columns, old @columns, result) }
 
   routing = router.route(@columns, wanted)
   (@columns, @pairing) = (routing.columns, wanted)

@@ -1,6 +1,7 @@
 // Sets the switches of a Benes network, one layer at a time from the outside in.
+import ./chain { Chain, End, flip_alone, is_flipped_by, is_toggled, other_levels_are_left }
 import ./column { Column, Level, Line, exit, max_lines }
-import ./layer { Blocked, Chain, Layer }
+import ./layer { Blocked, Layer }
 import ./pairing { Pairing }
 
 // `chains` has every flip that was made, in order.
@@ -40,6 +41,18 @@ pub spec fn are_undamaged(columns: [Column]) -> Bool {
   every column in columns { column.is_undamaged() }
 }
 
+// Making the chains' flips turns the earlier columns into these, and each flip is of one of their
+// switches. The middle column counts as a left one.
+pub spec fn are_flipped_by(columns: [Column], earlier: [Column], chains: [Chain]) -> Bool {
+  middle = columns.size / 2
+  columns.size == earlier.size > 0
+    and (every at, column in columns { is_flipped_by(column, earlier[at], at > middle, chains) })
+    and every chain in chains {
+      columns[0].level <= chain.level < columns[middle].level
+        or chain.is_on(columns[middle].level, false)
+    }
+}
+
 // Rearranges the switches to carry this pairing. It starts from where they stand, so a stream that
 // isn't in anyone's way keeps its route.
 pub fn route(columns: [Column], pairing: Pairing) -> Routing fails Blocked {
@@ -49,6 +62,8 @@ pub fn route(columns: [Column], pairing: Pairing) -> Routing fails Blocked {
   claim if succeeds {
     carries(result.columns, pairing) and all_follow(result.columns, columns)
   }
+
+  claim if succeeds { are_flipped_by(result.columns, columns, result.chains) }
 
   decreases (columns.size, 0)
 
@@ -65,6 +80,7 @@ pub fn route(columns: [Column], pairing: Pairing) -> Routing fails Blocked {
   }
 
   proof wraps(layer, inner.columns)
+  proof wraps_flips(columns, layer, chains, inner)
   Routing { columns: [layer.left] + inner.columns + [layer.right], chains: chains + inner.chains }
 }
 
@@ -76,6 +92,7 @@ fn route_inside(layer: Layer, inner: [Column]) -> Routing fails Blocked {
     and is_within(layer.pairing, layer.left.level, inner[inner.size / 2].level)
   claim if are_undamaged(inner) { succeeds }
   claim if succeeds { all_follow(result.columns, inner) }
+  claim if succeeds { are_flipped_by(result.columns, inner, result.chains) }
   claim if succeeds {
     every input: Line {
       if layer.pairing.output_of[input] is some(output) {
@@ -100,9 +117,12 @@ fn route_middle(column: Column, pairing: Pairing) -> Routing {
     carries(result.columns, pairing) and all_follow(result.columns, [column])
   }
 
+  claim if succeeds { are_flipped_by(result.columns, [column], result.chains) }
+
   var middle = column, chains = List<Chain>()
   for index in 0..max_lines {
-    invariant middle.follows(column)
+    invariant middle.follows(column) and is_flipped_by(middle, column, false, chains)
+    invariant every chain in chains { chain.is_on(column.level, false) }
     invariant every input: Line {
       if input < index and pairing.output_of[input] is some(output) { middle.pass(input) == output }
     }
@@ -114,8 +134,7 @@ fn route_middle(column: Column, pairing: Pairing) -> Routing {
 
     // The flip suits the switch's other stream too, since that has the other output.
     prove middle.pass(middle.twin(line)) == output
-    middle.flip(line)
-    chains.push(Chain { level: middle.level, flipped: [layer.End { is_right: false, line }] })
+    flip_alone(edit middle, End { is_right: false, line }, edit chains, proof_only(column))
   }
 
   Routing { columns: [middle], chains }
@@ -146,4 +165,31 @@ proof fn ends_with(columns: [Column], last: Column, line: Line) {
   claim exit(columns + [last], line) == last.pass(exit(columns, line))
 
   if columns.size > 0 { ends_with(columns[1..], last, columns[0].pass(line)) }
+}
+
+// A layer's flips and those inside it are at different levels, so neither undoes the other.
+proof fn wraps_flips(earlier: [Column], layer: Layer, chains: [Chain], inner: Routing) {
+  require is_network(earlier) and earlier.size > 1 and layer.left.level == earlier[0].level
+  require is_flipped_by(layer.left, earlier[0], false, chains)
+  require is_flipped_by(layer.right, earlier[earlier.size - 1], true, chains)
+  require every chain in chains { chain.level == layer.left.level }
+  require all_follow(inner.columns, earlier[1..earlier.size - 1])
+  require are_flipped_by(inner.columns, earlier[1..earlier.size - 1], inner.chains)
+  claim are_flipped_by([layer.left] + inner.columns + [layer.right], earlier, chains + inner.chains)
+
+  prove every end: End { not is_toggled(inner.chains, layer.left.level, end) } by {
+    other_levels_are_left(inner.chains, layer.left.level, end)
+  }
+
+  prove every column in inner.columns {
+    every end: End { not is_toggled(chains, column.level, end) }
+  } by {
+    other_levels_are_left(chains, column.level, end)
+  }
+
+  prove is_flipped_by(layer.left, earlier[0], false, chains + inner.chains)
+  prove is_flipped_by(layer.right, earlier[earlier.size - 1], true, chains + inner.chains)
+  prove every at, column in inner.columns {
+    is_flipped_by(column, earlier[at + 1], at > inner.columns.size / 2, chains + inner.chains)
+  }
 }

@@ -1,8 +1,8 @@
 // A replay of the router's work. A spark jumps from each switch that it flipped to the next, back
 // and forth between a layer's two columns, and from the outer layers inward.
 import shading { rgb, saturate }
+import ./chain { Chain }
 import ./column { Line }
-import ./layer { Chain }
 import ./layout { Layout }
 import ./marks { Mark }
 import ./plan { Depth, column_count }

@@ -1,10 +1,13 @@
+import random
 import shading { Vec2, round, vec2 }
-import ./layer { End }
+import ./chain { End }
+import ./exchange { Exchange }
+import ./plan { line_count }
 
 test "the spark rings each switch of a chain in turn, and then fades" {
   layout = Layout.new(3, vec2(1000, 824))
   ends = [End { is_right: true, line: 5 }, End { is_right: false, line: 2 }]
-  var search = Search.new([Chain { level: 1, flipped: ends }], 3)
+  var search = Search.new([Chain(1, ends)], 3)
   (first, second) = (layout.switch_center(4, 5), layout.switch_center(2, 2))
   expect ringed(search, layout) == [first.map(round)]
 
@@ -23,4 +26,33 @@ fn ringed(search: Search, layout: Layout) -> List<Vec2> {
   search.marks(layout)
     .filter(mark => mark.shape is :outline)
     .map(mark => mark.from.mix(mark.to, 0.5).map(round))
+}
+
+// The jams make the router go back on some of its flips, which the spark has to show too.
+test "flipping each switch that the spark lands on gives the new plan" (seed: u32) {
+  var rng = random.new(seed)
+  depth = Depth(rng.between(2, 5))
+  lines = line_count(depth)
+  var exchange = Exchange.new(depth)
+  for _ in 0..rng.below(4) {
+    switch = plan.SwitchId { column: rng.below(column_count(depth)), line: Line(rng.below(lines)) }
+    exchange.set_jammed(switch, true)
+  }
+
+  for _ in 0..4 {
+    var columns = copy exchange.board.plan.columns
+    pairing = copy exchange.board.plan.pairing
+    input = rng.choice(pairing.busy_inputs()) else panic("a new exchange has streams")
+    _ = exchange.request(pairing.with_connection(input, Line(rng.below(lines)))) catch _ {
+      continue
+    }
+
+    flips = exchange.searches.last()?.flips else panic("a request starts a search")
+    for at, flip in flips {
+      columns[flip.post - 1].flip(flip.line)
+      if flip.follows { expect flip.post + flips[at - 1].post == 2 * depth }
+    }
+
+    expect columns == exchange.board.plan.columns
+  }
 }
