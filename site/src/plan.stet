@@ -2,6 +2,7 @@
 import ./chain { Chain }
 import ./column { Column, Line, exit }
 import ./pairing { Pairing }
+import ./reroute { reroute }
 import ./router { all_follow, are_flipped_by, are_undamaged, carries, is_network }
 
 // A board has 2 to the power of its depth lines.
@@ -53,7 +54,7 @@ pub fn Plan.rearrange(edit self, wanted: Pairing) -> List<Chain> {
   // The chains are the flips that were made.
   claim if succeeds { are_flipped_by(@columns, old @columns, result) }
 
-  routing = router.route(@columns, wanted)
+  routing = reroute(@columns, @pairing, wanted)
   (@columns, @pairing) = (routing.columns, wanted)
   routing.chains
 }

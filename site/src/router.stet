@@ -53,8 +53,8 @@ pub spec fn are_flipped_by(columns: [Column], earlier: [Column], chains: [Chain]
     }
 }
 
-// Rearranges the switches to carry this pairing. It starts from where they stand, so a stream that
-// isn't in anyone's way keeps its route.
+// Rearranges the switches to carry this pairing. It starts from where they stand, and flips only
+// those that a conflict leads it to.
 pub fn route(columns: [Column], pairing: Pairing) -> Routing fails Blocked {
   proved require is_network(columns)
   proved require is_within(pairing, columns[0].level, columns[columns.size / 2].level)
