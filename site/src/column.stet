@@ -26,6 +26,8 @@ pub fn Column.bit(self) -> u8 { u8(1) << @level }
 // The other line of this line's switch.
 pub fn Column.twin(self, line: Line) -> Line { line ^ @bit() }
 
+pub fn Column.is_same_switch(self, a: Line, b: Line) -> Bool { a == b or a == @twin(b) }
+
 // The lower line of this line's switch.
 pub fn Column.switch_of(self, line: Line) -> Line { line & ~@bit() }
 

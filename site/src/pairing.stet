@@ -45,6 +45,30 @@ pub spec fn Pairing.cuts_nobody_off(self, earlier: Pairing) -> Bool {
   }
 }
 
+// This input's stream has the output that it had.
+pub spec fn Pairing.is_bystander(self, earlier: Pairing, input: Line) -> Bool {
+  @output_of[input] is not none and @output_of[input] == earlier.output_of[input]
+}
+
+// This input has a new stream, or a new output.
+pub spec fn Pairing.is_newcomer(self, earlier: Pairing, input: Line) -> Bool {
+  @output_of[input] is not none and @output_of[input] != earlier.output_of[input]
+}
+
+// There are no three newcomers. A call makes one, and a trade two.
+pub spec fn Pairing.is_one_call_from(self, earlier: Pairing) -> Bool {
+  every a: Line {
+    every b: Line {
+      every c: Line {
+        not (a < b < c
+          and @is_newcomer(earlier, a)
+          and @is_newcomer(earlier, b)
+          and @is_newcomer(earlier, c))
+      }
+    }
+  }
+}
+
 // Gives an input this output. If another input has it, the two trade.
 pub fn Pairing.connect(edit self, input: Line, output: Line) {
   claim fails == ((old @output_of)[input] is none and (old @input_of)[output] is not none)
@@ -71,7 +95,9 @@ pub fn Pairing.connect(edit self, input: Line, output: Line) {
 pub fn Pairing.with_connection(take self, input: Line, output: Line) -> Pairing {
   claim succeeds == (old self).can_connect(input, output)
   claim if succeeds {
-    result.output_of[input] == output and result.cuts_nobody_off(old self)
+    result.output_of[input] == output
+      and result.cuts_nobody_off(old self)
+      and result.is_one_call_from(old self)
   }
 
   @connect(input, output)

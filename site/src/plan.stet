@@ -2,7 +2,7 @@
 import ./chain { Chain }
 import ./column { Column, Line, exit }
 import ./pairing { Pairing }
-import ./reroute { reroute }
+import ./reroute { has_room, reroute, spares }
 import ./router { all_follow, are_flipped_by, are_undamaged, carries, is_network }
 
 // A board has 2 to the power of its depth lines.
@@ -50,6 +50,11 @@ pub fn Plan.rearrange(edit self, wanted: Pairing) -> List<Chain> {
 
   // No jammed switch ever moves.
   claim @depth == old @depth and all_follow(@columns, old @columns)
+
+  // If there's room for a call or a trade, it's accepted, and no other stream is moved.
+  claim if wanted.is_one_call_from(old @pairing) and has_room(old @columns, old @pairing, wanted) {
+    succeeds and spares(@columns, old @columns, old @pairing, wanted)
+  }
 
   // The chains are the flips that were made.
   claim if succeeds { are_flipped_by(@columns, old @columns, result) }

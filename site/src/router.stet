@@ -53,6 +53,18 @@ pub spec fn are_flipped_by(columns: [Column], earlier: [Column], chains: [Chain]
     }
 }
 
+// Flips one switch, as a chain by itself.
+pub fn Routing.flip(edit self, at: Size, line: Line, earlier: ProofOnly<List<Column>>) {
+  proved require at < @columns.size and not @columns[at].is_jammed(line)
+  proved require is_network(earlier)
+    and all_follow(@columns, earlier)
+    and are_flipped_by(@columns, earlier, @chains)
+  claim all_follow(@columns, earlier) and are_flipped_by(@columns, earlier, @chains)
+
+  end = End { is_right: at > @columns.size / 2, line }
+  flip_alone(edit @columns[at], end, edit @chains, proof_only(earlier[at]))
+}
+
 // Rearranges the switches to carry this pairing. It starts from where they stand, and flips only
 // those that a conflict leads it to.
 pub fn route(columns: [Column], pairing: Pairing) -> Routing fails Blocked {
