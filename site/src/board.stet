@@ -61,6 +61,20 @@ spec fn are_same_beads(now: [Bead], before: [Bead]) -> Bool {
   }
 }
 
+// Every bead has moved on by this many slots, unless that has taken it out by its output. Each new
+// rank has a bead for every stream.
+pub spec fn Board.has_moved_on(self, earlier: Board, ticks: Int) -> Bool {
+  ticks >= 0 and @slots.size == earlier.slots.size and every at, slot in @slots {
+    if at < ticks {
+      slot.rank.serves(earlier.plan.pairing)
+    } else {
+      are_same_beads(slot.rank.beads, earlier.slots[at - ticks].rank.beads)
+    }
+  }
+}
+
+pub spec fn Board.bead_count(self) -> Int { @slots.sum(slot => slot.rank.beads.size) }
+
 // The switch is jammed in the plan, and the ranks in this many slots set out knowing that.
 pub spec fn Board.has_jam_traveled(self, switch: SwitchId, distance: Int) -> Bool {
   switch.column < @columns.size
@@ -148,7 +162,18 @@ pub fn Board.tick(edit self) -> List<Bead> {
   }
 
   claim result == (old @slots)[@slots.size - 1].rank.beads
+  claim @bead_count() + result.size == (old self).bead_count() + @plan.pairing.stream_count()
   claim @carries_jams(old self, 1)
+
+  // A bead changes its line only by going through a real switch, as that switch now stands.
+  claim every at in 1..@slots.size {
+    every index, bead in @slots[at].rank.beads {
+      line = (old @slots)[at - 1].rank.beads[index].line
+      column = at / slots_per_gap - 1
+      is_in_column = at % slots_per_gap == 0 and column < @columns.size
+      bead.line == if is_in_column { @columns[column].pass(line) } else { line }
+    }
+  }
 
   arrived = @slots.pop() else panic("a board has slots")
   @slots.insert(0, Slot {
@@ -159,6 +184,9 @@ pub fn Board.tick(edit self) -> List<Bead> {
 
   @has_change_waiting = false
   cross_columns(edit @slots, edit @columns)
+
+  // A rank that has just crossed a column has one fewer ahead of it.
+  prove every at in 0..@columns.size { @slots[slot_of_column(at)].is_on_course(at + 1) }
   arrived.rank.beads
 }
 

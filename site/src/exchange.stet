@@ -7,6 +7,8 @@ import ./glow { Dye, Glow }
 import ./pairing { Pairing }
 import ./patterns { Pattern }
 import ./plan { Depth, SwitchId, fits, line_count }
+import ./reroute { has_room, spares }
+import ./router { all_follow, are_flipped_by, are_undamaged }
 import ./search { Search }
 import ./tartan
 
@@ -26,9 +28,28 @@ pub type Exchange {
   edits: Int = 0,
   thrown_at: List<[Int; max_lines]>,
 }
+  // Every bead reaches the output that it was sent to.
+  claim @astray == 0
+  // Whatever the page asks for, only a tick moves the beads, and then by one slot.
+  claim every method { @board.has_moved_on(old @board, @ticks - old @ticks) }
+  // Each stream launches a bead at every tick, and each bead is on the board until it's delivered.
+  claim every method {
+    launched = (@ticks - old @ticks) * (old @board).plan.pairing.stream_count()
+    @delivered + @board.bead_count() == old @delivered + (old @board).bead_count() + launched
+  }
+  // A jam moves on with the beads, and holds its switch still once it's there.
+  claim every method {
+    @board.carries_jams(old @board, @ticks - old @ticks) and @board.keeps_stuck_switches(old @board)
+  }
+  // The picture is kept until the version changes, so the board mustn't change without it.
+  claim every method {
+    identical(@board, old @board) or @version() != (old self).version()
+  }
 
 // It opens with the board already full of beads.
 pub fn Exchange.new(depth: Depth) -> Exchange {
+  claim result.depth() == depth and are_undamaged(result.board.plan.columns)
+
   var board = Board.new(depth), rng = random.new(opening_seed)
   streams = line_count(depth) * 27 / 32
   opening = Pattern.tartan.pairing(depth, streams, edit rng)
@@ -42,6 +63,26 @@ pub fn Exchange.new(depth: Depth) -> Exchange {
 }
 
 pub fn Exchange.request(edit self, wanted: Pairing) -> Change {
+  spec before = old @board.plan
+  claim if are_undamaged(before.columns) { succeeds }
+  claim if succeeds {
+    identical(@board.plan.pairing, wanted)
+  } else {
+    identical(self, Exchange { ..old self, edits: @edits })
+  }
+
+  claim if wanted.is_one_call_from(before.pairing)
+      and has_room(before.columns, before.pairing, wanted) {
+    succeeds and spares(@board.plan.columns, before.columns, before.pairing, wanted)
+  }
+
+  claim all_follow(@board.plan.columns, before.columns)
+  claim if succeeds {
+    are_flipped_by(@board.plan.columns, before.columns, result.chains)
+  }
+
+  claim identical(@board.columns, old @board.columns) and identical(@board.slots, old @board.slots)
+
   @edits += 1
   change = request_on(edit @board, wanted)
   @glow.stir(change)
@@ -50,6 +91,9 @@ pub fn Exchange.request(edit self, wanted: Pairing) -> Change {
 }
 
 pub fn Exchange.set_jammed(edit self, switch: SwitchId, is_jammed: Bool) {
+  claim @board.plan.has_one_jam_set(old @board.plan, switch, is_jammed)
+  claim identical(@board.columns, old @board.columns) and identical(@board.slots, old @board.slots)
+
   @edits += 1
   @board.set_jammed(switch.column, switch.line, is_jammed)
 }
@@ -75,18 +119,32 @@ pub fn Exchange.depth(self) -> Depth { @board.plan.depth }
 pub fn Exchange.ticks_per_second(self) -> F64 { 2.0 + F64(@depth()) * 0.6 }
 
 pub fn Exchange.advance(edit self, seconds: F64) {
+  claim identical(@board.plan, old @board.plan)
+
   ticks = seconds * @ticks_per_second()
   for edit search in @searches { search.advance(F32(ticks)) }
   @searches.retain(search => not search.is_over())
 
   @phase += ticks
   while @phase >= 1.0 {
+    invariant identical(@board.plan, old @board.plan)
+    invariant @board.has_moved_on(old @board, @ticks - old @ticks)
+    invariant @delivered + @board.bead_count()
+      == old @delivered
+        + (old @board).bead_count()
+        + (@ticks - old @ticks) * @board.plan.pairing.stream_count()
+    invariant @board.carries_jams(old @board, @ticks - old @ticks)
+      and @board.keeps_stuck_switches(old @board)
+    invariant identical(@board, old @board) or @ticks > old @ticks
+
     @phase -= 1.0
     @tick()
   }
 }
 
 fn Exchange.tick(edit self) {
+  claim @ticks == old @ticks + 1 and identical(@board.plan, old @board.plan)
+
   before = copy @board.columns
   for bead in @board.tick() {
     if bead.line == bead.sent_to { @delivered += 1 } else { @astray += 1 }

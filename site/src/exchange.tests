@@ -10,3 +10,24 @@ test "a switch is noted as thrown at the tick when a change reaches it" {
   exchange.tick()
   expect exchange.ticks_since_throw(0, 0) == 0 and exchange.ticks_since_throw(0, 2) > 100
 }
+
+// A board of eight lines has 3.8 ticks a second, and 25 slots.
+test "a stream that's hung up is still delivered until its last bead is out" {
+  var exchange = Exchange.new(3), wanted = copy exchange.board.plan.pairing
+  wanted.hang_up(0)
+  _ = exchange.request(wanted)
+  exchange.advance(0.2)
+  expect exchange.ticks == 0
+
+  exchange.advance(6.4)
+  expect exchange.ticks == 25 and exchange.delivered == 25 * 6
+
+  exchange.advance(1.0)
+  expect exchange.ticks == 28 and exchange.delivered == 25 * 6 + 3 * 5
+}
+
+test "the board opens full, at every size" {
+  exchange = Exchange.new(Depth(each(3..=8)))
+  streams = exchange.board.plan.pairing.stream_count()
+  expect streams > 0 and exchange.board.slots.all(slot => slot.rank.beads.size == streams)
+}

@@ -16,9 +16,13 @@ pub fn Rank.empty() -> Rank { Rank {} }
 
 // Each stream has a bead on its own input, and there are no others.
 pub spec fn Rank.starts(self, pairing: Pairing) -> Bool {
-  (every bead in @beads {
-    bead.line == bead.input and pairing.output_of[bead.input] == bead.sent_to
-  })
+  @serves(pairing) and every bead in @beads { bead.line == bead.input }
+}
+
+// Each stream has one bead, which is labeled with its output, and there are no others.
+pub spec fn Rank.serves(self, pairing: Pairing) -> Bool {
+  @beads.size == pairing.stream_count()
+    and (every bead in @beads { pairing.output_of[bead.input] == bead.sent_to })
     and every input: Line {
       pairing.output_of[input] is none or any bead in @beads { bead.input == input }
     }
@@ -29,6 +33,8 @@ pub fn Rank.launch(pairing: Pairing) -> Rank {
 
   var beads = List<Bead>()
   for index in 0..max_lines {
+    invariant beads.size == pairing.output_of[..index].count(output => output is not none)
+
     input = Line(index)
     if pairing.output_of[input] is some(sent_to) {
       beads.push(Bead { input, sent_to, line: input })
