@@ -6,7 +6,7 @@ import ./column { Line, max_lines }
 import ./glow { Dye, Glow }
 import ./pairing { Pairing }
 import ./patterns { Pattern }
-import ./plan { Depth, SwitchId, fits, line_count }
+import ./plan { Depth, SwitchId, fits, has_jams_of, line_count }
 import ./reroute { has_room, spares }
 import ./router { all_follow, are_flipped_by, are_undamaged }
 import ./search { Search }
@@ -96,6 +96,31 @@ pub fn Exchange.set_jammed(edit self, switch: SwitchId, is_jammed: Bool) {
 
   @edits += 1
   @board.set_jammed(switch.column, switch.line, is_jammed)
+}
+
+pub fn Exchange.repair(edit self) {
+  claim are_undamaged(@board.plan.columns) and @board.plan.has_routes_of(old @board.plan)
+
+  jams = @board.plan.jams()
+  for done, switch in jams {
+    invariant @board.plan.has_routes_of(old @board.plan)
+    invariant identical(@board.columns, old @board.columns)
+      and identical(@board.slots, old @board.slots)
+    invariant @ticks == old @ticks and @delivered == old @delivered
+    invariant identical(@board, old @board) or @edits > old @edits
+    invariant @edits >= old @edits
+    invariant every at, column in @board.plan.columns { has_jams_of(jams[done..], column, at) }
+
+    @set_jammed(switch, false)
+
+    // What's still jammed is further down the list.
+    prove every at, column in @board.plan.columns {
+      every line: Line {
+        jam = SwitchId { column: at, line: column.switch_of(line) }
+        if column.is_jammed(line) { jam != switch and jams[done..].has(jam) }
+      }
+    }
+  }
 }
 
 fn request_on(edit board: Board, wanted: Pairing) -> Change {

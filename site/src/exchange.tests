@@ -31,3 +31,14 @@ test "the board opens full, at every size" {
   streams = exchange.board.plan.pairing.stream_count()
   expect streams > 0 and exchange.board.slots.all(slot => slot.rank.beads.size == streams)
 }
+
+test "a repair frees every switch" {
+  var exchange = Exchange.new(3)
+  before = copy exchange.board.plan
+  for (column, line) in [(0, 1), (2, 7), (4, 0)] {
+    exchange.set_jammed(SwitchId { column, line: Line(line) }, true)
+  }
+
+  exchange.repair()
+  expect exchange.board.plan == before
+}

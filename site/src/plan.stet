@@ -1,6 +1,6 @@
 // A setting for every switch on the board, together with the pairing that it carries.
 import ./chain { Chain }
-import ./column { Column, Line, exit }
+import ./column { Column, Line, exit, first_lines }
 import ./pairing { Pairing }
 import ./reroute { has_room, reroute, spares }
 import ./router { all_follow, are_flipped_by, are_undamaged, carries, is_network }
@@ -28,6 +28,10 @@ pub type Plan {
   claim fits(@pairing, @depth)
   // Every stream's route ends at its own output.
   claim carries(@columns, @pairing)
+  // Every jam is on the board, where it can be seen and repaired.
+  claim every column in @columns {
+    every line: Line { line < line_count(@depth) or not column.is_jammed(line) }
+  }
 
 // An undamaged board with no streams.
 pub fn Plan.new(depth: Depth) -> Plan {
@@ -96,7 +100,7 @@ pub spec fn Plan.has_one_jam_set(self, earlier: Plan, switch: SwitchId, is_jamme
 
 // Jams a switch where it's planned to stand, or frees it.
 pub fn Plan.set_jammed(edit self, column: Size, line: Line, is_jammed: Bool) {
-  require column < @columns.size
+  require column < @columns.size and line < line_count(@depth)
   claim @columns[column].is_jammed(line) == is_jammed
   claim @depth == old @depth and identical(@pairing, old @pairing)
   claim @has_one_jam_set(old self, SwitchId { column, line }, is_jammed)
@@ -106,14 +110,44 @@ pub fn Plan.set_jammed(edit self, column: Size, line: Line, is_jammed: Bool) {
 
 // Each is named by its lower-numbered line.
 pub fn Plan.jams(self) -> List<SwitchId> {
+  claim every jam in result {
+    jam.column < @columns.size and @columns[jam.column].is_jammed(jam.line)
+  }
+
+  claim every at, column in @columns { has_jams_of(result, column, at) }
+
   var jams = List<SwitchId>()
   for at, column in @columns {
-    for line in column.switches(line_count(@depth)) {
-      if column.is_jammed(line) { jams.push(SwitchId { column: at, line }) }
-    }
+    invariant every done in 0..at { has_jams_of(jams, @columns[done], done) }
+
+    jams += jams_in(column, at, @depth)
   }
 
   jams
+}
+
+fn jams_in(column: Column, at: Size, depth: Depth) -> List<SwitchId> {
+  proved require every line: Line { line < line_count(depth) or not column.is_jammed(line) }
+  claim has_jams_of(result, column, at)
+
+  lines = column.switches(line_count(depth)).filter(line => column.is_jammed(line))
+  prove every line: Line {
+    if column.is_jammed(line) { lines.has(column.switch_of(line)) }
+  } by {
+    prove column.switch_of(line) < line_count(depth)
+    prove first_lines(line_count(depth))[column.switch_of(line)] == column.switch_of(line)
+  }
+
+  lines.map(line => SwitchId { column: at, line })
+}
+
+// The list has every jam in this column.
+pub spec fn has_jams_of(jams: [SwitchId], column: Column, at: Size) -> Bool {
+  every line: Line {
+    if column.is_jammed(line) {
+      jams.has(SwitchId { column: at, line: column.switch_of(line) })
+    }
+  }
 }
 
 // The lines that a bead from this input is on: before each column, and then after the last.

@@ -81,7 +81,7 @@ pub fn toggle_jam(switch: SwitchId) {
 }
 
 pub fn repair() {
-  for switch in copy @jams { @exchange.set_jammed(switch, false) }
+  @exchange.repair()
   announce(report.jams(0))
 }
 
