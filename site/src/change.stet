@@ -1,6 +1,7 @@
 // What a request did to the board.
 import ./chain { Chain }
-import ./column { Line }
+import ./column { Column, Line }
+import ./hold { keeps_route }
 import ./plan { Plan, line_count }
 
 // `redirected` are the inputs that have a new output. `disturbed` are those that kept their output,
@@ -12,7 +13,22 @@ pub data Change {
   chains: List<Chain>,
 }
 
+pub spec fn is_disturbed(before: Plan, after: Plan, input: Line) -> Bool {
+  after.pairing.is_bystander(before.pairing, input)
+    and not keeps_route(after.columns, before.columns, input)
+}
+
 pub fn Change.between(before: Plan, after: Plan, take chains: List<Chain>) -> Change {
+  proved require before.depth == after.depth
+  claim identical(result.chains, old chains)
+  claim every input: Line {
+    result.redirected.has(input) == after.pairing.is_newcomer(before.pairing, input)
+  }
+
+  claim every input: Line {
+    result.disturbed.has(input) == is_disturbed(before, after, input)
+  }
+
   var change = Change { redirected: [], disturbed: [], flip_count: 0, chains }
   for at, column in after.columns {
     change.flip_count += column.switches(line_count(after.depth))
@@ -20,14 +36,43 @@ pub fn Change.between(before: Plan, after: Plan, take chains: List<Chain>) -> Ch
   }
 
   for index in 0..line_count(after.depth) {
+    invariant every input: Line {
+      change.redirected.has(input)
+        == (input < index and after.pairing.is_newcomer(before.pairing, input))
+    }
+
+    invariant every input: Line {
+      change.disturbed.has(input) == (input < index and is_disturbed(before, after, input))
+    }
+
     line = Line(index)
     output = after.pairing.output_of[line] else continue
     if before.pairing.output_of[line] != output {
       change.redirected.push(line)
-    } else if before.route_of(line) != after.route_of(line) {
+    } else if has_moved(before, after, line) {
       change.disturbed.push(line)
     }
   }
 
   change
+}
+
+fn has_moved(before: Plan, after: Plan, input: Line) -> Bool {
+  proved require before.depth == after.depth
+  claim result != keeps_route(after.columns, before.columns, input)
+
+  (was, now) = (before.route_of(input), after.route_of(input))
+  proof same_lines_are_same_route(after.columns, before.columns, now, was)
+  was != now
+}
+
+proof fn same_lines_are_same_route(columns: [Column], earlier: [Column], now: [Line], was: [Line]) {
+  require columns.size == earlier.size == now.size - 1 == was.size - 1 and now[0] == was[0]
+  require every at, column in columns { now[at + 1] == column.pass(now[at]) }
+  require every at, column in earlier { was[at + 1] == column.pass(was[at]) }
+  claim keeps_route(columns, earlier, was[0]) == (now == was)
+
+  if columns.size > 0 and now[1] == was[1] {
+    same_lines_are_same_route(columns[1..], earlier[1..], now[1..], was[1..])
+  }
 }

@@ -1,7 +1,7 @@
 // The board, with the clock that drives it.
 import random
 import ./board { Board }
-import ./change { Change }
+import ./change { Change, is_disturbed }
 import ./column { Line, max_lines }
 import ./glow { Dye, Glow }
 import ./pairing { Pairing }
@@ -78,7 +78,9 @@ pub fn Exchange.request(edit self, wanted: Pairing) -> Change {
 
   claim all_follow(@board.plan.columns, before.columns)
   claim if succeeds {
-    are_flipped_by(@board.plan.columns, before.columns, result.chains)
+    are_flipped_by(@board.plan.columns, before.columns, result.chains) and every input: Line {
+      result.disturbed.has(input) == is_disturbed(before, @board.plan, input)
+    }
   }
 
   claim identical(@board.columns, old @board.columns) and identical(@board.slots, old @board.slots)

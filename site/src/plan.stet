@@ -152,6 +152,9 @@ pub spec fn has_jams_of(jams: [SwitchId], column: Column, at: Size) -> Bool {
 
 // The lines that a bead from this input is on: before each column, and then after the last.
 pub fn Plan.route_of(self, input: Line) -> List<Line> {
+  claim result.size == @columns.size + 1 and result[0] == input
+  claim every at, column in @columns { result[at + 1] == column.pass(result[at]) }
+
   var lines: List<Line> = [input], line = input
   for column in @columns {
     line = column.pass(line)
