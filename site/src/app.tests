@@ -70,6 +70,15 @@ test "a pause stops the beads" {
   expect tab.texts(css("dd")) == ["6", "42", "0"]
 }
 
+test "it opens paused only for someone who has asked for reduced motion" {
+  set_time_limit(8m)
+  is_reduced = each(false, true)
+  tab = open_tab("/")
+  tab.set_reduced_motion(is_reduced)
+  tab.reload()
+  expect tab.is_visible("Play") == is_reduced
+}
+
 test "a browser with no WebGPU is told so" {
   expect open_tab("/").is_visible("This page needs WebGPU.")
 }

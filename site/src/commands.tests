@@ -14,6 +14,8 @@ test "a call can be dialed, but not to a line that isn't there or so as to cut s
   tab.type("Output", "1")
   expect tab.is_disabled("Connect")
   expect tab.is_visible("Output 1 is busy, and input 4 has no output to trade for it.")
+  tab.press_in("Output", "enter")
+  expect notice(tab).starts_with("A new board") and tab.texts(css("dd")) is ["6", ..]
 
   tab.type("Output", "2")
   tab.click("Connect")

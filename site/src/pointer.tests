@@ -65,6 +65,34 @@ test "a drag says what it would do, and does nothing if it's dropped short" {
   expect notice(tab) == before and label(tab) == ""
 }
 
+test "an output can be dragged too, and an idle input that's dropped on a busy output takes a free one" {
+  set_time_limit(8m)
+  tab = open_board(8)
+  board = layout_in(tab, 3)
+  tab.click("Straight")
+  drag(tab, board.point(6, 0), board.point(6, 7))
+  expect notice(tab).starts_with("Input 1 → output 8. ")
+
+  drag(tab, board.point(0, 7), board.point(6, 4))
+  expect notice(tab).starts_with("Input 8 → output 4. ") and tab.texts(css("dd")) is ["7", ..]
+}
+
+test "the operator waits during a drag, so that the drop does what the preview said" {
+  set_time_limit(8m)
+  tab = open_board(8)
+  board = layout_in(tab, 3)
+  point_at(tab, board.point(0, 0))
+  tab.press("o")
+  tab.pointer_down()
+  point_at(tab, board.point(6, 3))
+  wait(5s)
+  expect notice(tab).starts_with("A new board")
+  expect label(tab).contains("3 switches flip, and 1 other stream makes way.")
+
+  tab.pointer_up()
+  expect notice(tab).ends_with("3 switches flip, and 1 other stream makes way.")
+}
+
 test "a tap hangs up a busy input, and connects an idle one" {
   set_time_limit(8m)
   (tab, board) = open_straight_board()
