@@ -183,11 +183,26 @@ pub fn Board.tick(edit self) -> List<Bead> {
   })
 
   @has_change_waiting = false
+  spec arriving = @slots
+  prove every at in 0..@columns.size { arriving[slot_of_column(at)].is_on_course(at) }
   cross_columns(edit @slots, edit @columns)
 
   // A rank that has just crossed a column has one fewer ahead of it.
-  prove every at in 0..@columns.size { @slots[slot_of_column(at)].is_on_course(at + 1) }
+  prove every at in 0..@columns.size { @slots[slot_of_column(at)].is_on_course(at + 1) } by {
+    stays_on_course(arriving[slot_of_column(at)], @slots[slot_of_column(at)], at)
+  }
+
   arrived.rank.beads
+}
+
+proof fn stays_on_course(before: Slot, after: Slot, column: Size) {
+  require before.is_on_course(column) and column < before.settings.size
+  require identical(after.settings, before.settings)
+  require after.rank.beads.size == before.rank.beads.size and every at, bead in before.rank.beads {
+    after.rank.beads[at] == Bead { ..bead, line: before.settings[column].pass(bead.line) }
+  }
+
+  claim after.is_on_course(column + 1)
 }
 
 // Each rank that has come to a column sets it, if it brings a change, and then goes through it.

@@ -37,11 +37,6 @@ pub fn Change.between(before: Plan, after: Plan, take chains: List<Chain>) -> Ch
 
   for index in 0..line_count(after.depth) {
     invariant every input: Line {
-      change.redirected.has(input)
-        == (input < index and after.pairing.is_newcomer(before.pairing, input))
-    }
-
-    invariant every input: Line {
       change.disturbed.has(input) == (input < index and is_disturbed(before, after, input))
     }
 

@@ -45,11 +45,7 @@ fn signposts(columns: [Column], output: Line) -> List<Signpost> {
 
   var posts = List.filled(columns.size + 1, [false; max_lines])
   posts[columns.size][output] = true
-  for at, column in reverse columns {
-    invariant posts.size == columns.size + 1 and point_to(posts[at..], columns[at..], output)
-
-    posts[at] = signpost_before(column, posts[at + 1])
-  }
+  for at, column in reverse columns { posts[at] = signpost_before(column, posts[at + 1]) }
 
   posts
 }
@@ -176,7 +172,6 @@ proof fn any_way_is_tried(columns: [Column], a: Stream, b: Stream, setting: [Col
   prove a.past(column, flips_a).line == setting[0].pass(a.line)
   prove b.past(column, flips_b).line == setting[0].pass(b.line)
   any_way_is_tried(columns[1..], a.past(column, flips_a), b.past(column, flips_b), setting[1..])
-  prove can_steer_by(columns, a, b, flips_a, flips_b)
 }
 
 proof fn signposts_miss_nothing(

@@ -113,15 +113,9 @@ pub fn Exchange.repair(edit self) {
     invariant @edits >= old @edits
     invariant every at, column in @board.plan.columns { has_jams_of(jams[done..], column, at) }
 
+    spec before = @board.plan
     @set_jammed(switch, false)
-
-    // What's still jammed is further down the list.
-    prove every at, column in @board.plan.columns {
-      every line: Line {
-        jam = SwitchId { column: at, line: column.switch_of(line) }
-        if column.is_jammed(line) { jam != switch and jams[done..].has(jam) }
-      }
-    }
+    proof plan.one_jam_fewer(@board.plan, before, jams[done..])
   }
 }
 
@@ -154,15 +148,7 @@ pub fn Exchange.advance(edit self, seconds: F64) {
 
   @phase += ticks
   while @phase >= 1.0 {
-    invariant identical(@board.plan, old @board.plan)
     invariant @board.has_moved_on(old @board, @ticks - old @ticks)
-    invariant @delivered + @board.bead_count()
-      == old @delivered
-        + (old @board).bead_count()
-        + (@ticks - old @ticks) * @board.plan.pairing.stream_count()
-    invariant @board.carries_jams(old @board, @ticks - old @ticks)
-      and @board.keeps_stuck_switches(old @board)
-    invariant identical(@board, old @board) or @ticks > old @ticks
 
     @phase -= 1.0
     @tick()

@@ -70,15 +70,7 @@ proof fn holds_just_the_route(held: [Column], earlier: [Column], line: Line, set
     holds_just_the_route(held[1..], earlier[1..], earlier[0].pass(line), setting[1..])
     prove obeys_column(setting[0], held[0])
       == (obeys_column(setting[0], earlier[0]) and setting[0].pass(line) == earlier[0].pass(line))
-    obeys_in_parts(setting, held)
-    obeys_in_parts(setting, earlier)
   }
-}
-
-pub proof fn obeys_in_parts(setting: [Column], held: [Column]) {
-  require setting.size > 0 and held.size > 0
-  claim obeys(setting, held)
-    == (obeys_column(setting[0], held[0]) and obeys(setting[1..], held[1..]))
 }
 
 pub proof fn kept_route_ends_alike(columns: [Column], earlier: [Column], line: Line) {

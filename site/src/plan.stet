@@ -117,11 +117,7 @@ pub fn Plan.jams(self) -> List<SwitchId> {
   claim every at, column in @columns { has_jams_of(result, column, at) }
 
   var jams = List<SwitchId>()
-  for at, column in @columns {
-    invariant every done in 0..at { has_jams_of(jams, @columns[done], done) }
-
-    jams += jams_in(column, at, @depth)
-  }
+  for at, column in @columns { jams += jams_in(column, at, @depth) }
 
   jams
 }
@@ -134,7 +130,6 @@ fn jams_in(column: Column, at: Size, depth: Depth) -> List<SwitchId> {
   prove every line: Line {
     if column.is_jammed(line) { lines.has(column.switch_of(line)) }
   } by {
-    prove column.switch_of(line) < line_count(depth)
     prove first_lines(line_count(depth))[column.switch_of(line)] == column.switch_of(line)
   }
 
@@ -147,6 +142,22 @@ pub spec fn has_jams_of(jams: [SwitchId], column: Column, at: Size) -> Bool {
     if column.is_jammed(line) {
       jams.has(SwitchId { column: at, line: column.switch_of(line) })
     }
+  }
+}
+
+// Once the first jam on a list has been freed, the rest of the list has all that are left.
+pub proof fn one_jam_fewer(plan: Plan, earlier: Plan, jams: [SwitchId]) {
+  require jams.size > 0 and plan.has_one_jam_set(earlier, jams[0], false)
+  require every at, column in earlier.columns { has_jams_of(jams, column, at) }
+  claim every at, column in plan.columns { has_jams_of(jams[1..], column, at) }
+
+  prove every at, column in plan.columns {
+    every line: Line {
+      jam = SwitchId { column: at, line: column.switch_of(line) }
+      if column.is_jammed(line) { jam != jams[0] and jams.has(jam) }
+    }
+  } by {
+    prove column.level == earlier.columns[at].level
   }
 }
 

@@ -189,6 +189,7 @@ proof fn wraps_flips(earlier: [Column], layer: Layer, chains: [Chain], inner: Ro
   require are_flipped_by(inner.columns, earlier[1..earlier.size - 1], inner.chains)
   claim are_flipped_by([layer.left] + inner.columns + [layer.right], earlier, chains + inner.chains)
 
+  // The inner chains leave this layer alone, and its own leave the inner columns alone.
   prove every end: End { not is_toggled(inner.chains, layer.left.level, end) } by {
     other_levels_are_left(inner.chains, layer.left.level, end)
   }
@@ -197,11 +198,5 @@ proof fn wraps_flips(earlier: [Column], layer: Layer, chains: [Chain], inner: Ro
     every end: End { not is_toggled(chains, column.level, end) }
   } by {
     other_levels_are_left(chains, column.level, end)
-  }
-
-  prove is_flipped_by(layer.left, earlier[0], false, chains + inner.chains)
-  prove is_flipped_by(layer.right, earlier[earlier.size - 1], true, chains + inner.chains)
-  prove every at, column in inner.columns {
-    is_flipped_by(column, earlier[at + 1], at > inner.columns.size / 2, chains + inner.chains)
   }
 }
