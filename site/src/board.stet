@@ -189,6 +189,8 @@ pub fn Board.tick(edit self) -> List<Bead> {
 
   // A rank that has just crossed a column has one fewer ahead of it.
   prove every at in 0..@columns.size { @slots[slot_of_column(at)].is_on_course(at + 1) } by {
+    prove identical(@columns[at], arriving[slot_of_column(at)].settings[at])
+    prove identical(@slots[slot_of_column(at)].settings, arriving[slot_of_column(at)].settings)
     stays_on_course(arriving[slot_of_column(at)], @slots[slot_of_column(at)], at)
   }
 
