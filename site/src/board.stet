@@ -190,7 +190,6 @@ pub fn Board.tick(edit self) -> List<Bead> {
   // A rank that has just crossed a column has one fewer ahead of it.
   prove every at in 0..@columns.size { @slots[slot_of_column(at)].is_on_course(at + 1) } by {
     prove identical(@columns[at], arriving[slot_of_column(at)].settings[at])
-    prove identical(@slots[slot_of_column(at)].settings, arriving[slot_of_column(at)].settings)
     stays_on_course(arriving[slot_of_column(at)], @slots[slot_of_column(at)], at)
   }
 
@@ -199,21 +198,57 @@ pub fn Board.tick(edit self) -> List<Bead> {
 
 proof fn stays_on_course(before: Slot, after: Slot, column: Size) {
   require before.is_on_course(column) and column < before.settings.size
-  require identical(after.settings, before.settings)
-  require after.rank.beads.size == before.rank.beads.size and every at, bead in before.rank.beads {
-    after.rank.beads[at] == Bead { ..bead, line: before.settings[column].pass(bead.line) }
-  }
-
+  require after.is_past(before, before.settings[column])
   claim after.is_on_course(column + 1)
 }
 
 // Each rank that has come to a column sets it, if it brings a change, and then goes through it.
 fn cross_columns(edit slots: List<Slot>, edit columns: List<Column>) {
+  claim has_crossed(slots, columns, old slots, old columns, columns.size)
+
   for at in 0..columns.size {
+    invariant has_crossed(slots, columns, old slots, old columns, at)
+
     edit slot = slots[slot_of_column(at)]
     if slot.change is some(change) { columns[at] = change[at] }
     slot.rank = slot.rank.past(columns[at])
   }
+}
+
+// The ranks at the first `done` columns have gone through them, and nothing else has changed.
+spec fn has_crossed(
+  slots: [Slot],
+  columns: [Column],
+  arriving: [Slot],
+  earlier: [Column],
+  done: Int,
+) -> Bool {
+  slots.size == arriving.size
+    and columns.size == earlier.size
+    and (every at, slot in slots {
+      is_crossing = at % slots_per_gap == 0 and 1 <= at / slots_per_gap <= done
+      if is_crossing {
+        slot.is_past(arriving[at], columns[at / slots_per_gap - 1])
+      } else {
+        identical(slot, arriving[at])
+      }
+    })
+    and every at, column in columns {
+      is_set = at < done and arriving[slot_of_column(at)].change is not none
+      identical(
+        column,
+        if is_set { arriving[slot_of_column(at)].settings[at] } else { earlier[at] },
+      )
+    }
+}
+
+spec fn Slot.is_past(self, before: Slot, column: Column) -> Bool {
+  identical(@settings, before.settings)
+    and identical(@change, before.change)
+    and @rank.beads.size == before.rank.beads.size
+    and every at, bead in before.rank.beads {
+      @rank.beads[at] == Bead { ..bead, line: column.pass(bead.line) }
+    }
 }
 
 // The line that a bead in this slot was on one tick ago.
