@@ -17,13 +17,13 @@ Hundreds of bead streams cross a Benes network: 256 lines, and 1,920 two-way swi
 Where the brief was silent:
 - A busy input that's dropped on a busy output trades with the stream that had it. An idle input has nothing to trade, so it's steered to the nearest free output. The dial refuses that call instead. Nobody is cut off by another's call.
 - A pattern keeps the number of streams, but chooses afresh which inputs have them. Turning the traffic down hangs some up, and the operator sometimes hangs one up to start another.
-- Other streams make way for a call only if it has no clear path.
+- Other streams make way for a single call or trade only if it has no clear path.
 - The spark sits out a request of more than 120 flips, which would only be a scribble.
 - Damage is a jam. The switch still passes beads, but can't move. A jam travels as any change does, so the switch first makes any move that was already due. That goes for a switch that's freed, moved and jammed again within one tick, though it never looks free.
 - It opens paused for someone who has asked for reduced motion.
 
 ## The rules
-These are proved, for every size of board and any order of requests, jams and ticks. The page changes the board only through `Exchange`, which claims rules 1 and 3 to 7 for itself, so those proofs reach as far as the page's calls.
+These are proved, for every size of board and any order of requests, jams and ticks. The page changes the board only through `Exchange`, which has its own claims about requests, jams and beads, so those proofs reach as far as the page's calls.
 
 1. **Any pairing of inputs with distinct outputs is accepted on an undamaged board.** The router ends, doesn't panic, and leaves every stream's route ending at its own output (`Plan` and `Plan.rearrange`). A new board is undamaged, no request damages it, and a repair frees every switch. The proof leaves out running out of stack, though no recursion is more than 16 calls deep, and a panic in the code that starts the glow and the spark.
 2. **No two streams share a wire.** However the switches are set, routes from different inputs never meet (`routes_stay_apart`), and no two beads that were launched together are ever on the same line (`Rank`). While a change passes, a wire has one stream's last beads ahead of another's first.
