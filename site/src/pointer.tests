@@ -25,6 +25,28 @@ test "pointing at a stream names it, and lights it as far as its output" {
   expect label(tab) == "Output 8 is free"
 }
 
+// The pause keeps the mirror's change at the inputs, so the whole picture is still straight.
+test "a thread, an output and a switch are described as they look until a change reaches them" {
+  set_time_limit(8m)
+  (tab, board) = open_straight_board()
+  tab.click("Pause")
+  tab.click("Mirror")
+  on_thread = along_wire(board, 4, 0, 0.5)
+  draw_a_frame(tab)
+  expect is_red(color_at(tab, on_thread)) and is_red(color_at(tab, board.point(6, 0)))
+  unlit = brightness(color_at(tab, on_thread + vec2(0, 1)))
+
+  point_at(tab, on_thread)
+  expect label(tab) == "Input 1 → output 8 Earlier beads are still bound for output 1"
+  draw_a_frame(tab)
+  expect brightness(color_at(tab, on_thread + vec2(0, 1))) > unlit + 100
+
+  point_at(tab, board.point(6, 0))
+  expect label(tab) == "Output 1 is free Beads from input 1 are still arriving"
+  point_at(tab, board.switch_center(1, 0))
+  expect label(tab) == "A straight switch, due to be crossed. Click to jam it"
+}
+
 test "a dragged stream leaves its old output only once the earlier beads have arrived" {
   set_time_limit(8m)
   (tab, board) = open_straight_board()
