@@ -1,5 +1,12 @@
+import random
 import shading { vec2 }
+import ./beads
+import ./exchange { Exchange }
 import ./pairing { Pairing }
+import ./patterns { Pattern }
+import ./plan { Depth }
+import ./report
+import ./stage { Stage }
 
 test "the pointer finds jacks, switches and streams" {
   var plan = Plan.new(3), pairing = Pairing()
@@ -14,4 +21,59 @@ test "the pointer finds jacks, switches and streams" {
   expect at(from.mix(to, 0.3) + vec2(0, 4), plan, layout, 6) == :stream(1)
   expect at(from.mix(to, 0.3) + vec2(0, 40), plan, layout, 6) is none
   expect at(vec2(2, -50), plan, layout, 6) is none
+}
+
+// A small board, with up to three changes part of the way across it.
+fn caught_changing(seed: u32) -> (Exchange, Stage) {
+  var rng = random.new(seed)
+  depth = Depth(rng.between(3, 4))
+  var exchange = Exchange.new(depth)
+  for _ in 0..3 {
+    wanted = Pattern.scatter.pairing(depth, rng.between(0, line_count(depth)), edit rng)
+    _ = exchange.request(wanted) catch _ { panic("the board is undamaged") }
+    exchange.advance(rng.float() * 3.0)
+  }
+
+  layout = Layout.new(depth, vec2(1000, 824))
+  (exchange, Stage { layout, phase: F32(exchange.phase), pixel: 1 })
+}
+
+// Where two wires cross, either would be a fair answer.
+fn is_on_one_wire(point: Vec2, layout: Layout) -> Bool {
+  var wires = 0
+  for post in 0..layout.last_post() {
+    for line in 0..layout.line_count() {
+      (from, to) = layout.wire(post, line)
+      if distance_to_segment(point, from, to) < 0.1 { wires += 1 }
+    }
+  }
+
+  wires == 1
+}
+
+test "pointing at any bead finds its stream, whatever changes are on their way" (seed: u32) {
+  (exchange, stage) = caught_changing(seed)
+  drawn = beads.all(exchange)
+  for index, bead in exchange.board.slots.flat_map(slot => slot.rank.beads) {
+    point = drawn[index].position(stage)
+    found = at(point, exchange.board.plan, stage.layout, 6)
+    if found is some(:input(_) | :output(_) | :switch(_)) { continue }
+    if is_on_one_wire(point, stage.layout) { expect found == :stream(bead.input) }
+  }
+}
+
+test "the words for any switch or output fit how it's drawn" (seed: u32) {
+  (exchange, _) = caught_changing(seed)
+  board = exchange.board
+  for column_index, column in board.columns {
+    for line in column.switches(line_count(exchange.depth())) {
+      words = report.describe(:switch(SwitchId { column: column_index, line }), board.plan)
+      expect words.starts_with(if column.is_crossed(line) { "A crossed" } else { "A straight" })
+    }
+  }
+
+  for bead in board.slots[board.slots.size - 1].rank.beads {
+    words = report.describe(:output(bead.line), board.plan)
+    expect words.lower_ascii().contains("input {bead.input + 1} ")
+  }
 }
