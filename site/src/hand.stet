@@ -1,5 +1,6 @@
 // What the pointer is doing, and how that's shown on the board.
 import shading { Rgb, vec2, white }
+import ./board { Board, slots_per_gap }
 import ./column { Line }
 import ./drag { Drag }
 import ./layout { Layout }
@@ -13,7 +14,8 @@ const cable_pieces = 24
 
 pub type Hand = away | over(Target) | dragging(Drag)
 
-pub fn Hand.marks(self, plan: Plan, layout: Layout) -> List<Mark> {
+pub fn Hand.marks(self, board: Board, layout: Layout) -> List<Mark> {
+  plan = board.plan
   match self {
     :away => []
     :over(:switch(SwitchId { column, line })) => [
@@ -22,6 +24,7 @@ pub fn Hand.marks(self, plan: Plan, layout: Layout) -> List<Mark> {
     :over(:output(line)) if plan.pairing.input_of[line] is none => [
       marks.around_jack(layout, layout.last_post(), line, white),
     ]
+    :over(:stream(input)) => thread(input, board, layout)
     :over(target) => highlight(target.input_in(plan) else return [], plan, layout)
     :dragging(drag) => preview(drag, plan, layout)
   }
@@ -76,6 +79,34 @@ fn highlight(input: Line, plan: Plan, layout: Layout) -> List<Mark> {
   output = plan.pairing.output_of[input] else return [at_input]
   marks.along_route(layout, plan.route_of(input), 3, color)
     + [at_input, marks.around_jack(layout, layout.last_post(), output, color)]
+}
+
+// The wires that a stream's beads are on now. They're its planned route, once it has had no change
+// for as long as a bead takes to cross.
+fn thread(input: Line, board: Board, layout: Layout) -> List<Mark> {
+  color = lit_color(input, board.plan)
+  var shown: List<Mark> = [marks.around_jack(layout, 0, input, color)]
+  for at, slot in board.slots {
+    bead = slot.rank.bead_from(input) else continue
+    post = u32(at / slots_per_gap)
+    if post > 0 and at % slots_per_gap == 0 {
+      is_out = post == layout.last_post()
+      lines: List<Line> = if is_out {
+        [bead.line]
+      } else {
+        [board.line_before(at, bead), bead.line]
+      }
+
+      shown += marks.along_route(layout, lines, 3, color, first_post: post - 1)
+      if is_out {
+        shown.push(marks.around_jack(layout, post, bead.line, color))
+      }
+    } else {
+      shown += marks.along_route(layout, [bead.line], 3, color, first_post: post)
+    }
+  }
+
+  shown
 }
 
 fn lit_color(input: Line, plan: Plan) -> Rgb {

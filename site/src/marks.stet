@@ -47,11 +47,17 @@ pub fn around_switch(layout: Layout, post: u32, line: Line, color: Rgb) -> Mark 
   }
 }
 
-// Follows a route, which has a line for each gap.
-pub fn along_route(layout: Layout, route: [Line], width: F32, color: Rgb) -> List<Mark> {
-  var marks = List<Mark>(), reached = layout.point(0, route[0])
-  for post, line in route {
-    (from, to) = layout.wire(u32(post), line)
+// Follows a route, which has a line for each gap from the first post on.
+pub fn along_route(
+  layout: Layout,
+  route: [Line],
+  width: F32,
+  color: Rgb,
+  first_post: u32 = 0,
+) -> List<Mark> {
+  var marks = List<Mark>(), reached = layout.wire(first_post, route[0]).0
+  for gap, line in route {
+    (from, to) = layout.wire(first_post + u32(gap), line)
     for piece in 0..pieces_in_a_switch {
       marks.push(Mark {
         from: on_track(reached, from, F32(piece) / pieces_in_a_switch),

@@ -8,11 +8,12 @@ import ./layout { Layout }
 import ./marks { Overlay }
 import ./report
 import ./session
+import ./stage { Stage }
 import ./target
 import ./viewport { Viewport }
 
 // How many of the screen's pixels the pointer may miss by.
-const slack = 6.0
+const slack: F32 = 6
 
 pub var hand = Hand.away
 pub var on_screen = Vec2.zero()
@@ -28,12 +29,16 @@ var pulls_back = false
 
 pub live layout = Layout.new(session.depth, @viewport.size)
 pub live is_dragging = @hand is :dragging(_)
-pub live overlay = Overlay { marks: @hand.marks(session.plan, @layout), dims_board: @is_dragging }
+
+pub live overlay = Overlay {
+  marks: @hand.marks(session.exchange.board, @layout),
+  dims_board: @is_dragging,
+}
 
 // The words beside the pointer.
 pub live label: Text? = match @hand {
   :away => none
-  :over(target) => report.describe(target, session.plan)
+  :over(target) => report.describe(target, session.exchange.board)
   :dragging(drag) => report.dragging(drag, session.plan)
 }
 
@@ -116,8 +121,9 @@ fn move_drag() {
 
 fn hover(event: PointerEvent) {
   @on_screen = position_of(event)
-  found =
-    target.at(@viewport.to_board(@on_screen), session.plan, @layout, F32(slack / @viewport.zoom()))
+  pixel = F32(1.0 / @viewport.zoom())
+  stage = Stage { layout: @layout, phase: F32(session.exchange.phase), pixel }
+  found = target.at(@viewport.to_board(@on_screen), session.exchange.board, stage, slack * pixel)
   @hand = if found is some(thing) { :over(thing) } else { :away }
 }
 

@@ -14,6 +14,10 @@ pub type Rank { pub readonly beads: List<Bead> = [] }
 
 pub fn Rank.empty() -> Rank { Rank {} }
 
+pub fn Rank.bead_from(self, input: Line) -> Bead? {
+  @beads.first_where(bead => bead.input == input)
+}
+
 // Each stream has a bead on its own input, and there are no others.
 pub spec fn Rank.starts(self, pairing: Pairing) -> Bool {
   @serves(pairing) and every bead in @beads { bead.line == bead.input }

@@ -1,8 +1,9 @@
 // The sentences that the page says about what happens.
+import ./board { Board }
 import ./change { Change }
 import ./column { Column, Line }
 import ./drag { Drag }
-import ./plan { Depth, Plan, column_count, line_count }
+import ./plan { Depth, Plan, SwitchId, column_count, line_count }
 import ./target { Target }
 
 pub const refusal = "No way was found around the jammed switches, so nothing has changed."
@@ -58,23 +59,50 @@ pub fn dragging(drag: Drag, plan: Plan) -> Text {
   "{connection(drag.input, aim.output, plan)}\n{outlook}"
 }
 
-pub fn describe(target: Target, plan: Plan) -> Text {
+// The picture lags behind the plan, so where the two differ, this tells of both.
+pub fn describe(target: Target, board: Board) -> Text {
   match target {
-    :input(input) | :stream(input) =>
-      stream(input, plan.pairing.output_of[input] else return "Input {number(input)} is idle")
-    :output(output) =>
-      stream(plan.pairing.input_of[output] else return "Output {number(output)} is free", output)
-    :switch(switch) => describe_switch(plan.columns[switch.column], switch.line)
+    :input(input) | :stream(input) => describe_input(input, board)
+    :output(output) => describe_output(output, board)
+    :switch(switch) => describe_switch(switch, board)
   }
 }
 
-fn describe_switch(column: Column, line: Line) -> Text {
-  setting = if column.is_crossed(line) { "crossed" } else { "straight" }
-  if column.is_jammed(line) {
-    "Jammed {setting}. Click to free it"
-  } else {
-    "A {setting} switch. Click to jam it"
+fn describe_input(input: Line, board: Board) -> Text {
+  planned = board.plan.pairing.output_of[input]
+  now = planned.map(output => stream(input, output)) else "Input {number(input)} is idle"
+  var earlier = List<Text>()
+  for slot in reverse board.slots {
+    bead = slot.rank.bead_from(input) else continue
+    output = "output {number(bead.sent_to)}"
+    if bead.sent_to != planned and not earlier.has(output) { earlier.push(output) }
   }
+
+  if earlier.is_empty() { return now }
+  "{now}\nEarlier beads are still bound for {earlier.join(" and ")}"
+}
+
+fn describe_output(output: Line, board: Board) -> Text {
+  planned = board.plan.pairing.input_of[output]
+  now = planned.map(input => stream(input, output)) else "Output {number(output)} is free"
+  arriving = board.slots[board.slots.size - 1].rank.beads
+  late = arriving.first_where(bead => bead.line == output and bead.input != planned) else return now
+  "{now}\nBeads from input {number(late.input)} are still arriving"
+}
+
+fn describe_switch(switch: SwitchId, board: Board) -> Text {
+  planned = board.plan.columns[switch.column]
+  (now, due) = (setting(board.columns[switch.column], switch.line), setting(planned, switch.line))
+  match (planned.is_jammed(switch.line), now == due) {
+    (false, true) => "A {now} switch. Click to jam it"
+    (false, false) => "A {now} switch, due to be {due}. Click to jam it"
+    (true, true) => "Jammed {now}. Click to free it"
+    (true, false) => "A {now} switch, due to be jammed {due}. Click to free it"
+  }
+}
+
+fn setting(column: Column, line: Line) -> Str {
+  if column.is_crossed(line) { "crossed" } else { "straight" }
 }
 
 pub fn jams(count: Int) -> Text {

@@ -1,4 +1,4 @@
-// What every shader needs to know about this frame.
+// What the shaders and the pointer need to know about this frame.
 import shading { Vec2, clamp, mix, rgb, saturate, smoothstep, vec2 }
 import ./board { slots_per_gap }
 import ./layout { Layout }
@@ -16,6 +16,13 @@ pub fn Stage.coverage(self, outside: F32) -> F32 { saturate(0.5 - outside / @pix
 // keeps a bead's speed fairly even.
 pub fn Stage.switch_span(self) -> F32 {
   clamp(2 * @layout.switch_reach().x / @slot_width(), 0.3, 1)
+}
+
+// Which rank a wire shows at this point. It counts slots from the post where the wire starts.
+pub fn Stage.rank_on_wire(self, at: Vec2, from: Vec2, to: Vec2) -> Int {
+  along = (at.x - from.x) / (to.x - from.x)
+  slot = mix(@switch_span() / 2, slots_per_gap - @switch_span() / 2, along)
+  (slot - @phase + 1).to_int_clamped(0, slots_per_gap)
 }
 
 // Threads and beads grow more slowly than the rows do, so that zooming in opens space between them.

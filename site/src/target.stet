@@ -1,15 +1,17 @@
 // What's under the pointer.
 import shading { Vec2 }
+import ./board { Board, slots_per_gap }
 import ./column { Line }
 import ./layout { Layout }
-import ./plan { Plan, SwitchId, line_count }
-import ./stage { distance_to_segment }
+import ./plan { Plan, SwitchId }
+import ./stage { Stage, distance_to_segment }
 
 // A stream is named by its input.
 pub type Target = input(Line) | output(Line) | switch(SwitchId) | stream(Line)
 
 // `slack` is how far off a thing the pointer may be.
-pub fn at(point: Vec2, plan: Plan, layout: Layout, slack: F32) -> Target? {
+pub fn at(point: Vec2, board: Board, stage: Stage, slack: F32) -> Target? {
+  layout = stage.layout
   if not layout.top_left.y - slack <= point.y <= layout.top_left.y + layout.size.y + slack {
     return none
   }
@@ -21,7 +23,8 @@ pub fn at(point: Vec2, plan: Plan, layout: Layout, slack: F32) -> Target? {
     return :output(row_at(point, layout))
   }
 
-  switch_at(point, plan, layout, slack) else :stream(try stream_at(point, plan, layout, slack))
+  switch_at(point, board.plan, layout, slack)
+    else :stream(try stream_at(point, board, stage, slack))
 }
 
 // The nearest row, which at either edge is also the nearest line.
@@ -46,16 +49,23 @@ fn switch_at(point: Vec2, plan: Plan, layout: Layout, slack: F32) -> Target? {
   none
 }
 
-fn stream_at(point: Vec2, plan: Plan, layout: Layout, slack: F32) -> Line? {
+// This goes by the beads, as the picture does, since the plan can be many seconds ahead of them.
+fn stream_at(point: Vec2, board: Board, stage: Stage, slack: F32) -> Line? {
+  layout = stage.layout
   var post: u32 = 0
   while post + 1 < layout.last_post() and layout.post_x(post + 1) < point.x { post += 1 }
 
+  // All the wires in a gap start and end abreast, so any of them gives the slot.
+  (start, end) = layout.wire(post, 0)
+  rank = stage.rank_on_wire(point, start, end)
+  slot = Int(post) * slots_per_gap + rank
+
   var nearest: Line? = none, least = slack
-  for input in 0..line_count(plan.depth) {
-    if plan.pairing.output_of[input] is none { continue }
-    (from, to) = layout.wire(post, plan.route_of(Line(input))[post])
+  for bead in board.slots[slot].rank.beads {
+    line = if rank == slots_per_gap { board.line_before(slot, bead) } else { bead.line }
+    (from, to) = layout.wire(post, line)
     distance = distance_to_segment(point, from, to)
-    if distance < least { (nearest, least) = (Line(input), distance) }
+    if distance < least { (nearest, least) = (bead.input, distance) }
   }
 
   nearest

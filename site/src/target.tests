@@ -4,23 +4,23 @@ import ./beads
 import ./exchange { Exchange }
 import ./pairing { Pairing }
 import ./patterns { Pattern }
-import ./plan { Depth }
+import ./plan { Depth, line_count }
 import ./report
-import ./stage { Stage }
 
 test "the pointer finds jacks, switches and streams" {
-  var plan = Plan.new(3), pairing = Pairing()
-  pairing.connect(1, 1)
-  _ = plan.rearrange(pairing)
+  var board = Board.new(3)
+  _ = board.request(Pairing().with_connection(1, 1))
+  for _ in 0..board.slots.size { _ = board.tick() }
   layout = Layout.new(3, vec2(1000, 824))
-  expect at(vec2(2, 290), plan, layout, 6) == :input(2)
-  expect at(layout.point(6, 7), plan, layout, 6) == :output(7)
-  expect at(layout.point(2, 7), plan, layout, 6) == :switch(SwitchId { column: 1, line: 5 })
+  stage = Stage { layout, phase: 0, pixel: 1 }
+  expect at(vec2(2, 290), board, stage, 6) == :input(2)
+  expect at(layout.point(6, 7), board, stage, 6) == :output(7)
+  expect at(layout.point(2, 7), board, stage, 6) == :switch(SwitchId { column: 1, line: 5 })
 
   (from, to) = layout.wire(1, 1)
-  expect at(from.mix(to, 0.3) + vec2(0, 4), plan, layout, 6) == :stream(1)
-  expect at(from.mix(to, 0.3) + vec2(0, 40), plan, layout, 6) is none
-  expect at(vec2(2, -50), plan, layout, 6) is none
+  expect at(from.mix(to, 0.3) + vec2(0, 4), board, stage, 6) == :stream(1)
+  expect at(from.mix(to, 0.3) + vec2(0, 40), board, stage, 6) is none
+  expect at(vec2(2, -50), board, stage, 6) is none
 }
 
 // A small board, with up to three changes part of the way across it.
@@ -56,7 +56,7 @@ test "pointing at any bead finds its stream, whatever changes are on their way" 
   drawn = beads.all(exchange)
   for index, bead in exchange.board.slots.flat_map(slot => slot.rank.beads) {
     point = drawn[index].position(stage)
-    found = at(point, exchange.board.plan, stage.layout, 6)
+    found = at(point, exchange.board, stage, 6)
     if found is some(:input(_) | :output(_) | :switch(_)) { continue }
     if is_on_one_wire(point, stage.layout) { expect found == :stream(bead.input) }
   }
@@ -67,13 +67,13 @@ test "the words for any switch or output fit how it's drawn" (seed: u32) {
   board = exchange.board
   for column_index, column in board.columns {
     for line in column.switches(line_count(exchange.depth())) {
-      words = report.describe(:switch(SwitchId { column: column_index, line }), board.plan)
+      words = report.describe(:switch(SwitchId { column: column_index, line }), board)
       expect words.starts_with(if column.is_crossed(line) { "A crossed" } else { "A straight" })
     }
   }
 
   for bead in board.slots[board.slots.size - 1].rank.beads {
-    words = report.describe(:output(bead.line), board.plan)
+    words = report.describe(:output(bead.line), board)
     expect words.lower_ascii().contains("input {bead.input + 1} ")
   }
 }

@@ -2,7 +2,7 @@
 // be seen to run along the board.
 import gpu
 import graphics { RenderPass }
-import shading { Quad, Rgba, Vec2, mix, rgb }
+import shading { Quad, Rgba, Vec2, rgb }
 import ./board { slots_per_gap }
 import ./exchange { Exchange }
 import ./glow { Dye }
@@ -59,9 +59,7 @@ fn Wire.quad(self, stage: Stage) -> Quad {
 
 fn Wire.color_at(self, at: Vec2, stage: Stage) -> Rgba {
   (from, to) = stage.layout.wire(@post, @line)
-  along = (at.x - from.x) / (to.x - from.x)
-  slot = mix(stage.switch_span() / 2, slots_per_gap - stage.switch_span() / 2, along)
-  dye = @dyes[(slot - stage.phase + 1).to_int_clamped(0, slots_per_gap)]
+  dye = @dyes[stage.rank_on_wire(at, from, to)]
   radius = stage.thread_radius() + dye.glow * glow_swell / stage.zoom
   (dye.color * 0.34).with_alpha(stage.coverage(distance_to_segment(at, from, to) - radius))
 }
