@@ -155,6 +155,28 @@ test "jammed switches turn red, and refuse what they rule out until they're repa
   expect notice(tab).starts_with("Input 1 → output 2. ")
 }
 
+// With the two outer columns jammed straight, an input can reach only every other output.
+test "jams don't stop a tap or the traffic from giving idle inputs some free output" {
+  set_time_limit(8m)
+  tab = open_board(8)
+  board = layout_in(tab, 3)
+  tab.type("Traffic", "0")
+  for line in 0..8 by 2 {
+    tap(tab, board.switch_center(1, u32(line)))
+    tap(tab, board.switch_center(5, u32(line)))
+  }
+
+  for input in 0..6 {
+    tap(tab, board.point(0, u32(input)))
+    expect notice(tab).starts_with("Input {input + 1} → output ")
+    expect label(tab).starts_with(notice(tab).cut('.').0)
+  }
+
+  tab.type("Traffic", "0")
+  tab.type("Traffic", "8")
+  expect tab.texts(css("dd")) is ["8", ..]
+}
+
 test "pinching in numbers the jacks, and a drag from there pulls back to show the outputs" {
   set_time_limit(8m)
   tab = open_board(256)
