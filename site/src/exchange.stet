@@ -92,6 +92,23 @@ pub fn Exchange.request(edit self, wanted: Pairing) -> Change {
   change
 }
 
+// Starts and hangs up streams, for a caller who doesn't mind which outputs the new ones get.
+pub fn Exchange.request_inputs(edit self, suggested: Pairing) -> Change {
+  spec before = old @board.plan
+
+  // No jam can stop it, and a stream that wasn't to move keeps its output.
+  claim succeeds and @board.plan.pairing.has_inputs_of(suggested)
+  claim every input: Line {
+    if suggested.is_bystander(before.pairing, input) {
+      @board.plan.pairing.is_bystander(before.pairing, input)
+    }
+  }
+
+  claim all_follow(@board.plan.columns, before.columns)
+
+  @request(suggested)
+}
+
 pub fn Exchange.set_jammed(edit self, switch: SwitchId, is_jammed: Bool) {
   claim @board.plan.has_one_jam_set(old @board.plan, switch, is_jammed)
   claim identical(@board.columns, old @board.columns) and identical(@board.slots, old @board.slots)

@@ -45,6 +45,13 @@ pub spec fn Pairing.cuts_nobody_off(self, earlier: Pairing) -> Bool {
   }
 }
 
+// The same inputs are busy in both.
+pub spec fn Pairing.has_inputs_of(self, other: Pairing) -> Bool {
+  every input: Line {
+    (@output_of[input] is none) == (other.output_of[input] is none)
+  }
+}
+
 // This input's stream has the output that it had.
 pub spec fn Pairing.is_bystander(self, earlier: Pairing, input: Line) -> Bool {
   @output_of[input] is not none and @output_of[input] == earlier.output_of[input]

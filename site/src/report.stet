@@ -15,7 +15,9 @@ pub fn new_board(depth: Depth) -> Text {
 
 pub fn traffic(streams: Int, lines: Int) -> Text { "Streams on {streams} of the {lines} lines" }
 
-pub fn cost(change: Change) -> Text {
+pub fn outcome(headline: Str, change: Change) -> Text { "{headline}. {cost(change)}" }
+
+fn cost(change: Change) -> Text {
   if change.flip_count == 0 { return "No switch has to move." }
   flips = change.flip_count.with_noun("switch flips", "switches flip")
   if change.disturbed.is_empty() { return "{flips}." }

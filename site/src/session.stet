@@ -1,5 +1,6 @@
 // The page's state, and the things that a person can ask for.
 import random
+import ./change { Change }
 import ./column { Line }
 import ./exchange { Exchange }
 import ./operator { Operator }
@@ -51,8 +52,8 @@ pub fn weave(pattern: Pattern) {
 }
 
 pub fn set_traffic(streams: Size) {
-  wanted = patterns.with_streams(@plan.pairing, @depth, streams, edit @rng)
-  request(wanted, report.traffic(streams, line_count(@depth)))
+  change = request_inputs(patterns.with_streams(@plan.pairing, @depth, streams, edit @rng))
+  announce(report.outcome(report.traffic(streams, line_count(@depth)), change))
 }
 
 pub fn connect(input: Line, output: Line) {
@@ -65,14 +66,22 @@ pub fn connect(input: Line, output: Line) {
 
 // Hangs up a busy input, and gives an idle one any free output.
 pub fn toggle(input: Line) {
-  if @plan.pairing.output_of[input] is none {
-    connect(input, @rng.choice(@plan.pairing.free_outputs(line_count(@depth))) else return)
-    return
+  var suggested = copy @plan.pairing
+  if suggested.output_of[input] is none {
+    output = @rng.choice(suggested.free_outputs(line_count(@depth)))
+      else panic("there are as many free outputs as idle inputs")
+    suggested.connect(input, output) catch _ { panic("the output is free") }
+  } else {
+    suggested.hang_up(input)
   }
 
-  var wanted = copy @plan.pairing
-  wanted.hang_up(input)
-  request(wanted, report.hanging_up(input))
+  change = request_inputs(suggested)
+  headline = match @plan.pairing.output_of[input] {
+    some(output) => report.stream(input, output)
+    none => report.hanging_up(input)
+  }
+
+  announce(report.outcome(headline, change))
 }
 
 pub fn toggle_jam(switch: SwitchId) {
@@ -90,10 +99,15 @@ fn request(wanted: Pairing, headline: Str) {
   announce(outcome_of(wanted, headline))
 }
 
+fn request_inputs(suggested: Pairing) -> Change {
+  @operator.rest()
+  @exchange.request_inputs(suggested) catch _ { panic("no jam can stop it") }
+}
+
 // Asks the exchange for a pairing, and says what came of it.
 fn outcome_of(wanted: Pairing, headline: Str) -> Text {
   change = @exchange.request(wanted) catch _ { return report.refusal }
-  "{headline}. {report.cost(change)}"
+  report.outcome(headline, change)
 }
 
 fn announce(news: Str) { (@notice, @is_operators_notice) = (news, false) }
