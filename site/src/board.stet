@@ -8,7 +8,7 @@ import ./column { Column, Line, exit }
 import ./pairing { Pairing }
 import ./plan { Depth, Plan, SwitchId, column_count, fits }
 import ./rank { Bead, Rank }
-import ./router { all_follow, are_undamaged }
+import ./router { all_follow, are_undamaged, carries }
 
 pub const slots_per_gap = 4
 
@@ -129,7 +129,7 @@ pub fn Board.new(depth: Depth) -> Board {
 // Asks for a new pairing, which the next beads to be launched will follow.
 pub fn Board.request(edit self, wanted: Pairing) -> List<Chain> {
   proved require fits(wanted, @plan.depth)
-  claim if are_undamaged(old @plan.columns) { succeeds }
+  claim if are_undamaged(old @plan.columns) or carries(old @plan.columns, wanted) { succeeds }
   claim if succeeds { identical(@plan.pairing, wanted) } else { identical(self, old self) }
   claim identical(@columns, old @columns) and identical(@slots, old @slots)
   claim all_follow(@plan.columns, old @plan.columns) and @carries_jams(old self, 0)

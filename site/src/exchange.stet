@@ -8,7 +8,7 @@ import ./pairing { Pairing }
 import ./patterns { Pattern }
 import ./plan { Depth, SwitchId, fits, has_jams_of, line_count }
 import ./reroute { has_room, spares }
-import ./router { all_follow, are_flipped_by, are_undamaged }
+import ./router { all_follow, are_flipped_by, are_undamaged, carries }
 import ./search { Search }
 import ./tartan
 
@@ -64,7 +64,7 @@ pub fn Exchange.new(depth: Depth) -> Exchange {
 
 pub fn Exchange.request(edit self, wanted: Pairing) -> Change {
   spec before = old @board.plan
-  claim if are_undamaged(before.columns) { succeeds }
+  claim if are_undamaged(before.columns) or carries(before.columns, wanted) { succeeds }
   claim if succeeds {
     identical(@board.plan.pairing, wanted)
   } else {
@@ -106,7 +106,7 @@ pub fn Exchange.request_inputs(edit self, suggested: Pairing) -> Change {
 
   claim all_follow(@board.plan.columns, before.columns)
 
-  @request(suggested)
+  @request(suggested) catch _ { @request(@board.plan.as_wired(suggested)) }
 }
 
 pub fn Exchange.set_jammed(edit self, switch: SwitchId, is_jammed: Bool) {

@@ -42,3 +42,21 @@ test "a repair frees every switch" {
   exchange.repair()
   expect exchange.board.plan == before
 }
+
+// The claims leave out a panic, as there would be if a wire led off the board.
+test "any traffic can be had, whatever is jammed" (seed: u32) {
+  var rng = random.new(seed)
+  depth = Depth(rng.between(1, 5))
+  var exchange = Exchange.new(depth)
+  for _ in 0..4 {
+    for _ in 0..rng.below(line_count(depth) * 2) {
+      (column, line) = (rng.below(exchange.board.columns.size), Line(rng.below(line_count(depth))))
+      exchange.set_jammed(SwitchId { column, line }, true)
+    }
+
+    streams = rng.between(0, line_count(depth))
+    suggested = patterns.with_streams(exchange.board.plan.pairing, depth, streams, edit rng)
+    _ = exchange.request_inputs(suggested)
+    expect exchange.board.plan.pairing.stream_count() == streams
+  }
+}

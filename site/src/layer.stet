@@ -176,10 +176,12 @@ pub fn Layer.mend(edit self) -> List<Chain> {
   claim @follows(old self)
   claim if (old self).is_undamaged() { succeeds }
   claim if succeeds { @is_mended() and @is_reached_by(old self, result) }
+  claim if (old self).is_mended() { succeeds and identical(self, old self) }
 
   var chains = List<Chain>()
   for index in 0..max_lines {
     invariant @follows(old self) and @is_reached_by(old self, chains)
+    invariant not (old self).is_mended() or identical(self, old self)
     invariant every input: Line {
       input >= index or not @has_conflict(End { is_right: false, line: input })
     }

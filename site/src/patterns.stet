@@ -63,7 +63,8 @@ pub fn with_streams(take pairing: Pairing, depth: Depth, streams: Size, edit rng
   rng.shuffle(edit free)
   for input in inputs {
     if pairing.stream_count() >= streams or pairing.output_of[input] is not none { continue }
-    pairing.connect(input, free.pop() else break) catch _ { panic("the output is free") }
+    output = free.pop() else panic("there are as many free outputs as idle inputs")
+    pairing.connect(input, output) catch _ { panic("the output is free") }
   }
 
   for input in reverse inputs {

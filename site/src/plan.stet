@@ -1,6 +1,6 @@
 // A setting for every switch on the board, together with the pairing that it carries.
 import ./chain { Chain }
-import ./column { Column, Line, exit, first_lines }
+import ./column { Column, Line, exit, first_lines, max_lines, routes_stay_apart }
 import ./pairing { Pairing }
 import ./reroute { has_room, reroute, spares }
 import ./router { all_follow, are_flipped_by, are_undamaged, carries, is_network }
@@ -52,6 +52,9 @@ pub fn Plan.rearrange(edit self, wanted: Pairing) -> List<Chain> {
   claim if are_undamaged(old @columns) { succeeds }
   claim if succeeds { identical(@pairing, wanted) } else { identical(self, old self) }
 
+  // So is one that the switches already carry, whatever the jams.
+  claim if carries(old @columns, wanted) { succeeds }
+
   // No jammed switch ever moves.
   claim @depth == old @depth and all_follow(@columns, old @columns)
 
@@ -66,6 +69,43 @@ pub fn Plan.rearrange(edit self, wanted: Pairing) -> List<Chain> {
   routing = reroute(@columns, @pairing, wanted)
   (@columns, @pairing) = (routing.columns, wanted)
   routing.chains
+}
+
+// The same inputs, each with the output that its wire leads to as the switches stand.
+pub fn Plan.as_wired(self, wanted: Pairing) -> Pairing {
+  claim succeeds and result.has_inputs_of(wanted) and carries(@columns, result)
+
+  var wired = Pairing()
+  for index in 0..max_lines {
+    invariant every input: Line {
+      is_done = input < index and wanted.output_of[input] is not none
+      wired.output_of[input] == if is_done { some(exit(@columns, input)) } else { none }
+    }
+
+    input = Line(index)
+    if wanted.output_of[input] is none { continue }
+    output = @end_of_wire(input)
+    prove every other: Line { other == input or exit(@columns, other) != output } by {
+      if other != input { routes_stay_apart(@columns, other, input) }
+    }
+
+    wired.connect(input, output)
+  }
+
+  wired
+}
+
+fn Plan.end_of_wire(self, input: Line) -> Line {
+  claim result == exit(@columns, input)
+
+  var line = input
+  for at, column in @columns {
+    invariant exit(@columns[at..], line) == exit(@columns, input)
+
+    line = column.pass(line)
+  }
+
+  line
 }
 
 // A switch is named by its column, and by one of its two lines.

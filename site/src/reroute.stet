@@ -34,7 +34,7 @@ pub spec fn has_room(columns: [Column], before: Pairing, wanted: Pairing) -> Boo
 pub fn reroute(columns: [Column], before: Pairing, wanted: Pairing) -> Routing fails Blocked {
   proved require is_network(columns) and carries(columns, before)
   proved require is_within(wanted, columns[0].level, columns[columns.size / 2].level)
-  claim if are_undamaged(columns) { succeeds }
+  claim if are_undamaged(columns) or carries(columns, wanted) { succeeds }
   claim if succeeds {
     carries(result.columns, wanted)
       and all_follow(result.columns, columns)

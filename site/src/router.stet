@@ -21,6 +21,15 @@ pub spec fn carries(columns: [Column], pairing: Pairing) -> Bool {
   }
 }
 
+// These columns take each of a layer's streams from its left column to its right.
+spec fn carries_inside(inner: [Column], layer: Layer) -> Bool {
+  every input: Line {
+    if layer.pairing.output_of[input] is some(output) {
+      exit(inner, layer.left.pass(input)) == layer.right.pass(output)
+    }
+  }
+}
+
 // Every stream's two lines differ only in bits that switches of these levels can change.
 pub spec fn is_within(pairing: Pairing, lowest: Level, highest: Level) -> Bool {
   every input: Line {
@@ -70,7 +79,7 @@ pub fn Routing.flip(edit self, at: Size, line: Line, earlier: ProofOnly<List<Col
 pub fn route(columns: [Column], pairing: Pairing) -> Routing fails Blocked {
   proved require is_network(columns)
   proved require is_within(pairing, columns[0].level, columns[columns.size / 2].level)
-  claim if are_undamaged(columns) { succeeds }
+  claim if are_undamaged(columns) or carries(columns, pairing) { succeeds }
   claim if succeeds {
     carries(result.columns, pairing) and all_follow(result.columns, columns)
   }
@@ -83,6 +92,7 @@ pub fn route(columns: [Column], pairing: Pairing) -> Routing fails Blocked {
 
   last = columns.size - 1
   var layer = Layer { left: columns[0], right: columns[last], pairing }
+  proof needs_no_mending(columns, layer)
   var chains = layer.mend()
 
   // A stream that meets a jam further in gets one more try, through this layer's other half.
@@ -102,16 +112,10 @@ fn route_inside(layer: Layer, inner: [Column]) -> Routing fails Blocked {
   proved require is_network(inner) and inner[0].level == layer.left.level + 1
   proved require layer.is_mended()
     and is_within(layer.pairing, layer.left.level, inner[inner.size / 2].level)
-  claim if are_undamaged(inner) { succeeds }
+  claim if are_undamaged(inner) or carries_inside(inner, layer) { succeeds }
   claim if succeeds { all_follow(result.columns, inner) }
   claim if succeeds { are_flipped_by(result.columns, inner, result.chains) }
-  claim if succeeds {
-    every input: Line {
-      if layer.pairing.output_of[input] is some(output) {
-        exit(result.columns, layer.left.pass(input)) == layer.right.pass(output)
-      }
-    }
-  }
+  claim if succeeds { carries_inside(result.columns, layer) }
 
   decreases (inner.size, 1)
 
@@ -124,7 +128,7 @@ fn route_inside(layer: Layer, inner: [Column]) -> Routing fails Blocked {
 // By the middle column, each stream's two ends are on the same switch.
 fn route_middle(column: Column, pairing: Pairing) -> Routing {
   proved require is_within(pairing, column.level, column.level)
-  claim if column.is_undamaged() { succeeds }
+  claim if column.is_undamaged() or carries([column], pairing) { succeeds }
   claim if succeeds {
     carries(result.columns, pairing) and all_follow(result.columns, [column])
   }
@@ -135,6 +139,7 @@ fn route_middle(column: Column, pairing: Pairing) -> Routing {
   for index in 0..max_lines {
     invariant middle.follows(column) and is_flipped_by(middle, column, false, chains)
     invariant every chain in chains { chain.is_on(column.level, false) }
+    invariant not carries([column], pairing) or identical(middle, column)
     invariant every input: Line {
       if input < index and pairing.output_of[input] is some(output) { middle.pass(input) == output }
     }
@@ -157,6 +162,31 @@ proof fn narrows(layer: Layer, highest: Level) {
   require layer.left.level < highest
   require layer.is_mended() and is_within(layer.pairing, layer.left.level, highest)
   claim if layer.inner_pairing() returns inner { is_within(inner, layer.left.level + 1, highest) }
+}
+
+// A stream that's already carried stays in one half, so its two ends have chosen the same one.
+proof fn needs_no_mending(columns: [Column], layer: Layer) {
+  require is_network(columns) and columns.size > 1
+  require identical(layer.left, columns[0]) and identical(layer.right, columns[columns.size - 1])
+  claim if carries(columns, layer.pairing) {
+    layer.is_mended() and carries_inside(columns[1..columns.size - 1], layer)
+  }
+
+  inner = columns[1..columns.size - 1]
+  prove identical([layer.left] + inner + [layer.right], columns)
+  wraps(layer, inner)
+  prove every line: Line {
+    exit(inner, line) & layer.left.bit() == line & layer.left.bit()
+  } by {
+    stays_in_half(inner, layer.left, line)
+  }
+}
+
+proof fn stays_in_half(inner: [Column], outer: Column, line: Line) {
+  require every column in inner { column.level > outer.level }
+  claim exit(inner, line) & outer.bit() == line & outer.bit()
+
+  if inner.size > 0 { stays_in_half(inner[1..], outer, inner[0].pass(line)) }
 }
 
 // A route through the whole is one through the left column, the inside and the right column.
