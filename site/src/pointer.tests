@@ -115,6 +115,21 @@ test "the operator waits during a drag, so that the drop does what the preview s
   expect notice(tab).ends_with("3 switches flip, and 1 other stream makes way.")
 }
 
+test "an output that's held for a while still has its stream when it's dragged" {
+  set_time_limit(8m)
+  tab = open_board(8)
+  board = layout_in(tab, 3)
+  point_at(tab, board.point(6, 2))
+  tab.press("o")
+  tab.pointer_down()
+
+  // This is long enough for the operator to reweave the whole board.
+  wait(27s)
+  expect label(tab) == "Input 5 → output 3"
+  point_at(tab, board.point(3, 3))
+  expect label(tab) == "Drag input 5 to an output"
+}
+
 test "a tap hangs up a busy input, and connects an idle one" {
   set_time_limit(8m)
   (tab, board) = open_straight_board()
