@@ -130,6 +130,30 @@ test "an output that's held for a while still has its stream when it's dragged" 
   expect label(tab) == "Drag input 5 to an output"
 }
 
+test "the operator waits while anything is pressed, by a mouse or a finger, and then goes on" {
+  set_time_limit(8m)
+  tab = open_board(8)
+  board = layout_in(tab, 3)
+  (input, output) = (board.point(0, 0), board.point(6, 0))
+  at = each(input, output, board.switch_center(3, 0), along_wire(board, 1, 0, 0.5))
+  is_finger = each(false, true)
+  tab.press("o")
+  if is_finger {
+    tab.finger_down(css("canvas"), F64(at.x), F64(at.y))
+  } else {
+    point_at(tab, at)
+    tab.pointer_down()
+  }
+
+  wait(1s)
+  expect notice(tab).starts_with("A new board")
+
+  tab.press("escape")
+  if is_finger { tab.finger_up() } else { tab.pointer_up() }
+  wait(1s)
+  expect notice(tab).starts_with("Operator: ")
+}
+
 test "a tap hangs up a busy input, and connects an idle one" {
   set_time_limit(8m)
   (tab, board) = open_straight_board()
