@@ -37,7 +37,7 @@ task play {
     // A hidden tab gets no frames, so the gap is limited.
     seconds = min(now - last_frame, 250.0) / 1000.0
     last_frame = now
-    session.advance(seconds, pointer.is_dragging)
+    session.advance(seconds, pointer.is_holding)
     pointer.advance(seconds, vec2(F32(canvas.client_width), F32(canvas.client_height)))
 
     if not scene.shows(session.exchange) { scene = Scene.of(session.exchange) }

@@ -28,7 +28,9 @@ var grasped: Line? = none
 var pulls_back = false
 
 pub live layout = Layout.new(session.depth, @viewport.size)
-pub live is_dragging = @hand is :dragging(_)
+live is_dragging = @hand is :dragging(_)
+
+pub live is_holding = @is_dragging or (@hand is :over(_) and @pointers.count() > 0)
 
 pub live overlay = Overlay {
   marks: @hand.marks(session.exchange.board, @layout),

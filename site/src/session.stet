@@ -25,11 +25,12 @@ pub live depth = @exchange.depth()
 pub live jams = @plan.jams()
 pub live stream_count = @plan.pairing.stream_count()
 
-// The operator waits while a person has hold of an input, so that their preview stays true.
-pub fn advance(seconds: F64, is_dragging: Bool) {
+// The operator waits while a person has hold of anything on the board, so that what they pressed
+// and what they're shown are still true when they let go.
+pub fn advance(seconds: F64, is_holding: Bool) {
   if @is_paused { return }
   @exchange.advance(seconds)
-  if not @has_operator or is_dragging { return }
+  if not @has_operator or is_holding { return }
   errand = @operator.advance(seconds, @plan, edit @rng) else return
   @notice = "Operator: {outcome_of(errand.wanted, errand.headline)}"
   @is_operators_notice = true
