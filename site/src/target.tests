@@ -23,6 +23,13 @@ test "the pointer finds jacks, switches and streams" {
   expect at(vec2(2, -50), board, stage, 6) is none
 }
 
+test "on a narrow phone, the left side of a switch isn't taken for the column before it" {
+  layout = Layout.new(8, vec2(320, 560))
+  point = layout.switch_center(8, 0) - vec2(layout.switch_reach().x * 0.98, 0)
+  expect at(point, Board.new(8), Stage { layout, phase: 0, pixel: 1 }, 6)
+    == :switch(SwitchId { column: 7, line: 0 })
+}
+
 // A small board, with up to three changes part of the way across it.
 fn caught_changing(seed: u32) -> (Exchange, Stage) {
   var rng = random.new(seed)
