@@ -1,7 +1,7 @@
 // What's under the pointer.
 import shading { Vec2 }
 import ./board { Board, slots_per_gap }
-import ./column { Line }
+import ./column { Line, first_lines }
 import ./layout { Layout }
 import ./plan { Plan, SwitchId }
 import ./stage { Stage, distance_to_segment }
@@ -34,19 +34,21 @@ pub fn row_at(point: Vec2, layout: Layout) -> Line {
   )
 }
 
+// On a narrow screen two columns can be within reach, so this takes the nearer.
 fn switch_at(point: Vec2, plan: Plan, layout: Layout, slack: F32) -> Target? {
-  row = row_at(point, layout)
-  for at, column in plan.columns {
-    post = u32(at + 1)
-    if (point.x - layout.post_x(post)).abs() > layout.switch_reach().x + slack / 2 { continue }
-    for line in 0..layout.line_count() {
-      if layout.row_of(post, line) == row {
-        return :switch(SwitchId { column: at, line: column.switch_of(Line(line)) })
-      }
-    }
+  var nearest: u32? = none, least = layout.switch_reach().x + slack / 2
+  for post in 1..layout.last_post() {
+    distance = (point.x - layout.post_x(post)).abs()
+    if distance <= least { (nearest, least) = (post, distance) }
   }
 
-  none
+  :switch(switch_in_row(try nearest, row_at(point, layout), plan, layout))
+}
+
+fn switch_in_row(post: u32, row: Line, plan: Plan, layout: Layout) -> SwitchId {
+  line = first_lines(layout.line_count()).first_where(line => layout.row_of(post, line) == row)
+    else panic("a post has a line in every row")
+  SwitchId { column: post - 1, line: plan.columns[post - 1].switch_of(line) }
 }
 
 // This goes by the beads, as the picture does, since the plan can be many seconds ahead of them.
