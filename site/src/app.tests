@@ -102,6 +102,14 @@ test "the controls fit on a phone, and leave most of it to the board" {
   expect tab.bounding_box(css("canvas")).height > 500.0
 }
 
+test "the notice and the hint aren't cut off on a tablet" {
+  set_time_limit(8m)
+  tab = open_board(8)
+  tab.resize(1024, 768)
+  tab.click("Fold")
+  expect not tab.overflows_horizontally(css(".words p"))
+}
+
 test "no run of presses and keys makes the page panic" {
   set_time_limit(8m)
   open_tab("/").run_random_steps(60)
