@@ -110,6 +110,24 @@ test "the notice and the hint aren't cut off on a tablet" {
   expect not tab.overflows_horizontally(css(".words p"))
 }
 
+// The operator's eighth move is a fold, which has the longest headline.
+test "the longest notice fits above the board in any window" {
+  set_time_limit(8m)
+  tab = open_board(256)
+  tab.click("Operator")
+  wait(27s)
+  tab.click("Pause")
+  expect notice(tab).starts_with("Operator: The lower half turns over")
+
+  upright = [320, 390, 600, 899, 900, 1199, 1200, 1366, 1920].map(width => (width, 700))
+  for (width, height) in upright + [(568, 320), (667, 375), (932, 430)] {
+    tab.resize(width, height)
+    (words, board) = (tab.bounding_box(css(".words")), tab.bounding_box(css("canvas")))
+    expect not tab.overflows_horizontally(css(".words p"))
+    expect words.y >= 0.0 and words.y + words.height <= board.y
+  }
+}
+
 test "no run of presses and keys makes the page panic" {
   set_time_limit(8m)
   open_tab("/").run_random_steps(60)
