@@ -23,10 +23,10 @@ main.dark { display: grid; grid-template: auto minmax(0, 1fr) auto / minmax(0, 1
 .pointer-label.upward { --down: calc(-100% - 14px); }
 
 /* The masthead's height is fixed, so that the board doesn't move as the notice changes. */
-main > header { display: flex; align-items: center; gap: 2rem; height: 56px; padding: 6px 44px 0; }
+main > header { display: flex; align-items: center; gap: 2rem; height: 62px; padding: 6px 44px 0; }
 h1 { margin: 0; font: italic 500 22px/1 Georgia, "Times New Roman", serif; color: var(--brass); white-space: nowrap; }
 .words { flex: 1; min-width: 0; }
-.words p { margin: 0; line-height: 1.35; overflow: hidden; text-overflow: ellipsis; white-space: nowrap; }
+.words p { margin: 0; line-height: 1.35; }
 .words .hint { font-size: 12px; color: var(--brass); opacity: 0.85; }
 header dl { display: flex; gap: 1.5rem; margin: 0; text-align: right; }
 header dt { font-size: 10px; letter-spacing: 0.1em; text-transform: uppercase; color: var(--muted-foreground); }
@@ -43,23 +43,31 @@ main > footer input[type=range] { width: 7rem; }
 dialog.help { width: 40rem; }
 dialog.help p { color: inherit; }
 
+@media (width < 1200px) {
+  main > header { display: grid; grid-template-columns: 1fr auto; gap: 2px 0.75rem; align-content: start; height: 76px; }
+  .words { order: 1; grid-column: span 2; font-size: 12px; }
+}
+
 @media (width < 900px) {
-  main > header { display: grid; grid-template-columns: 1fr auto; gap: 2px 0.75rem; align-content: start; height: 108px; padding: 8px 12px 0; }
+  main > header { height: 108px; padding: 8px 12px 0; }
   h1 { font-size: 17px; white-space: normal; }
   header dl { gap: 0.6rem; font-size: 12px; }
   header dt { font-size: 8px; }
-  .words { order: 1; grid-column: span 2; font-size: 12px; }
-  .words p { white-space: normal; }
-  .words .notice { height: 2.7em; }
+  .words .notice { min-height: 2.7em; }
   .words .hint { font-size: 11px; }
   main > footer { justify-content: center; gap: 2px 0.5rem; padding: 4px 8px 10px; }
   main > footer button { padding-inline: 8px; }
 }
 
+@media (width < 400px) {
+  main > header { height: 128px; }
+}
+
 /* A phone on its side has no height to spare. */
 @media (height < 500px) {
-  main > header { display: flex; height: 40px; }
-  .words .notice { height: auto; }
+  main > header { display: flex; height: 52px; padding-top: 0; }
+  h1 { max-width: 7.5em; font-size: 17px; white-space: normal; }
+  .words .notice { min-height: 0; }
   .words .hint { display: none; }
   main > footer { flex-wrap: nowrap; justify-content: start; overflow-x: auto; }
 }

@@ -119,7 +119,7 @@ test "the longest notice fits above the board in any window" {
   tab.click("Pause")
   expect notice(tab).starts_with("Operator: The lower half turns over")
 
-  upright = [320, 390, 600, 899, 900, 1199, 1200, 1366, 1920].map(width => (width, 700))
+  upright = [320, 390, 400, 600, 899, 900, 1199, 1200, 1366, 1920].map(width => (width, 700))
   for (width, height) in upright + [(568, 320), (667, 375), (932, 430)] {
     tab.resize(width, height)
     (words, board) = (tab.bounding_box(css(".words")), tab.bounding_box(css("canvas")))
