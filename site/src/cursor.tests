@@ -1,0 +1,54 @@
+import test_tabs { BrowserTab, css }
+import ./looking { label, notice, open_board }
+
+with test_tabs
+
+fn press_keys(tab: BrowserTab, keys: Str) {
+  for key in keys.split(' ') { tab.press(key) }
+}
+
+test "the keyboard alone can hang up, call, jam and free" {
+  set_time_limit(8m)
+  tab = open_board(8)
+  tab.press_in("8 lines", "shift+tab")
+  expect tab.is_focused(css("canvas"))
+
+  press_keys(tab, "down")
+  expect label(tab) == "Input 2 → output 8"
+  press_keys(tab, "enter")
+  expect notice(tab).starts_with("Input 2 hangs up")
+  press_keys(tab, "enter")
+  expect notice(tab).starts_with("Input 2 → output ")
+
+  press_keys(tab, "right enter")
+  expect notice(tab).starts_with("1 switch is jammed") and label(tab).ends_with("free it")
+  press_keys(tab, "enter")
+  expect notice(tab).starts_with("Every switch is free")
+}
+
+test "the keyboard can drag, with a preview, and can abandon the drag" {
+  set_time_limit(8m)
+  tab = open_board(8)
+  cost = "3 switches flip, and 1 other stream makes way."
+  tab.focus(css("canvas"))
+  press_keys(tab, "home space down escape")
+  expect label(tab) == "" and notice(tab).starts_with("A new board")
+
+  press_keys(tab, "home up space down down down")
+  expect label(tab) == "Input 1 → output 4, trading with input 6 {cost}"
+  press_keys(tab, "space")
+  expect notice(tab) == "Input 1 → output 4, trading with input 6. {cost}"
+}
+
+test "the keyboard can bring any part of a zoomed board into view" {
+  set_time_limit(8m)
+  tab = open_board(32)
+  for _ in 0..3 { tab.click("Zoom in") }
+  expect tab.count(css(".jack-number")) == 0
+
+  tab.focus(css("canvas"))
+  press_keys(tab, "home")
+  expect tab.texts(css(".jack-number.leftward")).has("1")
+  press_keys(tab, "end pagedown pagedown")
+  expect tab.texts(css(".jack-number")).has("32") and tab.count(css(".jack-number.leftward")) == 0
+}
