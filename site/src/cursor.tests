@@ -1,5 +1,6 @@
+import shading { vec2 }
 import test_tabs { BrowserTab, css }
-import ./looking { label, notice, open_board }
+import ./looking { label, layout_in, notice, open_board, point_at }
 
 with test_tabs
 
@@ -51,4 +52,33 @@ test "the keyboard can bring any part of a zoomed board into view" {
   expect tab.texts(css(".jack-number.leftward")).has("1")
   press_keys(tab, "end pagedown pagedown")
   expect tab.texts(css(".jack-number")).has("32") and tab.count(css(".jack-number.leftward")) == 0
+}
+
+// The keys go down each post and back up, and the pointer then visits the same places.
+test "the keys reach every jack and switch, and tell what pointing at it does" {
+  set_time_limit(8m)
+  tab = open_board(8)
+  board = layout_in(tab, 3)
+  var by_keys = List<Text>(), by_pointer = List<Text>()
+  tab.focus(css("canvas"))
+  press_keys(tab, "home")
+  for post in 0..=board.last_post() {
+    for _ in 0..if post == 0 or post == board.last_post() { 8 } else { 4 } {
+      by_keys.push(label(tab))
+      press_keys(tab, "down")
+    }
+
+    press_keys(tab, "pageup right")
+  }
+
+  for post in 0..=board.last_post() {
+    rows = if post == 0 or post == board.last_post() { 8 } else { 4 }
+    for row in 0..rows {
+      y = board.top_left.y + board.size.y * (F32(row) + 0.5) / F32(rows)
+      point_at(tab, vec2(board.post_x(post), y))
+      by_pointer.push(label(tab))
+    }
+  }
+
+  expect by_keys == by_pointer and not by_keys.has("")
 }
