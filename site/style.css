@@ -7,7 +7,7 @@ html, body { height: 100%; overflow: hidden; background: var(--night); }
 main.dark { display: grid; grid-template: auto minmax(0, 1fr) auto / minmax(0, 1fr); height: 100dvh; background: var(--night); }
 
 .board { position: relative; overflow: hidden; }
-.board canvas { position: absolute; inset: 0; width: 100%; height: 100%; touch-action: none; }
+.board canvas { position: absolute; inset: 0; width: 100%; height: 100%; touch-action: none; outline-offset: -2px; }
 .board .alert { position: absolute; inset: 40% 1rem auto; width: fit-content; margin: auto; }
 
 .jack-number { position: absolute; translate: 0 -50%; font-size: 11px; color: var(--muted-foreground); pointer-events: none; }

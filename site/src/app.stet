@@ -51,8 +51,9 @@ view Page() {
     <panels.Masthead/>
     <div class="board">
       <canvas
-        role="img"
-        aria-label="Streams of colored beads cross a lattice of switches, from inputs on the left to outputs on the right."
+        role="application"
+        tabindex="0"
+        aria-label="Streams of colored beads cross a lattice of switches, from inputs on the left to outputs on the right. The arrow keys move among them."
         on.mount={@screen = element}
         on.pointerdown={pointer.press(event)}
         on.pointermove={pointer.move(event)}
@@ -60,6 +61,8 @@ view Page() {
         on.pointercancel={pointer.cancel(event)}
         on.pointerleave={pointer.leave()}
         on.wheel={pointer.turn_wheel(event)}
+        on.keydown={pointer.press_key(event)}
+        on.blur={pointer.let_go()}
       ></canvas>
       <labels.JackNumbers/>
       <labels.PointerLabel/>

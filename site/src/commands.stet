@@ -61,6 +61,10 @@ view Help(on.close) {
     <p>
       "Click an input to hang it up or to make a call. Drop one on a busy output, and the two streams trade."
     </p>
+    <p>
+      "Or tab to the board, and move by the arrow keys, Home, End, Page Up and Page Down. "
+      "Enter clicks, and Space picks a stream up and drops it."
+    </p>
     <shortcuts.Sheet commands={commands}/>
     <footer><button on.click={on.close()}>"Close"</button></footer>
   </dialog.Dialog>

@@ -1,7 +1,9 @@
-// Turns the pointer's events on the canvas into requests, and into moves of the view.
+// Turns the events on the canvas into requests, and into moves of the view. The keyboard works as a
+// pointer does, by moving a cursor.
 import shading { Vec2, vec2 }
 import extra/gestures
 import ./column { Line }
+import ./cursor { Cursor }
 import ./drag { Drag }
 import ./hand { Hand }
 import ./layout { Layout }
@@ -20,6 +22,7 @@ pub var on_screen = Vec2.zero()
 pub var viewport = Viewport()
 
 var pointers = gestures.Pointers.new()
+var cursor = Cursor()
 
 // The input that would be dragged if the pointer that's down were to move.
 var grasped: Line? = none
@@ -66,11 +69,7 @@ pub fn press(event: PointerEvent) {
   if event.button != 0 { return }
   @pointers.press(event)
   hover(event)
-  @grasped = match @hand {
-    :over(:stream(_)) => none
-    :over(target) if @pointers.count() == 1 => target.input_in(session.plan)
-    else => none
-  }
+  @grasped = if @pointers.count() == 1 { input_in_reach() } else { none }
 }
 
 pub fn move(event: PointerEvent) {
@@ -78,7 +77,11 @@ pub fn move(event: PointerEvent) {
   motion = @pointers.move(event) else return
   if @grasped is some(input) {
     @on_screen = position_of(event)
-    if not @is_dragging { start_drag(input) }
+    if not @is_dragging {
+      start_drag(input)
+      @pulls_back = @viewport.to_screen(@layout.point(@layout.last_post(), 0)).x > @viewport.size.x
+    }
+
     move_drag()
   } else {
     @hand = :away
@@ -87,14 +90,9 @@ pub fn move(event: PointerEvent) {
 }
 
 pub fn lift(event: PointerEvent) {
+  if @pointers.count() == 0 { return }
   is_tap = @pointers.lift(event)
-  match @hand {
-    :dragging(Drag { input, aim: some(aim), .. }) => session.connect(input, aim.output)
-    :over(:input(input)) if is_tap => session.toggle(input)
-    :over(:switch(switch)) if is_tap => session.toggle_jam(switch)
-    else => {}
-  }
-
+  if is_tap or @is_dragging { click_or_drop() }
   let_go()
   if is_tap and not event.touch { hover(event) }
 }
@@ -110,10 +108,47 @@ pub fn leave() {
 
 pub fn let_go() { (@hand, @grasped) = (:away, none) }
 
-fn start_drag(input: Line) {
-  @hand = :dragging(Drag { input, at: Vec2.zero() })
-  @pulls_back = @viewport.to_screen(@layout.point(@layout.last_post(), 0)).x > @viewport.size.x
+pub fn press_key(event: KeyEvent) {
+  if event.ctrl or event.alt or event.meta or @pointers.count() > 0 { return }
+  match event.key {
+    "Enter" | " " if event.repeat => {}
+    " " if input_in_reach() is some(input) => {
+      start_drag(input)
+      (@cursor, @pulls_back) = (@cursor.at_outputs(@layout), false)
+    }
+    "Enter" | " " => {
+      click_or_drop()
+      let_go()
+    }
+    else => @cursor = @cursor.after(event.key, @layout) else return
+  }
+
+  event.prevent_default()
+  point = @cursor.point(@layout)
+  @viewport.bring_into_view(point)
+  @on_screen = @viewport.to_screen(point)
+  if @is_dragging { move_drag() } else { look() }
 }
+
+// The input that a drag from here would take.
+fn input_in_reach() -> Line? {
+  match @hand {
+    :over(:stream(_)) => none
+    :over(target) => target.input_in(session.plan)
+    else => none
+  }
+}
+
+fn click_or_drop() {
+  match @hand {
+    :dragging(Drag { input, aim: some(aim), .. }) => session.connect(input, aim.output)
+    :over(:input(input)) => session.toggle(input)
+    :over(:switch(switch)) => session.toggle_jam(switch)
+    else => {}
+  }
+}
+
+fn start_drag(input: Line) { @hand = :dragging(Drag { input, at: Vec2.zero() }) }
 
 fn move_drag() {
   if edit @hand is :dragging(drag) {
@@ -123,6 +158,10 @@ fn move_drag() {
 
 fn hover(event: PointerEvent) {
   @on_screen = position_of(event)
+  look()
+}
+
+fn look() {
   pixel = F32(1.0 / @viewport.zoom())
   stage = Stage { layout: @layout, phase: F32(session.exchange.phase), pixel }
   found = target.at(@viewport.to_board(@on_screen), session.exchange.board, stage, slack * pixel)

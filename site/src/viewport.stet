@@ -5,6 +5,9 @@ import extra/gestures { Motion, Placement }
 pub const most_zoom = 10.0
 const glide_rate = 7.0
 
+// What's brought into view is this many of the screen's pixels from the edge.
+const view_margin: F32 = 80
+
 // `size` is the canvas's, in CSS pixels. The board fills it exactly when it isn't zoomed in.
 pub type Viewport { pub readonly size: Vec2 = vec2(1, 1), placement: Placement = Placement {} }
 
@@ -34,6 +37,16 @@ pub fn Viewport.follow(edit self, motion: Motion) {
 
 pub fn Viewport.zoom_on_middle(edit self, scale: F64) {
   @follow(Motion { x: F64(@size.x) / 2.0, y: F64(@size.y) / 2.0, scale })
+}
+
+// Pans just far enough to show this point of the board.
+pub fn Viewport.bring_into_view(edit self, on_board: Vec2) {
+  margin = (@size / 2).min(vec2(view_margin, view_margin))
+  at = @to_screen(on_board)
+  shift = at.max(margin).min(@size - margin) - at
+  @placement.x += F64(shift.x)
+  @placement.y += F64(shift.y)
+  @keep_covered()
 }
 
 // Eases back toward the whole board.
