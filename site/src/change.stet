@@ -3,6 +3,7 @@ import ./chain { Chain }
 import ./column { Column, Line }
 import ./hold { keeps_route }
 import ./plan { Plan, line_count }
+import ./router { are_flipped_by }
 
 // `redirected` are the inputs that have a new output. `disturbed` are those that kept their output,
 // but were given another route to make room.
@@ -13,9 +14,15 @@ pub data Change {
   chains: List<Chain>,
 }
 
-pub spec fn is_disturbed(before: Plan, after: Plan, input: Line) -> Bool {
+spec fn is_disturbed(before: Plan, after: Plan, input: Line) -> Bool {
   after.pairing.is_bystander(before.pairing, input)
     and not keeps_route(after.columns, before.columns, input)
+}
+
+// Its chains turn the one plan into the other, and it names just the streams that made way.
+pub spec fn Change.accounts_for(self, before: Plan, after: Plan) -> Bool {
+  are_flipped_by(after.columns, before.columns, @chains)
+    and every input: Line { @disturbed.has(input) == is_disturbed(before, after, input) }
 }
 
 pub fn Change.between(before: Plan, after: Plan, take chains: List<Chain>) -> Change {

@@ -1,14 +1,14 @@
 // The board, with the clock that drives it.
 import random
 import ./board { Board }
-import ./change { Change, is_disturbed }
+import ./change { Change }
 import ./column { Line, max_lines }
 import ./glow { Dye, Glow }
 import ./pairing { Pairing }
 import ./patterns { Pattern }
 import ./plan { Depth, SwitchId, fits, has_jams_of, line_count }
 import ./reroute { has_room, spares }
-import ./router { all_follow, are_flipped_by, are_undamaged, carries }
+import ./router { all_follow, are_undamaged, carries }
 import ./search { Search }
 import ./tartan
 
@@ -77,12 +77,7 @@ pub fn Exchange.request(edit self, wanted: Pairing) -> Change {
   }
 
   claim all_follow(@board.plan.columns, before.columns)
-  claim if succeeds {
-    are_flipped_by(@board.plan.columns, before.columns, result.chains) and every input: Line {
-      result.disturbed.has(input) == is_disturbed(before, @board.plan, input)
-    }
-  }
-
+  claim if succeeds { result.accounts_for(before, @board.plan) }
   claim identical(@board.columns, old @board.columns) and identical(@board.slots, old @board.slots)
 
   @edits += 1
@@ -104,7 +99,17 @@ pub fn Exchange.request_inputs(edit self, suggested: Pairing) -> Change {
     }
   }
 
+  // Otherwise it's like any request.
+  claim if are_undamaged(before.columns) { identical(@board.plan.pairing, suggested) }
+  claim if suggested.is_one_call_from(before.pairing)
+      and has_room(before.columns, before.pairing, suggested) {
+    identical(@board.plan.pairing, suggested)
+      and spares(@board.plan.columns, before.columns, before.pairing, suggested)
+  }
+
   claim all_follow(@board.plan.columns, before.columns)
+  claim if succeeds { result.accounts_for(before, @board.plan) }
+  claim identical(@board.columns, old @board.columns) and identical(@board.slots, old @board.slots)
 
   @request(suggested) catch _ { @request(@board.plan.as_wired(suggested)) }
 }
