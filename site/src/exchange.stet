@@ -127,6 +127,7 @@ pub fn Exchange.repair(edit self) {
 
   jams = @board.plan.jams()
   for done, switch in jams {
+    // Only the plan's jams change, and those that are left are all in the rest of the list.
     invariant @board.plan.has_routes_of(old @board.plan)
     invariant identical(@board.columns, old @board.columns)
       and identical(@board.slots, old @board.slots)
