@@ -6,17 +6,26 @@ Hundreds of bead streams cross a Benes network: 256 lines, and 1,920 two-way swi
     stet test    # runs the tests, which need Chromium
     stet prove   # proves the rules
 
+## Questions for the owner
+The brief doesn't settle these. Each says what the board does today.
+1. **Should a damaged board carry every call that it could?** When other streams have to make way, the search round jams can give up too soon. On 8 lines with two to five jams, that was under 1% of calls, and up to one refusal in six. A complete search could take very long on 256 lines.
+2. **Should as few streams as possible make way?** On 8 lines, up to 3% of calls move one or two more than had to. About 1% of double trades that have clear paths miss them. Finding the fewest means a search in place of the chain of conflicts.
+3. **May the operator undo a person's call?** After its rest it may move or hang up any stream, and its patterns hang some up without saying so. Patterns could keep the busy inputs, but the idle ones would then stop making stripes.
+4. **May a switch move while it looks jammed?** It does if it's freed, moved and jammed again within one tick, as in a pause. Those three could travel separately, with the later ones held back.
+
 ## What you can do
 - **Drag an input to an output.** Before you drop it, you see which streams would make way. Afterward, a gold spark replays the chain of conflicts. A busy output can be dragged to another too.
-- **Click an input** to hang it up, or to give it a free output. **Point** at a thread to follow it.
+- **Click an input** to hang it up, or to give it a free output. **Point** at a thread to follow it. Until a change has crossed the board, the label tells of both what's there and what's coming.
 - **Click a switch** to jam it. That changes no route, but later calls have to do without moving it, and may be refused.
 - **Reweave the whole board** in a pattern, change the traffic, or go down to 8 lines to see each switch at work. A new size starts a new board.
 - **Scroll or pinch** to zoom, and drag to pan. Press D to dial a pair by number, P to pause, and ? for help.
-- **Or just watch.** An operator makes calls of its own, and rests for 30 seconds after each of yours.
+- **Tab to the board** to do all that by keys. The arrows, Home, End, Page Up and Page Down move a cursor, which the view follows. Enter clicks, and Space picks a stream up and drops it.
+- **Or just watch.** An operator makes calls of its own. It waits while you have hold of anything, and rests for 30 seconds after each of your calls.
 
 Where the brief was silent:
 - A busy input that's dropped on a busy output trades with the stream that had it. An idle input has nothing to trade, so it's steered to the nearest free output. The dial refuses that call instead. Nobody is cut off by another's call.
 - A pattern keeps the number of streams, but chooses afresh which inputs have them. Turning the traffic down hangs some up, and the operator sometimes hangs one up to start another.
+- A click or more traffic picks free outputs at random. If jams stop that, each new stream takes the output that its wire already leads to.
 - Other streams make way for a single call or trade only if it has no clear path.
 - The spark sits out a request of more than 120 flips, which would only be a scribble.
 - Damage is a jam. The switch still passes beads, but can't move. A jam travels as any change does, so the switch first makes any move that was already due. That goes for a switch that's freed, moved and jammed again within one tick, though it never looks free.
@@ -28,10 +37,10 @@ These are proved, for every size of board and any order of requests, jams and ti
 1. **Any pairing of inputs with distinct outputs is accepted on an undamaged board.** The router ends, doesn't panic, and leaves every stream's route ending at its own output (`Plan` and `Plan.rearrange`). A new board is undamaged, no request damages it, and a repair frees every switch. The proof leaves out running out of stack, though no recursion is more than 16 calls deep, and a panic in the code that starts the glow and the spark.
 2. **No two streams share a wire.** However the switches are set, routes from different inputs never meet (`routes_stay_apart`), and no two beads that were launched together are ever on the same line (`Rank`). While a change passes, a wire has one stream's last beads ahead of another's first.
 3. **Every bead reaches the output that it was sent to.** At each tick, every connected input launches one bead that's labeled with its output, every bead moves on by one slot, and each one that leaves is on the line of its label. A bead changes line only by going through a real switch (`Board.tick`). Each is counted as delivered when it leaves, and none as astray. A request or a jam by itself moves no switch and no bead.
-4. **On a damaged board, a request is either carried in full or refused with nothing changed,** and the router never plans to move a jammed switch (`Plan.rearrange`).
+4. **On a damaged board, a request is either carried in full or refused with nothing changed,** and the router never plans to move a jammed switch. It's never refused if the switches already carry it (`Plan.rearrange`). Nor is a request that only says which inputs should be busy, as a click and the traffic do (`Exchange.request_inputs`).
 5. **A jam changes nothing else, and holds its switch still.** Setting or freeing one leaves the pairing, every switch's setting and every other jam as they were (`Plan.set_jammed`). It travels one slot at each tick, and once it has reached the real switch, that doesn't move until it has been freed (`Board`).
 6. **A stream in nobody's way keeps its route.** If any setting that the jams allow would carry a call or a trade with every other stream left on its route, then it's accepted, and no other stream is moved (`Plan.rearrange`). The proof stops at requests that give two streams new outputs, which covers every drag, click and dialed call. If there's no such setting, it doesn't say who makes way, and that may be more streams than had to. The streams that a request reports as making way are exactly those that kept their output and changed their route (`Change.between`).
-7. **The chains are the flips that were made.** Making the flips in a request's chains turns the old setting into the new one (`Plan.rearrange`), and each chain goes left and right by turns (`Chain`). In a chain of conflicts, each flip is at the far end of the stream that shares the switch before it (`Layer.mend`).
+7. **The chains account for every switch that moves.** Making the flips in a request's chains turns the old setting into the new one (`Plan.rearrange`). That allows a switch to be flipped and flipped back, as it may be in a search round jams. Each chain goes left and right by turns (`Chain`). In a chain of conflicts, each flip is at the far end of the stream that shares the switch before it (`Layer.mend`).
 8. **Nobody is cut off by another's call.** After a call, every input that had a stream still has one. A call is turned down for that reason only if an idle input asks for a busy output (`Pairing.connect`). The operator's calls cut off only the caller that it hangs up (`request_for`). The proof stops there: `Exchange` takes any pairing, since a pattern may hang streams up.
 
 These are checked as it runs, and a failure is a panic:
@@ -42,7 +51,9 @@ These are only tested:
 - Finding a way round jams when other streams have to make way. That search isn't complete, so a damaged board may refuse a pairing that some setting could have carried.
 - That a request which redirects 3 to 16 streams looks for clear paths too. It may miss some, and a larger request doesn't look.
 - That a conflict is mended by the shorter chain.
-- That the pointer, the dial, the patterns, the traffic and the operator ask for the pairings that they should, and that a drop does what its preview said.
+- The count of flips that the page reports.
+- That the pointer finds what's drawn under it, and that the keys reach all that it does.
+- That the pointer, the keys, the dial, the patterns, the traffic and the operator ask for the pairings that they should, and that a drop does what its preview said.
 - That time passing makes ticks, at the right rate.
 - That the spark lands on the chains' switches, and that the streams which made way glow.
 - All that's shown. Tests open the page on a software GPU, look for the threads, beads, switches, jacks, glow, rings and jams in the picture, and read the page's words. It hasn't been seen on a real GPU.
@@ -55,6 +66,6 @@ It's all in site/src.
 | The rules, in whole numbers | column, pairing, chain, layer (the chain of conflicts), router, hold, clear_path, reroute, plan, rank, board |
 | What happens on the board | exchange, change, patterns, operator |
 | The picture | layout, scene, stage, threads, switches, beads, jacks, jams, marks, search, glow, tartan, film |
-| The page | app, session, pointer, target, drag, hand, viewport, panels, labels, commands, dial, report |
+| The page | app, session, pointer, cursor, target, drag, hand, viewport, panels, labels, commands, dial, report |
 
-The page uses Stet's look, icons, dialog, tooltips, shortcuts, extra/gestures and extra/zoomable's buttons. It leaves `Zoomable` itself, which enlarges markup, since the canvas has to be redrawn sharp at each zoom and shares its drags with the jacks. It leaves toasts too, since news comes every few seconds and they would cover the outputs.
+The page uses Stet's look, icons, dialog, tooltips, shortcuts, extra/gestures and extra/zoomable's buttons. It leaves `Zoomable` itself, which enlarges markup, since the canvas has to be redrawn sharp at each zoom and shares its drags with the jacks. It leaves extra/gestures' keys, since the arrows move the cursor. It leaves toasts too, since news comes every few seconds and they would cover the outputs.
