@@ -1,0 +1,122 @@
+import shading { vec2 }
+import test_tabs { BrowserTab, css, wait }
+import ./layout { Layout }
+import ./looking { label, layout_in, notice, open_board, point_at, tap }
+
+with test_tabs
+
+fn dial(tab: BrowserTab, input: Int, output: Int) {
+  tab.click("Dial a call")
+  tab.type("Input", "{input}")
+  tab.type("Output", "{output}")
+  tab.click("Connect")
+}
+
+// The output that pointing at an input names, if it's busy. Both are numbered from 1.
+fn output_of(tab: BrowserTab, board: Layout, input: Int) -> Int? {
+  point_at(tab, board.point(0, u32(input - 1)))
+  words = label(tab)
+  if words.starts_with("Input {input} is idle") { return none }
+  rest = words.strip_prefix("Input {input} → output ") else panic("the label is {words}")
+  rest.cut(' ').0.to_int()
+}
+
+fn inputs_of(board: Layout) -> List<Int> { List.filled_by(board.line_count(), line => line + 1) }
+
+fn streams(tab: BrowserTab, board: Layout) -> Text {
+  inputs_of(board)
+    .filter_map(input => output_of(tab, board, input).map(output => "{input}→{output}"))
+    .join(" ")
+}
+
+fn idle_inputs(tab: BrowserTab, board: Layout) -> List<Int> {
+  inputs_of(board).filter(input => output_of(tab, board, input) is none)
+}
+
+test "a call and a hang-up last through every pattern" {
+  set_time_limit(8m)
+  tab = open_board(8)
+  board = layout_in(tab, 3)
+  expect streams(tab, board) == "1→7 2→8 3→1 5→3 6→4 7→5"
+
+  tap(tab, board.point(0, 0))
+  dial(tab, 8, 2)
+  tab.click("Mirror")
+  expect streams(tab, board) == "2→7 3→6 5→4 6→3 7→2 8→1"
+
+  tab.click("Riffle")
+  expect streams(tab, board) == "2→3 3→5 5→2 6→4 7→6 8→8"
+  for pattern in ["Tartan", "Fold", "Scatter"] {
+    tab.click(pattern)
+    expect idle_inputs(tab, board) == [1, 4]
+  }
+}
+
+test "a pattern leaves an empty board empty, and moves a lone stream" {
+  set_time_limit(8m)
+  tab = open_board(256)
+  board = layout_in(tab, 8)
+  tab.type("Traffic", "0")
+  tab.click("Mirror")
+  expect tab.texts(css("dd")) is ["0", ..]
+
+  dial(tab, 32, 200)
+  tab.click("Mirror")
+  expect output_of(tab, board, 32) == 225 and tab.texts(css("dd")) is ["1", ..]
+  tab.click("Straight")
+  expect output_of(tab, board, 32) == 32 and tab.texts(css("dd")) is ["1", ..]
+}
+
+test "with every switch jammed, a pattern is accepted only if the streams already follow it" {
+  set_time_limit(8m)
+  tab = open_board(8)
+  board = layout_in(tab, 3)
+  tab.click("Straight")
+  for post in 1..=5 {
+    for row in 0..4 {
+      tap(
+        tab,
+        vec2(board.post_x(u32(post)), board.top_left.y + board.size.y * (F32(row) + 0.5) / 4),
+      )
+    }
+  }
+
+  expect notice(tab).starts_with("20 switches are jammed")
+  tap(tab, board.point(0, 0))
+
+  tab.click("Mirror")
+  expect notice(tab) == "No way was found around the jammed switches, so nothing has changed."
+  expect streams(tab, board) == "2→2 3→3 5→5 6→6 7→7"
+
+  tab.click("Straight")
+  expect notice(tab).ends_with("level with it. No switch has to move.")
+  expect streams(tab, board) == "2→2 3→3 5→5 6→6 7→7"
+}
+
+test "in 80 calls, the operator hangs up only the inputs that its notices name" {
+  set_time_limit(8m)
+  tab = open_board(16)
+  board = layout_in(tab, 4)
+  tap(tab, board.point(0, 0))
+  tap(tab, board.point(0, 15))
+  var idle = idle_inputs(tab, board), hang_ups = 0
+  expect idle == [1, 8, 12]
+
+  for _ in 0..80 {
+    // It makes one call half a second after it's turned on.
+    tab.press("o")
+    wait(700ms)
+    tab.press("o")
+
+    was_idle = replace(edit idle, idle_inputs(tab, board))
+    if notice(tab).contains("hangs up") {
+      gone_idle = idle.filter(input => not was_idle.has(input))
+      expect gone_idle is [input] and notice(tab).starts_with("Operator: Input {input} hangs up. ")
+      hang_ups += 1
+    } else {
+      expect idle == was_idle
+    }
+  }
+
+  expect hang_ups == 20
+}
