@@ -52,7 +52,7 @@ pub fn Exchange.new(depth: Depth) -> Exchange {
 
   var board = Board.new(depth), rng = random.new(opening_seed)
   streams = line_count(depth) * 27 / 32
-  opening = Pattern.tartan.pairing(depth, streams, edit rng)
+  opening = Pattern.tartan.applied_to(patterns.striped(depth, streams), depth, edit rng)
   _ = request_on(edit board, opening) catch _ { panic("a new board is undamaged") }
   for _ in 0..board.slots.size { _ = board.tick() }
   Exchange {

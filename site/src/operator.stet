@@ -28,6 +28,14 @@ pub type Operator { seconds_left: F64 = first_wait, moves_made: Size = 0 }
 
 pub data Request { wanted: Pairing, headline: Text }
 
+// This input's stream ends, and the headline says so first. No other input loses one.
+spec fn Request.hangs_up_only(self, leaving: Line, earlier: Pairing) -> Bool {
+  @headline.starts_with("Input {Int(leaving) + 1} hangs up") and every input: Line {
+    is_hung_up = earlier.output_of[input] is not none and @wanted.output_of[input] is none
+    is_hung_up == (input == leaving)
+  }
+}
+
 pub fn Operator.new() -> Operator { Operator {} }
 
 pub fn Operator.rest(edit self) { @seconds_left = rest_seconds }
@@ -57,17 +65,10 @@ fn request_for(
   proved require plan.pairing.output_of[caller] is not none
   claim succeeds
 
-  // Only a caller who hangs up loses a stream, unless the whole board is rewoven.
-  claim if succeeds and errand is :move_one | :move_band {
-    result.wanted.cuts_nobody_off(plan.pairing)
-  }
-
-  claim if succeeds and errand is :new_caller {
-    every input: Line {
-      input == caller
-        or plan.pairing.output_of[input] is none
-        or result.wanted.output_of[input] is not none
-    }
+  // The same inputs stay busy, unless the caller hangs up.
+  claim if succeeds and errand != :new_caller { result.wanted.has_inputs_of(plan.pairing) }
+  claim if succeeds {
+    result.wanted.has_inputs_of(plan.pairing) or result.hangs_up_only(caller, plan.pairing)
   }
 
   match errand {
@@ -75,7 +76,7 @@ fn request_for(
     :move_band => move_band(caller, plan, edit rng)
     :new_caller => replace_caller(caller, plan, edit rng) else move_one(caller, plan, edit rng)
     :reweave => Request {
-      wanted: pattern.pairing(plan.depth, plan.pairing.stream_count(), edit rng),
+      wanted: pattern.applied_to(plan.pairing, plan.depth, edit rng),
       headline: pattern.summary,
     }
   }

@@ -4,7 +4,7 @@ test "the operator's requests are all carried, and keep the traffic as it is" {
   depth = Depth(each(3, 6, 8))
   streams = each(1, 6, line_count(depth))
   var rng = random.new(1), plan = Plan.new(depth), operator = Operator()
-  _ = plan.rearrange(Pattern.straight.pairing(depth, streams, edit rng))
+  _ = plan.rearrange(patterns.striped(depth, streams))
 
   var changes = 0
   for _ in 0..round.size * weaves.size {

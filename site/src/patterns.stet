@@ -13,11 +13,14 @@ pub table Pattern | label: Str | summary: Str {
   scatter         | "Scatter"  | "Every input gets an output at random"
 }
 
-// This many inputs are busy, and each is paired as the pattern says.
-pub fn Pattern.pairing(self, depth: Depth, streams: Size, edit rng: Rng) -> Pairing {
+// The same inputs are busy, and each is paired as the pattern says.
+pub fn Pattern.applied_to(self, earlier: Pairing, depth: Depth, edit rng: Rng) -> Pairing {
+  // No pattern hangs up a stream or starts one.
+  claim result.has_inputs_of(earlier)
+
   outputs = @outputs(line_count(depth), edit rng)
   var pairing = Pairing()
-  for input in inputs_by_priority(depth)[..streams] {
+  for input in inputs_by_priority(depth)[..earlier.stream_count()] {
     pairing.connect(input, Line(outputs[input])) catch _ { panic("a pattern has each output once") }
   }
 
@@ -54,6 +57,16 @@ fn dealt(lines: Size, band: Int, edit rng: Rng) -> List<Int> {
 fn inputs_by_priority(depth: Depth) -> List<Line> {
   repeat = max(line_count(depth) / 8, 4)
   first_lines(line_count(depth)).sorted_by(line => Int(line) % repeat)
+}
+
+// This many streams go straight across, with dark stripes between them.
+pub fn striped(depth: Depth, streams: Size) -> Pairing {
+  var pairing = Pairing()
+  for input in inputs_by_priority(depth)[..streams] {
+    pairing.connect(input, input) catch _ { panic("the output is free") }
+  }
+
+  pairing
 }
 
 // Adds or hangs up streams until there are this many, and leaves the rest as they are.

@@ -12,7 +12,7 @@ test "every pattern fills a board of any size" {
   depth = Depth(each(1..=8))
   var rng = random.new(1)
   for pattern in Pattern.all {
-    pairing = pattern.pairing(depth, line_count(depth), edit rng)
+    pairing = pattern.applied_to(striped(depth, line_count(depth)), depth, edit rng)
     expect pairing.stream_count() == line_count(depth) and plan.fits(pairing, depth)
   }
 }
@@ -20,7 +20,7 @@ test "every pattern fills a board of any size" {
 test "changing the traffic leaves the remaining streams alone" {
   (before, after) = (each(0, 5, 16), each(0, 3, 9, 16))
   var rng = random.new(1)
-  first = Pattern.mirror.pairing(4, before, edit rng)
+  first = Pattern.mirror.applied_to(striped(4, before), 4, edit rng)
   second = with_streams(first, 4, after, edit rng)
   expect second.stream_count() == after
   expect first.output_of.count(

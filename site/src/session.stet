@@ -49,7 +49,9 @@ pub fn rebuild(new_depth: Depth) {
 }
 
 pub fn weave(pattern: Pattern) {
-  request(pattern.pairing(@depth, @stream_count, edit @rng), pattern.summary)
+  claim before Exchange.request(asked, wanted) { wanted.has_inputs_of(asked.board.plan.pairing) }
+
+  request(pattern.applied_to(@plan.pairing, @depth, edit @rng), pattern.summary)
 }
 
 pub fn set_traffic(streams: Size) {

@@ -50,7 +50,8 @@ fn caught_changing(seed: u32) -> (Exchange, Stage) {
   depth = Depth(rng.between(3, 4))
   var exchange = Exchange.new(depth)
   for _ in 0..3 {
-    wanted = Pattern.scatter.pairing(depth, rng.between(0, line_count(depth)), edit rng)
+    streams = patterns.striped(depth, rng.between(0, line_count(depth)))
+    wanted = Pattern.scatter.applied_to(streams, depth, edit rng)
     _ = exchange.request(wanted) catch _ { panic("the board is undamaged") }
     exchange.advance(rng.float() * 3.0)
   }
