@@ -10,8 +10,7 @@ Hundreds of bead streams cross a Benes network: 256 lines, and 1,920 two-way swi
 The brief doesn't settle these. Each says what the board does today.
 1. **Should a damaged board carry every call that it could?** When other streams have to make way, the search round jams can give up too soon. On 8 lines with two to five jams, that was under 1% of calls, and up to one refusal in six. A complete search could take very long on 256 lines.
 2. **Should as few streams as possible make way?** On 8 lines, up to 3% of calls move one or two more than had to. About 1% of double trades that have clear paths miss them. Finding the fewest means a search in place of the chain of conflicts.
-3. **May the operator undo a person's call?** After its rest it may move or hang up any stream, and its patterns hang some up without saying so. Patterns could keep the busy inputs, but the idle ones would then stop making stripes.
-4. **May a switch move while it looks jammed?** It does if it's freed, moved and jammed again within one tick, as in a pause. Those three could travel separately, with the later ones held back.
+3. **May a switch move while it looks jammed?** It does if it's freed, moved and jammed again within one tick, as in a pause. Those three could travel separately, with the later ones held back.
 
 ## What you can do
 - **Drag an input to an output.** Before you drop it, you see which streams would make way. Afterward, a gold spark replays the chain of conflicts. A busy output can be dragged to another too.
@@ -24,7 +23,7 @@ The brief doesn't settle these. Each says what the board does today.
 
 Where the brief was silent:
 - A busy input that's dropped on a busy output trades with the stream that had it. An idle input has nothing to trade, so it's steered to the nearest free output. The dial refuses that call instead. Nobody is cut off by another's call.
-- A pattern keeps the number of streams, but chooses afresh which inputs have them. Turning the traffic down hangs some up, and the operator sometimes hangs one up to start another.
+- A new board's idle inputs make dark stripes, which wear away as the operator hangs up one caller to start another. Turning the traffic down hangs streams up too.
 - A click or more traffic picks free outputs at random. If jams stop that, each new stream takes the output that its wire already leads to.
 - Other streams make way for a single call or trade only if it has no clear path.
 - The spark sits out a request of more than 120 flips, which would only be a scribble.
@@ -41,7 +40,9 @@ These are proved, for every size of board and any order of requests, jams and ti
 5. **A jam changes nothing else, and holds its switch still.** Setting or freeing one leaves the pairing, every switch's setting and every other jam as they were (`Plan.set_jammed`). It travels one slot at each tick, and once it has reached the real switch, that doesn't move until it has been freed (`Board`).
 6. **A stream in nobody's way keeps its route.** If any setting that the jams allow would carry a call or a trade with every other stream left on its route, then it's accepted, and no other stream is moved (`Plan.rearrange`). The proof stops at requests that give two streams new outputs, which covers every drag, click and dialed call. If there's no such setting, it doesn't say who makes way, and that may be more streams than had to. The streams that a request reports as making way are exactly those that kept their output and changed their route (`Change.between`).
 7. **The chains account for every switch that moves.** Making the flips in a request's chains turns the old setting into the new one (`Plan.rearrange`). That allows a switch to be flipped and flipped back, as it may be in a search round jams. Each chain goes left and right by turns (`Chain`). In a chain of conflicts, each flip is at the far end of the stream that shares the switch before it (`Layer.mend`).
-8. **Nobody is cut off by another's call.** After a call, every input that had a stream still has one. A call is turned down for that reason only if an idle input asks for a busy output (`Pairing.connect`). The operator's calls cut off only the caller that it hangs up (`request_for`). The proof stops there: `Exchange` takes any pairing, since a pattern may hang streams up.
+8. **Nobody is cut off by another's call.** After a call, every input that had a stream still has one. A call is turned down for that reason only if an idle input asks for a busy output (`Pairing.connect`). The proof stops there: `Exchange` takes any pairing, since a click, the traffic or the operator may hang streams up.
+9. **No pattern hangs up a stream or starts one,** whether it's yours or the operator's. It changes only where the streams go (`Pattern.applied_to`, `weave` and `request_for`). That each goes to the output that the pattern gives it is only tested.
+10. **The operator hangs up one input at a time, and names it.** After its rest it may move or hang up anybody's stream. But each of its requests either keeps the same inputs busy, or hangs up just one and has words that begin "Input N hangs up" (`request_for`). That those words reach the notice is only tested.
 
 These are checked as it runs, and a failure is a panic:
 - That a request or a jam uses only the board's own lines.

@@ -1,6 +1,6 @@
 // Ways to pair up the whole board at once.
 import random { Rng }
-import ./column { Line, first_lines }
+import ./column { Line, first_lines, max_lines }
 import ./pairing { Pairing }
 import ./plan { Depth, line_count }
 
@@ -20,7 +20,14 @@ pub fn Pattern.applied_to(self, earlier: Pairing, depth: Depth, edit rng: Rng) -
 
   outputs = @outputs(line_count(depth), edit rng)
   var pairing = Pairing()
-  for input in inputs_by_priority(depth)[..earlier.stream_count()] {
+  for index in 0..max_lines {
+    invariant every input: Line {
+      is_done = input < index and earlier.output_of[input] is not none
+      (pairing.output_of[input] is not none) == is_done
+    }
+
+    input = Line(index)
+    if earlier.output_of[input] is none { continue }
     pairing.connect(input, Line(outputs[input])) catch _ { panic("a pattern has each output once") }
   }
 

@@ -17,6 +17,25 @@ test "every pattern fills a board of any size" {
   }
 }
 
+test "a pattern sends each busy input where it would on a full board, whichever are idle" (
+  seed: u32,
+) {
+  var rng = random.new(seed)
+  depth = Depth(rng.between(1, 8))
+  lines = first_lines(line_count(depth))
+  var earlier = with_streams(Pairing(), depth, lines.size, edit rng)
+  for input in rng.sample(lines, rng.between(0, lines.size)) { earlier.hang_up(input) }
+
+  for pattern in Pattern.all {
+    var same_rng = copy rng
+    outputs = pattern.outputs(lines.size, edit same_rng)
+    woven = pattern.applied_to(earlier, depth, edit rng)
+    for input in lines {
+      expect woven.output_of[input] == earlier.output_of[input].map(_ => Line(outputs[input]))
+    }
+  }
+}
+
 test "changing the traffic leaves the remaining streams alone" {
   (before, after) = (each(0, 5, 16), each(0, 3, 9, 16))
   var rng = random.new(1)

@@ -93,7 +93,8 @@ test "with every switch jammed, a pattern is accepted only if the streams alread
   expect streams(tab, board) == "2→2 3→3 5→5 6→6 7→7"
 }
 
-test "in 80 calls, the operator hangs up only the inputs that its notices name" {
+// Eight calls are one round, which ends in a pattern. operator.tests goes on to 80.
+test "the operator hangs up only the inputs that its notices name" {
   set_time_limit(8m)
   tab = open_board(16)
   board = layout_in(tab, 4)
@@ -102,7 +103,7 @@ test "in 80 calls, the operator hangs up only the inputs that its notices name" 
   var idle = idle_inputs(tab, board), hang_ups = 0
   expect idle == [1, 8, 12]
 
-  for _ in 0..80 {
+  for _ in 0..8 {
     // It makes one call half a second after it's turned on.
     tab.press("o")
     wait(700ms)
@@ -118,5 +119,5 @@ test "in 80 calls, the operator hangs up only the inputs that its notices name" 
     }
   }
 
-  expect hang_ups == 20
+  expect hang_ups == 2 and notice(tab).starts_with("Operator: The lower half turns over")
 }
