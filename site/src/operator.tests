@@ -47,3 +47,29 @@ test "the operator leaves an empty board alone" {
   var rng = random.new(1), operator = Operator()
   expect operator.advance(60.0, Plan.new(3), edit rng) is none
 }
+
+// The operator picks a band's outputs at random, so this asks until a member gets the one wanted.
+fn band_request(member: Line, output: Line, plan: Plan) -> Request {
+  var rng = random.new(1)
+  loop {
+    request = move_band(member, plan, edit rng)
+    if request.wanted.output_of[member] == output { return request }
+  }
+}
+
+test "a band with one busy input is reported as a single call" {
+  plan = copy Exchange.new(3).board.plan
+  request = band_request(2, 6, plan)
+  expect request.wanted.output_of[..8] == [0, 7, 6, none, 2, 3, 4, none]
+  expect request.headline == "Input 3 → output 7, trading with input 1"
+  expect band_request(2, 0, plan).headline == "Input 3 → output 1"
+}
+
+test "a band is reported by how many of its inputs are busy, unless they all are" {
+  plan = copy Exchange.new(8).board.plan
+  expect band_request(16, 96, plan).headline == "Inputs 17–24 → outputs 97–104"
+
+  request = band_request(24, 96, plan)
+  expect request.wanted.output_of[24..32] == [96, 97, 98, none, none, none, none, none]
+  expect request.headline == "3 of inputs 25–32 → outputs 97–104"
+}
