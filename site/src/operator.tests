@@ -1,3 +1,4 @@
+import ./column { first_lines }
 import ./exchange { Exchange }
 import ./plan { Depth, fits }
 
@@ -72,4 +73,61 @@ test "a band is reported by how many of its inputs are busy, unless they all are
   request = band_request(24, 96, plan)
   expect request.wanted.output_of[24..32] == [96, 97, 98, none, none, none, none, none]
   expect request.headline == "3 of inputs 25–32 → outputs 97–104"
+}
+
+// The lines that "3" or "25–32" names.
+fn lines_named(word: Str) -> List<Line> {
+  numbers = word.split_text("–").list().map(part => part.to_int() else panic("{word} isn't a line"))
+  first_lines(numbers[numbers.size - 1])[numbers[0] - 1..]
+}
+
+// How many of these inputs have these outputs, in order.
+fn sent_count(inputs: Str, outputs: Str, pairing: Pairing) -> Int {
+  (from, to) = (lines_named(inputs), lines_named(outputs))
+  expect from.size == to.size
+  from.count(input => pairing.output_of[input] == to[input - from[0]])
+}
+
+// Reads a sentence as a person would, and looks on the board for what it tells of.
+fn is_true(sentence: Str, before: Plan, after: Pairing) -> Bool {
+  plain = sentence.replace(",", "")
+  match plain.split(' ').list() {
+    ["Input", input, "hangs", "up"] => after.output_of[lines_named(input)[0]] is none
+    ["Input", input, "→", "output", output] => {
+      holder = before.pairing.input_of[lines_named(output)[0]]
+      sent_count(input, output, after) == 1 and (holder is none or holder == lines_named(input)[0])
+    }
+    ["Input", input, "→", "output", output, "trading", "with", "input", other] => sent_count(
+      input, output, after,
+    ) == 1
+      and sent_count(other, output, before.pairing) == 1
+      and after.output_of[lines_named(other)[0]] == before.pairing.output_of[lines_named(input)[0]]
+    ["Inputs", inputs, "→", "outputs", outputs] =>
+      sent_count(inputs, outputs, after) == lines_named(inputs).size
+    [count, "of", "inputs", inputs, "→", "outputs", outputs] => {
+      sent = sent_count(inputs, outputs, after)
+      count == "{sent}" and 1 < sent < lines_named(inputs).size
+    }
+
+    // Any other talk of inputs has to be of the busy ones, unless they all are.
+    else => not plain.lower_ascii().replace("busy input", "").contains("input")
+      or after.stream_count() == line_count(before.depth)
+  }
+}
+
+test "all that the operator says is true of the board, whichever inputs are idle" (seed: u32) {
+  var rng = random.new(seed)
+  depth = Depth(rng.between(3, 8))
+  lines = first_lines(line_count(depth))
+  var plan = Plan.new(depth)
+  var pairing = patterns.with_streams(Pairing(), depth, lines.size, edit rng)
+  for input in rng.sample(lines, rng.below(lines.size)) { pairing.hang_up(input) }
+  _ = plan.rearrange(pairing)
+
+  var operator = Operator()
+  for _ in 0..round.size * weaves.size {
+    request = operator.advance(seconds_between_moves, plan, edit rng) else panic("one is due")
+    sentences = request.headline.split_text(". ").list()
+    expect sentences.filter(sentence => not is_true(sentence, plan, request.wanted)) == []
+  }
 }
