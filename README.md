@@ -53,6 +53,7 @@ These are only tested:
 - That a request which redirects 3 to 16 streams looks for clear paths too. It may miss some, and a larger request doesn't look.
 - That a conflict is mended by the shorter chain.
 - The count of flips that the page reports.
+- That the operator never says that an idle input was sent somewhere. A band with one busy input is reported as a single call, and any other that's partly idle as "3 of inputs 25–32 → outputs 97–104".
 - That the pointer finds what's drawn under it, and that the keys reach all that it does.
 - That the pointer, the keys, the dial, the patterns, the traffic and the operator ask for the pairings that they should, and that a drop does what its preview said.
 - That time passing makes ticks, at the right rate.

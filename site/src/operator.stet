@@ -102,7 +102,7 @@ fn move_band(member: Line, plan: Plan, edit rng: Rng) -> Request {
     if wanted.output_of[input] is not none { wanted.connect(input, Line(first_output + offset)) }
   }
 
-  Request { wanted, headline: report.band(Line(first_input), Line(first_output), width) }
+  Request { wanted, headline: report.band(Line(first_input), Line(first_output), width, plan) }
 }
 
 // One input hangs up, and an idle one calls a free output. It's none if the board is full.

@@ -6,11 +6,11 @@ import ./plan { Depth, line_count }
 
 pub table Pattern | label: Str | summary: Str {
   tartan          | "Tartan"   | "The bands of color are dealt out in a new order"
-  straight        | "Straight" | "Each input goes to the output that's level with it"
+  straight        | "Straight" | "Each busy input goes to the output that's level with it"
   mirror          | "Mirror"   | "The top goes to the bottom, and the bottom to the top"
   riffle          | "Riffle"   | "The two halves are interleaved, as cards are"
   fold            | "Fold"     | "The lower half turns over, and the two are interleaved in bundles"
-  scatter         | "Scatter"  | "Every input gets an output at random"
+  scatter         | "Scatter"  | "Every busy input gets an output at random"
 }
 
 // The same inputs are busy, and each is paired as the pattern says.

@@ -1,7 +1,7 @@
 // The sentences that the page says about what happens.
 import ./board { Board }
 import ./change { Change }
-import ./column { Column, Line }
+import ./column { Column, Line, first_lines }
 import ./drag { Drag }
 import ./plan { Depth, Plan, SwitchId, column_count, line_count }
 import ./target { Target }
@@ -48,9 +48,17 @@ pub fn nothing_to_trade(input: Line, output: Line) -> Text {
   "Output {number(output)} is busy, and input {number(input)} has no output to trade for it."
 }
 
-pub fn band(first_input: Line, first_output: Line, width: Int) -> Text {
+// Only the band's busy inputs are sent. `plan` is from before they are.
+pub fn band(first_input: Line, first_output: Line, width: Size, plan: Plan) -> Text {
+  busy =
+    first_lines(width).filter(offset => plan.pairing.output_of[first_input + offset] is not none)
+  if busy is [offset] {
+    return connection(first_input + offset, first_output + offset, plan)
+  }
+
   (input, output) = (number(first_input), number(first_output))
-  "Inputs {input}–{input + width - 1} → outputs {output}–{output + width - 1}"
+  ends = "{input}–{input + width - 1} → outputs {output}–{output + width - 1}"
+  if busy.size == width { "Inputs {ends}" } else { "{busy.size} of inputs {ends}" }
 }
 
 pub fn hanging_up(input: Line) -> Text { "Input {number(input)} hangs up" }

@@ -12,6 +12,13 @@ fn dial(tab: BrowserTab, input: Int, output: Int) {
   tab.click("Connect")
 }
 
+// It makes one call half a second after it's turned on.
+fn let_the_operator_call(tab: BrowserTab) {
+  tab.press("o")
+  wait(700ms)
+  tab.press("o")
+}
+
 // The output that pointing at an input names, if it's busy. Both are numbered from 1.
 fn output_of(tab: BrowserTab, board: Layout, input: Int) -> Int? {
   point_at(tab, board.point(0, u32(input - 1)))
@@ -104,11 +111,7 @@ test "the operator hangs up only the inputs that its notices name" {
   expect idle == [1, 8, 12]
 
   for _ in 0..8 {
-    // It makes one call half a second after it's turned on.
-    tab.press("o")
-    wait(700ms)
-    tab.press("o")
-
+    let_the_operator_call(tab)
     was_idle = replace(edit idle, idle_inputs(tab, board))
     if notice(tab).contains("hangs up") {
       gone_idle = idle.filter(input => not was_idle.has(input))
@@ -120,4 +123,23 @@ test "the operator hangs up only the inputs that its notices name" {
   }
 
   expect hang_ups == 2 and notice(tab).starts_with("Operator: The lower half turns over")
+}
+
+// Its first call is a band, and only the band of inputs 25 to 32 has any streams.
+test "the notice of a band tells of just the inputs that were sent" {
+  set_time_limit(8m)
+  busy = each(1, 3)
+  tab = open_board(256)
+  tab.type("Traffic", "0")
+  for offset in 0..busy { dial(tab, 25 + offset, 200 + offset) }
+  let_the_operator_call(tab)
+
+  output = output_of(tab, layout_in(tab, 8), 25) else panic("input 25 is busy")
+  words = if busy == 1 {
+    "Input 25 → output {output}"
+  } else {
+    "3 of inputs 25–32 → outputs {output}–{output + 7}"
+  }
+
+  expect notice(tab).starts_with("Operator: {words}. ")
 }
