@@ -6,12 +6,6 @@ Hundreds of bead streams cross a Benes network: 256 lines, and 1,920 two-way swi
     stet test    # runs the tests, which need Chromium
     stet prove   # proves the rules
 
-## Questions for the owner
-The brief doesn't settle these. Each says what the board does today.
-1. **Should a damaged board carry every call that it could?** When other streams have to make way, the search round jams can give up too soon. On 8 lines with two to five jams, that was under 1% of calls, and up to one refusal in six. A complete search could take very long on 256 lines.
-2. **Should as few streams as possible make way?** On 8 lines, up to 3% of calls move one or two more than had to. About 1% of double trades that have clear paths miss them. Finding the fewest means a search in place of the chain of conflicts.
-3. **May a switch move while it looks jammed?** It does if it's freed, moved and jammed again within one tick, as in a pause. Those three could travel separately, with the later ones held back.
-
 ## What you can do
 - **Drag an input to an output.** Before you drop it, you see which streams would make way. Afterward, a gold spark replays the chain of conflicts. A busy output can be dragged to another too.
 - **Click an input** to hang it up, or to give it a free output. **Point** at a thread to follow it. Until a change has crossed the board, the label tells of both what's there and what's coming.
@@ -27,7 +21,7 @@ Where the brief was silent:
 - A click or more traffic picks free outputs at random. If jams stop that, each new stream takes the output that its wire already leads to.
 - Other streams make way for a single call or trade only if it has no clear path.
 - The spark sits out a request of more than 120 flips, which would only be a scribble.
-- Damage is a jam. The switch still passes beads, but can't move. A jam travels as any change does, so the switch first makes any move that was already due. That goes for a switch that's freed, moved and jammed again within one tick, though it never looks free.
+- Damage is a jam. The switch still passes beads, but can't move. A jam travels as any change does, so the switch first makes any move that was already due.
 - It opens paused for someone who has asked for reduced motion.
 
 ## The rules
@@ -38,7 +32,7 @@ These are proved, for every size of board and any order of requests, jams and ti
 3. **Every bead reaches the output that it was sent to.** At each tick, every connected input launches one bead that's labeled with its output, every bead moves on by one slot, and each one that leaves is on the line of its label. A bead changes line only by going through a real switch (`Board.tick`). Each is counted as delivered when it leaves, and none as astray. A request or a jam by itself moves no switch and no bead.
 4. **On a damaged board, a request is either carried in full or refused with nothing changed,** and the router never plans to move a jammed switch. It's never refused if the switches already carry it (`Plan.rearrange`). Nor is a request that only says which inputs should be busy, as a click and the traffic do (`Exchange.request_inputs`).
 5. **A jam changes nothing else, and holds its switch still.** Setting or freeing one leaves the pairing, every switch's setting and every other jam as they were (`Plan.set_jammed`). It travels one slot at each tick, and once it has reached the real switch, that doesn't move until it has been freed (`Board`).
-6. **A stream in nobody's way keeps its route.** If any setting that the jams allow would carry a call or a trade with every other stream left on its route, then it's accepted, and no other stream is moved (`Plan.rearrange`). The proof stops at requests that give two streams new outputs, which covers every drag, click and dialed call. If there's no such setting, it doesn't say who makes way, and that may be more streams than had to. The streams that a request reports as making way are exactly those that kept their output and changed their route (`Change.between`).
+6. **A stream in nobody's way keeps its route.** If any setting that the jams allow would carry a call or a trade with every other stream left on its route, then it's accepted, and no other stream is moved (`Plan.rearrange`). The proof stops at requests that give two streams new outputs, which covers every drag, click and dialed call. If there's no such setting, it doesn't say who makes way. The streams that a request reports as making way are exactly those that kept their output and changed their route (`Change.between`).
 7. **The chains account for every switch that moves.** Making the flips in a request's chains turns the old setting into the new one (`Plan.rearrange`). That allows a switch to be flipped and flipped back, as it may be in a search round jams. Each chain goes left and right by turns (`Chain`). In a chain of conflicts, each flip is at the far end of the stream that shares the switch before it (`Layer.mend`).
 8. **Nobody is cut off by another's call.** After a call, every input that had a stream still has one. A call is turned down for that reason only if an idle input asks for a busy output (`Pairing.connect`). The proof stops there: `Exchange` takes any pairing, since a click, the traffic or the operator may hang streams up.
 9. **No pattern hangs up a stream or starts one,** whether it's yours or the operator's. It changes only where the streams go (`Pattern.applied_to`, `weave` and `request_for`). That each goes to the output that the pattern gives it is only tested.
@@ -49,8 +43,8 @@ These are checked as it runs, and a failure is a panic:
 - That a pattern names each output once.
 
 These are only tested:
-- Finding a way round jams when other streams have to make way. That search isn't complete, so a damaged board may refuse a pairing that some setting could have carried.
-- That a request which redirects 3 to 16 streams looks for clear paths too. It may miss some, and a larger request doesn't look.
+- Finding a way round jams when other streams have to make way.
+- That a request which redirects 3 to 16 streams looks for clear paths too. A larger request doesn't look.
 - That a conflict is mended by the shorter chain.
 - The count of flips that the page reports.
 - That the operator never says that an idle input was sent somewhere. A band with one busy input is reported as a single call, and any other that's partly idle as "3 of inputs 25–32 → outputs 97–104".
@@ -59,6 +53,11 @@ These are only tested:
 - That time passing makes ticks, at the right rate.
 - That the spark lands on the chains' switches, and that the streams which made way glow.
 - All that's shown. Tests open the page on a software GPU, look for the threads, beads, switches, jacks, glow, rings and jams in the picture, and read the page's words. It hasn't been seen on a real GPU.
+
+## Limits
+- **A damaged board may refuse a call that it could have carried.** When other streams have to make way, the search round jams can give up too soon, since a complete one could take very long on 256 lines. Even one jam can cause a needless refusal: on 8 lines that was seen twice in 444 calls, each time with the jam in the middle column. With two to five jams it was under 1% of calls, and up to one refusal in six.
+- **More streams may make way than had to.** The board follows the chain of conflicts, which is what people come to see, and doesn't search for the fewest. On 8 lines, up to 3% of calls move one or two too many, and about 1% of double trades that have clear paths miss them.
+- **A switch may move without looking free,** if it's freed, moved and jammed again within one tick, as in a pause.
 
 ## The code
 It's all in site/src.
