@@ -10,6 +10,7 @@ Hundreds of bead streams cross a Benes network: 256 lines, and 1,920 two-way swi
 - **Drag an input to an output.** Before you drop it, you see which streams would make way. Afterward, a gold spark replays the chain of conflicts. A busy output can be dragged to another too.
 - **Click an input** to hang it up, or to give it a free output. **Point** at a thread to follow it. Until a change has crossed the board, the label tells of both what's there and what's coming.
 - **Click a switch** to jam it. That changes no route, but later calls have to do without moving it, and may be refused.
+- **Press Explain, or E,** to step through the latest request that flipped a switch, one flip at a time. See below.
 - **Reweave the whole board** in a pattern, change the traffic, or go down to 8 lines to see each switch at work. A new size starts a new board.
 - **Scroll or pinch** to zoom, and drag to pan. Press D to dial a pair by number, P to pause, and ? for help.
 - **Tab to the board** to do all that by keys. The arrows, Home, End, Page Up and Page Down move a cursor, which the view follows. Enter clicks, and Space picks a stream up and drops it.
@@ -20,9 +21,30 @@ Where the brief was silent:
 - A new board's idle inputs make dark stripes, which wear away as the operator hangs up one caller to start another. Turning the traffic down hangs streams up too.
 - A click or more traffic picks free outputs at random. If jams stop that, each new stream takes the output that its wire already leads to.
 - Other streams make way for a single call or trade only if it has no clear path.
-- The spark sits out a request of more than 120 flips, which would only be a scribble.
+- The spark sits out a request of more than 120 flips, which would only be a scribble. Explain has them all.
 - Damage is a jam. The switch still passes beads, but can't move. A jam travels as any change does, so the switch first makes any move that was already due.
 - It opens paused for someone who has asked for reduced motion.
+
+## Explaining a call
+An explanation shows the request, yours or the operator's, with the streams and jams of that moment. Meanwhile the real board and the operator stand still, and the board takes no calls or jams. Close or Escape brings it back, and so does any control but zoom and help.
+
+- **Step 0** has the request's notice and the old switches. Each later step makes one of the flips that the board made, and says why: a conflict, the middle column, a second try after a jam, or a clear path. They're in the board's order, except that a clear path's go from the outer columns inward, left before right and top before bottom.
+- **Back, Next and the slider** move between steps, and Play takes one every three seconds. Clicking an input goes to the next flip that names it.
+- **Each stream is drawn from both ends** to the middle column. If the parts don't meet, it's broken, and each loose end has a cross.
+- **The step's switch** is ringed in gold, with dashes back along its chain. Its streams are bright and numbered, and a conflict's two halves are shaded.
+
+Two things must always hold. An explanation tells the truth about the request, in its words and its picture. And explaining changes no route, jam, bead or count on the real board.
+
+Where the ticket was silent:
+- A step's words take the notice's place above the board, and the hint tells of the input that you point at, so no label covers the switch.
+- It opens with the keyboard on the slider, where the arrows, Home and End move between steps. Closing it puts the keyboard on the board. Pressing Explain again goes back to step 0.
+- Moving to a step by hand stops Play.
+- At step 0 the broken streams are the bright ones. They're numbered if there are only one or two.
+- A zoomed view centers on each step's switch, and keeps its zoom. An explanation never zooms by itself.
+- The conflicts that a second try causes are drawn as part of its chain.
+- The counts at the top are still the real board's.
+
+The edges are labeled "Inputs" and "Outputs", and on 8 and 16 lines each input has its own color.
 
 ## The rules
 These are proved, for every size of board and any order of requests, jams and ticks. The page changes the board only through `Exchange`, which has its own claims about requests, jams and beads, so those proofs reach as far as the page's calls.
