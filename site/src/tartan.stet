@@ -13,8 +13,15 @@ const violet = srgb(0x9646ff)
 const teal = srgb(0x14d2dc)
 const rose = srgb(0xff46a0)
 const cream = srgb(0xfff0d2)
+const lime = srgb(0xa0f000)
+const sky = srgb(0x96c8ff)
+const magenta = srgb(0xe61eff)
+const blush = srgb(0xffaab4)
+const moss = srgb(0x6e8228)
+const mint = srgb(0x96ffbe)
+const umber = srgb(0x965032)
 
-// A small board gets every second or fourth band, so those differ from their neighbors too.
+// A board of 8 lines gets every fourth band, so those all differ.
 const bands: [Rgb; 32] = [
   crimson, crimson, cream, crimson, gold, gold, flame, gold,
   emerald, emerald, teal, emerald, azure, azure, violet, azure,
@@ -22,7 +29,14 @@ const bands: [Rgb; 32] = [
   teal, teal, azure, teal, rose, rose, crimson, rose,
 ]
 
+// The bands have too few colors to give each of 16 inputs its own.
+const sixteen: [Rgb; 16] = [
+  crimson, cream, gold, magenta, emerald, blush, azure, lime,
+  flame, sky, violet, moss, teal, umber, rose, mint,
+]
+
 pub fn color_of(input: Line, depth: Depth) -> Rgb {
+  if line_count(depth) == sixteen.size { return sixteen[input] }
   bands[Int(input) * bands.size / line_count(depth)]
 }
 
