@@ -10,6 +10,8 @@ main.dark { display: grid; grid-template: auto minmax(0, 1fr) auto / minmax(0, 1
 .board canvas { position: absolute; inset: 0; width: 100%; height: 100%; touch-action: none; outline-offset: -2px; }
 .board .alert { position: absolute; inset: 40% 1rem auto; width: fit-content; margin: auto; }
 
+.edge-name { position: absolute; translate: -50% -100%; font-size: 11px; line-height: 12px; color: var(--brass); pointer-events: none; }
+
 .jack-number { position: absolute; translate: 0 -50%; font-size: 11px; color: var(--muted-foreground); pointer-events: none; }
 .jack-number.leftward { translate: -100% -50%; }
 

@@ -64,6 +64,7 @@ view Page() {
         on.keydown={pointer.press_key(event)}
         on.blur={pointer.let_go()}
       ></canvas>
+      <labels.EdgeNames/>
       <labels.JackNumbers/>
       <labels.PointerLabel/>
       if @has_gpu == false { <p class="alert">"This page needs WebGPU."</p> }

@@ -1,4 +1,5 @@
 // The words that are laid over the board.
+import shading { vec2 }
 import ./column { first_lines }
 import ./pointer
 import ./report
@@ -18,6 +19,22 @@ pub view PointerLabel() {
   >
     {label}
   </p>
+}
+
+// They stand in the margin above the jacks, and move with the board, so they cover none of it.
+pub view EdgeNames() {
+  (layout, viewport) = (pointer.layout, pointer.viewport)
+
+  for post in [0, layout.last_post()] {
+    at = viewport.to_screen(vec2(layout.post_x(post), layout.top_left.y))
+    <span
+      class="edge-name"
+      style.left="{at.x.to_int_clamped()}px"
+      style.top="{at.y.to_int_clamped()}px"
+    >
+      if post == 0 { "Inputs" } else { "Outputs" }
+    </span>
+  }
 }
 
 // Each input and output is numbered, once the rows are far enough apart to read.
