@@ -1,11 +1,19 @@
-// The router's account of the switches that it flipped, which the spark replays.
+// The router's account of the switches that it flipped, which the spark and an explanation replay.
 import ./column { Column, Level, Line }
 
 // Where a line meets a layer's left column from the left, or its right column from the right.
 pub data End { is_right: Bool, line: Line }
 
-// The switches that were flipped to mend one conflict, in order.
-pub type Chain { pub readonly level: Level, pub readonly flipped: List<End> }
+// Why the router made a flip.
+pub type Cause = conflict | middle | second_try | clear_path
+
+// The switches that were flipped to mend one conflict, in order. A flip that has another cause is
+// a chain by itself.
+pub type Chain {
+  pub readonly level: Level,
+  pub readonly flipped: List<End>,
+  pub readonly cause: Cause,
+}
   claim goes_by_turns(@flipped)
 
 // Left and right switches alternate.
@@ -13,10 +21,10 @@ pub spec fn goes_by_turns(flipped: [End]) -> Bool {
   every at in 1..flipped.size { flipped[at].is_right != flipped[at - 1].is_right }
 }
 
-pub fn Chain.new(level: Level, take flipped: List<End>) -> Chain {
+pub fn Chain.new(level: Level, take flipped: List<End>, cause: Cause = :conflict) -> Chain {
   proved require goes_by_turns(flipped)
 
-  Chain { level, flipped }
+  Chain { level, flipped, cause }
 }
 
 // All of its flips are in this one column.
@@ -55,6 +63,7 @@ pub spec fn is_flipped_by(
 pub fn flip_alone(
   edit column: Column,
   end: End,
+  cause: Cause,
   edit chains: List<Chain>,
   earlier: ProofOnly<Column>,
 ) {
@@ -63,7 +72,7 @@ pub fn flip_alone(
   claim is_flipped_by(column, earlier, end.is_right, chains)
 
   column.flip(end.line)
-  chains.push(Chain(column.level, [end]))
+  chains.push(Chain(column.level, [end], cause: cause))
 }
 
 pub proof fn toggles_add_up(first: [Chain], second: [Chain], level: Level, end: End) {

@@ -206,7 +206,7 @@ pub fn Layer.divert(edit self, input: Line) -> List<Chain> {
   @left.set_jammed(input, true)
   chains = @mend()
   @left.set_jammed(input, false)
-  [Chain(@left.level, [End { is_right: false, line: input }])] + chains
+  [Chain(@left.level, [End { is_right: false, line: input }], cause: :second_try)] + chains
 }
 
 // What the networks inside this layer have to carry.

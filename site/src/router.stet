@@ -62,7 +62,7 @@ pub spec fn are_flipped_by(columns: [Column], earlier: [Column], chains: [Chain]
     }
 }
 
-// Flips one switch, as a chain by itself.
+// Flips one switch of a clear path, as a chain by itself.
 pub fn Routing.flip(edit self, at: Size, line: Line, earlier: ProofOnly<List<Column>>) {
   proved require at < @columns.size and not @columns[at].is_jammed(line)
   proved require is_network(earlier)
@@ -71,7 +71,7 @@ pub fn Routing.flip(edit self, at: Size, line: Line, earlier: ProofOnly<List<Col
   claim all_follow(@columns, earlier) and are_flipped_by(@columns, earlier, @chains)
 
   end = End { is_right: at > @columns.size / 2, line }
-  flip_alone(edit @columns[at], end, edit @chains, proof_only(earlier[at]))
+  flip_alone(edit @columns[at], end, :clear_path, edit @chains, proof_only(earlier[at]))
 }
 
 // Rearranges the switches to carry this pairing. It starts from where they stand, and flips only
@@ -151,7 +151,7 @@ fn route_middle(column: Column, pairing: Pairing) -> Routing {
 
     // The flip suits the switch's other stream too, since that has the other output.
     prove middle.pass(middle.twin(line)) == output
-    flip_alone(edit middle, End { is_right: false, line }, edit chains, proof_only(column))
+    flip_alone(edit middle, End { is_right: false, line }, :middle, edit chains, proof_only(column))
   }
 
   Routing { columns: [middle], chains }

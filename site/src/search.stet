@@ -2,10 +2,10 @@
 // and forth between a layer's two columns, and from the outer layers inward.
 import shading { rgb, saturate }
 import ./chain { Chain }
-import ./column { Line }
+import ./flip { Flip, flips_in }
 import ./layout { Layout }
 import ./marks { Mark }
-import ./plan { Depth, column_count }
+import ./plan { Depth }
 
 const gold = rgb(2.6, 1.7, 0.55)
 
@@ -17,20 +17,10 @@ const slowest_jump: F32 = 2
 const longest_replay: F32 = 18
 const fade: F32 = 12
 
-// `follows` is true if this flip was made necessary by the one before.
-data Flip { post: u32, line: Line, follows: Bool }
-
 pub type Search { flips: List<Flip>, age: F32 = 0 }
 
 pub fn Search.new(chains: [Chain], depth: Depth) -> Search {
-  var flips = List<Flip>()
-  for chain in chains {
-    for at, end in chain.flipped {
-      post = if end.is_right { column_count(depth) - chain.level } else { chain.level + 1 }
-      flips.push(Flip { post: u32(post), line: end.line, follows: at > 0 })
-    }
-  }
-
+  flips = flips_in(chains, depth)
   Search { flips: if flips.size <= most_flips { flips } else { [] } }
 }
 
@@ -66,13 +56,13 @@ fn Search.marks_for(self, at: Size, progress: F32, strength: F32, layout: Layout
   (flip, color) = (@flips[at], gold * (strength * strength))
   var shown = List<Mark>()
   if progress == 1 {
-    shown.push(marks.around_switch(layout, flip.post, flip.line, color))
+    shown.push(marks.around_switch(layout, flip.post(), flip.line, color))
   }
 
   if not flip.follows { return shown }
 
-  from = layout.switch_center(@flips[at - 1].post, @flips[at - 1].line)
-  spark = from.mix(layout.switch_center(flip.post, flip.line), progress)
+  from = layout.switch_center(@flips[at - 1].post(), @flips[at - 1].line)
+  spark = from.mix(layout.switch_center(flip.post(), flip.line), progress)
   shown.push(Mark { from, to: spark, width: 1.6, color: color, shape: :dashes })
   if progress < 1 {
     shown.push(Mark { from: spark, to: spark, width: 8, color: color * 3 })

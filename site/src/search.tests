@@ -1,8 +1,9 @@
 import random
 import shading { Vec2, round, vec2 }
 import ./chain { End }
+import ./column { Line }
 import ./exchange { Exchange }
-import ./plan { line_count }
+import ./plan { column_count, line_count }
 
 test "the spark rings each switch of a chain in turn, and then fades" {
   layout = Layout.new(3, vec2(1000, 824))
@@ -49,8 +50,8 @@ test "flipping each switch that the spark lands on gives the new plan" (seed: u3
 
     flips = exchange.searches.last()?.flips else panic("a request starts a search")
     for at, flip in flips {
-      columns[flip.post - 1].flip(flip.line)
-      if flip.follows { expect flip.post + flips[at - 1].post == 2 * depth }
+      columns[flip.column].flip(flip.line)
+      if flip.follows { expect flip.post() + flips[at - 1].post() == 2 * depth }
     }
 
     expect columns == exchange.board.plan.columns
