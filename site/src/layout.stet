@@ -52,12 +52,15 @@ fn Layout.share_before(self, post: u32) -> F32 {
   lead_in_share + levels + outer_bonus * (1 - bonus_kept.pow(levels)) / (1 - bonus_kept)
 }
 
+pub fn Layout.row_of(self, post: u32, line: u32) -> u32 {
+  row_at_level(@depth, max(@posts_from_edge(post), 1) -% 1, line)
+}
+
 // Each level's bit sends a line to the upper or the lower half of what's left of the board. That
 // brings the two lines of every switch next to each other.
-pub fn Layout.row_of(self, post: u32, line: u32) -> u32 {
-  level = max(@posts_from_edge(post), 1) -% 1
+pub fn row_at_level(depth: u32, level: u32, line: u32) -> u32 {
   used_bits = line & ((u32(1) <<% level) -% 1)
-  (used_bits.reverse_bits() >> ((32 -% @depth) & 31)) | (line >> (level & 31))
+  (used_bits.reverse_bits() >> ((32 -% depth) & 31)) | (line >> (level & 31))
 }
 
 // Where a line crosses the middle of a post.

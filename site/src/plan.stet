@@ -84,7 +84,7 @@ pub fn Plan.as_wired(self, wanted: Pairing) -> Pairing {
 
     input = Line(index)
     if wanted.output_of[input] is none { continue }
-    output = @end_of_wire(input)
+    output = end_of_wire(@columns, input)
     prove every other: Line { other == input or exit(@columns, other) != output } by {
       if other != input { routes_stay_apart(@columns, other, input) }
     }
@@ -95,12 +95,12 @@ pub fn Plan.as_wired(self, wanted: Pairing) -> Pairing {
   wired
 }
 
-fn Plan.end_of_wire(self, input: Line) -> Line {
-  claim result == exit(@columns, input)
+pub fn end_of_wire(columns: [Column], input: Line) -> Line {
+  claim result == exit(columns, input)
 
   var line = input
-  for at, column in @columns {
-    invariant exit(@columns[at..], line) == exit(@columns, input)
+  for at, column in columns {
+    invariant exit(columns[at..], line) == exit(columns, input)
 
     line = column.pass(line)
   }
