@@ -19,12 +19,12 @@ pub fn explain_call(input: Line, output: Line, jam: SwitchId? = none) -> Explana
 // The third switch down the middle column of eight lines.
 pub const middle_jam = SwitchId { column: 2, line: 1 }
 
-// A plan with any traffic, and perhaps a few jams.
+// A plan with any traffic, and perhaps some jams.
 pub fn drawn_plan(depth: Depth, edit rng: Rng) -> Plan {
   lines = line_count(depth)
   var plan = Plan.new(depth)
   _ = plan.rearrange(patterns.with_streams(Pairing(), depth, rng.between(1, lines), edit rng))
-  for _ in 0..rng.below(4) {
+  for _ in 0..rng.below(depth * 3) {
     plan.set_jammed(rng.below(column_count(depth)), Line(rng.below(lines)), true)
   }
 

@@ -1,6 +1,6 @@
 // A request that flipped some switches, kept so that it can be gone through one flip at a time.
 import ./chain { Chain }
-import ./column { Column }
+import ./column { Column, Line }
 import ./flip { Flip, flips_in }
 import ./plan { Depth, Plan }
 import ./step { Step }
@@ -51,4 +51,14 @@ fn chain_ending(flips: [Flip], depth: Depth) -> List<Flip> {
   level = flips[start].level(depth)
   flips[..start].filter(flip => flip.cause == :second_try and flip.level(depth) == level)
     + flips[start..]
+}
+
+// The first step after this one whose words name the input. It goes round, as far as this one.
+pub fn Explanation.next_naming(self, input: Line, after: Size) -> Size? {
+  for ahead in 0..@flips.size {
+    number = (after + ahead) % @flips.size + 1
+    if @step(number).streams().has(input) { return number }
+  }
+
+  none
 }

@@ -61,3 +61,12 @@ test "the steps lead from the old switches to the new, in the router's order" (s
     }
   }
 }
+
+test "an input leads to the next flip that names it, and round to the first again" {
+  explanation = explain_call(0, 3)
+  expect [0, 1, 2, 3].map(number => explanation.next_naming(5, number)) == [2, 2, 3, 2]
+  expect explanation.next_naming(2, 0) is none and explanation.next_naming(3, 0) is none
+
+  // Only this flip names input 3.
+  expect explain_call(2, 1).next_naming(2, 1) == 1
+}

@@ -3,6 +3,7 @@ import ./board { Board }
 import ./change { Change }
 import ./column { Column, Line, first_lines }
 import ./drag { Drag }
+import ./explanation { Explanation }
 import ./plan { Depth, Plan, SwitchId, column_count, line_count }
 import ./target { Target }
 
@@ -122,3 +123,26 @@ pub fn jams(count: Int) -> Text {
 
   "{count.with_noun("switch is", "switches are")} jammed, so some requests may be refused."
 }
+
+pub fn step_words(explanation: Explanation, count: Size) -> Text {
+  now = explanation.step(count)
+  flip = now.flip() else return explanation.notice
+  streams = now.streams()
+  input = streams.first() else panic("a switch is flipped for a stream's sake")
+  reason = match flip.cause {
+    :conflict => {
+      (taken, feeding) = explanation.step(count - 1).halves(input, flip.level(now.depth))
+      "Input {number(input)} went into the {taken.name} half, but output {number(now.output_of(input))} was fed from the {feeding.name}."
+    }
+    :middle => "That joins input {number(input)} to output {number(now.output_of(input))}."
+    :second_try => "A jam blocked input {number(input)}, so it tries the other half."
+    :clear_path => "It's on a clear path for input {number(input)}."
+  }
+
+  place = "column {flip.column + 1}, switch {flip.row(now.depth) + 1}"
+  outcome = "{place} is now {setting(now.columns[flip.column], flip.line)}"
+  also = streams.get(1).map(other => " Input {number(other)} moves too.") else ""
+  "Flip {count} of {explanation.flips.size}: {outcome}. {reason}{also}"
+}
+
+pub fn no_flip_moves(input: Line) -> Text { "No flip moves input {number(input)}." }
