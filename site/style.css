@@ -34,6 +34,12 @@ header dl { display: flex; gap: 1.5rem; margin: 0; text-align: right; }
 header dt { font-size: 10px; letter-spacing: 0.1em; text-transform: uppercase; color: var(--muted-foreground); }
 header dd { margin: 0; line-height: 1.2; font-variant-numeric: tabular-nums; }
 
+main.explaining { grid-template-rows: auto minmax(0, 1fr) auto auto; }
+.stepper { display: flex; align-items: center; gap: 4px 0.5rem; margin: 2px 44px 6px; padding: 4px 8px; border: 1px solid #e8bd6e60; border-radius: var(--radius); }
+.stepper input { flex: 1; min-width: 0; }
+.stepper .play { width: 4em; }
+.stepper .broken { width: 6em; margin: 0; white-space: nowrap; font-variant-numeric: tabular-nums; }
+
 main > footer { display: flex; flex-wrap: wrap; align-items: center; justify-content: space-between; gap: 6px 1.25rem; padding: 4px 44px 12px; }
 main > footer > *, main > footer label { display: flex; align-items: center; flex: none; }
 main > footer label { gap: 0.5rem; font-weight: normal; color: var(--muted-foreground); }

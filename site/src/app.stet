@@ -4,11 +4,13 @@ import gpu
 import graphics
 import shading { vec2 }
 import ./commands
+import ./explainer
 import ./labels
 import ./panels
 import ./pointer
 import ./scene { Scene }
 import ./session
+import ./stepper
 
 var screen: HTMLCanvasElement? = none
 var has_gpu: Bool? = none
@@ -37,7 +39,7 @@ task play {
     // A hidden tab gets no frames, so the gap is limited.
     seconds = min(now - last_frame, 250.0) / 1000.0
     last_frame = now
-    session.advance(seconds, pointer.is_holding)
+    if not explainer.is_open { session.advance(seconds, pointer.is_holding) }
     pointer.advance(seconds, vec2(F32(canvas.client_width), F32(canvas.client_height)))
 
     if not scene.shows(session.exchange) { scene = Scene.of(session.exchange) }
@@ -47,10 +49,11 @@ task play {
 }
 
 view Page() {
-  <main class="dark" on.keydown={commands.press(event)}>
+  <main class="dark" class.explaining={explainer.is_open} on.keydown={commands.press(event)}>
     <panels.Masthead/>
     <div class="board">
       <canvas
+        id="board"
         role="application"
         tabindex="0"
         aria-label="Streams of colored beads cross a lattice of switches, from inputs on the left to outputs on the right. The arrow keys move among them."
@@ -69,6 +72,7 @@ view Page() {
       <labels.PointerLabel/>
       if @has_gpu == false { <p class="alert">"This page needs WebGPU."</p> }
     </div>
+    if explainer.is_open { <stepper.Stepper/> }
     <panels.Controls/>
     <commands.Popups/>
   </main>

@@ -2,18 +2,20 @@
 import widgets/dialog
 import widgets/shortcuts { Command }
 import ./dial { Dial }
+import ./explainer
 import ./pointer
 import ./session
 
-pub type Action = dial | pause | operator | repair | help | let_go
+pub type Action = dial | explain | pause | operator | repair | help | back_out
 type Popup = dial | help
 
 const commands: List<Command<Action>> = [
   Command { id: :dial, label: "Dial a call", keys: "d" },
+  Command { id: :explain, label: "Explain the latest call", keys: "e" },
   Command { id: :pause, label: "Pause or play", keys: "p" },
   Command { id: :operator, label: "Turn the operator on or off", keys: "o" },
   Command { id: :repair, label: "Repair every switch", keys: "r" },
-  Command { id: :let_go, label: "Abandon a drag", keys: "escape" },
+  Command { id: :back_out, label: "Abandon a drag, or close an explanation", keys: "escape" },
   Command { id: :help, label: "Show this help", keys: "?" },
 ]
 
@@ -25,15 +27,23 @@ pub fn press(event: KeyEvent) {
 }
 
 pub fn run(command: Action) {
-  pointer.let_go()
+  if command == :back_out and explainer.is_open { Window.focus("board") }
+  if command == :help { pointer.let_go() } else { return_to_board() }
   match command {
     :dial => @popup = :dial
+    :explain => explainer.open()
     :help => @popup = :help
     :pause => session.toggle_pause()
     :operator => session.toggle_operator()
     :repair => session.repair()
-    :let_go => {}
+    :back_out => {}
   }
+}
+
+// A control does this first. What the pointer is over may not be there afterward.
+pub fn return_to_board() {
+  pointer.let_go()
+  explainer.close()
 }
 
 pub view Popups() {
@@ -64,6 +74,11 @@ view Help(on.close) {
     <p>
       "Or tab to the board, and move by the arrow keys, Home, End, Page Up and Page Down. "
       "Enter clicks, and Space picks a stream up and drops it."
+    </p>
+    <p>
+      "Explain, or E, stops the board and goes through the latest request that flipped a switch, one flip at a time. "
+      "Each stream is drawn from both its ends, and is broken until they meet in the middle column. "
+      "Move by Back, Next, Play or the slider, which takes the arrow keys, or click an input to find its next flip."
     </p>
     <shortcuts.Sheet commands={commands}/>
     <footer><button on.click={on.close()}>"Close"</button></footer>

@@ -75,3 +75,15 @@ pub fn tap(tab: BrowserTab, at: Vec2) { drag(tab, at, at) }
 pub fn brightness_along(tab: BrowserTab, from: Vec2, to: Vec2, places: Size) -> List<Int> {
   List.filled_by(places, at => brightness(color_at(tab, from.mix(to, F32(at) / F32(places - 1)))))
 }
+
+// Drags an input to an output on a board of eight lines. People count both from 1.
+pub fn call(tab: BrowserTab, input: u32, output: u32) {
+  board = layout_in(tab, 3)
+  drag(tab, board.point(0, input - 1), board.point(6, output - 1))
+}
+
+// The board is shorter under an explanation, and the page finds that out at its next frame.
+pub fn explain(tab: BrowserTab) {
+  tab.press("e")
+  wait(100ms)
+}

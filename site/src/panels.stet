@@ -3,6 +3,7 @@ import icons { Icon }
 import extra/zoomable/buttons
 import widgets/tooltips
 import ./commands { Action }
+import ./explainer
 import ./patterns { Pattern }
 import ./plan { Depth, line_count }
 import ./pointer
@@ -14,20 +15,32 @@ const depths: [Depth; _] = [3, 4, 5, 6, 7, 8]
 pub view Masthead() {
   <header>
     <h1>"The Great Crossover Board"</h1>
-    <div class="words">
-      <p class="notice" aria-live={if session.is_operators_notice { "off" } else { "polite" }}>
-        {session.notice}
-      </p>
-      <p class="hint">
-        "Drag an input on the left to an output on the right. Click a switch to jam it. Scroll or pinch to zoom."
-      </p>
-    </div>
+    <Words/>
     <dl>
       <div><dt>"Streams"</dt><dd>"{session.stream_count}"</dd></div>
       <div><dt>"Delivered"</dt><dd>{session.exchange.delivered.with_commas()}</dd></div>
       <div><dt>"Astray"</dt><dd>{session.exchange.astray.with_commas()}</dd></div>
     </dl>
   </header>
+}
+
+// A step takes the notice's place. It's a new element, so that a screen reader hears step 0 even
+// though it has the notice's own words.
+view Words() {
+  live is_quiet = session.is_operators_notice and not explainer.is_open
+
+  <div class="words">
+    <p class="notice" aria-live={if @is_quiet { "off" } else { "polite" }}>
+      if explainer.words is some(words) { <span>{words}</span> } else { {session.notice} }
+    </p>
+    <p class="hint">
+      if explainer.is_open {
+        "The board stands still until you close this."
+      } else {
+        "Drag an input to an output, then press Explain or E. Click a switch to jam it. Scroll or pinch to zoom."
+      }
+    </p>
+  </div>
 }
 
 pub view Controls() {
@@ -40,7 +53,6 @@ pub view Controls() {
   </footer>
 }
 
-// The pointer lets go first, since what it's over may not be on the new board.
 view Sizes() {
   <div class="segmented" role="group" aria-label="Lines">
     for depth in depths {
@@ -49,7 +61,7 @@ view Sizes() {
         aria-pressed={depth == session.depth}
         data-tip="Start again with {line_count(depth)} lines"
         on.click={
-          pointer.let_go()
+          commands.return_to_board()
           session.rebuild(depth)
         }
       >
@@ -66,7 +78,7 @@ view Patterns() {
         class="ghost"
         data-tip={pattern.summary}
         on.click={
-          pointer.let_go()
+          commands.return_to_board()
           session.weave(pattern)
         }
       >
@@ -87,7 +99,7 @@ view Settings() {
         key={session.depth}
         value={session.stream_count}
         on.input={
-          pointer.let_go()
+          commands.return_to_board()
           session.set_traffic(value)
         }
       />
@@ -105,12 +117,22 @@ view Settings() {
 }
 
 view Tools() {
+  // An explanation has a Play of its own.
+  live play_label = if explainer.is_open { "Play the board" } else { "Play" }
+
   <div class="tools">
+    <button
+      disabled={session.latest is none}
+      data-tip="Go through the latest call, one flip at a time"
+      on.click={commands.run(:explain)}
+    >
+      "Explain"
+    </button>
     <Tool label="Dial a call" command={:dial}><Icon name={icons.phone}/></Tool>
     <Tool label="Repair" command={:repair} disabled={session.jams.is_empty()}>
       <Icon name={icons.wrench}/>
     </Tool>
-    <Tool label={if session.is_paused { "Play" } else { "Pause" }} command={:pause}>
+    <Tool label={if session.is_paused { @play_label } else { "Pause" }} command={:pause}>
       <Icon name={if session.is_paused { icons.play } else { icons.pause }}/>
     </Tool>
     <Tool label="How it works" command={:help}><Icon name={icons.info}/></Tool>

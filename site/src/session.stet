@@ -3,10 +3,11 @@ import random
 import ./change { Change }
 import ./column { Line }
 import ./exchange { Exchange }
+import ./explanation { Explanation }
 import ./operator { Operator }
 import ./pairing { Pairing }
 import ./patterns { Pattern }
-import ./plan { Depth, SwitchId, line_count }
+import ./plan { Depth, Plan, SwitchId, line_count }
 import ./report
 
 pub var exchange = Exchange.new(8)
@@ -16,6 +17,9 @@ pub var has_operator = true
 // The latest news. A screen reader is spared the operator's, which never stops coming.
 pub var notice: Text = report.new_board(8)
 pub var is_operators_notice = false
+
+// The latest request on this board that flipped a switch.
+pub var latest: Explanation? = none
 
 var operator = Operator()
 var rng = random.new(Random.below(1_000_000_000))
@@ -32,7 +36,7 @@ pub fn advance(seconds: F64, is_holding: Bool) {
   @exchange.advance(seconds)
   if not @has_operator or is_holding { return }
   errand = @operator.advance(seconds, @plan, edit @rng) else return
-  @notice = "Operator: {outcome_of(errand.wanted, errand.headline)}"
+  @notice = outcome_of(errand.wanted, errand.headline, speaker: "Operator: ")
   @is_operators_notice = true
 }
 
@@ -44,7 +48,7 @@ pub fn toggle_operator() {
 }
 
 pub fn rebuild(new_depth: Depth) {
-  @exchange = Exchange.new(new_depth)
+  (@exchange, @latest) = (Exchange.new(new_depth), none)
   announce(report.new_board(new_depth))
 }
 
@@ -55,8 +59,9 @@ pub fn weave(pattern: Pattern) {
 }
 
 pub fn set_traffic(streams: Size) {
+  before = copy @plan
   change = request_inputs(patterns.with_streams(@plan.pairing, @depth, streams, edit @rng))
-  announce(report.outcome(report.traffic(streams, line_count(@depth)), change))
+  announce(record(before, change, report.traffic(streams, line_count(@depth))))
 }
 
 pub fn connect(input: Line, output: Line) {
@@ -78,13 +83,14 @@ pub fn toggle(input: Line) {
     suggested.hang_up(input)
   }
 
+  before = copy @plan
   change = request_inputs(suggested)
   headline = match @plan.pairing.output_of[input] {
     some(output) => report.stream(input, output)
     none => report.hanging_up(input)
   }
 
-  announce(report.outcome(headline, change))
+  announce(record(before, change, headline))
 }
 
 pub fn toggle_jam(switch: SwitchId) {
@@ -108,9 +114,17 @@ fn request_inputs(suggested: Pairing) -> Change {
 }
 
 // Asks the exchange for a pairing, and says what came of it.
-fn outcome_of(wanted: Pairing, headline: Str) -> Text {
-  change = @exchange.request(wanted) catch _ { return report.refusal }
-  report.outcome(headline, change)
+fn outcome_of(wanted: Pairing, headline: Str, speaker: Str = "") -> Text {
+  before = copy @plan
+  change = @exchange.request(wanted) catch _ { return speaker + report.refusal }
+  record(before, change, speaker + headline)
+}
+
+// Returns the notice of a request that has just been carried out, and keeps it to be explained.
+fn record(before: Plan, change: Change, headline: Str) -> Text {
+  news = report.outcome(headline, change)
+  if change.flip_count > 0 { @latest = Explanation(before, @plan, change.chains, news) }
+  news
 }
 
 fn announce(news: Str) { (@notice, @is_operators_notice) = (news, false) }
