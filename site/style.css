@@ -30,6 +30,7 @@ h1 { margin: 0; font: italic 500 22px/1 Georgia, "Times New Roman", serif; color
 .words { flex: 1; min-width: 0; }
 .words p { margin: 0; line-height: 1.35; }
 .words .hint { font-size: 12px; color: var(--brass); opacity: 0.85; }
+.words .hint strong:not(:empty) { margin-right: 0.75em; color: white; }
 header dl { display: flex; gap: 1.5rem; margin: 0; text-align: right; }
 header dt { font-size: 10px; letter-spacing: 0.1em; text-transform: uppercase; color: var(--muted-foreground); }
 header dd { margin: 0; line-height: 1.2; font-variant-numeric: tabular-nums; }

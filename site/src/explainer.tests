@@ -1,6 +1,8 @@
-import shading
+import shading { vec2 }
 import test_tabs { BrowserTab, css, wait }
-import ./looking { call, explain, layout_in, notice, open_board, tap }
+import ./looking {
+  call, drag, explain, label, layout_in, notice, on_screen, open_board, point_at, tap,
+}
 
 with test_tabs
 
@@ -74,7 +76,7 @@ test "a hang-up, jams and a refusal leave the explanation as it was, and a new b
   tap(tab, board.point(0, 1))
   for switch in 0..20 {
     (post, row) = (u32(switch / 4 + 1), u32(switch % 4 * 2))
-    tap(tab, shading.vec2(board.post_x(post), board.switch_center(1, row).y))
+    tap(tab, vec2(board.post_x(post), board.switch_center(1, row).y))
   }
 
   expect notice(tab).starts_with("20 switches are jammed")
@@ -186,4 +188,84 @@ test "zoom and help leave it open, and every other control closes it" {
   }
 
   expect tab.texts(css("dd")) is ["3", ..] and tab.is_visible("Connect")
+}
+
+fn hint(tab: BrowserTab) -> Text { tab.texts(css(".hint span")).join("") }
+
+fn answer(tab: BrowserTab) -> Text { tab.texts(css(".hint [role=status]")).join("") }
+
+test "a click on an input goes to its next flip, and nothing on the board makes a call or a jam" {
+  set_time_limit(8m)
+  tab = open_board(8)
+  call(tab, 1, 4)
+  explain(tab)
+  board = layout_in(tab, 3)
+  for flip in [2, 3, 2] {
+    tap(tab, board.point(0, 5))
+    expect notice(tab).starts_with("Flip {flip} of 3") and answer(tab) == ""
+  }
+
+  tap(tab, board.point(0, 2))
+  expect notice(tab).starts_with("Flip 2 of 3") and answer(tab) == "No flip moves input 3."
+  expect hint(tab) == "Input 3 → output 1" and label(tab) == ""
+
+  tap(tab, board.switch_center(2, 0))
+  drag(tab, board.point(0, 2), board.point(6, 1))
+  drag(tab, board.point(6, 0), board.point(6, 5))
+  expect notice(tab).starts_with("Flip 2 of 3")
+  tab.click("Next")
+  expect answer(tab) == ""
+
+  tab.click("Close")
+  wait(100ms)
+  point_at(tab, layout_in(tab, 3).point(0, 2))
+  expect label(tab) == "Input 3 → output 1" and tab.is_disabled("Repair")
+  expect notice(tab).starts_with("Input 1 → output 4, ")
+}
+
+test "the keys reach every step, every input and the way out" {
+  set_time_limit(8m)
+  tab = open_board(8)
+  call(tab, 1, 4)
+  explain(tab)
+  tab.press("right")
+  expect tab.is_focused("Step") and notice(tab).starts_with("Flip 1 of 3")
+
+  for button in ["Next", "Play", "Back", css("canvas")] {
+    tab.press("shift+tab")
+    expect tab.is_focused(button)
+  }
+
+  for _ in 0..5 { tab.press("down") }
+  expect hint(tab) == "Input 6 → output 7"
+  for (key, flip) in [("enter", 2), ("space", 3), ("right", 3), ("enter", 3), ("space", 3)] {
+    tab.press(key)
+    expect notice(tab).starts_with("Flip {flip} of 3")
+  }
+
+  tab.press_in("Close", "enter")
+  expect not is_explaining(tab) and tab.is_focused(css("canvas")) and tab.is_disabled("Repair")
+}
+
+test "a zoomed view follows the steps, and can be dragged away in between" {
+  set_time_limit(8m)
+  tab = open_board(8)
+  call(tab, 1, 4)
+  explain(tab)
+  for _ in 0..3 { tab.click("Zoom in") }
+  board = layout_in(tab, 3)
+  (first, second) = (board.switch_center(1, 0), board.switch_center(5, 7))
+  middle = board.top_left + board.size / 2
+  expect on_screen(tab, board, first).x < 0
+
+  tab.click("Play")
+  wait(3200ms)
+  expect (on_screen(tab, board, first) - middle).length() < 3
+  wait(3s)
+  expect (on_screen(tab, board, second) - middle).length() < 3
+
+  tab.click("Stop")
+  drag(tab, vec2(100, 100), vec2(300, 100))
+  wait(1s)
+  expect (on_screen(tab, board, second) - middle - vec2(200, 0)).length() < 3
 }

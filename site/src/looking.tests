@@ -87,3 +87,11 @@ pub fn explain(tab: BrowserTab) {
   tab.press("e")
   wait(100ms)
 }
+
+// Where a point of the board is on the canvas. The edges' names show how it's zoomed and panned.
+pub fn on_screen(tab: BrowserTab, board: Layout, point: Vec2) -> Vec2 {
+  top = tab.bounding_box(css("canvas")).y
+  corners = tab.bounding_boxes(css(".edge-name"))
+    .map(box => vec2(F32(box.x + box.width / 2.0), F32(box.y + box.height - top)))
+  corners[0] + (point - board.top_left) * ((corners[1].x - corners[0].x) / board.size.x)
+}

@@ -7,6 +7,7 @@ import ./explainer
 import ./patterns { Pattern }
 import ./plan { Depth, line_count }
 import ./pointer
+import ./report
 import ./session
 import ./viewport { most_zoom }
 
@@ -34,8 +35,9 @@ view Words() {
       if explainer.words is some(words) { <span>{words}</span> } else { {session.notice} }
     </p>
     <p class="hint">
-      if explainer.is_open {
-        "The board stands still until you close this."
+      if explainer.step is some(step) {
+        <strong role="status">{explainer.remark}</strong>
+        <span>{report.step_hint(step, pointer.pointed_input)}</span>
       } else {
         "Drag an input to an output, then press Explain or E. Click a switch to jam it. Scroll or pinch to zoom."
       }

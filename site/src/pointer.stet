@@ -5,6 +5,7 @@ import extra/gestures
 import ./column { Line }
 import ./cursor { Cursor }
 import ./drag { Drag }
+import ./explainer
 import ./hand { Hand }
 import ./layout { Layout }
 import ./marks { Overlay }
@@ -30,6 +31,9 @@ var grasped: Line? = none
 // A person can zoom in to pick out an input, and the view then pulls back to show the outputs.
 var pulls_back = false
 
+// The step of an explanation that the view last went to.
+var followed: Size? = none
+
 pub live layout = Layout.new(session.depth, @viewport.size)
 live is_dragging = @hand is :dragging(_)
 
@@ -40,8 +44,11 @@ pub live overlay = Overlay {
   dims_board: @is_dragging,
 }
 
-// The words beside the pointer.
+pub live pointed_input: Line? = if @hand is :over(:input(input)) { input } else { none }
+
+// The words beside the pointer. An explanation has none, since they might cover its switch.
 pub live label: Text? = match @hand {
+  _ if explainer.is_open => none
   :away => none
   :over(target) => report.describe(target, session.exchange.board)
   :dragging(drag) => report.dragging(drag, session.plan)
@@ -54,6 +61,13 @@ pub fn advance(seconds: F64, size: Vec2) {
   if @is_dragging and @pulls_back {
     @viewport.glide_out(seconds)
     move_drag()
+  }
+
+  if @followed != explainer.number {
+    @followed = explainer.number
+    if explainer.step?.flip() is some(flip) {
+      @viewport.center_on(@layout.switch_center(flip.post(), flip.line))
+    }
   }
 }
 
@@ -133,6 +147,7 @@ pub fn press_key(event: KeyEvent) {
 // The input that a drag from here would take.
 fn input_in_reach() -> Line? {
   match @hand {
+    _ if explainer.is_open => none
     :over(:stream(_)) => none
     :over(target) => target.input_in(session.plan)
     else => none
@@ -141,6 +156,11 @@ fn input_in_reach() -> Line? {
 
 fn click_or_drop() {
   match @hand {
+    :over(:input(input)) if explainer.is_open => {
+      // The view goes to the flip, even if that's the step which it's already at.
+      if explainer.go_to_input(input) { @followed = none }
+    }
+    _ if explainer.is_open => {}
     :dragging(Drag { input, aim: some(aim), .. }) => session.connect(input, aim.output)
     :over(:input(input)) => session.toggle(input)
     :over(:switch(switch)) => session.toggle_jam(switch)

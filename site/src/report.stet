@@ -5,6 +5,7 @@ import ./column { Column, Line, first_lines }
 import ./drag { Drag }
 import ./explanation { Explanation }
 import ./plan { Depth, Plan, SwitchId, column_count, line_count }
+import ./step { Step }
 import ./target { Target }
 
 pub const refusal = "No way was found around the jammed switches, so nothing has changed."
@@ -62,6 +63,8 @@ pub fn band(first_input: Line, first_output: Line, width: Size, plan: Plan) -> T
   if busy.size == width { "Inputs {ends}" } else { "{busy.size} of inputs {ends}" }
 }
 
+fn idle(input: Line) -> Text { "Input {number(input)} is idle" }
+
 pub fn hanging_up(input: Line) -> Text { "Input {number(input)} hangs up" }
 
 pub fn dragging(drag: Drag, plan: Plan) -> Text {
@@ -81,7 +84,7 @@ pub fn describe(target: Target, board: Board) -> Text {
 
 fn describe_input(input: Line, board: Board) -> Text {
   planned = board.plan.pairing.output_of[input]
-  now = planned.map(output => stream(input, output)) else "Input {number(input)} is idle"
+  now = planned.map(output => stream(input, output)) else idle(input)
   var earlier = List<Text>()
   for slot in reverse board.slots {
     bead = slot.rank.bead_from(input) else continue
@@ -143,6 +146,12 @@ pub fn step_words(explanation: Explanation, count: Size) -> Text {
   outcome = "{place} is now {setting(now.columns[flip.column], flip.line)}"
   also = streams.get(1).map(other => " Input {number(other)} moves too.") else ""
   "Flip {count} of {explanation.flips.size}: {outcome}. {reason}{also}"
+}
+
+// `pointed` is the input that the pointer or the keyboard's cursor is on.
+pub fn step_hint(step: Step, pointed: Line?) -> Text {
+  input = pointed else return "Click an input to go to its next flip."
+  step.pairing.output_of[input].map(output => stream(input, output)) else idle(input)
 }
 
 pub fn no_flip_moves(input: Line) -> Text { "No flip moves input {number(input)}." }

@@ -3,7 +3,6 @@ import shading { vec2 }
 import ./calls { drawn_plan, drawn_request, explain_call, middle_jam }
 import ./chain { Cause }
 import ./layout { Layout }
-import ./step { Step }
 import ./router
 
 fn flips_told(explanation: Explanation) -> List<Text> {

@@ -43,7 +43,13 @@ pub fn Viewport.zoom_on_middle(edit self, scale: F64) {
 pub fn Viewport.bring_into_view(edit self, on_board: Vec2) {
   margin = (@size / 2).min(vec2(view_margin, view_margin))
   at = @to_screen(on_board)
-  shift = at.max(margin).min(@size - margin) - at
+  @pan(at.max(margin).min(@size - margin) - at)
+}
+
+// Puts this point of the board as near to the middle as the board's edges allow.
+pub fn Viewport.center_on(edit self, on_board: Vec2) { @pan(@size / 2 - @to_screen(on_board)) }
+
+fn Viewport.pan(edit self, shift: Vec2) {
   @placement.x += F64(shift.x)
   @placement.y += F64(shift.y)
   @keep_covered()

@@ -22,3 +22,9 @@ test "gliding out ends on the whole board" {
   for _ in 0..120 { viewport.glide_out(1.0 / 60.0) }
   expect viewport.camera() == Camera2d { top_left: vec2(0, 0), size: vec2(800, 600) }
 }
+
+test "a point is centered as far as the edges allow, at the same zoom" {
+  var viewport = zoomed_in()
+  viewport.center_on(vec2(500, 590))
+  expect viewport.camera() == Camera2d { top_left: vec2(400, 450), size: vec2(200, 150) }
+}
