@@ -31,7 +31,7 @@ task find_gpu {
 task play {
   run while @has_gpu == true and @screen is some(canvas)
 
-  var scene = Scene.of(session.exchange)
+  var scene = Scene.of(session.exchange, explainer.step)
   var last_frame = await Window.next_frame()
   loop {
     now = await Window.next_frame()
@@ -42,7 +42,7 @@ task play {
     if not explainer.is_open { session.advance(seconds, pointer.is_holding) }
     pointer.advance(seconds, vec2(F32(canvas.client_width), F32(canvas.client_height)))
 
-    if not scene.shows(session.exchange) { scene = Scene.of(session.exchange) }
+    if not scene.shows(session.exchange, explainer.step) { scene = Scene.of(session.exchange, explainer.step) }
     graphics.resize_to_display(canvas)
     scene.draw(canvas, session.exchange, pointer.layout, pointer.viewport, pointer.overlay)
   }

@@ -40,7 +40,7 @@ pub fn Explanation.step(self, number: Size) -> Step {
   }
 
   chain = chain_ending(@flips[..number], @after.depth)
-  Step { depth: @after.depth, columns, pairing: @after.pairing, chain }
+  Step { number, depth: @after.depth, columns, pairing: @after.pairing, chain }
 }
 
 // The last of these flips, after those that led to it.

@@ -18,15 +18,23 @@ pub fn Hand.marks(self, board: Board, layout: Layout) -> List<Mark> {
   plan = board.plan
   match self {
     :away => []
-    :over(:switch(SwitchId { column, line })) => [
-      marks.around_switch(layout, u32(column + 1), line, white),
-    ]
-    :over(:output(line)) if plan.pairing.input_of[line] is none => [
-      marks.around_jack(layout, layout.last_post(), line, white),
-    ]
+    :over(:switch(_)) => @ring(layout)
+    :over(:output(line)) if plan.pairing.input_of[line] is none => @ring(layout)
     :over(:stream(input)) => thread(input, board, layout)
     :over(target) => highlight(target.input_in(plan) else return [], plan, layout)
     :dragging(drag) => preview(drag, plan, layout)
+  }
+}
+
+// Just a ring round the jack or the switch that it's over, which says nothing of the real board.
+pub fn Hand.ring(self, layout: Layout) -> List<Mark> {
+  match self {
+    :over(:input(line)) => [marks.around_jack(layout, 0, line, white)]
+    :over(:output(line)) => [marks.around_jack(layout, layout.last_post(), line, white)]
+    :over(:switch(SwitchId { column, line })) => [
+      marks.around_switch(layout, u32(column + 1), line, white),
+    ]
+    else => []
   }
 }
 

@@ -2,10 +2,12 @@
 import gpu
 import graphics { RenderPass }
 import shading { Quad, Rgb, Rgba, Vec2, rgb, vec2 }
-import ./column { Line }
+import ./column { Line, first_lines }
 import ./exchange { Exchange }
+import ./glow { still_dye }
 import ./plan { line_count }
 import ./stage { Stage, distance_to_segment }
+import ./step { Step }
 import ./tartan
 
 const steel = rgb(0.16, 0.19, 0.26)
@@ -33,6 +35,21 @@ pub fn all(exchange: Exchange) -> List<Jack> {
     is_busy = board.plan.pairing.output_of[line] is not none
     color = if is_busy { lamp(exchange, 0, Line(line)) } else { steel }
     jacks.push(Jack { post: 0, line: u32(line), is_busy, color })
+  }
+
+  jacks
+}
+
+// In an explanation, both edges show what was asked for.
+pub fn all_at(step: Step) -> List<Jack> {
+  featured = step.featured()
+  var jacks = List<Jack>()
+  for line in first_lines(line_count(step.depth)) {
+    at_input = step.pairing.output_of[line].map(_ => line)
+    for (post, stream) in [(0, at_input), (2 * step.depth, step.pairing.input_of[line])] {
+      color = stream.map(input => still_dye(tartan.color_of(input, step.depth), featured.has(input)).color)
+      jacks.push(Jack { post: u32(post), line, is_busy: stream is not none, color: color else steel })
+    }
   }
 
   jacks

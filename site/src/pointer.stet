@@ -40,7 +40,7 @@ live is_dragging = @hand is :dragging(_)
 pub live is_holding = @is_dragging or (@hand is :over(_) and @pointers.count() > 0)
 
 pub live overlay = Overlay {
-  marks: @hand.marks(session.exchange.board, @layout),
+  marks: if explainer.is_open { @hand.ring(@layout) } else { @hand.marks(session.exchange.board, @layout) },
   dims_board: @is_dragging,
 }
 

@@ -3,6 +3,7 @@ import browser
 import gpu
 import graphics { Frame }
 import ./beads
+import ./column { Line }
 import ./exchange { Exchange, Version }
 import ./film
 import ./jacks
@@ -11,14 +12,16 @@ import ./layout { Layout }
 import ./marks { Overlay }
 import ./plan { SwitchId }
 import ./stage { Stage, night }
+import ./step { Step }
 import ./switches
 import ./threads
 import ./viewport { Viewport }
 
 // The parts of the picture that only change at a tick or a request, which are kept on the GPU in
-// between.
+// between. If it has a step's number, it shows that step of an explanation in the board's place.
 pub type Scene {
   version: Version,
+  step_number: Size? = none,
   jams: List<SwitchId>,
   wires: gpu.Buffer<threads.Wire>,
   switches: gpu.Buffer<switches.Switch>,
@@ -26,7 +29,8 @@ pub type Scene {
   jacks: gpu.Buffer<jacks.Jack>,
 }
 
-pub fn Scene.of(exchange: Exchange) -> Scene {
+pub fn Scene.of(exchange: Exchange, step: Step?) -> Scene {
+  if step is some(shown) { return Scene.of_step(shown, exchange.version()) }
   wires = threads.wires(exchange)
   Scene {
     version: exchange.version(),
@@ -38,7 +42,25 @@ pub fn Scene.of(exchange: Exchange) -> Scene {
   }
 }
 
-pub fn Scene.shows(self, exchange: Exchange) -> Bool { @version == exchange.version() }
+fn Scene.of_step(step: Step, version: Version) -> Scene {
+  wires = threads.wires_at(step)
+  still = switches.at_rest(step.columns, step.depth, wires)
+  Scene {
+    version,
+    step_number: step.number,
+    jams: still
+      .filter(switch => switch.is_jammed)
+      .map(switch => SwitchId { column: switch.post - 1, line: Line(switch.line) }),
+    wires: gpu.Buffer.of(wires),
+    switches: gpu.Buffer.of(still),
+    beads: gpu.Buffer.of(List<beads.Bead>()),
+    jacks: gpu.Buffer.of(jacks.all_at(step)),
+  }
+}
+
+pub fn Scene.shows(self, exchange: Exchange, step: Step?) -> Bool {
+  @version == exchange.version() and @step_number == step?.number
+}
 
 pub fn Scene.draw(
   self,
@@ -50,9 +72,10 @@ pub fn Scene.draw(
 ) {
   var frame = Frame.new(canvas)
   camera = viewport.camera()
+  is_still = @step_number is not none
   stage = Stage {
     layout,
-    phase: F32(exchange.phase),
+    phase: if is_still { threads.still_phase } else { F32(exchange.phase) },
     pixel: camera.size.y / F32(frame.height),
     zoom: F32(viewport.zoom()),
   }
@@ -63,7 +86,10 @@ pub fn Scene.draw(
     switches.draw(edit pass, @switches, stage)
     beads.draw(edit pass, @beads, stage)
     jacks.draw(edit pass, @jacks, stage)
-    marks.draw(edit pass, exchange.searches.flat_map(search => search.marks(layout)), stage)
+    if not is_still {
+      marks.draw(edit pass, exchange.searches.flat_map(search => search.marks(layout)), stage)
+    }
+
     if overlay.dims_board { pass.fill_with_alpha(:alpha, _ => night.with_alpha(0.8)) }
     jams.draw(edit pass, @jams, stage)
     marks.draw(edit pass, overlay.marks, stage)

@@ -1,9 +1,10 @@
 import shading { Vec2, vec2 }
 import test_tabs { BrowserTab, wait }
-import ./column { Line }
+import ./calls { explain_call, middle_jam }
+import ./column { Column }
 import ./looking {
   along_wire, brightness, brightness_along, color_at, drag, draw_a_frame, is_red, layout_in, notice,
-  open_board, tap,
+  open_board, tap, call, explain, is_dark,
 }
 import ./plan { Plan }
 
@@ -20,8 +21,8 @@ fn plan_after(connections: [(Line, Line)]) -> Plan {
   plan
 }
 
-fn expect_switches(tab: BrowserTab, layout: Layout, plan: Plan) {
-  for at, column in plan.columns {
+fn expect_switches(tab: BrowserTab, layout: Layout, columns: [Column]) {
+  for at, column in columns {
     for line in 0..8 {
       // This is above the tracks, where only the body shows.
       body = layout.switch_center(u32(at + 1), u32(line)) - vec2(0, layout.switch_reach().y * 0.85)
@@ -42,27 +43,29 @@ test "every switch is brass or slate as it's set, and a stream's thread follows 
   tab = open_board(8)
   layout = layout_in(tab, 3)
   draw_a_frame(tab)
-  expect_switches(tab, layout, plan_after([]))
+  expect_switches(tab, layout, plan_after([]).columns)
   expect_red_route(tab, layout, plan_after([]).route_of(0))
 
   drag(tab, layout.point(0, 0), layout.point(6, 3))
   wait(40s)
   draw_a_frame(tab)
-  expect_switches(tab, layout, plan_after([(0, 3)]))
+  expect_switches(tab, layout, plan_after([(0, 3)]).columns)
   expect_red_route(tab, layout, plan_after([(0, 3)]).route_of(0))
+}
+
+// This runs just beside the thread in the next frame, where only a bead reaches.
+fn beads_beside_input_3(tab: BrowserTab) -> List<Bool> {
+  layout = layout_in(tab, 3)
+  (from, to) = (layout.point(0, 2) + vec2(20, 4.5), layout.wire(0, 2).1 + vec2(-2, 4.5))
+  draw_a_frame(tab)
+  brightness_along(tab, from, to, 16).map(level => level > 300)
 }
 
 test "the beads stand out from their wire, and move along it" {
   set_time_limit(8m)
   tab = open_board(8)
-  layout = layout_in(tab, 3)
-
-  // This runs just beside the thread, where only a bead reaches.
-  (from, to) = (layout.point(0, 2) + vec2(20, 4.5), layout.wire(0, 2).1 + vec2(-2, 4.5))
-  draw_a_frame(tab)
-  before = brightness_along(tab, from, to, 16).map(level => level > 300)
-  draw_a_frame(tab)
-  after = brightness_along(tab, from, to, 16).map(level => level > 300)
+  before = beads_beside_input_3(tab)
+  after = beads_beside_input_3(tab)
   expect before.has(true) and before.has(false) and after.has(true) and before != after
 }
 
@@ -132,4 +135,58 @@ test "a stream that's hung up drains along its wire from left to right" {
   draw_a_frame(tab)
   expect not is_red(color_at(tab, along_wire(layout, 1, 0, 0.2)))
   expect is_red(color_at(tab, along_wire(layout, 1, 0, 0.8)))
+}
+
+// Input 2 is hung up and a switch is jammed after the call, which an explanation doesn't show.
+test "each step of an explanation has its own switches, and the streams of the request's moment" {
+  set_time_limit(8m)
+  tab = open_board(8)
+  call(tab, 1, 4)
+  tap(tab, layout_in(tab, 3).point(0, 1))
+  tap(tab, layout_in(tab, 3).switch_center(2, 0))
+  explain(tab)
+  layout = layout_in(tab, 3)
+  for number in 0..=3 {
+    tab.type("Step", "{number}")
+    draw_a_frame(tab)
+    step = explain_call(0, 3).step(number)
+    expect_switches(tab, layout, step.columns)
+    expect not is_dark(color_at(tab, layout.point(0, 1)))
+    expect not is_red(
+      color_at(tab, layout.switch_center(2, 0) + vec2(layout.switch_reach().x + 4, 0))
+    )
+
+    // Input 1 is red, and every step but the second picks it out.
+    if number != 2 { expect_red_route(tab, layout, step.route_of(0)) }
+    expect (lead_in_brightness(tab, layout, 1) > 280) == (number is 1 | 2)
+  }
+}
+
+test "an explanation has no beads, and afterward they're where they stood" {
+  set_time_limit(8m)
+  tab = open_board(8)
+  tab.click("Pause")
+  call(tab, 1, 4)
+  before = beads_beside_input_3(tab)
+  explain(tab)
+  expect before.has(true) and not beads_beside_input_3(tab).has(true)
+
+  tab.click("Close")
+  expect beads_beside_input_3(tab) == before
+}
+
+test "a jam shows at every step" {
+  set_time_limit(8m)
+  tab = open_board(8)
+  tap(tab, layout_in(tab, 3).switch_center(3, middle_jam.line))
+  call(tab, 2, 6)
+  tab.click("Repair")
+  explain(tab)
+  layout = layout_in(tab, 3)
+  ring = layout.switch_center(3, middle_jam.line) + vec2(layout.switch_reach().x + 4, 0)
+  for number in 0..=3 {
+    tab.type("Step", "{number}")
+    draw_a_frame(tab)
+    expect is_red(color_at(tab, ring))
+  }
 }

@@ -6,7 +6,7 @@ import ./pairing { Pairing }
 import ./plan { Depth, end_of_wire }
 
 // `chain` ends with the step's own flip, which has been made. It's empty at step 0.
-pub data Step { depth: Depth, columns: List<Column>, pairing: Pairing, chain: List<Flip> }
+pub data Step { number: Size, depth: Depth, columns: List<Column>, pairing: Pairing, chain: List<Flip> }
 
 pub fn Step.flip(self) -> Flip? { @chain.last() }
 
@@ -39,6 +39,9 @@ pub fn Step.streams(self) -> List<Line> {
   inputs = lines.filter_map(line => @stream_at(flip.column, line))
   if flip.cause is :middle | :clear_path { inputs.sorted() } else { inputs }
 }
+
+// The streams that the picture picks out. Step 0 has no switch, so it has the broken ones.
+pub fn Step.featured(self) -> List<Line> { if @flip() is none { @broken() } else { @streams() } }
 
 // The input of the stream that comes to a column on this line, from the nearer edge.
 fn Step.stream_at(self, column: Size, line: Line) -> Line? {

@@ -4,8 +4,9 @@ import gpu
 import graphics { RenderPass }
 import shading { Quad, Rgb, Rgba, Vec2, black, exp, mix, rgb, saturate, smoothstep, vec2 }
 import ./board { slots_per_gap }
+import ./column { Column, Line }
 import ./exchange { Exchange }
-import ./plan { line_count }
+import ./plan { Depth, line_count }
 import ./stage { Stage }
 import ./threads { Wire }
 
@@ -32,17 +33,29 @@ pub data Switch {
 }
 
 pub fn all(exchange: Exchange, wires: [Wire]) -> List<Switch> {
-  lines = line_count(exchange.depth())
+  var switches = at_rest(exchange.board.columns, exchange.depth(), wires)
+  for edit switch in switches {
+    (at, line) = (switch.post - 1, Line(switch.line))
+    switch.is_due = switch.is_crossed != exchange.board.plan.columns[at].is_crossed(line)
+    switch.ticks_since_throw = F32(exchange.ticks_since_throw(at, line))
+  }
+
+  switches
+}
+
+// None of them is due to move, or has just moved.
+pub fn at_rest(columns: [Column], depth: Depth, wires: [Wire]) -> List<Switch> {
+  lines = line_count(depth)
   var switches = List<Switch>()
-  for at, column in exchange.board.columns {
+  for at, column in columns {
     for line in column.switches(lines) {
       switches.push(Switch {
         post: u32(at + 1),
         line,
         is_crossed: column.is_crossed(line),
-        is_due: column.is_crossed(line) != exchange.board.plan.columns[at].is_crossed(line),
+        is_due: false,
         is_jammed: column.is_jammed(line),
-        ticks_since_throw: F32(exchange.ticks_since_throw(at, line)),
+        ticks_since_throw: flash_ticks * 50,
         upper_color: wires[at * lines + line].dyes[slots_per_gap].color,
         lower_color: wires[at * lines + column.twin(line)].dyes[slots_per_gap].color,
       })

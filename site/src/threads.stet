@@ -6,8 +6,10 @@ import shading { Quad, Rgba, Vec2, rgb }
 import ./board { slots_per_gap }
 import ./exchange { Exchange }
 import ./glow { Dye }
-import ./plan { line_count }
+import ./plan { Depth, line_count }
 import ./stage { Stage, distance_to_segment }
+import ./step { Step }
+import ./tartan
 
 const bare_wire = Dye { color: rgb(0.045, 0.055, 0.09) }
 
@@ -21,14 +23,15 @@ const ranks_per_wire = slots_per_gap + 1
 pub data Wire { post: u32, line: u32, dyes: [Dye; ranks_per_wire] = [bare_wire; ranks_per_wire] }
 
 // They're in order of post, and then of line.
+fn bare_wires(depth: Depth) -> List<Wire> {
+  lines = line_count(depth)
+  List.filled_by(2 * depth * lines, at => Wire { post: u32(at / lines), line: u32(at % lines) })
+}
+
 pub fn wires(exchange: Exchange) -> List<Wire> {
   board = exchange.board
   lines = line_count(exchange.depth())
-  var all = List.filled_by((board.columns.size + 1) * lines, at => Wire {
-    post: u32(at / lines),
-    line: u32(at % lines),
-  })
-
+  var all = bare_wires(exchange.depth())
   for at, slot in board.slots {
     (post, place) = (at / slots_per_gap, at % slots_per_gap)
     for bead in slot.rank.beads {
@@ -38,6 +41,26 @@ pub fn wires(exchange: Exchange) -> List<Wire> {
         all[(post - 1) * lines + board.line_before(at, bead)].dyes[slots_per_gap] = dye
       }
     }
+  }
+
+  all
+}
+
+// The phase at which a wire shows none of its last dye, and leaves that to the next switch's track.
+pub const still_phase: F32 = 1
+
+// A broken stream has no track through the middle column.
+pub fn wires_at(step: Step) -> List<Wire> {
+  (lines, featured) = (line_count(step.depth), step.featured())
+  var all = bare_wires(step.depth)
+  for input in step.pairing.busy_inputs() {
+    dye = glow.still_dye(tartan.color_of(input, step.depth), featured.has(input))
+    for post, line in step.route_of(input) { all[post * lines + line].dyes.fill(dye) }
+  }
+
+  middle = step.depth - 1
+  for input in step.broken() {
+    all[middle * lines + step.route_of(input)[middle]].dyes[slots_per_gap] = bare_wire
   }
 
   all
