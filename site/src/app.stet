@@ -42,7 +42,10 @@ task play {
     if not explainer.is_open { session.advance(seconds, pointer.is_holding) }
     pointer.advance(seconds, vec2(F32(canvas.client_width), F32(canvas.client_height)))
 
-    if not scene.shows(session.exchange, explainer.step) { scene = Scene.of(session.exchange, explainer.step) }
+    if not scene.shows(session.exchange, explainer.step) {
+      scene = Scene.of(session.exchange, explainer.step)
+    }
+
     graphics.resize_to_display(canvas)
     scene.draw(canvas, session.exchange, pointer.layout, pointer.viewport, pointer.overlay)
   }

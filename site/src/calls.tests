@@ -46,3 +46,10 @@ pub fn drawn_request(plan: Plan, edit rng: Rng) -> Pairing {
 
   wanted
 }
+
+pub fn explain_mirror(depth: Depth) -> Explanation {
+  var exchange = Exchange.new(depth), rng = random.new(0)
+  before = copy exchange.board.plan
+  change = exchange.request(Pattern.mirror.applied_to(before.pairing, depth, edit rng))
+  Explanation(before, exchange.board.plan, change.chains, "")
+}

@@ -19,11 +19,6 @@ pub type Glow { next: RankGlow, by_slot: List<RankGlow> }
 // A stream's color at one place, and how much it glows there, from 0.0 to 1.0.
 pub data Dye { color: Rgb, glow: F32 = 0 }
 
-// In an explanation, a stream is bright or dim all along its length.
-pub fn still_dye(color: Rgb, is_bright: Bool) -> Dye {
-  Dye { color: color * (if is_bright { 1.5 } else { 0.2 }) }
-}
-
 pub fn Glow.new(slot_count: Size) -> Glow {
   Glow { next: RankGlow {}, by_slot: List.filled(slot_count, RankGlow {}) }
 }

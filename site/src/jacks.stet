@@ -4,7 +4,6 @@ import graphics { RenderPass }
 import shading { Quad, Rgb, Rgba, Vec2, rgb, vec2 }
 import ./column { Line, first_lines }
 import ./exchange { Exchange }
-import ./glow { still_dye }
 import ./plan { line_count }
 import ./stage { Stage, distance_to_segment }
 import ./step { Step }
@@ -47,8 +46,13 @@ pub fn all_at(step: Step) -> List<Jack> {
   for line in first_lines(line_count(step.depth)) {
     at_input = step.pairing.output_of[line].map(_ => line)
     for (post, stream) in [(0, at_input), (2 * step.depth, step.pairing.input_of[line])] {
-      color = stream.map(input => still_dye(tartan.color_of(input, step.depth), featured.has(input)).color)
-      jacks.push(Jack { post: u32(post), line, is_busy: stream is not none, color: color else steel })
+      color = stream.map(input => tartan.still_color_of(input, step.depth, featured.has(input)))
+      jacks.push(Jack {
+        post: u32(post),
+        line,
+        is_busy: stream is not none,
+        color: color else steel,
+      })
     }
   }
 

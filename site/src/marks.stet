@@ -9,9 +9,9 @@ import ./stage { Stage, distance_to_box, distance_to_segment, on_track }
 const pieces_in_a_switch = 6
 const dash_length: F32 = 6
 
-// A line or dashes run between two points. An outline goes round the box that has them as its
-// corners, and keeps `margin` away from it.
-pub type Shape = line | dashes | outline
+// A line or dashes run between two points. A box has them as its corners. An outline goes round
+// that box, and keeps `margin` away from it.
+pub type Shape = line | dashes | box | outline
 
 // Its `width` is measured on the screen, and stays the same at any zoom.
 pub data Mark {
@@ -23,7 +23,8 @@ pub data Mark {
   margin: F32 = 0,
 }
 
-pub data Overlay { marks: List<Mark>, dims_board: Bool }
+// `shades` go under the board, and `marks` over it.
+pub data Overlay { marks: List<Mark>, shades: List<Mark> = [], dims_board: Bool = false }
 
 pub fn ring(center: Vec2, radius: F32, color: Rgb) -> Mark {
   Mark { from: center, to: center, width: 1.6, color, shape: :outline, margin: radius }
@@ -88,12 +89,14 @@ pub fn draw(edit pass: RenderPass, marks: [Mark], stage: Stage) {
 
 fn Mark.quad(self, stage: Stage) -> Quad {
   padding = @margin + @width / stage.zoom + stage.pixel
-  if @shape is not :outline { return Quad.stroke(@from, @to, padding) }
+  if @shape is :line | :dashes { return Quad.stroke(@from, @to, padding) }
   Quad.rectangle(@from.mix(@to, 0.5), @to - @from + padding * 2, 0)
 }
 
 fn Mark.color_at(self, at: Vec2, stage: Stage) -> Rgba {
-  distance = if @shape is :outline {
+  distance = if @shape is :box {
+    distance_to_box(at, @from, @to) - stage.pixel / 2
+  } else if @shape is :outline {
     (distance_to_box(at, @from, @to) - @margin).abs()
   } else {
     distance_to_segment(at, @from, @to)

@@ -11,6 +11,7 @@ import ./layout { Layout }
 import ./marks { Overlay }
 import ./report
 import ./session
+import ./spotlight
 import ./stage { Stage }
 import ./target
 import ./viewport { Viewport }
@@ -39,9 +40,12 @@ live is_dragging = @hand is :dragging(_)
 
 pub live is_holding = @is_dragging or (@hand is :over(_) and @pointers.count() > 0)
 
-pub live overlay = Overlay {
-  marks: if explainer.is_open { @hand.ring(@layout) } else { @hand.marks(session.exchange.board, @layout) },
-  dims_board: @is_dragging,
+pub live overlay = match explainer.step {
+  some(step) => Overlay {
+    marks: spotlight.over_board(step, @layout, F32(@viewport.zoom())) + @hand.ring(@layout),
+    shades: spotlight.under_board(step, @layout, F32(@viewport.zoom())),
+  }
+  none => Overlay { marks: @hand.marks(session.exchange.board, @layout), dims_board: @is_dragging }
 }
 
 pub live pointed_input: Line? = if @hand is :over(:input(input)) { input } else { none }

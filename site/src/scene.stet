@@ -82,6 +82,7 @@ pub fn Scene.draw(
 
   light = frame.render_to_texture(frame.width, frame.height, night.opaque(), (edit pass) => {
     pass.camera = camera
+    marks.draw(edit pass, overlay.shades, stage)
     threads.draw(edit pass, @wires, stage)
     switches.draw(edit pass, @switches, stage)
     beads.draw(edit pass, @beads, stage)

@@ -32,9 +32,9 @@ fn expect_switches(tab: BrowserTab, layout: Layout, columns: [Column]) {
   }
 }
 
-fn expect_red_route(tab: BrowserTab, layout: Layout, route: [Line]) {
+fn expect_red_route(tab: BrowserTab, layout: Layout, route: [Line], along: F32 = 0.08) {
   for post in 1..5 {
-    expect is_red(color_at(tab, along_wire(layout, u32(post), route[post], 0.08)))
+    expect is_red(color_at(tab, along_wire(layout, u32(post), route[post], along)))
   }
 }
 
@@ -156,8 +156,8 @@ test "each step of an explanation has its own switches, and the streams of the r
       color_at(tab, layout.switch_center(2, 0) + vec2(layout.switch_reach().x + 4, 0))
     )
 
-    // Input 1 is red, and every step but the second picks it out.
-    if number != 2 { expect_red_route(tab, layout, step.route_of(0)) }
+    // Input 1 is red, and every step but the second picks it out. This is clear of its loose ends.
+    if number != 2 { expect_red_route(tab, layout, step.route_of(0), along: 0.2) }
     expect (lead_in_brightness(tab, layout, 1) > 280) == (number is 1 | 2)
   }
 }
@@ -189,4 +189,37 @@ test "a jam shows at every step" {
     draw_a_frame(tab)
     expect is_red(color_at(tab, ring))
   }
+}
+
+// Flip 1 breaks input 2. Flip 2 mends it, by a chain from the top left switch to the bottom right.
+test "a step has its ring, its chain, its shaded halves and its loose ends" {
+  set_time_limit(8m)
+  tab = open_board(8)
+  call(tab, 1, 4)
+  explain(tab)
+  layout = layout_in(tab, 3)
+  (first, second) = (layout.switch_center(1, 0), layout.switch_center(5, 7))
+  to_ring = vec2(0, layout.switch_reach().y + 3)
+  (upper, lower) =
+    (along_wire(layout, 3, 0, 0.5) - vec2(0, 15), along_wire(layout, 2, 7, 0.5) + vec2(0, 15))
+  on_cross = layout.wire(2, explain_call(0, 3).step(1).route_of(1)[2]).1 + vec2(-5, 5)
+
+  tab.click("Next")
+  draw_a_frame(tab)
+  expect brightness(color_at(tab, on_cross)) > 550
+
+  tab.click("Next")
+  draw_a_frame(tab)
+  expect brightness(color_at(tab, second - to_ring)) > 600
+  expect brightness(color_at(tab, layout.switch_center(5, 0) + to_ring)) < 150
+  expect brightness_along(tab, first.mix(second, 0.3), first.mix(second, 0.32), 6)
+    .any(level => level > 400)
+  expect color_at(tab, upper).b > color_at(tab, upper).r + 20
+  expect color_at(tab, lower).r > color_at(tab, lower).g + 12
+  expect brightness(color_at(tab, on_cross)) < 350
+
+  // The last flip is in the middle column, which has no halves.
+  tab.click("Next")
+  draw_a_frame(tab)
+  for at in [second - to_ring, upper, lower] { expect brightness(color_at(tab, at)) < 90 }
 }

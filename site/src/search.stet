@@ -7,7 +7,7 @@ import ./layout { Layout }
 import ./marks { Mark }
 import ./plan { Depth }
 
-const gold = rgb(2.6, 1.7, 0.55)
+pub const gold = rgb(2.6, 1.7, 0.55)
 
 // More flips than this would only be a scribble.
 const most_flips = 120

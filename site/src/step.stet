@@ -6,7 +6,13 @@ import ./pairing { Pairing }
 import ./plan { Depth, end_of_wire }
 
 // `chain` ends with the step's own flip, which has been made. It's empty at step 0.
-pub data Step { number: Size, depth: Depth, columns: List<Column>, pairing: Pairing, chain: List<Flip> }
+pub data Step {
+  number: Size,
+  depth: Depth,
+  columns: List<Column>,
+  pairing: Pairing,
+  chain: List<Flip>,
+}
 
 pub fn Step.flip(self) -> Flip? { @chain.last() }
 
@@ -41,11 +47,22 @@ pub fn Step.streams(self) -> List<Line> {
 }
 
 // The streams that the picture picks out. Step 0 has no switch, so it has the broken ones.
-pub fn Step.featured(self) -> List<Line> { if @flip() is none { @broken() } else { @streams() } }
+pub fn Step.featured(self) -> List<Line> {
+  if @flip() is none { @broken() } else { @streams() }
+}
+
+// They're numbered too, unless they're the broken streams of more than a call or a trade.
+pub fn Step.numbered(self) -> List<Line> {
+  featured = @featured()
+  if featured.size <= 2 { featured } else { [] }
+}
 
 // The input of the stream that comes to a column on this line, from the nearer edge.
 fn Step.stream_at(self, column: Size, line: Line) -> Line? {
-  if column >= @depth { return @pairing.input_of[end_of_wire(@columns[column + 1..], line)] }
+  if column >= @depth {
+    return @pairing.input_of[end_of_wire(@columns[column + 1..], line)]
+  }
+
   input = end_of_wire(@columns[..column].reversed(), line)
   if @pairing.output_of[input] is none { none } else { input }
 }

@@ -40,6 +40,12 @@ pub fn color_of(input: Line, depth: Depth) -> Rgb {
   bands[Int(input) * bands.size / line_count(depth)]
 }
 
+// In an explanation, a stream is bright or dim all along its length. The light of crowded threads
+// adds up, so a larger board's are dimmer.
+pub fn still_color_of(input: Line, depth: Depth, is_bright: Bool) -> Rgb {
+  color_of(input, depth) * (if is_bright { 1.5 } else { 0.75 / F32(depth) })
+}
+
 // The ranks are the weft. Their beads come large and small in a repeat, which makes upright
 // stripes.
 const weft: [F32; 8] = [1.0, 1.0, 1.0, 0.62, 0.62, 1.0, 0.62, 0.62]

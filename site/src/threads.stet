@@ -54,7 +54,7 @@ pub fn wires_at(step: Step) -> List<Wire> {
   (lines, featured) = (line_count(step.depth), step.featured())
   var all = bare_wires(step.depth)
   for input in step.pairing.busy_inputs() {
-    dye = glow.still_dye(tartan.color_of(input, step.depth), featured.has(input))
+    dye = Dye { color: tartan.still_color_of(input, step.depth, featured.has(input)) }
     for post, line in step.route_of(input) { all[post * lines + line].dyes.fill(dye) }
   }
 
