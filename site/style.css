@@ -15,6 +15,12 @@ main.dark { display: grid; grid-template: auto minmax(0, 1fr) auto / minmax(0, 1
 .jack-number { position: absolute; translate: 0 -50%; font-size: 11px; color: var(--muted-foreground); pointer-events: none; }
 .jack-number.leftward { translate: -100% -50%; }
 
+.stream-number {
+  position: absolute; translate: -50% -50%; box-sizing: border-box; width: 24px; height: 15px;
+  border: 1px solid; border-radius: 4px; background: var(--night);
+  font-size: 11px; font-weight: bold; line-height: 13px; text-align: center; color: white; pointer-events: none;
+}
+
 .pointer-label {
   --across: 18px; --down: 14px;
   position: absolute; translate: var(--across) var(--down); margin: 0; padding: 3px 9px;

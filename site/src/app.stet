@@ -72,6 +72,7 @@ view Page() {
       ></canvas>
       <labels.EdgeNames/>
       <labels.JackNumbers/>
+      <labels.StreamNumbers/>
       <labels.PointerLabel/>
       if @has_gpu == false { <p class="alert">"This page needs WebGPU."</p> }
     </div>

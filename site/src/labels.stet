@@ -1,8 +1,11 @@
 // The words that are laid over the board.
 import shading { vec2 }
 import ./column { first_lines }
+import ./explainer
 import ./pointer
 import ./report
+import ./tags
+import ./tartan
 
 const least_row_for_numbers: F32 = 15
 
@@ -59,5 +62,23 @@ pub view JackNumbers() {
         "{report.number(line)}"
       </span>
     }
+  }
+}
+
+// The bright streams of an explanation are numbered at any zoom.
+pub view StreamNumbers() {
+  step = explainer.step else return
+
+  for at, tag in tags.all(step, pointer.layout, pointer.viewport) key at {
+    color = tartan.color_of(tag.input, step.depth).to_srgb() * 255
+    <span
+      class="stream-number"
+      aria-hidden="true"
+      style.left="{tag.center.x.to_int_clamped()}px"
+      style.top="{tag.center.y.to_int_clamped()}px"
+      style.border-color="rgb({color.r.to_int_clamped()} {color.g.to_int_clamped()} {color.b.to_int_clamped()})"
+    >
+      "{report.number(tag.line)}"
+    </span>
   }
 }

@@ -1,5 +1,5 @@
 import test_tabs { css, wait }
-import ./looking { layout_in, open_board }
+import ./looking { call, explain, layout_in, open_board }
 
 with test_tabs
 
@@ -16,4 +16,17 @@ test "the edges are named, in full and above their jacks, in a window or on a ph
       expect box.y >= canvas.y and box.y + box.height <= canvas.y + F64(board.top_left.y)
     }
   }
+}
+
+// They're at the inputs, at the outputs and beside the switch, and each pair is from the top down.
+test "a step numbers its own streams, and step 0 the broken ones" {
+  set_time_limit(8m)
+  tab = open_board(8)
+  call(tab, 1, 4)
+  explain(tab)
+  expect tab.texts(css(".stream-number")) == ["1", "6", "4", "7"]
+  tab.click("Next")
+  expect tab.texts(css(".stream-number")) == ["1", "2", "4", "8", "2", "1"]
+  tab.click("Close")
+  expect tab.count(css(".stream-number")) == 0
 }

@@ -16,7 +16,7 @@ const lower_color = rgb(0.5, 0.08, 0.45)
 
 // These are on the screen. A step's two streams may share a color, so their widths differ.
 const route_widths: [F32; 2] = [3, 1.7]
-const least_ring_radius: F32 = 13
+pub const least_ring_radius: F32 = 13
 const least_half_height: F32 = 11
 
 // More broken streams than this would hide the middle column under crosses of the usual size.
