@@ -45,9 +45,10 @@ main.explaining { grid-template-rows: auto minmax(0, 1fr) auto auto; }
 .stepper { display: flex; align-items: center; gap: 4px 0.5rem; margin: 2px 44px 6px; padding: 4px 8px; border: 1px solid #e8bd6e60; border-radius: var(--radius); }
 .stepper input { flex: 1; min-width: 0; }
 .stepper .play { width: 4em; }
-.stepper .broken { width: 6em; margin: 0; white-space: nowrap; font-variant-numeric: tabular-nums; }
+.stepper .broken { flex: none; width: 5.6em; margin: 0; white-space: nowrap; font-variant-numeric: tabular-nums; }
 
-main > footer { display: flex; flex-wrap: wrap; align-items: center; justify-content: space-between; gap: 6px 1.25rem; padding: 4px 44px 12px; }
+main > footer { display: flex; flex-wrap: wrap; align-items: center; justify-content: space-between; gap: 6px 0.75rem; padding: 4px 44px 12px; }
+main > footer .ghost:not(.icon) { padding-inline: 9px; }
 main > footer > *, main > footer label { display: flex; align-items: center; flex: none; }
 main > footer label { gap: 0.5rem; font-weight: normal; color: var(--muted-foreground); }
 main > footer input[type=range] { width: 7rem; }
@@ -60,29 +61,38 @@ dialog.help p { color: inherit; }
 
 @media (width < 1200px) {
   main > header { display: grid; grid-template-columns: 1fr auto; gap: 2px 0.75rem; align-content: start; height: 76px; }
+  main.explaining > header { height: 92px; }
   .words { order: 1; grid-column: span 2; font-size: 12px; }
 }
 
 @media (width < 900px) {
-  main > header { height: 108px; padding: 8px 12px 0; }
+  main > header, main.explaining > header { height: 108px; padding: 8px 12px 0; }
   h1 { font-size: 17px; white-space: normal; }
   header dl { gap: 0.6rem; font-size: 12px; }
   header dt { font-size: 8px; }
   .words .notice { min-height: 2.7em; }
   .words .hint { font-size: 11px; }
   main > footer { justify-content: center; gap: 2px 0.5rem; padding: 4px 8px 10px; }
-  main > footer button { padding-inline: 8px; }
+  main > footer button, main > footer .ghost:not(.icon), .stepper button { padding-inline: 8px; }
+  .stepper { margin: 0 8px; padding: 3px 4px; column-gap: 4px; }
+  .stepper .play { width: 3.4em; }
+}
+
+@media (width < 560px) {
+  .stepper { flex-wrap: wrap; }
+  .stepper input { order: 1; flex-basis: 100%; }
+  .stepper .broken { flex: 1; font-size: 12px; text-align: center; }
 }
 
 @media (width < 400px) {
-  main > header { height: 128px; }
+  main > header, main.explaining > header { height: 128px; }
 }
 
 /* A phone on its side has no height to spare. */
 @media (height < 500px) {
-  main > header { display: flex; height: 52px; padding-top: 0; }
+  main > header, main.explaining > header { display: flex; height: 52px; padding-top: 0; }
+  main.explaining > header > :not(.words), main:not(.explaining) .hint { display: none; }
   h1 { max-width: 7.5em; font-size: 17px; white-space: normal; }
   .words .notice { min-height: 0; }
-  .words .hint { display: none; }
   main > footer { flex-wrap: nowrap; justify-content: start; overflow-x: auto; }
 }

@@ -3,6 +3,7 @@ import test_tabs { BrowserTab, css, wait }
 import ./looking {
   call, drag, explain, label, layout_in, notice, on_screen, open_board, point_at, tap,
 }
+import ./calls
 
 with test_tabs
 
@@ -268,4 +269,31 @@ test "a zoomed view follows the steps, and can be dragged away in between" {
   drag(tab, vec2(100, 100), vec2(300, 100))
   wait(1s)
   expect (on_screen(tab, board, second) - middle - vec2(200, 0)).length() < 3
+}
+
+// It takes the step that has the longest words. Input 30 is idle.
+test "the words and the controls fit round the board in any window, and it doesn't move" {
+  set_time_limit(8m)
+  tab = open_board(256)
+  tab.click("Mirror")
+  explain(tab)
+  mirror = calls.explain_mirror(8)
+  longest = List.filled_by(733, at => at).max_by(at => report.step_words(mirror, at).size)
+
+  upright = [320, 390, 400, 559, 560, 899, 900, 1199, 1200, 1920].map(width => (width, 700))
+  for (width, height) in upright + [(568, 320), (667, 375), (932, 430)] {
+    tab.resize(width, height)
+    tab.type("Step", "0")
+    board = tab.bounding_box(css("canvas"))
+    tab.type("Step", "{longest else panic("there are steps")}")
+    wait(100ms)
+    tap(tab, layout_in(tab, 8).point(0, 29))
+    expect answer(tab) == "No flip moves input 30." and tab.bounding_box(css("canvas")) == board
+
+    text = tab.bounding_box(css(".words"))
+    expect text.y >= 0.0 and text.y + text.height <= board.y and board.height > F64(height) * 0.45
+    expect not tab.overflows_horizontally(css(".words p, .stepper, .broken"))
+    expect tab.bounding_box(css(".stepper")).y >= board.y + board.height
+    expect tab.bounding_box("Step").width > 180.0
+  }
 }

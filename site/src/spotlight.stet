@@ -93,7 +93,7 @@ fn chain(step: Step, layout: Layout) -> List<Mark> {
 fn ring(step: Step, layout: Layout, zoom: F32) -> List<Mark> {
   flip = step.flip() else return []
   snug = Mark { ..marks.around_switch(layout, flip.post(), flip.line, ring_color), width: 3.5 }
-  if layout.switch_reach().y * zoom > least_ring_radius * 0.6 { return [snug] }
+  if layout.switch_reach().length() * zoom > least_ring_radius * 0.8 { return [snug] }
   center = layout.switch_center(flip.post(), flip.line)
   [Mark { ..marks.ring(center, least_ring_radius / zoom, ring_color), width: 2.5 }]
 }
