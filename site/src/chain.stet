@@ -46,14 +46,20 @@ pub spec fn is_toggled(chains: [Chain], level: Level, end: End) -> Bool {
     != (last.level == level and is_toggled_among(last.flipped, level, end))
 }
 
-// Making the chains' flips turns the earlier column into this one.
+// None of the chain's flips is of a switch that's jammed in this column.
+pub spec fn Chain.spares_jams(self, column: Column, is_right: Bool) -> Bool {
+  @level != column.level
+    or every end in @flipped { end.is_right != is_right or not column.is_jammed(end.line) }
+}
+
+// Making the chains' flips turns the earlier column into this one, and no jam is in their way.
 pub spec fn is_flipped_by(
   column: Column,
   earlier: Column,
   is_right: Bool,
   chains: [Chain],
 ) -> Bool {
-  every line: Line {
+  (every chain in chains { chain.spares_jams(column, is_right) }) and every line: Line {
     (column.is_crossed(line) != earlier.is_crossed(line))
       == is_toggled(chains, column.level, End { is_right, line })
   }

@@ -57,9 +57,9 @@ pub spec fn Layer.follows(self, earlier: Layer) -> Bool {
 
 pub spec fn Layer.is_undamaged(self) -> Bool { @left.is_undamaged() and @right.is_undamaged() }
 
-// These are the switches that were flipped to get here from the earlier layer.
+// These are the switches that were flipped to get here from the earlier layer. None is jammed.
 spec fn Layer.has_flipped(self, earlier: Layer, flipped: [End]) -> Bool {
-  every end: End {
+  (every end in flipped { not @column_at(end).is_jammed(end.line) }) and every end: End {
     (@is_crossed(end) != earlier.is_crossed(end)) == is_toggled_among(flipped, @left.level, end)
   }
 }
