@@ -39,7 +39,7 @@ task play {
     // A hidden tab gets no frames, so the gap is limited.
     seconds = min(now - last_frame, 250.0) / 1000.0
     last_frame = now
-    if not explainer.is_open { session.advance(seconds, pointer.is_holding) }
+    let_time_pass(seconds)
     pointer.advance(seconds, vec2(F32(canvas.client_width), F32(canvas.client_height)))
 
     if not scene.shows(session.exchange, explainer.step) {
@@ -49,6 +49,13 @@ task play {
     graphics.resize_to_display(canvas)
     scene.draw(canvas, session.exchange, pointer.layout, pointer.viewport, pointer.overlay)
   }
+}
+
+// The real board and the operator stand still under an explanation.
+fn let_time_pass(seconds: F64) {
+  claim if old explainer.is_open { session.advance never called }
+
+  if not explainer.is_open { session.advance(seconds, pointer.is_holding) }
 }
 
 view Page() {

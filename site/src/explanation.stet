@@ -1,8 +1,10 @@
 // A request that flipped some switches, kept so that it can be gone through one flip at a time.
 import ./chain { Chain }
-import ./column { Column, Line }
-import ./flip { Flip, flips_in }
+import ./column { Column, Line, exit }
+import ./flip { Flip, are_reached_by, flips_between, one_flip_more }
+import ./hold { alike_settings_end_alike, are_set_alike }
 import ./plan { Depth, Plan }
+import ./router { all_follow, are_flipped_by, carries }
 import ./step { Step }
 
 // `before` is the switches as the request found them, and `after` is the plan that it left.
@@ -12,9 +14,14 @@ pub type Explanation {
   pub readonly after: Plan,
   pub readonly flips: List<Flip>,
 }
+  claim are_reached_by(@after.columns, @before, @flips)
 
 pub fn Explanation.new(before: Plan, after: Plan, chains: [Chain], notice: Str) -> Explanation {
-  flips = in_telling_order(flips_in(chains, after.depth), after.depth)
+  proved require all_follow(after.columns, before.columns)
+    and are_flipped_by(after.columns, before.columns, chains)
+  claim identical(result.before, before.columns) and identical(result.after, after)
+
+  flips = in_telling_order(flips_between(before, after, chains), after.depth)
   Explanation { notice, before: before.columns, after, flips }
 }
 
@@ -22,6 +29,8 @@ pub fn Explanation.new(before: Plan, after: Plan, chains: [Chain], notice: Str) 
 // are already the ones that its flip is for. Clear paths are laid from left to right, and have to
 // be put in that order.
 fn in_telling_order(take flips: List<Flip>, depth: Depth) -> List<Flip> {
+  claim is_permutation(result, old flips)
+
   if flips.all(flip => flip.cause == :clear_path) {
     flips.sort_by(flip => (flip.level(depth), flip.column, flip.row(depth)))
   }
@@ -32,10 +41,14 @@ fn in_telling_order(take flips: List<Flip>, depth: Depth) -> List<Flip> {
 // The board after this many of the flips.
 pub fn Explanation.step(self, number: Size) -> Step {
   require number <= @flips.size
+  claim identical(result.pairing, @after.pairing)
+  claim are_reached_by(result.columns, @before, @flips[..number])
+  claim result.flip() == @flips[..number].last()
 
   var columns = @before
-  for flip in @flips[..number] {
-    if columns[flip.column].is_jammed(flip.line) { panic("the router flips no jammed switch") }
+  for done, flip in @flips[..number] {
+    invariant are_reached_by(columns, @before, @flips[..done])
+
     columns[flip.column].flip(flip.line)
   }
 
@@ -45,7 +58,9 @@ pub fn Explanation.step(self, number: Size) -> Step {
 
 // The last of these flips, after those that led to it.
 fn chain_ending(flips: [Flip], depth: Depth) -> List<Flip> {
-  start = flips.find_last_where(flip => not flip.follows) else return []
+  claim result.last() == flips.last()
+
+  start = flips.find_last_where(flip => not flip.follows) else return flips
 
   // A layer has no conflicts when a second try is made, so any that come after are its doing.
   level = flips[start].level(depth)
@@ -61,4 +76,33 @@ pub fn Explanation.next_naming(self, input: Line, after: Size) -> Size? {
   }
 
   none
+}
+
+// It goes from the switches before the request to those after it, and ends with no stream broken.
+pub proof fn goes_from_before_to_after(explanation: Explanation) {
+  claim if explanation.step(0) returns first { are_set_alike(first.columns, explanation.before) }
+  claim if explanation.step(explanation.flips.size) returns last {
+    are_set_alike(last.columns, explanation.after.columns) and carries(last.columns, last.pairing)
+  }
+
+  if explanation.step(explanation.flips.size) returns last {
+    prove are_set_alike(last.columns, explanation.after.columns)
+    prove every input: Line {
+      exit(last.columns, input) == exit(explanation.after.columns, input)
+    } by {
+      alike_settings_end_alike(last.columns, explanation.after.columns, input)
+    }
+  }
+}
+
+// Each step changes its own switch, which isn't jammed, and no other switch and no jam.
+pub proof fn changes_one_switch(explanation: Explanation, number: Size) {
+  require 1 <= number <= explanation.flips.size
+  claim if explanation.step(number - 1) returns was and explanation.step(number) returns now {
+    now.flip() is some(flip) and flip.is_only_change(now.columns, was.columns)
+  }
+
+  if explanation.step(number - 1) returns was and explanation.step(number) returns now {
+    one_flip_more(now.columns, was.columns, explanation.before, explanation.flips[..number])
+  }
 }

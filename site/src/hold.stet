@@ -82,6 +82,13 @@ pub proof fn kept_route_ends_alike(columns: [Column], earlier: [Column], line: L
   }
 }
 
+pub proof fn alike_settings_end_alike(a: [Column], b: [Column], line: Line) {
+  require are_set_alike(a, b)
+  claim exit(a, line) == exit(b, line)
+
+  if a.size > 0 { alike_settings_end_alike(a[1..], b[1..], a[0].pass(line)) }
+}
+
 pub proof fn jams_change_no_route(a: [Column], b: [Column], setting: [Column], line: Line) {
   require are_set_alike(a, b)
   claim keeps_route(setting, a, line) == keeps_route(setting, b, line)

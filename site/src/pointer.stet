@@ -5,6 +5,7 @@ import extra/gestures
 import ./column { Line }
 import ./cursor { Cursor }
 import ./drag { Drag }
+import ./exchange { Exchange }
 import ./explainer
 import ./hand { Hand }
 import ./layout { Layout }
@@ -159,6 +160,10 @@ fn input_in_reach() -> Line? {
 }
 
 fn click_or_drop() {
+  claim if old explainer.is_open {
+    Exchange.request never called and Exchange.set_jammed never called
+  }
+
   match @hand {
     :over(:input(input)) if explainer.is_open => {
       // The view goes to the flip, even if that's the step which it's already at.

@@ -9,6 +9,7 @@ import ./pairing { Pairing }
 import ./patterns { Pattern }
 import ./plan { Depth, Plan, SwitchId, line_count }
 import ./report
+import ./router { all_follow }
 
 pub var exchange = Exchange.new(8)
 pub var is_paused = Window.matches_media("(prefers-reduced-motion: reduce)")
@@ -59,7 +60,7 @@ pub fn weave(pattern: Pattern) {
 }
 
 pub fn set_traffic(streams: Size) {
-  before = copy @plan
+  before = copy @exchange.board.plan
   change = request_inputs(patterns.with_streams(@plan.pairing, @depth, streams, edit @rng))
   announce(record(before, change, report.traffic(streams, line_count(@depth))))
 }
@@ -83,7 +84,7 @@ pub fn toggle(input: Line) {
     suggested.hang_up(input)
   }
 
-  before = copy @plan
+  before = copy @exchange.board.plan
   change = request_inputs(suggested)
   headline = match @plan.pairing.output_of[input] {
     some(output) => report.stream(input, output)
@@ -115,15 +116,21 @@ fn request_inputs(suggested: Pairing) -> Change {
 
 // Asks the exchange for a pairing, and says what came of it.
 fn outcome_of(wanted: Pairing, headline: Str, speaker: Str = "") -> Text {
-  before = copy @plan
+  before = copy @exchange.board.plan
   change = @exchange.request(wanted) catch _ { return speaker + report.refusal }
   record(before, change, speaker + headline)
 }
 
 // Returns the notice of a request that has just been carried out, and keeps it to be explained.
 fn record(before: Plan, change: Change, headline: Str) -> Text {
+  proved require all_follow(@exchange.board.plan.columns, before.columns)
+    and change.accounts_for(before, @exchange.board.plan)
+
   news = report.outcome(headline, change)
-  if change.flip_count > 0 { @latest = Explanation(before, @plan, change.chains, news) }
+  if change.flip_count > 0 {
+    @latest = Explanation(before, @exchange.board.plan, change.chains, news)
+  }
+
   news
 }
 

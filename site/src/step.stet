@@ -1,9 +1,10 @@
 // One step of an explanation: the streams that were asked for, on switches that may not yet carry
 // them.
-import ./column { Column, Line }
+import ./column { Column, Line, exit }
 import ./flip { Flip }
 import ./pairing { Pairing }
 import ./plan { Depth, end_of_wire }
+import ./router { carries }
 
 // `chain` ends with the step's own flip, which has been made. It's empty at step 0.
 pub data Step {
@@ -22,6 +23,13 @@ pub fn Step.output_of(self, input: Line) -> Line {
 
 // The inputs of the streams whose two parts don't meet.
 pub fn Step.broken(self) -> List<Line> {
+  claim every input: Line {
+    result.has(input)
+      == (@pairing.output_of[input] is some(output) and exit(@columns, input) != output)
+  }
+
+  claim result.is_empty() == carries(@columns, @pairing)
+
   @pairing.busy_inputs().filter(input => @pairing.output_of[input] != end_of_wire(@columns, input))
 }
 
