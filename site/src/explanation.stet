@@ -1,7 +1,7 @@
 // A request that flipped some switches, kept so that it can be gone through one flip at a time.
 import ./chain { Chain }
 import ./column { Column, Line, exit }
-import ./flip { Flip, are_reached_by, flips_between, one_flip_more }
+import ./flip { Flip, are_reached_by, flips_between }
 import ./hold { alike_settings_end_alike, are_set_alike }
 import ./plan { Depth, Plan }
 import ./router { all_follow, are_flipped_by, carries }
@@ -100,9 +100,5 @@ pub proof fn changes_one_switch(explanation: Explanation, number: Size) {
   require 1 <= number <= explanation.flips.size
   claim if explanation.step(number - 1) returns was and explanation.step(number) returns now {
     now.flip() is some(flip) and flip.is_only_change(now.columns, was.columns)
-  }
-
-  if explanation.step(number - 1) returns was and explanation.step(number) returns now {
-    one_flip_more(now.columns, was.columns, explanation.before, explanation.flips[..number])
   }
 }

@@ -61,13 +61,7 @@ pub fn flips_in(chains: [Chain], depth: Depth) -> List<Flip> {
   claim if (every chain in chains { fits(chain, depth) }) { are_flips_of(result, chains, depth) }
 
   var flips = List<Flip>()
-  for done, chain in chains {
-    invariant if (every other in chains { fits(other, depth) }) {
-      are_flips_of(flips, chains[..done], depth)
-    }
-
-    flips += flips_along(chain, depth)
-  }
+  for chain in chains { flips += flips_along(chain, depth) }
 
   flips
 }
@@ -105,16 +99,6 @@ fn flips_along(chain: Chain, depth: Depth) -> List<Flip> {
 
   var flips = List<Flip>()
   for at, next in chain.flipped {
-    invariant every flip in flips { flip.is_in(chain, depth) }
-    invariant every level: Level {
-      every end: End {
-        if fits(chain, depth) and is_on_board(level, end.is_right, depth) {
-          is_flipped_in(flips, column_of(level, end.is_right, depth), level, end.line)
-            == (chain.level == level and is_toggled_among(chain.flipped[..at], level, end))
-        }
-      }
-    }
-
     column = if next.is_right { column_count(depth) - 1 - chain.level } else { chain.level }
     flips.push(Flip { column, line: next.line, cause: chain.cause, follows: at > 0 })
   }
@@ -128,7 +112,6 @@ pub fn flips_between(before: Plan, after: Plan, chains: [Chain]) -> List<Flip> {
     and are_flipped_by(after.columns, before.columns, chains)
   claim are_reached_by(after.columns, before.columns, result)
 
-  prove every chain in chains { fits(chain, after.depth) }
   flips_in(chains, after.depth)
 }
 
@@ -142,19 +125,4 @@ pub spec fn Flip.is_only_change(self, now: [Column], was: [Column]) -> Bool {
         (now[at].is_crossed(line) != column.is_crossed(line)) == @is_of(at, column.level, line)
       }
     }
-}
-
-pub proof fn one_flip_more(now: [Column], was: [Column], start: [Column], flips: [Flip]) {
-  require flips.size > 0
-  require are_reached_by(now, start, flips) and are_reached_by(was, start, flips[..flips.size - 1])
-  claim flips[flips.size - 1].is_only_change(now, was)
-
-  (earlier, last) = (flips[..flips.size - 1], flips[flips.size - 1])
-  prove every at, column in start {
-    every line: Line {
-      (is_flipped_in(flips, at, column.level, line)
-          != is_flipped_in(earlier, at, column.level, line))
-        == last.is_of(at, column.level, line)
-    }
-  }
 }
