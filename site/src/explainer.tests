@@ -269,6 +269,11 @@ test "a zoomed view follows the steps, and can be dragged away in between" {
   drag(tab, vec2(100, 100), vec2(300, 100))
   wait(1s)
   expect (on_screen(tab, board, second) - middle - vec2(200, 0)).length() < 3
+
+  tab.click("Show all")
+  for _ in 0..3 { tab.click("Zoom in") }
+  wait(100ms)
+  expect (on_screen(tab, board, second) - middle).length() < 3
 }
 
 // It takes the step that has the longest words. Input 30 is idle.
@@ -296,4 +301,24 @@ test "the words and the controls fit round the board in any window, and it doesn
     expect tab.bounding_box(css(".stepper")).y >= board.y + board.height
     expect tab.bounding_box("Step").width > 180.0
   }
+}
+
+test "the page's keys work from the slider, and Escape does under the button's tooltip" {
+  set_time_limit(8m)
+  tab = open_board(8)
+  call(tab, 1, 4)
+  tab.hover("Explain")
+  wait(2s)
+  tab.click("Explain")
+  wait(2s)
+  tab.press("escape")
+  expect not is_explaining(tab)
+
+  explain(tab)
+  for key in ["end", "e"] { tab.press(key) }
+  expect tab.value("Step") == "0" and tab.is_focused("Step")
+  tab.press("?")
+  expect tab.count(css("dialog")) == 1 and is_explaining(tab)
+  for key in ["escape", "p"] { tab.press(key) }
+  expect not is_explaining(tab) and tab.is_visible("Play")
 }

@@ -76,7 +76,11 @@ pub fn advance(seconds: F64, size: Vec2) {
   }
 }
 
-pub fn zoom(scale: F64) { @viewport.zoom_on_middle(scale) }
+// A button points at nothing, so in an explanation it zooms in on the step's switch.
+pub fn zoom(scale: F64) {
+  @viewport.zoom_on_middle(scale)
+  @followed = none
+}
 
 pub fn turn_wheel(event: PointerEvent) {
   event.prevent_default()
