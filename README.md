@@ -26,7 +26,7 @@ Where the brief was silent:
 - It opens paused for someone who has asked for reduced motion.
 
 ## Explaining a call
-An explanation shows the request, yours or the operator's, with the streams and jams of that moment. Meanwhile the real board and the operator stand still, and the board takes no calls or jams. Close or Escape brings it back, and so does any control but zoom and help.
+An explanation shows the request, yours or the operator's, with the streams and jams of that moment. Meanwhile the real board and the operator stand still, and the board takes no calls or jams. Close or Escape brings it back, and so does any of the page's other controls but zoom and help.
 
 - **Step 0** has the request's notice and the old switches. Each later step makes one of the flips that the board made, and says why: a conflict, the middle column, a second try after a jam, or a clear path. They're in the board's order, except that a clear path's go from the outer columns inward, left before right and top before bottom.
 - **Back, Next and the slider** move between steps, and Play takes one every three seconds. Clicking an input goes to the next flip that names it.
@@ -40,8 +40,9 @@ Where the ticket was silent:
 - It opens with the keyboard on the slider, where the arrows, Home and End move between steps. Closing it puts the keyboard on the board. Pressing Explain again goes back to step 0.
 - Moving to a step by hand stops Play.
 - At step 0 the broken streams are the bright ones. They're numbered if there are only one or two.
-- A zoomed view centers on each step's switch, and keeps its zoom. An explanation never zooms by itself.
-- The conflicts that a second try causes are drawn as part of its chain.
+- A zoomed view centers on each step's switch, and so do the zoom buttons. An explanation never zooms by itself.
+- A second try has its halves shaded too, and the conflicts that it causes are drawn as part of its chain.
+- A number at the right edge is the output's. The step's second stream is thinner, since on a large board the two may share a color.
 - The counts at the top are still the real board's.
 
 The edges are labeled "Inputs" and "Outputs", and on 8 and 16 lines each input has its own color.
@@ -55,14 +56,17 @@ These are proved, for every size of board and any order of requests, jams and ti
 4. **On a damaged board, a request is either carried in full or refused with nothing changed,** and the router never plans to move a jammed switch. It's never refused if the switches already carry it (`Plan.rearrange`). Nor is a request that only says which inputs should be busy, as a click and the traffic do (`Exchange.request_inputs`).
 5. **A jam changes nothing else, and holds its switch still.** Setting or freeing one leaves the pairing, every switch's setting and every other jam as they were (`Plan.set_jammed`). It travels one slot at each tick, and once it has reached the real switch, that doesn't move until it has been freed (`Board`).
 6. **A stream in nobody's way keeps its route.** If any setting that the jams allow would carry a call or a trade with every other stream left on its route, then it's accepted, and no other stream is moved (`Plan.rearrange`). The proof stops at requests that give two streams new outputs, which covers every drag, click and dialed call. If there's no such setting, it doesn't say who makes way. The streams that a request reports as making way are exactly those that kept their output and changed their route (`Change.between`).
-7. **The chains account for every switch that moves.** Making the flips in a request's chains turns the old setting into the new one (`Plan.rearrange`). That allows a switch to be flipped and flipped back, as it may be in a search round jams. Each chain goes left and right by turns (`Chain`). In a chain of conflicts, each flip is at the far end of the stream that shares the switch before it (`Layer.mend`).
+7. **The chains account for every switch that moves.** Making the flips in a request's chains turns the old setting into the new one (`Plan.rearrange`). That allows a free switch to be flipped and flipped back, as it may be in a search round jams, but never a jammed one. Each chain goes left and right by turns (`Chain`). In a chain of conflicts, each flip is at the far end of the stream that shares the switch before it (`Layer.mend`).
 8. **Nobody is cut off by another's call.** After a call, every input that had a stream still has one. A call is turned down for that reason only if an idle input asks for a busy output (`Pairing.connect`). The proof stops there: `Exchange` takes any pairing, since a click, the traffic or the operator may hang streams up.
 9. **No pattern hangs up a stream or starts one,** whether it's yours or the operator's. It changes only where the streams go (`Pattern.applied_to`, `weave` and `request_for`). That each goes to the output that the pattern gives it is only tested.
 10. **The operator hangs up one input at a time, and names it.** After its rest it may move or hang up anybody's stream. But each of its requests either keeps the same inputs busy, or hangs up just one and has words that begin "Input N hangs up" (`request_for`). That those words reach the notice is only tested.
+11. **An explanation goes from the switches before its request to those after it,** and ends with no stream broken (`goes_from_before_to_after`). Each step moves the one switch of its own flip, which isn't jammed, and changes no other switch and no jam (`changes_one_switch`). A stream is counted as broken exactly when its wire doesn't lead to its output (`Step.broken`). Which request is kept, the order of its flips, the words and the picture are only tested.
+12. **The real board stands still under an explanation.** While one is open, a frame lets no time pass for the beads or the operator (`let_time_pass`), and a click or a drop on the board makes no request and no jam (`click_or_drop`). That its own controls change nothing there, and that the others close it first, is only tested.
 
 These are checked as it runs, and a failure is a panic:
 - That a request or a jam uses only the board's own lines.
 - That a pattern names each output once.
+- That some stream is drawn through each switch that an explanation flips.
 
 These are only tested:
 - Finding a way round jams when other streams have to make way.
@@ -73,12 +77,15 @@ These are only tested:
 - That the pointer finds what's drawn under it, and that the keys reach all that it does.
 - That the pointer, the keys, the dial, the patterns, the traffic and the operator ask for the pairings that they should, and that a drop does what its preview said.
 - That time passing makes ticks, at the right rate.
+- That each step's words are true. A drawn test reads every sentence, and checks its switch, its streams and its reason by the rows of the picture.
+- That no number covers a step's switch, and that the words and controls fit in 13 sizes of window.
 - That the spark lands on the chains' switches, and that the streams which made way glow.
-- All that's shown. Tests open the page on a software GPU, look for the threads, beads, switches, jacks, glow, rings and jams in the picture, and read the page's words. It hasn't been seen on a real GPU.
+- All that's shown. Tests open the page on a software GPU, look for the threads, beads, switches, jacks, glow, rings, jams, halves and loose ends in the picture, and read the page's words. It hasn't been seen on a real GPU.
 
 ## Limits
 - **A damaged board may refuse a call that it could have carried.** When other streams have to make way, the search round jams can give up too soon, since a complete one could take very long on 256 lines. Even one jam can cause a needless refusal: on 8 lines that was seen twice in 444 calls, each time with the jam in the middle column. With two to five jams it was under 1% of calls, and up to one refusal in six.
 - **More streams may make way than had to.** The board follows the chain of conflicts, which is what people come to see, and doesn't search for the fewest. On 8 lines, up to 3% of calls move one or two too many, and about 1% of double trades that have clear paths miss them.
+- **The inner steps of a large board need zooming.** On 256 lines an inner half is only a few pixels high. Its shade and the ring are drawn larger than life so that they can be found, but nearby loose ends run together until you zoom in, above all on a phone.
 - **A switch may move without looking free,** if it's freed, moved and jammed again within one tick, as in a pause.
 
 ## The code
@@ -88,7 +95,8 @@ It's all in site/src.
 |-|-|
 | The rules, in whole numbers | column, pairing, chain, layer (the chain of conflicts), router, hold, clear_path, reroute, plan, rank, board |
 | What happens on the board | exchange, change, patterns, operator |
-| The picture | layout, scene, stage, threads, switches, beads, jacks, jams, marks, search, glow, tartan, film |
-| The page | app, session, pointer, cursor, target, drag, hand, viewport, panels, labels, commands, dial, report |
+| Explaining a request | flip, step, explanation |
+| The picture | layout, scene, stage, threads, switches, beads, jacks, jams, marks, search, spotlight, tags, glow, tartan, film |
+| The page | app, session, explainer, stepper, pointer, cursor, target, drag, hand, viewport, panels, labels, commands, dial, report |
 
-The page uses Stet's look, icons, dialog, tooltips, shortcuts, extra/gestures and extra/zoomable's buttons. It leaves `Zoomable` itself, which enlarges markup, since the canvas has to be redrawn sharp at each zoom and shares its drags with the jacks. It leaves extra/gestures' keys, since the arrows move the cursor. It leaves toasts too, since news comes every few seconds and they would cover the outputs.
+The page uses Stet's look, icons, dialog, tooltips, shortcuts, extra/gestures and extra/zoomable's buttons. It leaves `Zoomable` itself, which enlarges markup, since the canvas has to be redrawn sharp at each zoom and shares its drags with the jacks. It leaves extra/gestures' keys, since the arrows move the cursor. An explanation isn't a dialog, since that would shut off the board, the zoom and the other controls. It leaves toasts too, since news comes every few seconds and they would cover the outputs.
