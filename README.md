@@ -11,6 +11,7 @@ Hundreds of bead streams cross a Benes network: 256 lines, and 1,920 two-way swi
 - **Click an input** to hang it up, or to give it a free output. **Point** at a thread to follow it. Until a change has crossed the board, the label tells of both what's there and what's coming.
 - **Click a switch** to jam it. That changes no route, but later calls have to do without moving it, and may be refused.
 - **Press Explain, or E,** to step through the latest request that flipped a switch, one flip at a time. See below.
+- **Press Undo, or U,** to take back the latest request that changed anything. See below.
 - **Reweave the whole board** in a pattern, change the traffic, or go down to 8 lines to see each switch at work. A new size starts a new board.
 - **Scroll or pinch** to zoom, and drag to pan. Press D to dial a pair by number, P to pause, and ? for help.
 - **Tab to the board** to do all that by keys. The arrows, Home, End, Page Up and Page Down move a cursor, which the view follows. Enter clicks, and Space picks a stream up and drops it.
@@ -46,6 +47,20 @@ Where the ticket was silent:
 - The counts at the top are still the real board's.
 
 The edges are labeled "Inputs" and "Outputs", and on 8 and 16 lines each input has its own color.
+
+## Taking a request back
+Undo takes back the latest request that changed anything, yours or the operator's: a drag, a dialed call, a click on an input, a pattern or the traffic. Changes of traffic with no other request between them count as one. There's one step back, and no redo, so Undo is disabled on a new board and just after an undo.
+
+An undo has no spark, and Explain passes over it. Otherwise it's like any request of yours: it closes an explanation, the streams that move glow, and the operator rests. Its notice is "Undone." and the usual count.
+
+Two things must always hold. After an undo, the streams and their routes are exactly those from before the request that it took back. And what's kept for Undo has no say in how any other request is routed.
+
+Where the ticket was silent:
+- A jam isn't a request, so Undo neither sets nor frees one, and never moves a jammed switch. If a switch on an old route has been flipped and then jammed, Undo is disabled until it's freed.
+- Switches that no stream used go back too, so the same call makes the same flips again. One that has been jammed stays as it is, and doesn't stop the undo.
+- Any other request separates two changes of traffic, even if it's refused or changes nothing. A jam doesn't.
+- Changes of traffic that end with every stream and switch as they began have changed nothing, so Undo takes back the request before them.
+- While Undo is disabled, U does nothing, and leaves an explanation open.
 
 ## The rules
 These are proved, for every size of board and any order of requests, jams and ticks. The page changes the board only through `Exchange`, which has its own claims about requests, jams and beads, so those proofs reach as far as the page's calls.
