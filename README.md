@@ -65,7 +65,7 @@ Where the ticket was silent:
 ## The rules
 These are proved, for every size of board and any order of requests, jams and ticks. The page changes the board only through `Exchange`, which has its own claims about requests, jams and beads, so those proofs reach as far as the page's calls.
 
-1. **Any pairing of inputs with distinct outputs is accepted on an undamaged board.** The router ends, doesn't panic, and leaves every stream's route ending at its own output (`Plan` and `Plan.rearrange`). A new board is undamaged, no request damages it, and a repair frees every switch. The proof leaves out running out of stack, though no recursion is more than 16 calls deep, and a panic in the code that starts the glow and the spark, or keeps the request for Explain.
+1. **Any pairing of inputs with distinct outputs is accepted on an undamaged board.** The router ends, doesn't panic, and leaves every stream's route ending at its own output (`Plan` and `Plan.rearrange`). Counting its flips and keeping it for Explain end without a panic too (`Change.between`, `report.outcome` and `Explanation.new`). A new board is undamaged, no request damages it, and a repair frees every switch. The proof leaves out running out of stack, though no recursion is more than 16 calls deep, and a panic in the code that starts the glow and the spark.
 2. **No two streams share a wire.** However the switches are set, routes from different inputs never meet (`routes_stay_apart`), and no two beads that were launched together are ever on the same line (`Rank`). While a change passes, a wire has one stream's last beads ahead of another's first.
 3. **Every bead reaches the output that it was sent to.** At each tick, every connected input launches one bead that's labeled with its output, every bead moves on by one slot, and each one that leaves is on the line of its label. A bead changes line only by going through a real switch (`Board.tick`). Each is counted as delivered when it leaves, and none as astray. A request or a jam by itself moves no switch and no bead.
 4. **On a damaged board, a request is either carried in full or refused with nothing changed,** and the router never plans to move a jammed switch. It's never refused if the switches already carry it (`Plan.rearrange`). Nor is a request that only says which inputs should be busy, as a click and the traffic do (`Exchange.request_inputs`).

@@ -27,6 +27,8 @@ pub spec fn Change.accounts_for(self, before: Plan, after: Plan) -> Bool {
 
 pub fn Change.between(before: Plan, after: Plan, take chains: List<Chain>) -> Change {
   proved require before.depth == after.depth
+  claim terminates
+  claim never panics
   claim identical(result.chains, old chains)
   claim every input: Line {
     result.redirected.has(input) == after.pairing.is_newcomer(before.pairing, input)

@@ -3,7 +3,7 @@ import ./chain { Chain }
 import ./column { Column, Line, exit }
 import ./flip { Flip, are_reached_by, flips_between }
 import ./hold { alike_settings_end_alike, are_set_alike }
-import ./plan { Depth, Plan }
+import ./plan { Depth, Plan, column_count }
 import ./router { all_follow, are_flipped_by, carries }
 import ./step { Step }
 
@@ -21,6 +21,10 @@ pub fn Explanation.new(before: Plan, after: Plan, chains: [Chain], notice: Str) 
     and are_flipped_by(after.columns, before.columns, chains)
   claim identical(result.before, before.columns) and identical(result.after, after)
 
+  // Keeping a request can't spoil it.
+  claim terminates
+  claim never panics
+
   flips = in_telling_order(flips_between(before, after, chains), after.depth)
   Explanation { notice, before: before.columns, after, flips }
 }
@@ -29,6 +33,7 @@ pub fn Explanation.new(before: Plan, after: Plan, chains: [Chain], notice: Str) 
 // are already the ones that its flip is for. Clear paths are laid from left to right, and have to
 // be put in that order.
 fn in_telling_order(take flips: List<Flip>, depth: Depth) -> List<Flip> {
+  proved require every flip in flips { flip.column < column_count(depth) }
   claim is_permutation(result, old flips)
 
   if flips.all(flip => flip.cause == :clear_path) {

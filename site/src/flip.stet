@@ -15,6 +15,8 @@ pub fn Flip.level(self, depth: Depth) -> Int { min(@column, column_count(depth) 
 
 // How many switches are above this one.
 pub fn Flip.row(self, depth: Depth) -> Int {
+  require @column < column_count(depth)
+
   row_at_level(u32(depth), u32(@level(depth)), @line) / 2
 }
 
@@ -58,6 +60,7 @@ spec fn fits(chain: Chain, depth: Depth) -> Bool {
 
 // They're in the order that they were made.
 pub fn flips_in(chains: [Chain], depth: Depth) -> List<Flip> {
+  require every chain in chains { chain.level < depth }
   claim if (every chain in chains { fits(chain, depth) }) { are_flips_of(result, chains, depth) }
 
   var flips = List<Flip>()
@@ -87,6 +90,7 @@ spec fn Flip.is_in(self, chain: Chain, depth: Depth) -> Bool {
 }
 
 fn flips_along(chain: Chain, depth: Depth) -> List<Flip> {
+  proved require chain.level < depth
   claim every flip in result { flip.is_in(chain, depth) }
   claim every level: Level {
     every end: End {

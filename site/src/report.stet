@@ -17,7 +17,12 @@ pub fn new_board(depth: Depth) -> Text {
 
 pub fn traffic(streams: Int, lines: Int) -> Text { "Streams on {streams} of the {lines} lines" }
 
-pub fn outcome(headline: Str, change: Change) -> Text { "{headline}. {cost(change)}" }
+pub fn outcome(headline: Str, change: Change) -> Text {
+  claim terminates
+  claim never panics
+
+  "{headline}. {cost(change)}"
+}
 
 fn cost(change: Change) -> Text {
   if change.flip_count == 0 { return "No switch has to move." }
