@@ -3,6 +3,7 @@ import ./chain { Chain }
 import ./column { Column, Line, exit, first_lines, max_lines, routes_stay_apart }
 import ./pairing { Pairing }
 import ./reroute { has_room, reroute, spares }
+import ./restore { is_route_open, restore_switches }
 import ./router { all_follow, are_flipped_by, are_undamaged, carries, is_network }
 
 // A board has 2 to the power of its depth lines.
@@ -69,6 +70,21 @@ pub fn Plan.rearrange(edit self, wanted: Pairing) -> List<Chain> {
   routing = reroute(@columns, @pairing, wanted)
   (@columns, @pairing) = (routing.columns, wanted)
   routing.chains
+}
+
+// It's false if a jam would keep one of the earlier plan's streams off its route.
+pub fn Plan.can_return_to(self, earlier: Plan) -> Bool {
+  proved require earlier.depth == @depth
+
+  earlier.pairing.busy_inputs().all(input => is_route_open(@columns, earlier.columns, input))
+}
+
+// Goes back to an earlier plan's streams and switches, but keeps its own jams.
+pub fn Plan.return_to(edit self, earlier: Plan) {
+  proved require earlier.depth == @depth and @can_return_to(earlier)
+
+  restore_switches(edit @columns, earlier.columns)
+  @pairing = earlier.pairing
 }
 
 // The same inputs, each with the output that its wire leads to as the switches stand.

@@ -1,4 +1,5 @@
 import random
+import ./calls { drawn_plan, drawn_request }
 
 // Connects input k to the kth of these outputs.
 fn pairing_to(outputs: [Int]) -> Pairing {
@@ -82,4 +83,49 @@ test "a jam changes no route, and leaves the other jams where they are" {
 
   plan.set_jammed(1, 5, false)
   expect plan.jams() == [SwitchId { column: 4, line: 2 }]
+}
+
+// On four lines, 0 → 2 crosses the upper middle switch, which 0 → 0 had straight.
+test "a plan can't go back while a switch on an old route is jammed the other way" {
+  var plan = Plan.new(2)
+  _ = plan.rearrange(pairing_to([0]))
+  before = copy plan
+  _ = plan.rearrange(pairing_to([2]))
+  plan.set_jammed(1, 0, true)
+  expect not plan.can_return_to(before)
+
+  plan.set_jammed(1, 0, false)
+  expect plan.can_return_to(before)
+  plan.return_to(before)
+  expect plan == before
+}
+
+// The model flips back each switch that it can, and then looks at the routes.
+test "a plan goes back to its old routes whenever its jams allow" (seed: u32) {
+  var rng = random.new(seed), plan = drawn_plan(Depth(rng.between(1, 4)), edit rng)
+  before = copy plan
+  _ = plan.rearrange(drawn_request(plan, edit rng)) catch _ { return }
+  for _ in 0..rng.below(6) {
+    (column, line) = (rng.below(plan.columns.size), Line(rng.below(line_count(plan.depth))))
+    plan.set_jammed(column, line, rng.chance(0.8))
+  }
+
+  var model = copy plan.columns
+  for at, was in before.columns {
+    for line in was.switches(line_count(plan.depth)) {
+      if model[at].pass(line) != was.pass(line) and not model[at].is_jammed(line) {
+        model[at].flip(line)
+      }
+    }
+  }
+
+  has_old_routes = before.pairing.busy_inputs().all(input => {
+    every at, line in before.route_of(input) { end_of_wire(model[..at], input) == line }
+  })
+
+  expect plan.can_return_to(before) == has_old_routes
+  if has_old_routes {
+    plan.return_to(before)
+    expect plan.columns == model and plan.pairing == before.pairing
+  }
 }
