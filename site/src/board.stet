@@ -139,6 +139,14 @@ pub fn Board.request(edit self, wanted: Pairing) -> List<Chain> {
   chains
 }
 
+// Goes back to an earlier plan, which the next beads to be launched will follow.
+pub fn Board.return_to(edit self, earlier: Plan) {
+  proved require earlier.depth == @plan.depth and @plan.can_return_to(earlier)
+
+  @plan.return_to(earlier)
+  @has_change_waiting = true
+}
+
 // A jam travels as any other change does, so a switch first makes the moves that are already due.
 pub fn Board.set_jammed(edit self, column: Size, line: Line, is_jammed: Bool) {
   require column < @columns.size

@@ -4,6 +4,7 @@ import ./board { Board }
 import ./change { Change }
 import ./column { Line, max_lines }
 import ./glow { Dye, Glow }
+import ./history { History }
 import ./pairing { Pairing }
 import ./patterns { Pattern }
 import ./plan { Depth, SwitchId, fits, has_jams_of, line_count }
@@ -24,12 +25,14 @@ pub type Exchange {
   pub readonly delivered: Int = 0,
   pub readonly astray: Int = 0,
   pub readonly searches: List<Search> = [],
+  history: History = History(),
   glow: Glow,
   edits: Int = 0,
   thrown_at: List<[Int; max_lines]>,
 }
   // Every bead reaches the output that it was sent to.
   claim @astray == 0
+  claim @history.has_depth(@board.plan.depth)
   // Whatever the page asks for, only a tick moves the beads, and then by one slot.
   claim every method { @board.has_moved_on(old @board, @ticks - old @ticks) }
   // Each stream launches a bead at every tick, and each bead is on the board until it's delivered.
@@ -62,13 +65,14 @@ pub fn Exchange.new(depth: Depth) -> Exchange {
   }
 }
 
-pub fn Exchange.request(edit self, wanted: Pairing) -> Change {
+pub fn Exchange.request(edit self, wanted: Pairing, is_traffic: Bool = false) -> Change {
   spec before = old @board.plan
   claim if are_undamaged(before.columns) or carries(before.columns, wanted) { succeeds }
   claim if succeeds {
     identical(@board.plan.pairing, wanted)
   } else {
-    identical(self, Exchange { ..old self, edits: @edits })
+    identical(self, Exchange { ..old self, edits: @edits, history: @history })
+      and identical(@history.start, old @history.start)
   }
 
   claim if wanted.is_one_call_from(before.pairing)
@@ -81,14 +85,20 @@ pub fn Exchange.request(edit self, wanted: Pairing) -> Change {
   claim identical(@board.columns, old @board.columns) and identical(@board.slots, old @board.slots)
 
   @edits += 1
-  change = request_on(edit @board, wanted)
+  found = copy @board.plan
+  change = request_on(edit @board, wanted) catch blocked {
+    if not is_traffic { @history.end_traffic() }
+    fail blocked
+  }
+
+  @history.add(found, @board.plan, is_traffic)
   @glow.stir(change)
   @searches.push(Search.new(change.chains, @depth()))
   change
 }
 
 // Starts and hangs up streams, for a caller who doesn't mind which outputs the new ones get.
-pub fn Exchange.request_inputs(edit self, suggested: Pairing) -> Change {
+pub fn Exchange.request_inputs(edit self, suggested: Pairing, is_traffic: Bool = false) -> Change {
   spec before = old @board.plan
 
   // No jam can stop it, and a stream that wasn't to move keeps its output.
@@ -111,7 +121,27 @@ pub fn Exchange.request_inputs(edit self, suggested: Pairing) -> Change {
   claim if succeeds { result.accounts_for(before, @board.plan) }
   claim identical(@board.columns, old @board.columns) and identical(@board.slots, old @board.slots)
 
-  @request(suggested) catch _ { @request(@board.plan.as_wired(suggested)) }
+  @request(suggested, is_traffic) catch _ { @request(@board.plan.as_wired(suggested), is_traffic) }
+}
+
+pub fn Exchange.can_undo(self) -> Bool {
+  @history.start is some(start) and @board.plan.can_return_to(start)
+}
+
+// Takes back the latest request that changed anything. It's none if it can't.
+pub fn Exchange.undo(edit self) -> Change? {
+  start = copy try @history.start
+  if not @board.plan.can_return_to(start) { return none }
+
+  @edits += 1
+  before = copy @board.plan
+  @board.return_to(start)
+  @history = History()
+
+  // The router had no part in it, so there are no chains, and no spark.
+  change = Change.between(before, @board.plan, [])
+  @glow.stir(change)
+  change
 }
 
 pub fn Exchange.set_jammed(edit self, switch: SwitchId, is_jammed: Bool) {

@@ -143,6 +143,16 @@ pub spec fn Plan.has_routes_of(self, earlier: Plan) -> Bool {
     }
 }
 
+// A jam alone makes no difference.
+pub fn Plan.differs_from(self, earlier: Plan) -> Bool {
+  proved require earlier.depth == @depth
+  claim result != @has_routes_of(earlier)
+
+  @pairing != earlier.pairing or any at, column in @columns {
+    any index in 0..max_lines { column.is_crossed(Line(index)) != earlier.columns[at].is_crossed(Line(index)) }
+  }
+}
+
 // This switch has been jammed or freed, and nothing else has changed.
 pub spec fn Plan.has_one_jam_set(self, earlier: Plan, switch: SwitchId, is_jammed: Bool) -> Bool {
   @has_routes_of(earlier) and every at, column in @columns {

@@ -1,0 +1,33 @@
+// Which request an undo would take back.
+import ./plan { Depth, Plan }
+
+// `start` is the plan from before the latest request that changed anything. `traffic` is there for
+// as long as the only requests since it began have been changes of traffic.
+pub type History { pub readonly start: Plan? = none, traffic: Beginning? = none }
+
+// How things stood before a request, or before the first of some changes of traffic. Those may end
+// where they began, and `earlier_start` then comes back.
+data Beginning { plan: Plan, earlier_start: Plan? }
+
+pub fn History.new() -> History { History {} }
+
+pub spec fn History.has_depth(self, depth: Depth) -> Bool {
+  (if @start is some(plan) { plan.depth == depth })
+    and if @traffic is some(beginning) {
+      beginning.plan.depth == depth
+        and if beginning.earlier_start is some(plan) { plan.depth == depth }
+    }
+}
+
+// Notes a request that has been carried out.
+pub fn History.add(edit self, before: Plan, after: Plan, is_traffic: Bool) {
+  proved require @has_depth(after.depth) and before.depth == after.depth
+
+  if not is_traffic { @end_traffic() }
+  beginning = @traffic.take() else Beginning { plan: before, earlier_start: @start }
+  @start = if after.differs_from(beginning.plan) { beginning.plan } else { beginning.earlier_start }
+  if is_traffic { @traffic = beginning }
+}
+
+// The next change of traffic will count by itself.
+pub fn History.end_traffic(edit self) { @traffic = none }
