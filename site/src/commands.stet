@@ -6,12 +6,13 @@ import ./explainer
 import ./pointer
 import ./session
 
-pub type Action = dial | explain | pause | operator | repair | help | back_out
+pub type Action = dial | explain | undo | pause | operator | repair | help | back_out
 type Popup = dial | help
 
 const commands: List<Command<Action>> = [
   Command { id: :dial, label: "Dial a call", keys: "d" },
   Command { id: :explain, label: "Explain the latest call", keys: "e" },
+  Command { id: :undo, label: "Undo the latest request", keys: "u" },
   Command { id: :pause, label: "Pause or play", keys: "p" },
   Command { id: :operator, label: "Turn the operator on or off", keys: "o" },
   Command { id: :repair, label: "Repair every switch", keys: "r" },
@@ -27,11 +28,13 @@ pub fn press(event: KeyEvent) {
 }
 
 pub fn run(command: Action) {
+  if command == :undo and not session.can_undo { return }
   if command == :back_out and explainer.is_open { Window.focus("board") }
   if command == :help { pointer.let_go() } else { return_to_board() }
   match command {
     :dial => @popup = :dial
     :explain => explainer.open()
+    :undo => session.undo()
     :help => @popup = :help
     :pause => session.toggle_pause()
     :operator => session.toggle_operator()
@@ -79,6 +82,10 @@ view Help(on.close) {
       "Explain, or E, stops the board and goes through the latest request that flipped a switch, one flip at a time. "
       "Each stream is drawn from both its ends, and is broken until they meet in the middle column. "
       "Move by Back, Next, Play or the slider, which takes the arrow keys, or click an input to find its next flip."
+    </p>
+    <p>
+      "Undo, or U, takes back the latest request that changed anything, and puts every stream back on the route that it had. "
+      "It goes back one step. If a switch that it needs has been jammed, free that first."
     </p>
     <shortcuts.Sheet commands={commands}/>
     <footer><button on.click={on.close()}>"Close"</button></footer>

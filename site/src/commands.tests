@@ -30,4 +30,5 @@ test "the keys pause, turn off the operator and open the help" {
   expect tab.is_visible("Play") and not tab.is_checked("Operator")
   tab.press("?")
   expect tab.texts(css("dialog h2")) == ["How it works"]
+  expect tab.has_text(css("dialog"), "Undo, or U, ") and tab.is_visible("Undo the latest request")
 }

@@ -42,6 +42,21 @@ test "a new board has nothing to explain, and then a call has its chain of confl
   expect "{notice(tab)} {broken(tab)}" == trade_of_1_and_6[2]
 }
 
+test "an undo closes an explanation, and Explain passes over it" {
+  set_time_limit(8m)
+  tab = open_board(8)
+  call(tab, 1, 4)
+  explain(tab)
+  tab.press("u")
+  expect not is_explaining(tab)
+  expect notice(tab) == "Undone. 3 switches flip, and 1 other stream makes way."
+
+  // There's nothing left to undo, so U leaves it open.
+  explain(tab)
+  tab.press("u")
+  expect four_steps(tab) == trade_of_1_and_6
+}
+
 test "a clear path is explained from the outer columns inward" {
   set_time_limit(8m)
   tab = open_board(8)

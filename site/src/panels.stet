@@ -130,6 +130,9 @@ view Tools() {
     >
       "Explain"
     </button>
+    <Tool label="Undo" command={:undo} disabled={not session.can_undo}>
+      <Icon name={icons.undo_2}/>
+    </Tool>
     <Tool label="Dial a call" command={:dial}><Icon name={icons.phone}/></Tool>
     <Tool label="Repair" command={:repair} disabled={session.jams.is_empty()}>
       <Icon name={icons.wrench}/>

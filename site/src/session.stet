@@ -19,7 +19,7 @@ pub var has_operator = true
 pub var notice: Text = report.new_board(8)
 pub var is_operators_notice = false
 
-// The latest request on this board that flipped a switch.
+// The latest request on this board that flipped a switch, other than an undo.
 pub var latest: Explanation? = none
 
 var operator = Operator()
@@ -29,6 +29,7 @@ pub live plan = @exchange.board.plan
 pub live depth = @exchange.depth()
 pub live jams = @plan.jams()
 pub live stream_count = @plan.pairing.stream_count()
+pub live can_undo = @exchange.can_undo()
 
 // The operator waits while a person has hold of anything on the board, so that what they pressed
 // and what they're shown are still true when they let go.
@@ -61,7 +62,8 @@ pub fn weave(pattern: Pattern) {
 
 pub fn set_traffic(streams: Size) {
   before = copy @exchange.board.plan
-  change = request_inputs(patterns.with_streams(@plan.pairing, @depth, streams, edit @rng))
+  suggested = patterns.with_streams(@plan.pairing, @depth, streams, edit @rng)
+  change = request_inputs(suggested, is_traffic: true)
   announce(record(before, change, report.traffic(streams, line_count(@depth))))
 }
 
@@ -94,6 +96,13 @@ pub fn toggle(input: Line) {
   announce(record(before, change, headline))
 }
 
+// It isn't kept to be explained.
+pub fn undo() {
+  change = @exchange.undo() else return
+  @operator.rest()
+  announce(report.outcome("Undone", change))
+}
+
 pub fn toggle_jam(switch: SwitchId) {
   @exchange.set_jammed(switch, not @jams.has(switch))
   announce(report.jams(@jams.size))
@@ -109,9 +118,9 @@ fn request(wanted: Pairing, headline: Str) {
   announce(outcome_of(wanted, headline))
 }
 
-fn request_inputs(suggested: Pairing) -> Change {
+fn request_inputs(suggested: Pairing, is_traffic: Bool = false) -> Change {
   @operator.rest()
-  @exchange.request_inputs(suggested) catch _ { panic("no jam can stop it") }
+  @exchange.request_inputs(suggested, is_traffic) catch _ { panic("no jam can stop it") }
 }
 
 // Asks the exchange for a pairing, and says what came of it.

@@ -1,7 +1,7 @@
 import shading { vec2 }
 import test_tabs { BrowserTab, css, wait }
 import ./layout { Layout }
-import ./looking { label, layout_in, notice, open_board, point_at, tap }
+import ./looking { call, label, layout_in, notice, open_board, point_at, tap }
 
 with test_tabs
 
@@ -142,4 +142,128 @@ test "the notice of a band tells of just the inputs that were sent" {
   }
 
   expect notice(tab).starts_with("Operator: {words}. ")
+}
+
+const opening_streams = "1→7 2→8 3→1 5→3 6→4 7→5"
+
+// The label of a switch on eight lines. People count columns and switches from 1.
+fn switch_label(tab: BrowserTab, board: Layout, column: u32, switch: u32) -> Text {
+  point_at(tab, vec2(board.post_x(column), board.switch_center(1, switch * 2 - 1).y))
+  label(tab)
+}
+
+test "an undo puts the streams and the switches back, so the same call does the same again" {
+  set_time_limit(8m)
+  tab = open_board(8)
+  board = layout_in(tab, 3)
+  expect tab.is_disabled("Undo")
+  call(tab, 1, 4)
+  wait(each(0s, 8s))
+  expect not tab.is_disabled("Undo")
+
+  tab.press("u")
+  expect notice(tab) == "Undone. 3 switches flip, and 1 other stream makes way."
+  expect streams(tab, board) == opening_streams and tab.is_disabled("Undo")
+
+  wait(8s)
+  expect switch_label(tab, board, 1, 1) == "A straight switch. Click to jam it"
+  expect switch_label(tab, board, 5, 4) == "A straight switch. Click to jam it"
+  expect switch_label(tab, board, 3, 4) == "A crossed switch. Click to jam it"
+  expect tab.texts(css("dd")) is ["6", _, "0"]
+
+  call(tab, 1, 4)
+  expect notice(tab)
+    == "Input 1 → output 4, trading with input 6. 3 switches flip, and 1 other stream makes way."
+}
+
+test "an undo goes back one step and no further" {
+  set_time_limit(8m)
+  tab = open_board(8)
+  call(tab, 1, 4)
+  call(tab, 3, 2)
+  for _ in 0..2 { tab.press("u") }
+  expect notice(tab) == "Undone. 1 switch flips."
+  expect streams(tab, layout_in(tab, 3)) == "1→4 2→8 3→1 5→3 6→7 7→5"
+}
+
+test "an undo brings back a stream that was hung up, and hangs up one that was started" {
+  set_time_limit(8m)
+  tab = open_board(8)
+  board = layout_in(tab, 3)
+  tap(tab, board.point(0, 1))
+  tab.click("Undo")
+  expect notice(tab) == "Undone. No switch has to move." and output_of(tab, board, 2) == 8
+
+  call(tab, 4, 6)
+  tab.click("Undo")
+  expect notice(tab) == "Undone. 1 switch flips." and output_of(tab, board, 4) is none
+  expect tab.texts(css("dd")) is ["6", ..]
+
+  // The keys still work, though the button that had the keyboard is now disabled.
+  dial(tab, 8, 2)
+  tab.click("Undo")
+  tab.press("p")
+  expect streams(tab, board) == opening_streams and tab.is_visible("Play")
+}
+
+test "changes of traffic are taken back together, but not with a click on an input" {
+  set_time_limit(8m)
+  tab = open_board(8)
+  board = layout_in(tab, 3)
+  for traffic in ["4", "2"] { tab.type("Traffic", traffic) }
+  tab.click("Undo")
+  expect notice(tab) == "Undone. No switch has to move."
+  expect streams(tab, board) == opening_streams and tab.value("Traffic") == "6"
+
+  tab.type("Traffic", "5")
+  tap(tab, board.point(0, 0))
+  tab.type("Traffic", "2")
+  tab.press_in("Traffic", "u")
+  expect streams(tab, board) == "2→8 3→1 5→3 6→4"
+}
+
+test "an undo passes over a request that changed nothing, and a new board has none" {
+  set_time_limit(8m)
+  tab = open_board(256)
+  for _ in 0..2 { tab.click("Mirror") }
+  tab.click("Undo")
+  expect notice(tab) == "Undone. 732 switches flip."
+  tab.click("Mirror")
+  expect notice(tab).ends_with(". 732 switches flip.")
+  tab.click("16 lines")
+  expect tab.is_disabled("Undo")
+}
+
+test "the operator's request can be undone, and it then rests" {
+  set_time_limit(8m)
+  tab = open_board(8)
+  tab.press("o")
+  expect test_tabs.becomes_true(30s, () => not tab.is_disabled("Undo"))
+  expect notice(tab).starts_with("Operator: ")
+
+  tab.press("u")
+  news = notice(tab)
+  expect news.starts_with("Undone. ") and tab.attribute(css(".notice"), "aria-live") == "polite"
+  wait(29s)
+  expect notice(tab) == news and streams(tab, layout_in(tab, 3)) == opening_streams
+  wait(2s)
+  expect notice(tab).starts_with("Operator: ")
+}
+
+test "Undo is disabled while a switch that it needs is jammed" {
+  set_time_limit(8m)
+  tab = open_board(8)
+  board = layout_in(tab, 3)
+  call(tab, 1, 4)
+  tap(tab, board.switch_center(1, 0))
+  tab.press("u")
+  expect tab.is_disabled("Undo") and notice(tab).starts_with("1 switch is jammed")
+  expect output_of(tab, board, 1) == 4
+
+  // The call didn't flip this one, and its jam outlasts the undo.
+  tab.click("Repair")
+  tap(tab, board.switch_center(1, 7))
+  tab.click("Undo")
+  expect streams(tab, board) == opening_streams
+  expect switch_label(tab, board, 1, 4) == "Jammed straight. Click to free it"
 }
