@@ -48,12 +48,12 @@ main.explaining { grid-template-rows: auto minmax(0, 1fr) auto auto; }
 .stepper .broken { flex: none; width: 5.6em; margin: 0; white-space: nowrap; font-variant-numeric: tabular-nums; }
 
 main > footer { display: flex; flex-wrap: wrap; align-items: center; justify-content: space-between; gap: 6px 0.75rem; padding: 4px 44px 12px; }
-main > footer .ghost:not(.icon) { padding-inline: 9px; }
+main > footer .ghost:not(.icon) { padding-inline: 8px; }
 main > footer > *, main > footer label { display: flex; align-items: center; flex: none; }
 main > footer label { gap: 0.5rem; font-weight: normal; color: var(--muted-foreground); }
-main > footer input[type=range] { width: 7rem; }
+main > footer input[type=range] { width: 6.5rem; }
 .settings { gap: 1.25rem; }
-.tools { gap: 2px; }
+.tools > :first-child { margin-right: 2px; }
 .tools > div { position: static; }
 
 dialog.help { width: 40rem; }
@@ -73,7 +73,7 @@ dialog.help p { color: inherit; }
   .words .notice { min-height: 2.7em; }
   .words .hint { font-size: 11px; }
   main > footer { justify-content: center; gap: 2px 0.5rem; padding: 4px 8px 10px; }
-  main > footer button, main > footer .ghost:not(.icon), .stepper button { padding-inline: 8px; }
+  main > footer button, .stepper button { padding-inline: 8px; }
   .stepper { margin: 0 8px; padding: 3px 4px; column-gap: 4px; }
   .stepper .play { width: 3.4em; }
 }
@@ -86,6 +86,10 @@ dialog.help p { color: inherit; }
 
 @media (width < 400px) {
   main > header, main.explaining > header { height: 128px; }
+}
+
+@media (width < 340px) {
+  main > footer button, main > footer .ghost:not(.icon) { padding-inline: 6px; }
 }
 
 /* A phone on its side has no height to spare. */

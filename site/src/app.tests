@@ -102,6 +102,23 @@ test "the controls fit on a phone, and leave most of it to the board" {
   expect tab.bounding_box(css("canvas")).height > 500.0
 }
 
+test "the controls are one row at 1,280 pixels, and all on the screen of an upright phone" {
+  set_time_limit(8m)
+  tab = open_board(8)
+  tab.resize(1280, 720)
+  groups = tab.bounding_boxes(css("main > footer > div"))
+  expect groups.size == 4 and groups.all(group => (group.y - groups[0].y).abs() < 8.0)
+
+  for width in [320, 360, 390] {
+    tab.resize(width, 700)
+    expect not tab.overflows_horizontally(css("main > footer"))
+    for group in tab.bounding_boxes(css("main > footer > div")) {
+      expect group.x >= 8.0 and group.x + group.width <= F64(width) - 8.0
+      expect group.y + group.height <= 700.0
+    }
+  }
+}
+
 test "the notice and the hint aren't cut off on a tablet" {
   set_time_limit(8m)
   tab = open_board(8)
