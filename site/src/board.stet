@@ -142,6 +142,9 @@ pub fn Board.request(edit self, wanted: Pairing) -> List<Chain> {
 // Goes back to an earlier plan, which the next beads to be launched will follow.
 pub fn Board.return_to(edit self, earlier: Plan) {
   proved require earlier.depth == @plan.depth and @plan.can_return_to(earlier)
+  claim @plan.is_back_at(earlier)
+  claim identical(@columns, old @columns) and identical(@slots, old @slots)
+  claim all_follow(@plan.columns, old @plan.columns) and @carries_jams(old self, 0)
 
   @plan.return_to(earlier)
   @has_change_waiting = true

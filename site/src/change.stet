@@ -21,8 +21,11 @@ spec fn is_disturbed(before: Plan, after: Plan, input: Line) -> Bool {
 
 // Its chains turn the one plan into the other, and it names just the streams that made way.
 pub spec fn Change.accounts_for(self, before: Plan, after: Plan) -> Bool {
-  are_flipped_by(after.columns, before.columns, @chains)
-    and every input: Line { @disturbed.has(input) == is_disturbed(before, after, input) }
+  are_flipped_by(after.columns, before.columns, @chains) and @names_disturbed(before, after)
+}
+
+pub spec fn Change.names_disturbed(self, before: Plan, after: Plan) -> Bool {
+  every input: Line { @disturbed.has(input) == is_disturbed(before, after, input) }
 }
 
 pub fn Change.between(before: Plan, after: Plan, take chains: List<Chain>) -> Change {

@@ -32,7 +32,9 @@ pub type Exchange {
 }
   // Every bead reaches the output that it was sent to.
   claim @astray == 0
+  // Only a request on this board changes what an undo would go back to.
   claim @history.has_depth(@board.plan.depth)
+  claim every method except [request, request_inputs, undo] { identical(@history, old @history) }
   // Whatever the page asks for, only a tick moves the beads, and then by one slot.
   claim every method { @board.has_moved_on(old @board, @ticks - old @ticks) }
   // Each stream launches a bead at every tick, and each bead is on the board until it's delivered.
@@ -52,6 +54,7 @@ pub type Exchange {
 // It opens with the board already full of beads.
 pub fn Exchange.new(depth: Depth) -> Exchange {
   claim result.depth() == depth and are_undamaged(result.board.plan.columns)
+  claim result.history.is_empty()
 
   var board = Board.new(depth), rng = random.new(opening_seed)
   streams = line_count(depth) * 27 / 32
@@ -72,7 +75,11 @@ pub fn Exchange.request(edit self, wanted: Pairing, is_traffic: Bool = false) ->
     identical(@board.plan.pairing, wanted)
   } else {
     identical(self, Exchange { ..old self, edits: @edits, history: @history })
-      and identical(@history.start, old @history.start)
+      and @history.has_refused(old @history, is_traffic)
+  }
+
+  claim if succeeds {
+    @history.has_added(old @history, before, @board.plan, is_traffic)
   }
 
   claim if wanted.is_one_call_from(before.pairing)
@@ -110,6 +117,7 @@ pub fn Exchange.request_inputs(edit self, suggested: Pairing, is_traffic: Bool =
   }
 
   // Otherwise it's like any request.
+  claim @history.has_added(old @history, before, @board.plan, is_traffic)
   claim if are_undamaged(before.columns) { identical(@board.plan.pairing, suggested) }
   claim if suggested.is_one_call_from(before.pairing)
       and has_room(before.columns, before.pairing, suggested) {
@@ -125,11 +133,29 @@ pub fn Exchange.request_inputs(edit self, suggested: Pairing, is_traffic: Bool =
 }
 
 pub fn Exchange.can_undo(self) -> Bool {
+  // Only a jam that leaves no way back can stop it.
+  claim if @history.start is some(start) and @board.plan.has_way_back_to(start) { result }
+
   @history.start is some(start) and @board.plan.can_return_to(start)
 }
 
 // Takes back the latest request that changed anything. It's none if it can't.
 pub fn Exchange.undo(edit self) -> Change? {
+  spec found = old @board.plan
+  claim (result is not none) == (old self).can_undo()
+  claim if result is some(change) {
+    old @history.start is some(start)
+      and @board.plan.is_back_at(start)
+      and change.names_disturbed(found, @board.plan)
+      and @history.is_empty()
+  } else {
+    identical(self, old self)
+  }
+
+  // It moves no jammed switch, and starts no spark.
+  claim all_follow(@board.plan.columns, found.columns) and identical(@searches, old @searches)
+  claim identical(@board.columns, old @board.columns) and identical(@board.slots, old @board.slots)
+
   start = copy try @history.start
   if not @board.plan.can_return_to(start) { return none }
 

@@ -19,9 +19,44 @@ pub spec fn History.has_depth(self, depth: Depth) -> Bool {
     }
 }
 
+// It's the earlier history, and then a request that went from `before` to `after`.
+pub spec fn History.has_added(
+  self,
+  earlier: History,
+  before: Plan,
+  after: Plan,
+  is_traffic: Bool,
+) -> Bool {
+  // A change of traffic counts from the first of those that came just before it.
+  first = match earlier.traffic {
+    some(beginning) if is_traffic => beginning
+    else => Beginning { plan: before, earlier_start: earlier.start }
+  }
+
+  identical(@traffic, if is_traffic { some(first) } else { none })
+    and if after.has_routes_of(first.plan) {
+      identical(@start, first.earlier_start)
+    } else {
+      identical(@start, some(first.plan))
+    }
+}
+
+// It's the earlier history, and then a refusal, which at most ends some changes of traffic.
+pub spec fn History.has_refused(self, earlier: History, is_traffic: Bool) -> Bool {
+  identical(self, if is_traffic { earlier } else { History { ..earlier, traffic: none } })
+}
+
+// There's nothing to take back, and no change of traffic can bring anything from before now.
+pub spec fn History.is_empty(self) -> Bool { @start is none and @traffic is none }
+
 // Notes a request that has been carried out.
 pub fn History.add(edit self, before: Plan, after: Plan, is_traffic: Bool) {
   proved require @has_depth(after.depth) and before.depth == after.depth
+  claim @has_added(old self, before, after, is_traffic) and @has_depth(after.depth)
+
+  // Keeping a request can't spoil it.
+  claim terminates
+  claim never panics
 
   if not is_traffic { @end_traffic() }
   beginning = @traffic.take() else Beginning { plan: before, earlier_start: @start }

@@ -1,9 +1,10 @@
 // A setting for every switch on the board, together with the pairing that it carries.
 import ./chain { Chain }
 import ./column { Column, Line, exit, first_lines, max_lines, routes_stay_apart }
+import ./hold { keeps_route, obeys }
 import ./pairing { Pairing }
 import ./reroute { has_room, reroute, spares }
-import ./restore { is_route_open, restore_switches }
+import ./restore { are_restored, is_route_open, restore_switches }
 import ./router { all_follow, are_flipped_by, are_undamaged, carries, is_network }
 
 // A board has 2 to the power of its depth lines.
@@ -72,18 +73,58 @@ pub fn Plan.rearrange(edit self, wanted: Pairing) -> List<Chain> {
   routing.chains
 }
 
-// It's false if a jam would keep one of the earlier plan's streams off its route.
+// With the switches set like this, each of the plan's streams takes the very wires that it has.
+pub spec fn Plan.is_routed_alike_by(self, setting: [Column]) -> Bool {
+  every input: Line {
+    if @pairing.output_of[input] is not none { keeps_route(setting, @columns, input) }
+  }
+}
+
+// It has just the earlier plan's streams, on their routes. Even the switches that none of them uses
+// are as they were, unless they're jammed.
+pub spec fn Plan.is_back_at(self, earlier: Plan) -> Bool {
+  identical(@pairing, earlier.pairing)
+    and earlier.is_routed_alike_by(@columns)
+    and are_restored(@columns, earlier.columns)
+}
+
+// Some setting that the jams allow has the earlier plan's streams on their routes.
+pub spec fn Plan.has_way_back_to(self, earlier: Plan) -> Bool {
+  any setting: List<Column> {
+    obeys(setting, @columns) and earlier.is_routed_alike_by(setting)
+  }
+}
+
 pub fn Plan.can_return_to(self, earlier: Plan) -> Bool {
   proved require earlier.depth == @depth
+  claim if @has_way_back_to(earlier) { result }
+  claim every setting: List<Column> {
+    if result and all_follow(setting, @columns) and are_restored(setting, earlier.columns) {
+      earlier.is_routed_alike_by(setting)
+    }
+  }
 
-  earlier.pairing.busy_inputs().all(input => is_route_open(@columns, earlier.columns, input))
+  every input, output in earlier.pairing.output_of {
+    output is none or is_route_open(@columns, earlier.columns, Line(input))
+  }
 }
 
 // Goes back to an earlier plan's streams and switches, but keeps its own jams.
 pub fn Plan.return_to(edit self, earlier: Plan) {
   proved require earlier.depth == @depth and @can_return_to(earlier)
+  claim @is_back_at(earlier)
+  claim @depth == old @depth and all_follow(@columns, old @columns)
 
   restore_switches(edit @columns, earlier.columns)
+  prove earlier.is_routed_alike_by(@columns)
+  prove every input: Line {
+    if keeps_route(@columns, earlier.columns, input) {
+      exit(@columns, input) == exit(earlier.columns, input)
+    }
+  } by {
+    hold.kept_route_ends_alike(@columns, earlier.columns, input)
+  }
+
   @pairing = earlier.pairing
 }
 
@@ -149,7 +190,9 @@ pub fn Plan.differs_from(self, earlier: Plan) -> Bool {
   claim result != @has_routes_of(earlier)
 
   @pairing != earlier.pairing or any at, column in @columns {
-    any index in 0..max_lines { column.is_crossed(Line(index)) != earlier.columns[at].is_crossed(Line(index)) }
+    any index in 0..max_lines {
+      column.is_crossed(Line(index)) != earlier.columns[at].is_crossed(Line(index))
+    }
   }
 }
 
