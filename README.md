@@ -61,22 +61,24 @@ Where the ticket was silent:
 - Any other request separates two changes of traffic, even if it's refused or changes nothing. A jam doesn't.
 - Changes of traffic that end with every stream and switch as they began have changed nothing, so Undo takes back the request before them.
 - While Undo is disabled, U does nothing, and leaves an explanation open.
+- The button is an arrow beside Explain, with a tooltip, since the row has no room for another word.
 
 ## The rules
 These are proved, for every size of board and any order of requests, jams and ticks. The page changes the board only through `Exchange`, which has its own claims about requests, jams and beads, so those proofs reach as far as the page's calls.
 
-1. **Any pairing of inputs with distinct outputs is accepted on an undamaged board.** The router ends, doesn't panic, and leaves every stream's route ending at its own output (`Plan` and `Plan.rearrange`). Counting its flips and keeping it for Explain end without a panic too (`Change.between`, `report.outcome` and `Explanation.new`). A new board is undamaged, no request damages it, and a repair frees every switch. The proof leaves out running out of stack, though no recursion is more than 16 calls deep, and a panic in the code that starts the glow and the spark.
+1. **Any pairing of inputs with distinct outputs is accepted on an undamaged board.** The router ends, doesn't panic, and leaves every stream's route ending at its own output (`Plan` and `Plan.rearrange`). Counting its flips and keeping it for Explain and Undo end without a panic too (`Change.between`, `report.outcome`, `Explanation.new` and `History.add`). A new board is undamaged, no request damages it, and a repair frees every switch. The proof leaves out running out of stack, though no recursion is more than 16 calls deep, and a panic in the code that starts the glow and the spark.
 2. **No two streams share a wire.** However the switches are set, routes from different inputs never meet (`routes_stay_apart`), and no two beads that were launched together are ever on the same line (`Rank`). While a change passes, a wire has one stream's last beads ahead of another's first.
 3. **Every bead reaches the output that it was sent to.** At each tick, every connected input launches one bead that's labeled with its output, every bead moves on by one slot, and each one that leaves is on the line of its label. A bead changes line only by going through a real switch (`Board.tick`). Each is counted as delivered when it leaves, and none as astray. A request or a jam by itself moves no switch and no bead.
-4. **On a damaged board, a request is either carried in full or refused with nothing changed,** and the router never plans to move a jammed switch. It's never refused if the switches already carry it (`Plan.rearrange`). Nor is a request that only says which inputs should be busy, as a click and the traffic do (`Exchange.request_inputs`).
+4. **On a damaged board, a request is either carried in full or refused with nothing changed,** and the router never plans to move a jammed switch. It's never refused if the switches already carry it (`Plan.rearrange`). Nor is a request that only says which inputs should be busy, as a click and the traffic do (`Exchange.request_inputs`). An undo needs its old routes too, so rule 13 says when it's possible.
 5. **A jam changes nothing else, and holds its switch still.** Setting or freeing one leaves the pairing, every switch's setting and every other jam as they were (`Plan.set_jammed`). It travels one slot at each tick, and once it has reached the real switch, that doesn't move until it has been freed (`Board`).
 6. **A stream in nobody's way keeps its route.** If any setting that the jams allow would carry a call or a trade with every other stream left on its route, then it's accepted, and no other stream is moved (`Plan.rearrange`). The proof stops at requests that give two streams new outputs, which covers every drag, click and dialed call. If there's no such setting, it doesn't say who makes way. The streams that a request reports as making way are exactly those that kept their output and changed their route (`Change.between`).
-7. **The chains account for every switch that moves.** Making the flips in a request's chains turns the old setting into the new one (`Plan.rearrange`). That allows a free switch to be flipped and flipped back, as it may be in a search round jams, but never a jammed one. Each chain goes left and right by turns (`Chain`). In a chain of conflicts, each flip is at the far end of the stream that shares the switch before it (`Layer.mend`).
+7. **The chains account for every switch that the router moves.** Making the flips in a request's chains turns the old setting into the new one (`Plan.rearrange`). That allows a free switch to be flipped and flipped back, as it may be in a search round jams, but never a jammed one. Each chain goes left and right by turns (`Chain`). In a chain of conflicts, each flip is at the far end of the stream that shares the switch before it (`Layer.mend`). An undo doesn't use the router, and has no chains.
 8. **Nobody is cut off by another's call.** After a call, every input that had a stream still has one. A call is turned down for that reason only if an idle input asks for a busy output (`Pairing.connect`). The proof stops there: `Exchange` takes any pairing, since a click, the traffic or the operator may hang streams up.
 9. **No pattern hangs up a stream or starts one,** whether it's yours or the operator's. It changes only where the streams go (`Pattern.applied_to`, `weave` and `request_for`). That each goes to the output that the pattern gives it is only tested.
 10. **The operator hangs up one input at a time, and names it.** After its rest it may move or hang up anybody's stream. But each of its requests either keeps the same inputs busy, or hangs up just one and has words that begin "Input N hangs up" (`request_for`). That those words reach the notice is only tested.
 11. **An explanation goes from the switches before its request to those after it,** and ends with no stream broken (`goes_from_before_to_after`). Each step moves the one switch of its own flip, which isn't jammed, and changes no other switch and no jam (`changes_one_switch`). A stream is counted as broken exactly when its wire doesn't lead to its output (`Step.broken`). Which request is kept, the order of its flips, the words and the picture are only tested.
 12. **The real board stands still under an explanation.** While one is open, a frame lets no time pass for the beads or the operator (`let_time_pass`), and a click or a drop on the board makes no request and no jam (`click_or_drop`). That its own controls change nothing there, and that the others close it first, is only tested.
+13. **After an undo, the streams and their routes are exactly those from before the request that it took back** (`Exchange.undo`). Every free switch is as it was then, no jam changes, no jammed switch moves, and no spark starts. That request is the latest that changed a stream or a switch, with changes of traffic counted as one (`History.has_added`), and no jam, repair or tick changes which it is. A new board has none, and an undo leaves none. If there is one, it can be taken back unless the jams allow no setting that has the old routes (`Exchange.can_undo`). That only the slider's requests count as traffic, and that the button and U follow this rule, is only tested.
 
 These are checked as it runs, and a failure is a panic:
 - That a request or a jam uses only the board's own lines.
@@ -91,6 +93,8 @@ These are only tested:
 - That the operator never says that an idle input was sent somewhere. A band with one busy input is reported as a single call, and any other that's partly idle as "3 of inputs 25–32 → outputs 97–104".
 - That the pointer finds what's drawn under it, and that the keys reach all that it does.
 - That the pointer, the keys, the dial, the patterns, the traffic and the operator ask for the pairings that they should, and that a drop does what its preview said.
+- That an undo makes its streams glow, rests the operator and closes an explanation, and that Explain passes over it.
+- That among undos, a request is routed just as it is by a plan that keeps nothing for Undo.
 - That time passing makes ticks, at the right rate.
 - That each step's words are true. A drawn test reads every sentence, and checks its switch, its streams and its reason by the rows of the picture.
 - That no number covers a step's switch, and that the words and controls fit in 13 sizes of window.
@@ -108,8 +112,8 @@ It's all in site/src.
 
 | Part | Files, in the order to read them |
 |-|-|
-| The rules, in whole numbers | column, pairing, chain, layer (the chain of conflicts), router, hold, clear_path, reroute, plan, rank, board |
-| What happens on the board | exchange, change, patterns, operator |
+| The rules, in whole numbers | column, pairing, chain, layer (the chain of conflicts), router, hold, clear_path, reroute, restore, plan, rank, board |
+| What happens on the board | exchange, change, history, patterns, operator |
 | Explaining a request | flip, step, explanation |
 | The picture | layout, scene, stage, threads, switches, beads, jacks, jams, marks, search, spotlight, tags, glow, tartan, film |
 | The page | app, session, explainer, stepper, pointer, cursor, target, drag, hand, viewport, panels, labels, commands, dial, report |
