@@ -32,8 +32,8 @@ pub type Exchange {
 }
   // Every bead reaches the output that it was sent to.
   claim @astray == 0
-  // Only a request on this board changes what an undo would go back to.
   claim @history.has_depth(@board.plan.depth)
+  // Only a request changes what an undo would go back to.
   claim every method except [request, request_inputs, undo] { identical(@history, old @history) }
   // Whatever the page asks for, only a tick moves the beads, and then by one slot.
   claim every method { @board.has_moved_on(old @board, @ticks - old @ticks) }

@@ -1,8 +1,8 @@
 // Which request an undo would take back.
 import ./plan { Depth, Plan }
 
-// `start` is the plan from before the latest request that changed anything. `traffic` is there for
-// as long as the only requests since it began have been changes of traffic.
+// `start` is the plan from before the latest request that changed anything. `traffic` is none
+// unless the very latest request was a change of traffic.
 pub type History { pub readonly start: Plan? = none, traffic: Beginning? = none }
 
 // How things stood before a request, or before the first of some changes of traffic. Those may end

@@ -165,7 +165,9 @@ fn input_in_reach() -> Line? {
 
 fn click_or_drop() {
   claim if old explainer.is_open {
-    Exchange.request never called and Exchange.set_jammed never called and Exchange.undo never called
+    Exchange.request never called
+      and Exchange.set_jammed never called
+      and Exchange.undo never called
   }
 
   match @hand {
