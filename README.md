@@ -64,21 +64,28 @@ Where the ticket was silent:
 - The button is an arrow beside Explain, with a tooltip, since the row has no room for another word.
 
 ## The rules
-These are proved, for every size of board and any order of requests, jams and ticks. The page changes the board only through `Exchange`, which has its own claims about requests, jams and beads, so those proofs reach as far as the page's calls.
+These are proved, for every size of board and any order of requests, jams and waits, except where they say otherwise. The names in parentheses are where to find the claims.
 
-1. **Any pairing of inputs with distinct outputs is accepted on an undamaged board.** The router ends, doesn't panic, and leaves every stream's route ending at its own output (`Plan` and `Plan.rearrange`). Counting its flips and keeping it for Explain and Undo end without a panic too (`Change.between`, `report.outcome`, `Explanation.new` and `History.add`). A new board is undamaged, no request damages it, and a repair frees every switch. The proof leaves out running out of stack, though no recursion is more than 16 calls deep, and a panic in the code that starts the glow and the spark.
-2. **No two streams share a wire.** However the switches are set, routes from different inputs never meet (`routes_stay_apart`), and no two beads that were launched together are ever on the same line (`Rank`). While a change passes, a wire has one stream's last beads ahead of another's first.
-3. **Every bead reaches the output that it was sent to.** At each tick, every connected input launches one bead that's labeled with its output, every bead moves on by one slot, and each one that leaves is on the line of its label. A bead changes line only by going through a real switch (`Board.tick`). Each is counted as delivered when it leaves, and none as astray. A request or a jam by itself moves no switch and no bead.
-4. **On a damaged board, a request is either carried in full or refused with nothing changed,** and the router never plans to move a jammed switch. It's never refused if the switches already carry it (`Plan.rearrange`). Nor is a request that only says which inputs should be busy, as a click and the traffic do (`Exchange.request_inputs`). An undo needs its old routes too, so rule 13 says when it's possible.
-5. **A jam changes nothing else, and holds its switch still.** Setting or freeing one leaves the pairing, every switch's setting and every other jam as they were (`Plan.set_jammed`). It travels one slot at each tick, and once it has reached the real switch, that doesn't move until it has been freed (`Board`).
-6. **A stream in nobody's way keeps its route.** If any setting that the jams allow would carry a call or a trade with every other stream left on its route, then it's accepted, and no other stream is moved (`Plan.rearrange`). The proof stops at requests that give two streams new outputs, which covers every drag, click and dialed call. If there's no such setting, it doesn't say who makes way. The streams that a request reports as making way are exactly those that kept their output and changed their route (`Change.between`).
-7. **The chains account for every switch that the router moves.** Making the flips in a request's chains turns the old setting into the new one (`Plan.rearrange`). That allows a free switch to be flipped and flipped back, as it may be in a search round jams, but never a jammed one. Each chain goes left and right by turns (`Chain`). In a chain of conflicts, each flip is at the far end of the stream that shares the switch before it (`Layer.mend`). An undo doesn't use the router, and has no chains.
-8. **Nobody is cut off by another's call.** After a call, every input that had a stream still has one. A call is turned down for that reason only if an idle input asks for a busy output (`Pairing.connect`). The proof stops there: `Exchange` takes any pairing, since a click, the traffic or the operator may hang streams up.
-9. **No pattern hangs up a stream or starts one,** whether it's yours or the operator's. It changes only where the streams go (`Pattern.applied_to`, `weave` and `request_for`). That each goes to the output that the pattern gives it is only tested.
-10. **The operator hangs up one input at a time, and names it.** After its rest it may move or hang up anybody's stream. But each of its requests either keeps the same inputs busy, or hangs up just one and has words that begin "Input N hangs up" (`request_for`). That those words reach the notice is only tested.
-11. **An explanation goes from the switches before its request to those after it,** and ends with no stream broken (`goes_from_before_to_after`). Each step moves the one switch of its own flip, which isn't jammed, and changes no other switch and no jam (`changes_one_switch`). A stream is counted as broken exactly when its wire doesn't lead to its output (`Step.broken`). Which request is kept, the order of its flips, the words and the picture are only tested.
-12. **The real board stands still under an explanation.** While one is open, a frame lets no time pass for the beads or the operator (`let_time_pass`), and a click or a drop on the board makes no request and no jam (`click_or_drop`). That its own controls change nothing there, and that the others close it first, is only tested.
-13. **After an undo, the streams and their routes are exactly those from before the request that it took back** (`Exchange.undo`). Every free switch is as it was then, no jam changes, no jammed switch moves, and no spark starts. That request is the latest that changed a stream or a switch, with changes of traffic counted as one (`History.has_added`), and no jam, repair or tick changes which it is. A new board has none, and an undo leaves none. If there is one, it can be taken back unless the jams allow no setting that has the old routes (`Exchange.can_undo`). That only the slider's requests count as traffic, and that the button and U follow this rule, is only tested.
+A request changes the board's *plan* at once: the routes that new beads are to take. The real switches follow as the change crosses the board. Time goes in *ticks*, a few to the second.
+
+1. **Any pairing of inputs with distinct outputs is accepted on an undamaged board,** and every stream's route then ends at its own output (`Plan` and `Plan.rearrange`). Routing it, counting its flips and keeping it for Explain and Undo all finish without a panic (`Change.between`, `report.outcome`, `Explanation.new` and `History.add`). A new board is undamaged, no request damages it, and a repair frees every switch.
+2. **No two streams share a wire.** However the switches are set, routes from different inputs never meet (`routes_stay_apart`), and nor do beads that set out together (`Rank`). While a change passes, one stream's first beads may follow another's last along a wire.
+3. **Every bead reaches the output that it was sent to.** At each tick, every busy input launches a bead for its output, and every bead moves on. A bead changes line only by going through a real switch (`Board.tick`). Each is counted as delivered when it leaves, and none as astray. No bead or real switch moves between ticks (`Exchange`).
+4. **On a damaged board, a request is either carried in full, or refused with no stream or switch changed.** The plan never moves a jammed switch. A request that needs no flip is never refused (`Plan.rearrange`), and nor is a click on an input or a change of traffic (`Exchange.request_inputs`). For an undo, see rule 13.
+5. **A jam changes nothing else, and holds its switch still once it gets there.** Setting or freeing one changes no route, no switch's setting and no other jam (`Plan.set_jammed`). A jam is shown at once, but crosses the board with the beads, so its switch may first make the moves that were on their way. After that it doesn't move until it's freed (`Board`).
+6. **A stream in nobody's way keeps its route.** If a call or a trade can be carried with every other stream left on its route, then it's accepted, and no other stream moves (`Plan.rearrange`). That covers every drag, click and dialed call, but not a request that gives three or more streams new outputs. A stream is said to make way exactly when it kept its output and changed its route (`Change.between`).
+7. **The chains account for every switch that a request moves.** Making their flips turns the old plan's switches into the new one's, and none is of a jammed switch (`Plan.rearrange`). A switch may flip and flip back, even on an undamaged board, so Explain can have more flips than the notice counts. A chain of conflicts goes left and right by turns (`Chain`), each time to the far end of the stream that the last flip moved (`Layer.mend`). An undo has no chains.
+8. **Nobody is cut off by another's call.** After a call, every input that had a stream still has one. A call is turned down for that reason only if an idle input asks for a busy output (`Pairing.connect`). A click, the traffic, the operator and Undo may still hang streams up.
+9. **No pattern hangs up a stream or starts one,** whether it's yours or the operator's (`Pattern.applied_to`, `weave` and `request_for`). That each stream goes to the output that the pattern gives it is only tested.
+10. **The operator hangs up one input at a time, and names it.** After its rest it may move or hang up anybody's stream. But each of its requests either keeps the same inputs busy, or hangs up just one and has words that begin "Input N hangs up" (`request_for`).
+11. **An explanation goes from the switches before its request to those after it,** and ends with no stream broken (`goes_from_before_to_after`). Each step moves just its own switch, which isn't jammed, and changes no jam (`changes_one_switch`). A stream is broken exactly when its wire doesn't lead to its output (`Step.broken`). Which request is explained, and the order of its flips, are only tested.
+12. **The real board stands still under an explanation.** While one is open, no time passes for the beads or the operator (`let_time_pass`), and a click or a drop on the board makes no request and no jam (`click_or_drop`). That its own controls leave the real board alone, and that the others close it first, is only tested.
+13. **After an undo, the streams and their routes are exactly those from before the request that it took back** (`Exchange.undo`). That's the latest request that changed a stream or a switch, with changes of traffic in a row counted as one (`History.has_added`). Every free switch goes back too, jammed ones stay as they are, and no spark starts. A new board has nothing to take back, and an undo leaves nothing. Otherwise, only a jam that blocks an old route can stop it (`Exchange.can_undo`).
+
+The proofs share these gaps:
+- **Most of the page round them is only tested.** That includes which request each control makes, passing on the operator's requests and words, which requests count as traffic, when Undo is disabled, and all that's drawn or written.
+- **The routes in rules 6 and 13 are the plan's.** That the real switches end up set exactly as planned is only tested. Where the beads arrive is proved, by rule 3.
+- **Only the work that rule 1 names is proved not to panic,** and not the code that calls it or starts the glow and the spark. That proof also takes it that the stack doesn't run out. No recursion is more than 16 calls deep.
 
 These are checked as it runs, and a failure is a panic:
 - That a request or a jam uses only the board's own lines.
@@ -89,7 +96,7 @@ These are only tested:
 - Finding a way round jams when other streams have to make way.
 - That a request which redirects 3 to 16 streams looks for clear paths too. A larger request doesn't look.
 - That a conflict is mended by the shorter chain.
-- The count of flips that the page reports.
+- The counts that the page gives of flips, of streams that make way and of broken streams.
 - That the operator never says that an idle input was sent somewhere. A band with one busy input is reported as a single call, and any other that's partly idle as "3 of inputs 25–32 → outputs 97–104".
 - That the pointer finds what's drawn under it, and that the keys reach all that it does.
 - That the pointer, the keys, the dial, the patterns, the traffic and the operator ask for the pairings that they should, and that a drop does what its preview said.
