@@ -70,7 +70,7 @@ A request changes the board's *plan* at once: the routes that new beads are to t
 
 1. **Any pairing of inputs with distinct outputs is accepted on an undamaged board,** and every stream's route then ends at its own output (`Plan` and `Plan.rearrange`). Routing it, counting its flips and keeping it for Explain and Undo all finish without a panic (`Change.between`, `report.outcome`, `Explanation.new` and `History.add`). A new board is undamaged, no request damages it, and a repair frees every switch.
 2. **No two streams share a wire.** However the switches are set, routes from different inputs never meet (`routes_stay_apart`), and nor do beads that set out together (`Rank`). While a change passes, one stream's first beads may follow another's last along a wire.
-3. **Every bead reaches the output that it was sent to.** At each tick, every busy input launches a bead for its output, and every bead moves on. A bead changes line only by going through a real switch (`Board.tick`). Each is counted as delivered when it leaves, and none as astray. No bead or real switch moves between ticks (`Exchange`).
+3. **Every bead reaches the output that it was sent to.** At each tick, every busy input launches a bead for its output, and every bead moves on. A bead changes line only by going through a real switch (`Board.tick`). Each is counted as delivered when it leaves, and none as astray. A request or a jam by itself moves no bead and no real switch (`Exchange`).
 4. **On a damaged board, a request is either carried in full, or refused with no stream or switch changed.** The plan never moves a jammed switch. A request that needs no flip is never refused (`Plan.rearrange`), and nor is a click on an input or a change of traffic (`Exchange.request_inputs`). For an undo, see rule 13.
 5. **A jam changes nothing else, and holds its switch still once it gets there.** Setting or freeing one changes no route, no switch's setting and no other jam (`Plan.set_jammed`). A jam is shown at once, but crosses the board with the beads, so its switch may first make the moves that were on their way. After that it doesn't move until it's freed (`Board`).
 6. **A stream in nobody's way keeps its route.** If a call or a trade can be carried with every other stream left on its route, then it's accepted, and no other stream moves (`Plan.rearrange`). That covers every drag, click and dialed call, but not a request that gives three or more streams new outputs. A stream is said to make way exactly when it kept its output and changed its route (`Change.between`).
