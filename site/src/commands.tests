@@ -1,5 +1,5 @@
-import test_tabs { css, open_tab }
-import ./looking { notice }
+import test_tabs { BrowserTab, css, open_tab, wait }
+import ./looking { is_within, notice, open_page, phone, window }
 
 with test_tabs
 
@@ -31,4 +31,25 @@ test "the keys pause, turn off the operator and open the help" {
   tab.press("?")
   expect tab.texts(css("dialog h2")) == ["How it works"]
   expect tab.has_text(css("dialog"), "Undo, or U, ") and tab.is_visible("Undo the latest request")
+}
+
+fn dialog_shows(tab: BrowserTab, target: Str) -> Bool {
+  is_within(tab.bounding_box(target), tab.bounding_box(css("dialog")))
+}
+
+test "the help opens at its title and first words, even after it was read to the end" {
+  set_time_limit(8m)
+  tab = open_page(each(window(1280, 720), phone(390, 844), phone(320, 568)))
+  (title, opening) = (css("dialog h2"), css("dialog p:first-of-type"))
+  tab.press("?")
+  expect tab.has_text(title, "How it works") and dialog_shows(tab, title)
+  expect tab.has_text(opening, "This is a Benes network.") and dialog_shows(tab, opening)
+
+  tab.press("end")
+  wait(1s)
+  expect dialog_shows(tab, "Close") and not dialog_shows(tab, title)
+
+  tab.press("escape")
+  tab.click("How it works")
+  expect dialog_shows(tab, title) and dialog_shows(tab, opening)
 }

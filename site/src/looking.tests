@@ -1,18 +1,43 @@
 // Helpers for the tests that open the page and look at it.
 import shading { Vec2, vec2 }
-import test_tabs { BrowserTab, TestColor, css, open_blank_tab, wait }
+import test_tabs { BoundingBox, BrowserTab, TestColor, css, open_blank_tab, wait }
 import ./layout { Layout }
 import ./plan { Depth }
 
-// Drawing in software is slow, so it's off except while a test is looking. The operator is turned
-// off too.
-pub fn open_board(lines: Int) -> BrowserTab {
+// A touch screen makes the controls and the words larger.
+pub data Screen { width: Int, height: Int, has_touch: Bool }
+
+pub fn phone(width: Int, height: Int) -> Screen { Screen { width, height, has_touch: true } }
+
+pub fn window(width: Int, height: Int) -> Screen { Screen { width, height, has_touch: false } }
+
+pub fn Screen.box(self) -> BoundingBox {
+  BoundingBox { x: 0.0, y: 0.0, width: F64(@width), height: F64(@height) }
+}
+
+// The browser rounds to a 64th of a pixel.
+pub fn is_within(inner: BoundingBox, outer: BoundingBox) -> Bool {
+  inner.x > outer.x - 0.02
+    and inner.y > outer.y - 0.02
+    and inner.x + inner.width < outer.x + outer.width + 0.02
+    and inner.y + inner.height < outer.y + outer.height + 0.02
+}
+
+// Drawing in software is slow, so it's off except while a test is looking.
+pub fn open_page(screen: Screen) -> BrowserTab {
   tab = open_blank_tab()
   tab.add_gpu()
-  tab.resize(900, 640)
+  if screen.has_touch { tab.add_touch_screen() }
+  tab.resize(screen.width, screen.height)
   tab.set_frame_rate(10)
   tab.set_gpu_drawing(false)
   tab.visit("/")
+  tab
+}
+
+// The operator is turned off.
+pub fn open_board(lines: Int, screen: Screen = window(900, 640)) -> BrowserTab {
+  tab = open_page(screen)
   tab.click("Operator")
   wait(200ms)
   if lines != 256 { tab.click("{lines} lines") }
