@@ -1,5 +1,5 @@
 import test_tabs { BrowserTab, css, open_tab, wait }
-import ./looking { is_within, notice, open_page, phone, window }
+import ./looking { is_within, notice, open_page, phone, sideways_phones, upright_phones, window }
 
 with test_tabs
 
@@ -52,4 +52,47 @@ test "the help opens at its title and first words, even after it was read to the
   tab.press("escape")
   tab.click("How it works")
   expect dialog_shows(tab, title) and dialog_shows(tab, opening)
+}
+
+// It presses every command's key, so a dialog that's added later is tried too.
+test "on any screen, each dialog opens at its top, and a wheel, a finger or keys reach its end" {
+  set_time_limit(8m)
+  screen = each(upright_phones + sideways_phones + [window(1024, 768), window(1920, 1080)])
+  tab = open_page(screen)
+  (box, first, last) = (css("dialog"), css("dialog h2"), css("dialog footer"))
+  var dialogs = 0
+  for command in commands {
+    tab.press(command.keys)
+    if tab.count(box) == 0 { continue }
+    dialogs += 1
+    for means in ["wheel", "finger", "keys"] {
+      expect is_within(tab.bounding_box(box), screen.box()) and dialog_shows(tab, first)
+      for _ in 0..12 {
+        if dialog_shows(tab, last) { break }
+        scroll_dialog(tab, means)
+      }
+
+      expect dialog_shows(tab, last)
+      for key in ["escape", command.keys] { tab.press(key) }
+    }
+
+    tab.press("escape")
+  }
+
+  expect dialogs == 2
+}
+
+fn scroll_dialog(tab: BrowserTab, means: Str) {
+  box = css("dialog")
+  match means {
+    "wheel" => tab.scroll_by(box, 0.0, 400.0)
+    "finger" => {
+      tab.finger_down(box, 10.0, tab.bounding_box(box).height - 10.0)
+      tab.finger_move(box, 10.0, 10.0)
+      tab.finger_up()
+    }
+    else => tab.press("pagedown")
+  }
+
+  wait(500ms)
 }
