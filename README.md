@@ -13,7 +13,7 @@ Hundreds of bead streams cross a Benes network: 256 lines, and 1,920 two-way swi
 - **Press Explain, or E,** to step through the latest request that flipped a switch, one flip at a time. See below.
 - **Press Undo, or U,** to take back the latest request that changed anything. See below.
 - **Reweave the whole board** in a pattern, change the traffic, or go down to 8 lines to see each switch at work. A new size starts a new board.
-- **Scroll or pinch** to zoom, and drag to pan. Press D to dial a pair by number, P to pause, and ? for help.
+- **Scroll or pinch** to zoom, and drag to pan. Press D to dial a pair by number, P to pause, and ? for help, which always opens at its title.
 - **Tab to the board** to do all that by keys. The arrows, Home, End, Page Up and Page Down move a cursor, which the view follows. Enter clicks, and Space picks a stream up and drops it.
 - **Or just watch.** An operator makes calls of its own. It waits while you have hold of anything, and rests for 30 seconds after each of your calls.
 
@@ -105,6 +105,7 @@ These are only tested:
 - That time passing makes ticks, at the right rate.
 - That each step's words are true. A drawn test reads every sentence, and checks its switch, its streams and its reason by the rows of the picture.
 - That no number covers a step's switch, and that the words and controls fit in 13 sizes of window.
+- That each dialog opens at its top, and that a wheel, a finger or keys reach its end, on ten screens.
 - That the spark lands on the chains' switches, and that the streams which made way glow.
 - All that's shown. Tests open the page on a software GPU, look for the threads, beads, switches, jacks, glow, rings, jams, halves and loose ends in the picture, and read the page's words. It hasn't been seen on a real GPU.
 

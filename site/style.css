@@ -57,6 +57,7 @@ main > footer input[type=range] { width: 6.5rem; }
 .tools > div { position: static; }
 
 dialog.help { width: 40rem; }
+dialog.help h2 { outline: none; }
 dialog.help p { color: inherit; }
 
 @media (width < 1200px) {

@@ -56,7 +56,8 @@ pub view Popups() {
 
 view Help(on.close) {
   <dialog.Dialog class="help" aria-label="How it works" on.close={on.close()}>
-    <h2>"How it works"</h2>
+    // Otherwise Close would get the keyboard, and the help would be scrolled down to it.
+    <h2 tabindex="-1" autofocus>"How it works"</h2>
     <p>
       "This is a Benes network. Each switch passes its two lines straight (slate) or crossed (brass). "
       "The first column sends every stream to the upper or the lower half of the board, and the last column collects it from there. "
