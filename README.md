@@ -26,6 +26,9 @@ Where the brief was silent:
 - Damage is a jam. The switch still passes beads, but can't move. A jam travels as any change does, so the switch first makes any move that was already due.
 - It opens paused for someone who has asked for reduced motion.
 
+## On a phone
+Upright, at 320 pixels or wider, every control is wholly on the screen. Buttons get narrower to fit, and never shorter. On its side there's one row to swipe, which starts with Explain, Undo and the help, though Tab keeps its usual order. With a touch screen, 1,280 pixels take two rows.
+
 ## Explaining a call
 An explanation shows the request, yours or the operator's, with the streams and jams of that moment. Meanwhile the real board and the operator stand still, and the board takes no calls or jams. Close or Escape brings it back, and so does any of the page's other controls but zoom and help.
 
@@ -105,6 +108,7 @@ These are only tested:
 - That time passing makes ticks, at the right rate.
 - That each step's words are true. A drawn test reads every sentence, and checks its switch, its streams and its reason by the rows of the picture.
 - That no number covers a step's switch, and that the words and controls fit in 13 sizes of window.
+- That the controls fit a touch screen, upright at 22 widths and on its side at four.
 - That each dialog opens at its top, and that a wheel, a finger or keys reach its end, on ten screens.
 - That the spark lands on the chains' switches, and that the streams which made way glow.
 - All that's shown. Tests open the page on a software GPU, look for the threads, beads, switches, jacks, glow, rings, jams, halves and loose ends in the picture, and read the page's words. It hasn't been seen on a real GPU.

@@ -50,6 +50,9 @@ main.explaining { grid-template-rows: auto minmax(0, 1fr) auto auto; }
 main > footer { display: flex; flex-wrap: wrap; align-items: center; justify-content: space-between; gap: 6px 0.75rem; padding: 4px 44px 12px; }
 main > footer .ghost:not(.icon) { padding-inline: 8px; }
 main > footer > *, main > footer label { display: flex; align-items: center; flex: none; }
+/* A group that's wider than the screen makes its plain buttons narrower. */
+main > footer > * { max-width: 100%; }
+main > footer .ghost { flex-shrink: 1; min-width: 0; }
 main > footer label { gap: 0.5rem; font-weight: normal; color: var(--muted-foreground); }
 main > footer input[type=range] { width: 6.5rem; }
 .settings { gap: 1.25rem; }
@@ -94,10 +97,15 @@ dialog.help p { color: inherit; }
 }
 
 /* A phone on its side has no height to spare. */
-@media (height < 500px) {
+@media (height < 500px) and (orientation: landscape) {
   main > header, main.explaining > header { display: flex; height: 52px; padding-top: 0; }
   main.explaining > header > :not(.words), main:not(.explaining) .hint { display: none; }
   h1 { max-width: 7.5em; font-size: 17px; white-space: normal; }
   .words .notice { min-height: 0; }
   main > footer { flex-wrap: nowrap; justify-content: start; overflow-x: auto; }
+}
+
+/* Its row of controls has to be swiped, so those that are needed most come first. */
+@media (height < 500px) and (orientation: landscape) and (width < 1200px) {
+  .tools { order: -1; }
 }
