@@ -1,5 +1,8 @@
-import test_tabs { css, wait }
-import ./looking { call, explain, layout_in, open_board }
+import shading { Vec2 }
+import test_tabs { BoundingBox, BrowserTab, css, wait }
+import ./looking {
+  Screen, call, explain, is_within, label, layout_in, open_board, phone, slide_to, touch,
+}
 
 with test_tabs
 
@@ -29,4 +32,51 @@ test "a step numbers its own streams, and step 0 the broken ones" {
   expect tab.texts(css(".stream-number")) == ["1", "2", "4", "8", "2", "1"]
   tab.click("Close")
   expect tab.count(css(".stream-number")) == 0
+}
+
+// `finger` is a point of the canvas.
+fn expect_label_to_fit(tab: BrowserTab, screen: Screen, finger: Vec2) {
+  (box, canvas) = (tab.bounding_box(css(".pointer-label")), tab.bounding_box(css("canvas")))
+  (x, y) = (canvas.x + F64(finger.x), canvas.y + F64(finger.y))
+  expect is_within(box, screen.box()) and not tab.overflows_horizontally(css(".pointer-label"))
+  expect not box.overlaps(BoundingBox { x: x - 10.0, y: y - 10.0, width: 20.0, height: 20.0 })
+}
+
+test "on a phone, a drag's label is whole" {
+  set_time_limit(8m)
+  screen = phone(360, 740)
+  tab = open_board(8, screen: screen)
+  board = layout_in(tab, 3)
+  touch(tab, board.point(0, 0))
+  slide_to(tab, board.point(6, 3))
+  expect label(tab)
+    == "Input 1 → output 4, trading with input 6 3 switches flip, and 1 other stream makes way."
+  expect_label_to_fit(tab, screen, board.point(6, 3))
+}
+
+test "on a phone, a switch's label is whole" {
+  set_time_limit(8m)
+  screen = phone(390, 844)
+  tab = open_board(8, screen: screen)
+  board = layout_in(tab, 3)
+  switch = vec2(board.post_x(3), board.top_left.y + 3 * board.row_height())
+  touch(tab, switch)
+  expect label(tab) == "A crossed switch. Click to jam it"
+  expect_label_to_fit(tab, screen, switch)
+}
+
+test "on a small phone, a label that names three earlier outputs is whole" {
+  set_time_limit(8m)
+  screen = phone(320, 568)
+  tab = open_board(256, screen: screen)
+  for _ in 0..3 {
+    tab.tap("Scatter")
+    wait(1s)
+  }
+
+  input = layout_in(tab, 8).point(0, 12)
+  touch(tab, input)
+  expect label(tab).starts_with("Input 13 → ")
+  expect label(tab).contains(" Earlier beads are still bound for output 13 and output ")
+  expect_label_to_fit(tab, screen, input)
 }

@@ -77,6 +77,10 @@ pub fn notice(tab: BrowserTab) -> Text { tab.texts(css(".notice")).join("") }
 
 pub fn point_at(tab: BrowserTab, at: Vec2) { tab.point_at(css("canvas"), F64(at.x), F64(at.y)) }
 
+pub fn touch(tab: BrowserTab, at: Vec2) { tab.finger_down(css("canvas"), F64(at.x), F64(at.y)) }
+
+pub fn slide_to(tab: BrowserTab, at: Vec2) { tab.finger_move(css("canvas"), F64(at.x), F64(at.y)) }
+
 pub fn label(tab: BrowserTab) -> Text { tab.texts(css(".pointer-label")).join("") }
 
 pub fn brightness(color: TestColor) -> Int { Int(color.r) + color.g + color.b }
