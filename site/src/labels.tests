@@ -2,7 +2,9 @@ import shading { Vec2 }
 import test_tabs { BoundingBox, BrowserTab, css, wait }
 import ./looking {
   Screen, call, explain, is_within, label, layout_in, open_board, phone, slide_to, touch,
+  sideways_phones, upright_phones,
 }
+import ./layout { Layout }
 
 with test_tabs
 
@@ -79,4 +81,53 @@ test "on a small phone, a label that names three earlier outputs is whole" {
   expect label(tab).starts_with("Input 13 → ")
   expect label(tab).contains(" Earlier beads are still bound for output 13 and output ")
   expect_label_to_fit(tab, screen, input)
+}
+
+// The corners, the edges' middles and the center of the board, and points between them.
+fn spread_over(board: Layout) -> List<Vec2> {
+  List.filled_by(15, at => board.top_left + board.size * vec2(F32(at % 5) / 4, F32(at / 5) / 2))
+}
+
+test "wherever a drag goes on any phone, even off the board, its label is whole and clear of it" {
+  set_time_limit(8m)
+  tab = open_board(8, screen: phone(320, 568))
+  for screen in upright_phones + sideways_phones {
+    tab.resize(screen.width, screen.height)
+    wait(200ms)
+    board = layout_in(tab, 3)
+    off_board = [vec2(F32(screen.width) - 1, -40), board.top_left + board.size + vec2(0, 50)]
+    touch(tab, board.point(0, 0))
+    for point in spread_over(board).reversed() + off_board {
+      slide_to(tab, point)
+      expect_label_to_fit(tab, screen, point)
+    }
+
+    tab.cancel_touch()
+  }
+}
+
+// A label is longest when a stream was sent somewhere new at each tick of its beads' crossing.
+test "wherever a finger rests on any phone, even the longest label is whole and clear of it" {
+  set_time_limit(8m)
+  tab = open_board(256, screen: phone(320, 568))
+  tab.type("Traffic", "256")
+  for _ in 0..65 {
+    tab.click("Scatter")
+    wait(150ms)
+  }
+
+  tab.click("Pause")
+  for screen in upright_phones + sideways_phones + [phone(320, 460)] {
+    tab.resize(screen.width, screen.height)
+    wait(200ms)
+    var longest = 0
+    for point in spread_over(layout_in(tab, 8)) {
+      touch(tab, point)
+      if label(tab) != "" { expect_label_to_fit(tab, screen, point) }
+      longest = max(longest, label(tab).size)
+      tab.cancel_touch()
+    }
+
+    expect longest > 750
+  }
 }
