@@ -29,6 +29,8 @@ Where the brief was silent:
 ## On a phone
 Upright, at 320 pixels or wider, every control is wholly on the screen. Buttons get narrower to fit, and never shorter. On its side there's one row to swipe, which starts with Explain, Undo and the help, though Tab keeps its usual order. With a touch screen, 1,280 pixels take two rows.
 
+The pointer's label is always whole on the screen, and clear of the point that you're touching. It wraps if it must, and one that names about ten earlier outputs or more is in small print. The lines' numbers and the edges' names are part of the board, and slide out of view with it when you zoom.
+
 ## Explaining a call
 An explanation shows the request, yours or the operator's, with the streams and jams of that moment. Meanwhile the real board and the operator stand still, and the board takes no calls or jams. Close or Escape brings it back, and so does any of the page's other controls but zoom and help.
 
@@ -109,6 +111,7 @@ These are only tested:
 - That each step's words are true. A drawn test reads every sentence, and checks its switch, its streams and its reason by the rows of the picture.
 - That no number covers a step's switch, and that the words and controls fit in 13 sizes of window.
 - That the controls fit a touch screen, upright at 22 widths and on its side at four.
+- That the pointer's label is whole and clear of the finger, all over the board on nine phones.
 - That each dialog opens at its top, and that a wheel, a finger or keys reach its end, on ten screens.
 - That the spark lands on the chains' switches, and that the streams which made way glow.
 - All that's shown. Tests open the page on a software GPU, look for the threads, beads, switches, jacks, glow, rings, jams, halves and loose ends in the picture, and read the page's words. It hasn't been seen on a real GPU.
@@ -130,4 +133,4 @@ It's all in site/src.
 | The picture | layout, scene, stage, threads, switches, beads, jacks, jams, marks, search, spotlight, tags, glow, tartan, film |
 | The page | app, session, explainer, stepper, pointer, cursor, target, drag, hand, viewport, panels, labels, commands, dial, report |
 
-The page uses Stet's look, icons, dialog, tooltips, shortcuts, extra/gestures and extra/zoomable's buttons. It leaves `Zoomable` itself, which enlarges markup, since the canvas has to be redrawn sharp at each zoom and shares its drags with the jacks. It leaves extra/gestures' keys, since the arrows move the cursor. An explanation isn't a dialog, since that would shut off the board, the zoom and the other controls. It leaves toasts too, since news comes every few seconds and they would cover the outputs.
+The page uses Stet's look, icons, dialog, floating panel, tooltips, shortcuts, extra/gestures and extra/zoomable's buttons. It leaves `Zoomable` itself, which enlarges markup, since the canvas has to be redrawn sharp at each zoom and shares its drags with the jacks. It leaves extra/gestures' keys, since the arrows move the cursor. An explanation isn't a dialog, since that would shut off the board, the zoom and the other controls. It leaves toasts too, since news comes every few seconds and they would cover the outputs.

@@ -21,14 +21,14 @@ main.dark { display: grid; grid-template: auto minmax(0, 1fr) auto / minmax(0, 1
   font-size: 11px; font-weight: bold; line-height: 13px; text-align: center; color: white; pointer-events: none;
 }
 
+/* A floating panel isn't placed beside an element that has no size. */
+.pointer-spot { position: absolute; width: 1px; height: 1px; pointer-events: none; }
 .pointer-label {
-  --across: 18px; --down: 14px;
-  position: absolute; translate: var(--across) var(--down); margin: 0; padding: 3px 9px;
-  border: 1px solid #ffffff30; border-radius: 6px; background: #0d0f1be6;
-  white-space: pre; pointer-events: none;
+  min-width: 0; padding: 3px 9px; border: 1px solid #ffffff30; border-radius: 6px;
+  background: #0d0f1be6; box-shadow: none; font: inherit; animation: none; pointer-events: none;
 }
-.pointer-label.leftward { --across: calc(-100% - 18px); }
-.pointer-label.upward { --down: calc(-100% - 14px); }
+.pointer-label p { margin: 0; white-space: pre-line; }
+.pointer-label .long { font-size: 10px; line-height: 1.1; }
 
 /* The masthead's height is fixed, so that the board doesn't move as the notice changes. */
 main > header { display: flex; align-items: center; gap: 2rem; height: 62px; padding: 6px 44px 0; }

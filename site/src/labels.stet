@@ -1,5 +1,6 @@
 // The words that are laid over the board.
 import shading { vec2 }
+import widgets/floating
 import ./column { first_lines }
 import ./explainer
 import ./pointer
@@ -9,19 +10,37 @@ import ./tartan
 
 const least_row_for_numbers: F32 = 15
 
-// It stays on the side of the pointer that's toward the middle, so that it's never cut off.
+// A label can name dozens of earlier outputs, and then only fits a small phone in small print.
+const most_bytes_at_full_size = 200
+
+// It goes on the side of the pointer that's toward the board's middle, and the panel then keeps it
+// in the window.
 pub view PointerLabel() {
   label = pointer.label else return
+  (at, middle) = (pointer.on_screen, pointer.viewport.size / 2)
+  placement = floating.Placement {
+    side: if at.y > middle.y { :top } else { :bottom },
+    align: if at.x > middle.x { :end } else { :start },
+    gap: 14,
+    align_offset: 18,
+  }
 
-  <p
-    class="pointer-label"
-    class.leftward={pointer.on_screen.x > pointer.viewport.size.x / 2}
-    class.upward={pointer.on_screen.y > pointer.viewport.size.y / 2}
-    style.left="{pointer.on_screen.x.to_int_clamped()}px"
-    style.top="{pointer.on_screen.y.to_int_clamped()}px"
+  <span
+    class="pointer-spot"
+    style.left="{at.x.to_int_clamped()}px"
+    style.top="{at.y.to_int_clamped()}px"
+  ></span>
+
+  // A panel keeps the placement that it started with.
+  <floating.Panel
+    key={(placement.side, placement.align)}
+    id="pointer-label"
+    popup_class="pointer-label"
+    anchor={floating.element_before("pointer-label")}
+    placement={placement}
   >
-    {label}
-  </p>
+    <p class.long={label.size > most_bytes_at_full_size}>{label}</p>
+  </floating.Panel>
 }
 
 // They stand in the margin above the jacks, and move with the board, so they cover none of it.

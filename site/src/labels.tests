@@ -1,7 +1,7 @@
 import shading { Vec2 }
 import test_tabs { BoundingBox, BrowserTab, css, wait }
 import ./looking {
-  Screen, call, explain, is_within, label, layout_in, open_board, phone, slide_to, touch,
+  Screen, call, explain, is_within, label, layout_in, open_board, phone, point_at, slide_to, touch,
   sideways_phones, upright_phones,
 }
 import ./layout { Layout }
@@ -42,6 +42,7 @@ fn expect_label_to_fit(tab: BrowserTab, screen: Screen, finger: Vec2) {
   (x, y) = (canvas.x + F64(finger.x), canvas.y + F64(finger.y))
   expect is_within(box, screen.box()) and not tab.overflows_horizontally(css(".pointer-label"))
   expect not box.overlaps(BoundingBox { x: x - 10.0, y: y - 10.0, width: 20.0, height: 20.0 })
+  expect box.overlaps(BoundingBox { x: x - 25.0, y: y - 25.0, width: 50.0, height: 50.0 })
 }
 
 test "on a phone, a drag's label is whole" {
@@ -81,6 +82,18 @@ test "on a small phone, a label that names three earlier outputs is whole" {
   expect label(tab).starts_with("Input 13 → ")
   expect label(tab).contains(" Earlier beads are still bound for output 13 and output ")
   expect_label_to_fit(tab, screen, input)
+}
+
+test "where there's room, a label is on the pointer's side that's toward the middle" {
+  set_time_limit(8m)
+  tab = open_board(8)
+  (board, canvas) = (layout_in(tab, 3), tab.bounding_box(css("canvas")))
+  for (post, line) in [(1, 0), (1, 7), (5, 7), (5, 0)] {
+    at = board.point(u32(post), u32(line))
+    point_at(tab, at)
+    box = tab.bounding_box(css(".pointer-label"))
+    expect (box.x > F64(at.x)) == (post == 1) and (box.y > canvas.y + F64(at.y)) == (line == 0)
+  }
 }
 
 // The corners, the edges' middles and the center of the board, and points between them.
