@@ -1,8 +1,8 @@
 import test_tabs
-import test_tabs { css, wait }
+import test_tabs { BrowserTab, css, wait }
 import ./looking {
   along_wire, brightness, color_at, drag, draw_a_frame, is_dark, is_red, label, layout_in,
-  open_board, notice, open_straight_board, point_at, tap,
+  open_board, notice, open_straight_board, point_at, tap, on_screen, phone, slide_to, touch,
 }
 
 with test_tabs
@@ -254,4 +254,39 @@ test "the wheel zooms in, and a button shows the whole board again" {
   expect tab.count(css(".jack-number")) == 0
   tab.click("Show all")
   expect tab.count(css(".jack-number")) == 16
+}
+
+// Zooms right in on 256 lines, and brings the inputs or the outputs into view. It returns the
+// middle of line 13's bar, which is 140 pixels long.
+fn open_phone_at_bar(post: u32) -> (BrowserTab, Vec2) {
+  tab = open_board(256, screen: phone(390, 844))
+  for _ in 0..4 { tab.tap("Zoom in") }
+  tab.press_in(css("canvas"), if post == 0 { "home" } else { "end" })
+  board = layout_in(tab, 8)
+  (tab, on_screen(tab, board, board.point(post, 12)))
+}
+
+test "on a phone, a tap on the inner end of an input takes it, and not the switch under it" {
+  set_time_limit(8m)
+  (tab, bar) = open_phone_at_bar(0)
+  touch(tab, bar + vec2(55, 0))
+  tab.finger_up()
+  expect notice(tab) == "Input 13 hangs up. No switch has to move." and tab.is_disabled("Repair")
+
+  touch(tab, bar + vec2(80, 0))
+  tab.finger_up()
+  expect notice(tab) == "1 switch is jammed, so some requests may be refused."
+}
+
+test "on a phone, the inner end of an output can be held or dragged, and jams nothing" {
+  set_time_limit(8m)
+  (tab, bar) = open_phone_at_bar(16)
+  touch(tab, bar - vec2(55, 0))
+  expect label(tab) == "Input 13 → output 13"
+  tab.finger_up()
+  expect notice(tab).starts_with("A new board") and tab.is_disabled("Repair")
+
+  touch(tab, bar - vec2(55, 0))
+  slide_to(tab, bar + vec2(0, 40))
+  expect label(tab).starts_with("Input 13 → output 15, trading with input 15")
 }
