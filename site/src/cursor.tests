@@ -1,6 +1,6 @@
 import shading { vec2 }
 import test_tabs { BrowserTab, css }
-import ./looking { label, layout_in, notice, open_board, point_at }
+import ./looking { label, layout_in, notice, open_board, phone, point_at }
 
 with test_tabs
 
@@ -81,4 +81,14 @@ test "the keys reach every jack and switch, and tell what pointing at it does" {
   }
 
   expect by_keys == by_pointer and not by_keys.has("")
+}
+
+test "the keys reach the outer switches even on a phone, where the jacks lie over their middles" {
+  set_time_limit(8m)
+  tab = open_board(256, screen: phone(320, 568))
+  tab.focus(css("canvas"))
+  for keys in ["home right", "end left"] {
+    press_keys(tab, keys)
+    expect label(tab) == "A straight switch. Click to jam it"
+  }
 }
