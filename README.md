@@ -31,6 +31,8 @@ Upright, at 320 pixels or wider, every control is wholly on the screen. Buttons 
 
 The pointer's label is always whole on the screen, and clear of the point that you're touching. It wraps if it must, and one that names about ten earlier outputs or more is in small print. The lines' numbers and the edges' names are part of the board, and slide out of view with it when you zoom.
 
+A tap takes what's drawn under it. On a narrow board an input or an output lies over part of the next switch, and that part counts as the input or output. The rest of the switch can still be tapped, and the keys always reach it. As on any screen, a near miss counts: an input or an output also takes its margin and most of its wire, and a switch takes three pixels on each side.
+
 ## Explaining a call
 An explanation shows the request, yours or the operator's, with the streams and jams of that moment. Meanwhile the real board and the operator stand still, and the board takes no calls or jams. Close or Escape brings it back, and so does any of the page's other controls but zoom and help.
 

@@ -1,6 +1,9 @@
 // The keyboard's place on the board, which is always on a jack or a switch.
 import shading { Vec2, vec2 }
+import ./column { Line }
 import ./layout { Layout }
+import ./plan { Plan }
+import ./target { Target }
 
 const rows_in_a_page = 16
 
@@ -35,6 +38,12 @@ pub fn Cursor.at_outputs(self, layout: Layout) -> Cursor {
 pub fn Cursor.point(self, layout: Layout) -> Vec2 {
   Cursor { post, row } = @kept_on(layout)
   vec2(layout.post_x(u32(post)), layout.top_left.y + (F32(row) + 0.5) * layout.row_height())
+}
+
+// This isn't always what's drawn at its point, since a jack can lie over a switch's middle.
+pub fn Cursor.target(self, plan: Plan, layout: Layout) -> Target {
+  Cursor { post, row } = @kept_on(layout)
+  target.on_post(u32(post), Line(row), plan, layout)
 }
 
 fn Cursor.kept_on(self, layout: Layout) -> Cursor {

@@ -1,11 +1,11 @@
 // The sockets down the two edges, where beads come in and go out. An idle one is an empty ring.
 import gpu
 import graphics { RenderPass }
-import shading { Quad, Rgb, Rgba, Vec2, rgb, vec2 }
+import shading { Quad, Rgb, Rgba, Vec2, rgb }
 import ./column { Line, first_lines }
 import ./exchange { Exchange }
 import ./plan { line_count }
-import ./stage { Stage, distance_to_segment }
+import ./stage { Stage }
 import ./step { Step }
 import ./tartan
 
@@ -79,12 +79,11 @@ pub fn draw(edit pass: RenderPass, jacks: gpu.Buffer<Jack>, stage: Stage) {
   )
 }
 
-// `at` is measured from the jack's center. It's round if there's room, and otherwise a thin tab.
+// `at` is measured from the jack's center.
 fn Jack.color_at(self, at: Vec2, stage: Stage) -> Rgba {
-  reach = stage.layout.jack_reach()
-  end = vec2(reach.x - reach.y, 0)
-  from_middle = distance_to_segment(at, end * -1, end) / reach.y
-  ring = stage.coverage((0.72 - from_middle) * reach.y)
+  (outside, radius) = (stage.outside_jack(at), stage.layout.jack_reach().y)
+  from_middle = 1 + outside / radius
+  ring = stage.coverage((0.72 - from_middle) * radius)
   middle = if @is_busy { @color * (1.5 - from_middle * 1.7) } else { @color * 0.03 }
-  middle.mix(@color * 0.9, ring).with_alpha(stage.coverage((from_middle - 1) * reach.y))
+  middle.mix(@color * 0.9, ring).with_alpha(stage.coverage(outside))
 }

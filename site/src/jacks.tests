@@ -1,3 +1,4 @@
+import shading { vec2 }
 import ./board { Board }
 import ./layout { Layout }
 import ./plan { Depth, SwitchId }

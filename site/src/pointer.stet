@@ -150,7 +150,7 @@ pub fn press_key(event: KeyEvent) {
   point = @cursor.point(@layout)
   @viewport.bring_into_view(point)
   @on_screen = @viewport.to_screen(point)
-  if @is_dragging { move_drag() } else { look() }
+  if @is_dragging { move_drag() } else { @hand = :over(@cursor.target(session.plan, @layout)) }
 }
 
 // The input that a drag from here would take.
@@ -193,10 +193,6 @@ fn move_drag() {
 
 fn hover(event: PointerEvent) {
   @on_screen = position_of(event)
-  look()
-}
-
-fn look() {
   pixel = F32(1.0 / @viewport.zoom())
   stage = Stage { layout: @layout, phase: F32(session.exchange.phase), pixel }
   found = target.at(@viewport.to_board(@on_screen), session.exchange.board, stage, slack * pixel)

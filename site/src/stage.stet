@@ -43,6 +43,13 @@ pub fn Stage.outside_switch(self, at: Vec2) -> F32 {
   distance_to_box(at, reach * -1 + corner, reach - corner) - corner
 }
 
+// The same for a jack, which is round if there's room, and otherwise a thin bar.
+pub fn Stage.outside_jack(self, at: Vec2) -> F32 {
+  reach = @layout.jack_reach()
+  end = vec2(reach.x - reach.y, 0)
+  distance_to_segment(at, end * -1, end) - reach.y
+}
+
 // How far a point is from the nearest part of a straight line between two others.
 pub fn distance_to_segment(at: Vec2, from: Vec2, to: Vec2) -> F32 {
   along = saturate((at - from).dot(to - from) / max((to - from).length_squared(), 1e-9))

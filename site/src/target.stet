@@ -16,12 +16,18 @@ pub fn at(point: Vec2, board: Board, stage: Stage, slack: F32) -> Target? {
     return none
   }
 
+  // On a narrow board, a jack is drawn over part of the switch beside it.
+  row = row_at(point, layout)
+  for post in [0, layout.last_post()] {
+    if stage.outside_jack(point - layout.point(post, row)) <= 0 {
+      return on_post(post, row, board.plan, layout)
+    }
+  }
+
   // A jack is small, so it takes the whole margin and most of its lead-in wire too.
   jack_reach = (layout.wire(0, 0).1.x - layout.post_x(0)) * 0.75
-  if point.x < layout.post_x(0) + jack_reach { return :input(row_at(point, layout)) }
-  if point.x > layout.post_x(layout.last_post()) - jack_reach {
-    return :output(row_at(point, layout))
-  }
+  if point.x < layout.post_x(0) + jack_reach { return :input(row) }
+  if point.x > layout.post_x(layout.last_post()) - jack_reach { return :output(row) }
 
   switch_at(point, board.plan, layout, slack)
     else :stream(try stream_at(point, board, stage, slack))
@@ -42,13 +48,16 @@ fn switch_at(point: Vec2, plan: Plan, layout: Layout, slack: F32) -> Target? {
     if distance <= least { (nearest, least) = (post, distance) }
   }
 
-  :switch(switch_in_row(try nearest, row_at(point, layout), plan, layout))
+  on_post(try nearest, row_at(point, layout), plan, layout)
 }
 
-fn switch_in_row(post: u32, row: Line, plan: Plan, layout: Layout) -> SwitchId {
+// The jack or the switch that a post has in this row.
+pub fn on_post(post: u32, row: Line, plan: Plan, layout: Layout) -> Target {
+  if post == 0 { return :input(row) }
+  if post == layout.last_post() { return :output(row) }
   line = first_lines(layout.line_count()).first_where(line => layout.row_of(post, line) == row)
     else panic("a post has a line in every row")
-  SwitchId { column: post - 1, line: plan.columns[post - 1].switch_of(line) }
+  :switch(SwitchId { column: post - 1, line: plan.columns[post - 1].switch_of(line) })
 }
 
 // This goes by the beads, as the picture does, since the plan can be many seconds ahead of them.

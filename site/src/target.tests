@@ -30,15 +30,24 @@ test "on a narrow phone, the left side of a switch isn't taken for the column be
     == :switch(SwitchId { column: 7, line: 0 })
 }
 
-test "every corner of a switch finds that switch, on any board and in any window" {
+test "every corner of a switch finds that switch or the jack over it, on any board and window" {
   (depth, width) = (Depth(each(3..=8)), F32(each(240, 320, 390, 900, 2560)))
   (board, layout) = (Board.new(depth), Layout.new(depth, vec2(width, 560)))
+  stage = Stage { layout, phase: 0, pixel: 1 }
   for index, column in board.columns {
     for line in column.switches(line_count(depth)) {
       for corner in [vec2(-1, -1), vec2(1, -1), vec2(-1, 1), vec2(1, 1)] {
         point = layout.switch_center(u32(index + 1), line) + layout.switch_reach() * corner * 0.98
-        expect at(point, board, Stage { layout, phase: 0, pixel: 1 }, 6)
-          == :switch(SwitchId { column: index, line })
+        row = row_at(point, layout)
+        expected: Target = if stage.outside_jack(point - layout.point(0, row)) <= 0 {
+          :input(row)
+        } else if stage.outside_jack(point - layout.point(layout.last_post(), row)) <= 0 {
+          :output(row)
+        } else {
+          :switch(SwitchId { column: index, line })
+        }
+
+        expect at(point, board, stage, 6) == expected
       }
     }
   }
