@@ -337,3 +337,18 @@ test "the page's keys work from the slider, and Escape does under the button's t
   for key in ["escape", "p"] { tab.press(key) }
   expect not is_explaining(tab) and tab.is_visible("Play")
 }
+
+test "after a key has closed an explanation, the arrows move the cursor" {
+  set_time_limit(8m)
+  keys = each("u", "p", "o", "r", "d escape")
+  tab = open_board(8)
+  call(tab, 1, 4)
+  tab.hover(css("h1"))
+  explain(tab)
+  for key in keys.split(' ') { tab.press(key) }
+  tab.press("down")
+  expect label(tab) == "Input 2 → output 8"
+  if keys == "u" {
+    expect notice(tab) == "Undone. 3 switches flip, and 1 other stream makes way."
+  }
+}
