@@ -96,3 +96,45 @@ fn scroll_dialog(tab: BrowserTab, means: Str) {
 
   wait(500ms)
 }
+
+// It has a jam too, so that Repair is enabled.
+fn open_explanation() -> BrowserTab {
+  tab = open_tab("/")
+  for button in ["8 lines", "Mirror"] { tab.click(button) }
+  tab.focus(css("canvas"))
+  for key in ["right", "right", "right", "enter", "e"] { tab.press(key) }
+  expect tab.is_focused("Step") and tab.is_enabled("Repair") and tab.is_enabled("Undo")
+  tab
+}
+
+test "whichever key closes an explanation, from wherever, the keyboard ends up on the board" {
+  set_time_limit(8m)
+  place = each(
+    css("canvas"),
+    "Step",
+    "Next",
+    "Close",
+    "16 lines",
+    "Fold",
+    "Traffic",
+    "Operator",
+    "Explain",
+    "Undo",
+    "Dial a call",
+    "Repair",
+    "Pause",
+    "How it works",
+    "Zoom in",
+  )
+  key = each(commands.map(command => "{command.keys}") + ["enter", "space", "right"])
+  tab = open_explanation()
+  tab.press_in(place, key)
+  if tab.count(css("dialog")) == 1 { tab.press("escape") }
+
+  is_closed = tab.count(css(".stepper")) == 0
+  if key is "d" | "u" | "p" | "o" | "r" | "escape" { expect is_closed }
+
+  // Traffic keeps it, so that the next arrow goes on turning it.
+  is_turning_traffic = place == "Traffic" and key == "right"
+  expect tab.is_focused(if is_closed and not is_turning_traffic { css("canvas") } else { place })
+}
