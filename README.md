@@ -45,7 +45,7 @@ Two things must always hold. An explanation tells the truth about the request, i
 
 Where the ticket was silent:
 - A step's words take the notice's place above the board, and the hint tells of the input that you point at, so no label covers the switch.
-- It opens with the keyboard on the slider, where the arrows, Home and End move between steps. Closing it puts the keyboard on the board. Pressing Explain again goes back to step 0.
+- It opens with the keyboard on the slider, where the arrows, Home and End move between steps. Closing it, by any key or button, puts the keyboard on the board, once the dial has closed if that was opened. Only the Traffic slider keeps the keyboard, so that you can go on turning it. Pressing Explain again goes back to step 0.
 - Moving to a step by hand stops Play.
 - At step 0 the broken streams are the bright ones. They're numbered if there are only one or two.
 - A zoomed view centers on each step's switch, and so do the zoom buttons. An explanation never zooms by itself.
@@ -115,6 +115,7 @@ These are only tested:
 - That the controls fit a touch screen, upright at 22 widths and on its side at four.
 - That the pointer's label is whole and clear of the finger, all over the board on nine phones.
 - That each dialog opens at its top, and that a wheel, a finger or keys reach its end, on ten screens.
+- That whichever key closes an explanation, the keyboard ends up on the board.
 - That the spark lands on the chains' switches, and that the streams which made way glow.
 - All that's shown. Tests open the page on a software GPU, look for the threads, beads, switches, jacks, glow, rings, jams, halves and loose ends in the picture, and read the page's words. It hasn't been seen on a real GPU.
 

@@ -7,7 +7,7 @@ import ./pointer
 import ./session
 
 pub type Action = dial | explain | undo | pause | operator | repair | help | back_out
-type Popup = dial | help
+type Popup = dial(closed_explanation: Bool) | help
 
 const commands: List<Command<Action>> = [
   Command { id: :dial, label: "Dial a call", keys: "d" },
@@ -29,10 +29,10 @@ pub fn press(event: KeyEvent) {
 
 pub fn run(command: Action) {
   if command == :undo and not session.can_undo { return }
-  if command == :back_out and explainer.is_open { Window.focus("board") }
-  if command == :help { pointer.let_go() } else { return_to_board() }
+  was_explaining = explainer.is_open
+  if command is :help | :explain { pointer.let_go() } else { return_to_board() }
   match command {
-    :dial => @popup = :dial
+    :dial => @popup = :dial(closed_explanation: was_explaining)
     :explain => explainer.open()
     :undo => session.undo()
     :help => @popup = :help
@@ -44,13 +44,22 @@ pub fn run(command: Action) {
 }
 
 // A control does this first. What the pointer is over may not be there afterward.
-pub fn return_to_board() {
+pub fn return_to_board(keeps_keyboard: Bool = false) {
+  if explainer.is_open and not keeps_keyboard { Window.focus("board") }
   pointer.let_go()
   explainer.close()
 }
 
 pub view Popups() {
-  if @popup == :dial { <Dial on.close={@popup = none}/> }
+  if @popup is some(:dial(closed_explanation)) {
+    // The board can't take the keyboard while a dialog is open.
+    <Dial
+      on.close={
+        @popup = none
+        if closed_explanation { Window.focus("board") }
+      }
+    />
+  }
   if @popup == :help { <Help on.close={@popup = none}/> }
 }
 

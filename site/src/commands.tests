@@ -1,4 +1,4 @@
-import test_tabs { BrowserTab, css, open_tab, wait }
+import test_tabs { BrowserTab, css, open_tab, role, wait }
 import ./looking { is_within, notice, open_page, phone, sideways_phones, upright_phones, window }
 
 with test_tabs
@@ -128,7 +128,11 @@ test "whichever key closes an explanation, from wherever, the keyboard ends up o
   )
   key = each(commands.map(command => "{command.keys}") + ["enter", "space", "right"])
   tab = open_explanation()
-  tab.press_in(place, key)
+  tab.focus(place)
+
+  // A tooltip takes the first Escape for itself.
+  if key == "escape" and tab.count(role(:tooltip)) == 1 { tab.press(key) }
+  tab.press(key)
   if tab.count(css("dialog")) == 1 { tab.press("escape") }
 
   is_closed = tab.count(css(".stepper")) == 0
@@ -137,4 +141,16 @@ test "whichever key closes an explanation, from wherever, the keyboard ends up o
   // Traffic keeps it, so that the next arrow goes on turning it.
   is_turning_traffic = place == "Traffic" and key == "right"
   expect tab.is_focused(if is_closed and not is_turning_traffic { css("canvas") } else { place })
+}
+
+test "however the dial closes, the keyboard goes back, or to the board after an explanation" {
+  (was_explaining, way_out) = (each(false, true), each("Cancel", "Connect", "enter"))
+  tab = open_explanation()
+  if not was_explaining { tab.press("escape") }
+  tab.press_in("Dial a call", "enter")
+  expect tab.is_focused("Input")
+  tab.type("Input", "1")
+  tab.type("Output", "2")
+  if way_out == "enter" { tab.press(way_out) } else { tab.click(way_out) }
+  expect tab.is_focused(if was_explaining { css("canvas") } else { "Dial a call" })
 }

@@ -101,7 +101,8 @@ view Settings() {
         key={session.depth}
         value={session.stream_count}
         on.input={
-          commands.return_to_board()
+          // Whoever is turning it may not have finished.
+          commands.return_to_board(keeps_keyboard: true)
           session.set_traffic(value)
         }
       />
