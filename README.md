@@ -8,11 +8,11 @@ Hundreds of bead streams cross a Benes network: 256 lines, and 1,920 two-way swi
 
 ## What you can do
 - **Drag an input to an output.** Before you drop it, you see which streams would make way. Afterward, a gold spark replays the chain of conflicts. A busy output can be dragged to another too.
-- **Click an input** to hang it up, or to give it a free output. **Point** at a thread to follow it. Until a change has crossed the board, the label tells of both what's there and what's coming.
+- **Click an input** to hang it up, or to give it a free output. **Point** at a thread to follow it. Until a change has crossed the board, the label tells of both what's there and what it will end up as. So a switch's label doesn't tell of a coming flip that another will put back.
 - **Click a switch** to jam it. That changes no route, but later calls have to do without moving it, and may be refused.
 - **Press Explain, or E,** to step through the latest request that flipped a switch, one flip at a time. See below.
 - **Press Undo, or U,** to take back the latest request that changed anything. See below.
-- **Reweave the whole board** in a pattern, change the traffic, or go down to 8 lines to see each switch at work. A new size starts a new board.
+- **Reweave the whole board** in a pattern, change the traffic, or go down to 8 lines to see each switch at work. A new size starts a new board, which keeps the zoom.
 - **Scroll or pinch** to zoom, and drag to pan. Press D to dial a pair by number, P to pause, and ? for help, which always opens at its title.
 - **Tab to the board** to do all that by keys. The arrows, Home, End, Page Up and Page Down move a cursor, which the view follows. Enter clicks, and Space picks a stream up and drops it.
 - **Or just watch.** An operator makes calls of its own. It waits while you have hold of anything, and rests for 30 seconds after each of your calls.
@@ -24,6 +24,9 @@ Where the brief was silent:
 - Other streams make way for a single call or trade only if it has no clear path.
 - The spark sits out a request of more than 120 flips, which would only be a scribble. Explain has them all.
 - Damage is a jam. The switch still passes beads, but can't move. A jam travels as any change does, so the switch first makes any move that was already due.
+- Moving the mouse takes over from the keyboard, and lets go of a stream that it held.
+- After a click, Enter acts where the mouse is, and then returns to the keyboard's cursor.
+- A long press counts as a tap.
 - It opens paused for someone who has asked for reduced motion.
 
 ## On a phone
@@ -51,6 +54,7 @@ Where the ticket was silent:
 - A zoomed view centers on each step's switch, and so do the zoom buttons. An explanation never zooms by itself.
 - A second try has its halves shaded too, and the conflicts that it causes are drawn as part of its chain.
 - A number at the right edge is the output's. The step's second stream is thinner, since on a large board the two may share a color.
+- Explain may count more flips than the notice, since a switch may flip and flip back.
 - The counts at the top are still the real board's.
 
 The edges are labeled "Inputs" and "Outputs", and on 8 and 16 lines each input has its own color.
@@ -58,15 +62,15 @@ The edges are labeled "Inputs" and "Outputs", and on 8 and 16 lines each input h
 ## Taking a request back
 Undo takes back the latest request that changed anything, yours or the operator's: a drag, a dialed call, a click on an input, a pattern or the traffic. Changes of traffic with no other request between them count as one. There's one step back, and no redo, so Undo is disabled on a new board and just after an undo.
 
-An undo has no spark, and Explain passes over it. Otherwise it's like any request of yours: it closes an explanation, the streams that move glow, and the operator rests. Its notice is "Undone." and the usual count.
+An undo has no spark of its own, and doesn't put one out. Explain passes over it. Otherwise it's like any request of yours: it closes an explanation, the streams that move glow, and the operator rests. Its notice is "Undone." and the usual count.
 
 Two things must always hold. After an undo, the streams and their routes are exactly those from before the request that it took back. And what's kept for Undo has no say in how any other request is routed.
 
 Where the ticket was silent:
-- A jam isn't a request, so Undo neither sets nor frees one, and never moves a jammed switch. If a switch on an old route has been flipped and then jammed, Undo is disabled until it's freed.
+- A jam isn't a request, so Undo neither sets nor frees one, and never moves a jammed switch. If a switch on an old route has been flipped and then jammed, Undo is disabled until it's freed. Only the help says why.
 - Switches that no stream used go back too, so the same call makes the same flips again. One that has been jammed stays as it is, and doesn't stop the undo.
 - Any other request separates two changes of traffic, even if it's refused or changes nothing. A jam doesn't.
-- Changes of traffic that end with every stream and switch as they began have changed nothing, so Undo takes back the request before them.
+- Changes of traffic that end with every stream and switch as they began have changed nothing, so Undo takes back the request before them. But traffic that's nudged up and back uses up Undo if it flipped a switch.
 - While Undo is disabled, U does nothing, and leaves an explanation open.
 - The button is an arrow beside Explain, with a tooltip, since the row has no room for another word.
 
