@@ -11,8 +11,13 @@ pub fn phone(width: Int, height: Int) -> Screen { Screen { width, height, has_to
 
 pub fn window(width: Int, height: Int) -> Screen { Screen { width, height, has_touch: false } }
 
-pub const upright_phones: List<Screen> = [phone(320, 568), phone(360, 740), phone(375, 667), phone(390, 844)]
-pub const sideways_phones: List<Screen> = [phone(568, 320), phone(667, 375), phone(844, 390), phone(932, 430)]
+pub const upright_phones: List<Screen> = [
+  phone(320, 568), phone(360, 740), phone(375, 667), phone(390, 844),
+]
+
+pub const sideways_phones: List<Screen> = [
+  phone(568, 320), phone(667, 375), phone(844, 390), phone(932, 430),
+]
 
 pub fn Screen.box(self) -> BoundingBox {
   BoundingBox { x: 0.0, y: 0.0, width: F64(@width), height: F64(@height) }
