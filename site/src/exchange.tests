@@ -1,8 +1,10 @@
+import ./requests { drawn_switch, request_call }
+
 test "a switch is noted as thrown at the tick when a change reaches it" {
   var exchange = Exchange.new(3)
 
   // Inputs 0 and 1 trade by a flip of the first column's top switch, which is in slot 4.
-  change = exchange.request(exchange.board.plan.pairing.with_connection(0, 7))
+  change = request_call(edit exchange, 0, 7)
   expect change.flip_count == 1
   for _ in 0..4 { exchange.tick() }
   expect exchange.ticks_since_throw(0, 0) > 100
@@ -50,8 +52,7 @@ test "any traffic can be had, whatever is jammed" (seed: u32) {
   var exchange = Exchange.new(depth)
   for _ in 0..4 {
     for _ in 0..rng.below(line_count(depth) * 2) {
-      (column, line) = (rng.below(exchange.board.columns.size), Line(rng.below(line_count(depth))))
-      exchange.set_jammed(SwitchId { column, line }, true)
+      exchange.set_jammed(drawn_switch(depth, edit rng), true)
     }
 
     streams = rng.between(0, line_count(depth))

@@ -3,7 +3,7 @@ import test_tabs { BrowserTab, css, wait }
 import ./looking {
   call, drag, explain, label, layout_in, notice, on_screen, open_board, point_at, tap,
 }
-import ./calls
+import ./requests
 
 with test_tabs
 
@@ -297,7 +297,7 @@ test "the words and the controls fit round the board in any window, and it doesn
   tab = open_board(256)
   tab.click("Mirror")
   explain(tab)
-  mirror = calls.explain_mirror(8)
+  mirror = requests.explain_mirror(8)
   longest = List.filled_by(733, at => at).max_by(at => report.step_words(mirror, at).size)
 
   upright = [320, 390, 400, 559, 560, 899, 900, 1199, 1200, 1920].map(width => (width, 700))

@@ -1,6 +1,6 @@
 import random
-import ./calls { drawn_plan, drawn_request, explain_call, middle_jam }
 import ./flip { flips_in }
+import ./requests { drawn_plan, drawn_request, explain_call, middle_jam }
 
 fn each_step<T: Owned>(explanation: Explanation, reading: fn(Step) -> T) -> List<T> {
   List.filled_by(explanation.flips.size + 1, number => reading(explanation.step(number)))

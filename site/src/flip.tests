@@ -1,8 +1,8 @@
 import ./exchange { Exchange }
-import ./plan { SwitchId }
+import ./requests { middle_jam, request_call }
 
 fn causes_of_call(edit exchange: Exchange, input: Line, output: Line) -> List<(Size, Cause)> {
-  change = exchange.request(exchange.board.plan.pairing.with_connection(input, output))
+  change = request_call(edit exchange, input, output)
   flips_in(change.chains, exchange.depth()).map(flip => (flip.column, flip.cause))
 }
 
@@ -19,6 +19,6 @@ test "the flips of a clear path are known as such" {
 
 test "a jam in the middle leads to a second try" {
   var exchange = Exchange.new(3)
-  exchange.set_jammed(SwitchId { column: 2, line: 1 }, true)
+  exchange.set_jammed(middle_jam, true)
   expect causes_of_call(edit exchange, 1, 5) == [(1, :conflict), (1, :second_try), (3, :conflict)]
 }

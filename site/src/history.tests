@@ -1,15 +1,11 @@
 import random { Rng }
-import ./calls { drawn_request }
 import ./change { Change }
 import ./column { Line }
 import ./exchange { Exchange }
 import ./flip
 import ./patterns
 import ./plan { SwitchId, line_count }
-
-fn call(edit exchange: Exchange, input: Line, output: Line) {
-  _ = exchange.request(exchange.board.plan.pairing.with_connection(input, output))
-}
+import ./requests { drawn_request, drawn_switch, request_call }
 
 fn set_traffic(edit exchange: Exchange, streams: Size, edit rng: Rng) {
   suggested =
@@ -26,7 +22,7 @@ fn jam_every_switch(edit exchange: Exchange) {
 // Sending 0 to 3 trades with stream 5, and stream 1 makes way. Stream 2 is left alone.
 test "an undo has no spark, and the streams that it moves glow" {
   var exchange = Exchange.new(3)
-  call(edit exchange, 0, 3)
+  _ = request_call(edit exchange, 0, 3)
   exchange.advance(100.0)
   expect exchange.undo() is some(Change { redirected: [0, 5], disturbed: [1], flip_count: 3, .. })
   expect exchange.searches.is_empty()
@@ -40,14 +36,14 @@ test "an undo has no spark, and the streams that it moves glow" {
 test "a jam on an old route stops an undo until it's freed, and one elsewhere doesn't" {
   var exchange = Exchange.new(3)
   start = copy exchange.board.plan
-  call(edit exchange, 0, 3)
+  _ = request_call(edit exchange, 0, 3)
   exchange.set_jammed(SwitchId { column: 0, line: 0 }, true)
   jammed = copy exchange.board.plan
   expect not exchange.can_undo() and exchange.undo() is none and exchange.board.plan == jammed
   exchange.repair()
   expect exchange.undo() is not none and exchange.board.plan == start
 
-  change = exchange.request(start.pairing.with_connection(3, 5))
+  change = request_call(edit exchange, 3, 5)
   [only] = flip.flips_in(change.chains, 3) else panic("it takes one flip")
   unused = SwitchId { column: only.column, line: only.line }
   exchange.set_jammed(unused, true)
@@ -62,7 +58,7 @@ test "any request separates two changes of traffic, even a refused one, but a ja
   if between == "no change" { _ = exchange.request(copy exchange.board.plan.pairing) }
   if between is "a jam" | "a refusal" { jam_every_switch(edit exchange) }
 
-  if between == "a refusal" { expect call(edit exchange, 0, 3) fails }
+  if between == "a refusal" { expect request_call(edit exchange, 0, 3) fails }
   set_traffic(edit exchange, 2, edit rng)
   _ = exchange.undo()
   expect exchange.board.plan.pairing.stream_count()
@@ -78,7 +74,7 @@ test "changes of traffic that end where they began are passed over" {
 
   exchange.repair()
   start = copy exchange.board.plan
-  call(edit exchange, 0, 3)
+  _ = request_call(edit exchange, 0, 3)
   jam_every_switch(edit exchange)
   for streams in [8, 6] { set_traffic(edit exchange, streams, edit rng) }
   exchange.repair()
@@ -136,10 +132,7 @@ test "among any requests, jams and ticks, an undo brings back the routes in the 
         set_traffic(edit exchange, rng.between(0, line_count(depth)), edit rng)
         log.push(Logged { before, after: exchange.board.plan, is_traffic: true })
       }
-      5 => {
-        (column, line) = (rng.below(before.columns.size), Line(rng.below(line_count(depth))))
-        exchange.set_jammed(SwitchId { column, line }, rng.chance(0.7))
-      }
+      5 => exchange.set_jammed(drawn_switch(depth, edit rng), rng.chance(0.7))
       6 => exchange.advance(0.7)
       else => if start_by_log(log) is some(start) and not is_jammed_off_route(before, start) {
         expect exchange.can_undo() and exchange.undo() is not none

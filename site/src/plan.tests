@@ -1,5 +1,5 @@
 import random
-import ./calls { drawn_plan, drawn_request }
+import ./requests { drawn_plan, drawn_request, drawn_switch, jam_drawn_switches }
 
 // Connects input k to the kth of these outputs.
 fn pairing_to(outputs: [Int]) -> Pairing {
@@ -61,7 +61,7 @@ test "eight jams on the full board seldom stop a request" {
   var rng = random.new(1), plan = Plan.new(8), outputs = List.filled_by(256, line => Int(line))
   rng.shuffle(edit outputs)
   _ = plan.rearrange(pairing_to(outputs[..216]))
-  for _ in 0..8 { plan.set_jammed(rng.below(15), Line(rng.below(256)), true) }
+  jam_drawn_switches(edit plan, 8, edit rng)
 
   var refused = 0
   for _ in 0..200 {
@@ -106,8 +106,8 @@ test "a plan goes back to its old routes whenever its jams allow" (seed: u32) {
   before = copy plan
   _ = plan.rearrange(drawn_request(plan, edit rng)) catch _ { return }
   for _ in 0..rng.below(6) {
-    (column, line) = (rng.below(plan.columns.size), Line(rng.below(line_count(plan.depth))))
-    plan.set_jammed(column, line, rng.chance(0.8))
+    switch = drawn_switch(plan.depth, edit rng)
+    plan.set_jammed(switch.column, switch.line, rng.chance(0.8))
   }
 
   var model = copy plan.columns

@@ -1,8 +1,8 @@
 import random
 import shading { vec2 }
-import ./calls { drawn_plan, drawn_request, explain_call, middle_jam }
 import ./chain { Cause }
 import ./layout { Layout }
+import ./requests { drawn_plan, drawn_request, explain_call, middle_jam }
 import ./router
 
 fn flips_told(explanation: Explanation) -> List<Text> {

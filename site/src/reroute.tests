@@ -1,10 +1,10 @@
 import random
-import random { Rng }
 import ./change { Change }
-import ./plan { Depth, Plan, column_count, line_count }
+import ./plan { Depth, Plan, line_count }
+import ./requests { jam_drawn_switches, with_drawn_calls }
 
-// Returns the inputs whose streams had to make way.
-fn call(edit plan: Plan, input: Line, output: Line) -> List<Line> {
+// Makes a call, and returns the inputs whose streams had to make way.
+fn disturbed_by_call(edit plan: Plan, input: Line, output: Line) -> List<Line> {
   before = copy plan
   chains = plan.rearrange(plan.pairing.with_connection(input, output))
   Change.between(before, plan, chains).disturbed
@@ -13,7 +13,7 @@ fn call(edit plan: Plan, input: Line, output: Line) -> List<Line> {
 test "a call takes the empty half of the board, and not another stream's place" {
   var plan = Plan.new(3)
   for (input, output) in [(2, 2), (7, 4), (0, 6)] {
-    expect call(edit plan, Line(input), Line(output)).is_empty()
+    expect disturbed_by_call(edit plan, Line(input), Line(output)).is_empty()
   }
 
   expect plan.route_of(2) == [2, 2, 2, 2, 2, 2]
@@ -64,32 +64,20 @@ fn has_room(plan: Plan, wanted: Pairing) -> Bool {
   }
 }
 
-fn drawn_plan(depth: Depth, jams: Int, edit rng: Rng) -> Plan {
-  lines = line_count(depth)
-  var plan = Plan.new(depth), pairing = Pairing()
-  for _ in 0..rng.between(1, lines) {
-    _ = pairing.connect(Line(rng.below(lines)), Line(rng.below(lines))) catch _ {}
-  }
-
-  _ = plan.rearrange(pairing) catch _ { panic("a new board is undamaged") }
-  for _ in 0..jams {
-    plan.set_jammed(rng.below(column_count(depth)), Line(rng.below(lines)), true)
-  }
-
-  plan
-}
-
 test "a call or a trade moves nobody else exactly when there's room, with or without jams" {
   set_time_limit(120s)
   (depth, jams) = (Depth(each(2..=8)), each(0, 6))
   var rng = random.new(depth * 10 + jams), with_room = 0, without = 0
   for _ in 0..6 {
-    var plan = drawn_plan(depth, jams, edit rng)
+    var plan = Plan.new(depth)
+    calls = rng.between(1, line_count(depth))
+    _ = plan.rearrange(with_drawn_calls(Pairing(), depth, calls, edit rng))
+    jam_drawn_switches(edit plan, jams, edit rng)
     for _ in 0..12 {
       (input, output) = (Line(rng.below(line_count(depth))), Line(rng.below(line_count(depth))))
       wanted = plan.pairing.with_connection(input, output) catch _ { continue }
       is_room = has_room(plan, wanted)
-      moved_nobody = call(edit plan, input, output).is_empty() catch _ { false }
+      moved_nobody = disturbed_by_call(edit plan, input, output).is_empty() catch _ { false }
       expect moved_nobody == is_room
       if is_room { with_room += 1 } else { without += 1 }
     }

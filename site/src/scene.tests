@@ -1,12 +1,12 @@
 import shading { Vec2, vec2 }
 import test_tabs { BrowserTab, wait }
-import ./calls { explain_call, middle_jam }
 import ./column { Column }
 import ./looking {
   along_wire, brightness, brightness_along, color_at, drag, draw_a_frame, is_red, layout_in, notice,
   open_board, tap, call, explain, is_dark,
 }
 import ./plan { Plan }
+import ./requests { explain_call, middle_jam }
 
 with test_tabs
 

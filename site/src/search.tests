@@ -3,7 +3,8 @@ import shading { Vec2, round, vec2 }
 import ./chain { End }
 import ./column { Line }
 import ./exchange { Exchange }
-import ./plan { column_count, line_count }
+import ./plan { line_count }
+import ./requests { drawn_switch, request_call }
 
 test "the spark rings each switch of a chain in turn, and then fades" {
   layout = Layout.new(3, vec2(1000, 824))
@@ -35,18 +36,13 @@ test "flipping each switch that the spark lands on gives the new plan" (seed: u3
   depth = Depth(rng.between(2, 5))
   lines = line_count(depth)
   var exchange = Exchange.new(depth)
-  for _ in 0..rng.below(4) {
-    switch = plan.SwitchId { column: rng.below(column_count(depth)), line: Line(rng.below(lines)) }
-    exchange.set_jammed(switch, true)
-  }
+  for _ in 0..rng.below(4) { exchange.set_jammed(drawn_switch(depth, edit rng), true) }
 
   for _ in 0..4 {
     var columns = copy exchange.board.plan.columns
-    pairing = copy exchange.board.plan.pairing
-    input = rng.choice(pairing.busy_inputs()) else panic("a new exchange has streams")
-    _ = exchange.request(pairing.with_connection(input, Line(rng.below(lines)))) catch _ {
-      continue
-    }
+    input =
+      rng.choice(exchange.board.plan.pairing.busy_inputs()) else panic("a new exchange has streams")
+    _ = request_call(edit exchange, input, Line(rng.below(lines))) catch _ { continue }
 
     flips = exchange.searches.last()?.flips else panic("a request starts a search")
     for at, flip in flips {

@@ -1,5 +1,5 @@
 import shading { Vec2 }
-import ./calls { explain_mirror }
+import ./requests { explain_mirror }
 
 const phone = vec2(320, 400)
 

@@ -1,6 +1,6 @@
 import extra/gestures { Motion }
-import ./calls { explain_mirror }
 import ./plan
+import ./requests { explain_mirror }
 
 fn are_apart(a: Vec2, b: Vec2, clearance: Vec2) -> Bool {
   (a.x - b.x).abs() > clearance.x - 0.01 or (a.y - b.y).abs() > clearance.y - 0.01
