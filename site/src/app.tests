@@ -1,6 +1,7 @@
 import test_tabs { css, open_tab, wait }
 import ./looking {
-  along_wire, color_at, draw_a_frame, is_dark, is_red, layout_in, notice, open_board,
+  Counts, along_wire, color_at, counts, draw_a_frame, is_dark, is_red, layout_in, notice,
+  open_board,
 }
 
 with test_tabs
@@ -15,7 +16,7 @@ test "the first screen has hundreds of streams, each in its color at both ends" 
   expect is_red(color_at(tab, along_wire(layout, 0, 3, 0.6)))
   expect is_red(color_at(tab, along_wire(layout, 15, 252, 0.4)))
   expect is_dark(color_at(tab, along_wire(layout, 0, 29, 0.6)))
-  expect tab.texts(css("dd")).first() == "216"
+  expect counts(tab).streams == 216
 }
 
 test "a busy jack is lit in its stream's color, and an idle one is hollow" {
@@ -36,12 +37,12 @@ test "the counts follow the traffic, and no bead goes astray" {
 
   // Two seconds have seven whole ticks in them, and each delivers six beads.
   wait(2s)
-  expect tab.texts(css("dd")) == ["6", "42", "0"]
+  expect counts(tab) == Counts { streams: 6, delivered: 42, astray: 0 }
 
   tab.type("Traffic", "8")
   tab.click("Scatter")
   wait(10s)
-  expect tab.texts(css("dd")) is ["8", _, "0"]
+  expect counts(tab) is Counts { streams: 8, astray: 0, .. }
 }
 
 test "the operator makes calls, but rests after a person's request" {
@@ -63,11 +64,11 @@ test "a pause stops the beads" {
   tab = open_board(8)
   tab.click("Pause")
   wait(5s)
-  expect tab.texts(css("dd")) == ["6", "0", "0"]
+  expect counts(tab) == Counts { streams: 6, delivered: 0, astray: 0 }
 
   tab.click("Play")
   wait(2s)
-  expect tab.texts(css("dd")) == ["6", "42", "0"]
+  expect counts(tab) == Counts { streams: 6, delivered: 42, astray: 0 }
 }
 
 test "it opens paused only for someone who has asked for reduced motion" {

@@ -1,5 +1,7 @@
 import test_tabs { BrowserTab, css, open_tab, role, wait }
-import ./looking { is_within, notice, open_page, phone, sideways_phones, upright_phones, window }
+import ./looking {
+  counts, is_within, notice, open_page, phone, sideways_phones, upright_phones, window,
+}
 
 with test_tabs
 
@@ -15,12 +17,12 @@ test "a call can be dialed, but not to a line that isn't there or so as to cut s
   expect tab.is_disabled("Connect")
   expect tab.is_visible("Output 1 is busy, and input 4 has no output to trade for it.")
   tab.press_in("Output", "enter")
-  expect notice(tab).starts_with("A new board") and tab.texts(css("dd")) is ["6", ..]
+  expect notice(tab).starts_with("A new board") and counts(tab).streams == 6
 
   tab.type("Output", "2")
   tab.click("Connect")
   expect notice(tab).starts_with("Input 4 → output 2. ")
-  expect tab.count(css("dialog")) == 0 and tab.texts(css("dd")) is ["7", ..]
+  expect tab.count(css("dialog")) == 0 and counts(tab).streams == 7
 }
 
 test "the keys pause, turn off the operator and open the help" {

@@ -1,6 +1,5 @@
-import shading { vec2 }
 import test_tabs { BrowserTab, css }
-import ./looking { label, layout_in, notice, open_board, phone, point_at }
+import ./looking { label, layout_in, notice, open_board, phone, point_at, switch_at }
 
 with test_tabs
 
@@ -71,13 +70,14 @@ test "the keys reach every jack and switch, and tell what pointing at it does" {
     press_keys(tab, "pageup right")
   }
 
-  for post in 0..=board.last_post() {
-    rows = if post == 0 or post == board.last_post() { 8 } else { 4 }
-    for row in 0..rows {
-      y = board.top_left.y + board.size.y * (F32(row) + 0.5) / F32(rows)
-      point_at(tab, vec2(board.post_x(post), y))
-      by_pointer.push(label(tab))
-    }
+  var places = List.filled_by(8, line => board.point(0, u32(line)))
+  for column in 1..=5 {
+    for row in 1..=4 { places.push(switch_at(board, column, row)) }
+  }
+
+  for place in places + List.filled_by(8, line => board.point(6, u32(line))) {
+    point_at(tab, place)
+    by_pointer.push(label(tab))
   }
 
   expect by_keys == by_pointer and not by_keys.has("")

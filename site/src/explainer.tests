@@ -1,7 +1,8 @@
 import shading { vec2 }
 import test_tabs { BrowserTab, css, wait }
 import ./looking {
-  call, drag, explain, label, layout_in, notice, on_screen, open_board, point_at, tap,
+  Counts, counts, drag, drag_call, explain, jam_all_20_switches, label, layout_in, notice,
+  on_screen, open_board, point_at, switch_at, tap,
 }
 import ./requests
 
@@ -35,7 +36,7 @@ test "a new board has nothing to explain, and then a call has its chain of confl
   explain(tab)
   expect tab.is_disabled("Explain") and not is_explaining(tab)
 
-  call(tab, 1, 4)
+  drag_call(tab, 1, 4)
   explain(tab)
   expect four_steps(tab) == trade_of_1_and_6
   tab.click("Back")
@@ -45,7 +46,7 @@ test "a new board has nothing to explain, and then a call has its chain of confl
 test "an undo closes an explanation, and Explain passes over it" {
   set_time_limit(8m)
   tab = open_board(8)
-  call(tab, 1, 4)
+  drag_call(tab, 1, 4)
   explain(tab)
   tab.press("u")
   expect not is_explaining(tab)
@@ -60,7 +61,7 @@ test "an undo closes an explanation, and Explain passes over it" {
 test "a clear path is explained from the outer columns inward" {
   set_time_limit(8m)
   tab = open_board(8)
-  call(tab, 2, 5)
+  drag_call(tab, 2, 5)
   explain(tab)
   expect four_steps(tab) == [
     "Input 2 → output 5, trading with input 7. 3 switches flip. Broken: 2",
@@ -73,8 +74,8 @@ test "a clear path is explained from the outer columns inward" {
 test "a second try has more steps than the notice has flips" {
   set_time_limit(8m)
   tab = open_board(8)
-  tap(tab, layout_in(tab, 3).switch_center(3, 1))
-  call(tab, 2, 6)
+  tap(tab, switch_at(layout_in(tab, 3), 3, 3))
+  drag_call(tab, 2, 6)
   explain(tab)
   expect four_steps(tab) == [
     "Input 2 → output 6. 1 switch flips. Broken: 1",
@@ -88,14 +89,9 @@ test "a hang-up, jams and a refusal leave the explanation as it was, and a new b
   set_time_limit(8m)
   tab = open_board(8)
   board = layout_in(tab, 3)
-  call(tab, 1, 4)
+  drag_call(tab, 1, 4)
   tap(tab, board.point(0, 1))
-  for switch in 0..20 {
-    (post, row) = (u32(switch / 4 + 1), u32(switch % 4 * 2))
-    tap(tab, vec2(board.post_x(post), board.switch_center(1, row).y))
-  }
-
-  expect notice(tab).starts_with("20 switches are jammed")
+  jam_all_20_switches(tab, board)
   tab.click("Mirror")
   expect notice(tab) == report.refusal
 
@@ -135,10 +131,10 @@ test "the beads and the operator's rest stand still, and then go on" {
   set_time_limit(8m)
   tab = open_board(8)
   tab.press("o")
-  call(tab, 1, 4)
+  drag_call(tab, 1, 4)
   wait(1s)
-  (counts, news) = (tab.texts(css("dd")), notice(tab))
-  expect counts == ["6", "18", "0"]
+  (before, news) = (counts(tab), notice(tab))
+  expect before == Counts { streams: 6, delivered: 18, astray: 0 }
   tab.click("Explain")
   for button in ["Next", "Next", "Back", "Next", "Next", "Back"] {
     tab.click(button)
@@ -146,29 +142,29 @@ test "the beads and the operator's rest stand still, and then go on" {
   }
 
   tab.click("Close")
-  expect tab.texts(css("dd")) == counts and notice(tab) == news
+  expect counts(tab) == before and notice(tab) == news
 
   // This is what two seconds deliver when there's no explanation between them.
   wait(1s)
-  expect tab.texts(css("dd")) == ["6", "42", "0"]
+  expect counts(tab) == Counts { streams: 6, delivered: 42, astray: 0 }
   wait(27500ms)
   expect notice(tab) == news
   wait(1s)
-  expect notice(tab).starts_with("Operator: ") and tab.texts(css("dd")) is [_, _, "0"]
+  expect notice(tab).starts_with("Operator: ") and counts(tab).astray == 0
 }
 
 test "a board that was paused is still paused afterward" {
   set_time_limit(8m)
   tab = open_board(8)
   tab.click("Pause")
-  call(tab, 1, 4)
+  drag_call(tab, 1, 4)
   explain(tab)
   tab.click("Play")
   wait(4s)
   expect notice(tab).starts_with("Flip 1 of 3")
   tab.press("escape")
   wait(4s)
-  expect not is_explaining(tab) and tab.is_visible("Play") and tab.texts(css("dd")) is [_, "0", _]
+  expect not is_explaining(tab) and tab.is_visible("Play") and counts(tab).delivered == 0
 }
 
 test "the traffic's and the operator's requests are explained too, and a screen reader hears it" {
@@ -188,7 +184,7 @@ test "the traffic's and the operator's requests are explained too, and a screen 
 test "zoom and help leave it open, and every other control closes it" {
   set_time_limit(8m)
   tab = open_board(8)
-  call(tab, 1, 4)
+  drag_call(tab, 1, 4)
   explain(tab)
   tab.click("Next")
   for button in ["Zoom in", "Show all", "How it works"] { tab.click(button) }
@@ -203,7 +199,7 @@ test "zoom and help leave it open, and every other control closes it" {
     expect not is_explaining(tab)
   }
 
-  expect tab.texts(css("dd")) is ["3", ..] and tab.is_visible("Connect")
+  expect counts(tab).streams == 3 and tab.is_visible("Connect")
 }
 
 fn hint(tab: BrowserTab) -> Text { tab.texts(css(".hint span")).join("") }
@@ -213,7 +209,7 @@ fn answer(tab: BrowserTab) -> Text { tab.texts(css(".hint [role=status]")).join(
 test "a click on an input goes to its next flip, and nothing on the board makes a call or a jam" {
   set_time_limit(8m)
   tab = open_board(8)
-  call(tab, 1, 4)
+  drag_call(tab, 1, 4)
   explain(tab)
   board = layout_in(tab, 3)
   for flip in [2, 3, 2] {
@@ -225,7 +221,7 @@ test "a click on an input goes to its next flip, and nothing on the board makes 
   expect notice(tab).starts_with("Flip 2 of 3") and answer(tab) == "No flip moves input 3."
   expect hint(tab) == "Input 3 → output 1" and label(tab) == ""
 
-  tap(tab, board.switch_center(2, 0))
+  tap(tab, switch_at(board, 2, 1))
   drag(tab, board.point(0, 2), board.point(6, 1))
   drag(tab, board.point(6, 0), board.point(6, 5))
   expect notice(tab).starts_with("Flip 2 of 3")
@@ -242,7 +238,7 @@ test "a click on an input goes to its next flip, and nothing on the board makes 
 test "the keys reach every step, every input and the way out" {
   set_time_limit(8m)
   tab = open_board(8)
-  call(tab, 1, 4)
+  drag_call(tab, 1, 4)
   explain(tab)
   tab.press("right")
   expect tab.is_focused("Step") and notice(tab).starts_with("Flip 1 of 3")
@@ -266,11 +262,11 @@ test "the keys reach every step, every input and the way out" {
 test "a zoomed view follows the steps, and can be dragged away in between" {
   set_time_limit(8m)
   tab = open_board(8)
-  call(tab, 1, 4)
+  drag_call(tab, 1, 4)
   explain(tab)
   for _ in 0..3 { tab.click("Zoom in") }
   board = layout_in(tab, 3)
-  (first, second) = (board.switch_center(1, 0), board.switch_center(5, 7))
+  (first, second) = (switch_at(board, 1, 1), switch_at(board, 5, 4))
   middle = board.top_left + board.size / 2
   expect on_screen(tab, board, first).x < 0
 
@@ -321,7 +317,7 @@ test "the words and the controls fit round the board in any window, and it doesn
 test "the page's keys work from the slider, and Escape does under the button's tooltip" {
   set_time_limit(8m)
   tab = open_board(8)
-  call(tab, 1, 4)
+  drag_call(tab, 1, 4)
   tab.hover("Explain")
   wait(2s)
   tab.click("Explain")
@@ -342,7 +338,7 @@ test "after a key has closed an explanation, the arrows move the cursor" {
   set_time_limit(8m)
   keys = each("u", "p", "o", "r", "d escape")
   tab = open_board(8)
-  call(tab, 1, 4)
+  drag_call(tab, 1, 4)
   tab.hover(css("h1"))
   explain(tab)
   for key in keys.split(' ') { tab.press(key) }

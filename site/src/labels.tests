@@ -1,8 +1,8 @@
 import shading { Vec2 }
 import test_tabs { BoundingBox, BrowserTab, css, wait }
 import ./looking {
-  Screen, call, explain, is_within, label, layout_in, open_board, phone, point_at, slide_to, touch,
-  sideways_phones, upright_phones,
+  Screen, drag_call, explain, is_within, label, layout_in, open_board, phone, point_at,
+  sideways_phones, slide_to, switch_at, touch, upright_phones,
 }
 import ./layout { Layout }
 
@@ -27,7 +27,7 @@ test "the edges are named, in full and above their jacks, in a window or on a ph
 test "a step numbers its own streams, and step 0 the broken ones" {
   set_time_limit(8m)
   tab = open_board(8)
-  call(tab, 1, 4)
+  drag_call(tab, 1, 4)
   explain(tab)
   expect tab.texts(css(".stream-number")) == ["1", "6", "4", "7"]
   tab.click("Next")
@@ -62,7 +62,7 @@ test "on a phone, a switch's label is whole" {
   screen = phone(390, 844)
   tab = open_board(8, screen: screen)
   board = layout_in(tab, 3)
-  switch = vec2(board.post_x(3), board.top_left.y + 3 * board.row_height())
+  switch = switch_at(board, 3, 2)
   touch(tab, switch)
   expect label(tab) == "A crossed switch. Click to jam it"
   expect_label_to_fit(tab, screen, switch)

@@ -1,4 +1,6 @@
-// Helpers for the tests that open the page and look at it.
+// Helpers for the tests that open the page and look at it. A parameter that's named `input`,
+// `output`, `column` or `row` counts from 1, as the page does. A layout's `post` and `line` count
+// from 0.
 import shading { Vec2, vec2 }
 import test_tabs { BoundingBox, BrowserTab, TestColor, css, open_blank_tab, wait }
 import ./layout { Layout }
@@ -80,6 +82,17 @@ pub fn is_dark(color: TestColor) -> Bool { max(color.r, max(color.g, color.b)) <
 
 pub fn notice(tab: BrowserTab) -> Text { tab.texts(css(".notice")).join("") }
 
+pub data Counts { streams: Int, delivered: Int, astray: Int }
+
+// The counts at the top of the page.
+pub fn counts(tab: BrowserTab) -> Counts {
+  expect tab.texts(css("dt")) == ["Streams", "Delivered", "Astray"]
+  shown = tab.texts(css("dd"))
+  numbers = shown.filter_map(text => text.replace(",", "").to_int())
+  expect numbers.size == 3 and numbers.map(number => number.with_commas()) == shown
+  Counts { streams: numbers[0], delivered: numbers[1], astray: numbers[2] }
+}
+
 pub fn point_at(tab: BrowserTab, at: Vec2) { tab.point_at(css("canvas"), F64(at.x), F64(at.y)) }
 
 pub fn touch(tab: BrowserTab, at: Vec2) { tab.finger_down(css("canvas"), F64(at.x), F64(at.y)) }
@@ -113,8 +126,28 @@ pub fn brightness_along(tab: BrowserTab, from: Vec2, to: Vec2, places: Size) -> 
   List.filled_by(places, at => brightness(color_at(tab, from.mix(to, F32(at) / F32(places - 1)))))
 }
 
-// Drags an input to an output on a board of eight lines. People count both from 1.
-pub fn call(tab: BrowserTab, input: u32, output: u32) {
+// The middle of the switch in this column from the left, and this row from the top.
+pub fn switch_at(board: Layout, column: Int, row: Int) -> Vec2 {
+  vec2(board.post_x(u32(column)), board.top_left.y + F32(2 * row - 1) * board.row_height())
+}
+
+// What pointing at that switch says.
+pub fn switch_label(tab: BrowserTab, board: Layout, column: Int, row: Int) -> Text {
+  point_at(tab, switch_at(board, column, row))
+  label(tab)
+}
+
+// It's for a board of eight lines.
+pub fn jam_all_20_switches(tab: BrowserTab, board: Layout) {
+  for column in 1..=5 {
+    for row in 1..=4 { tap(tab, switch_at(board, column, row)) }
+  }
+
+  expect notice(tab).starts_with("20 switches are jammed")
+}
+
+// Drags an input to an output on a board of eight lines.
+pub fn drag_call(tab: BrowserTab, input: u32, output: u32) {
   board = layout_in(tab, 3)
   drag(tab, board.point(0, input - 1), board.point(6, output - 1))
 }

@@ -1,6 +1,6 @@
 import test_tabs { BrowserTab, css, wait }
 import ./looking {
-  Screen, call, is_within, open_board, open_page, phone, sideways_phones, upright_phones,
+  Screen, drag_call, is_within, open_board, open_page, phone, sideways_phones, upright_phones,
 }
 
 with test_tabs
@@ -21,7 +21,7 @@ test "on an upright phone, every control is on the screen, and so are an explana
   tab = open_board(8, screen: screen)
   expect_controls_to_fit(tab, screen)
 
-  call(tab, 1, 4)
+  drag_call(tab, 1, 4)
   tab.tap("Explain")
   expect tab.is_visible("Next")
   expect_controls_to_fit(tab, screen)

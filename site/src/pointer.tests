@@ -1,8 +1,9 @@
 import test_tabs
 import test_tabs { BrowserTab, css, wait }
 import ./looking {
-  along_wire, brightness, color_at, drag, draw_a_frame, is_dark, is_red, label, layout_in,
-  open_board, notice, open_straight_board, point_at, tap, on_screen, phone, slide_to, touch,
+  Counts, along_wire, brightness, color_at, counts, drag, draw_a_frame, is_dark, is_red, label,
+  layout_in, notice, on_screen, open_board, open_straight_board, phone, point_at, slide_to,
+  switch_at, tap, touch,
 }
 
 with test_tabs
@@ -43,7 +44,7 @@ test "a thread, an output and a switch are described as they look until a change
 
   point_at(tab, board.point(6, 0))
   expect label(tab) == "Output 1 is free Beads from input 1 are still arriving"
-  point_at(tab, board.switch_center(1, 0))
+  point_at(tab, switch_at(board, 1, 1))
   expect label(tab) == "A straight switch, due to be crossed. Click to jam it"
 }
 
@@ -61,7 +62,7 @@ test "a dragged stream leaves its old output only once the earlier beads have ar
   wait(2s)
   draw_a_frame(tab)
   expect is_dark(color_at(tab, old_output)) and is_red(color_at(tab, new_output))
-  expect tab.texts(css("dd")) is ["6", _, "0"]
+  expect counts(tab) is Counts { streams: 6, astray: 0, .. }
 }
 
 test "a drag says what it would do, and does nothing if it's dropped short" {
@@ -96,7 +97,7 @@ test "an output can be dragged too, and an idle input that's dropped on a busy o
   expect notice(tab).starts_with("Input 1 → output 8. ")
 
   drag(tab, board.point(0, 7), board.point(6, 4))
-  expect notice(tab).starts_with("Input 8 → output 4. ") and tab.texts(css("dd")) is ["7", ..]
+  expect notice(tab).starts_with("Input 8 → output 4. ") and counts(tab).streams == 7
 }
 
 test "the operator waits during a drag, so that the drop does what the preview said" {
@@ -135,7 +136,7 @@ test "the operator waits while anything is pressed, by a mouse or a finger, and 
   tab = open_board(8)
   board = layout_in(tab, 3)
   (input, output) = (board.point(0, 0), board.point(6, 0))
-  at = each(input, output, board.switch_center(3, 0), along_wire(board, 1, 0, 0.5))
+  at = each(input, output, switch_at(board, 3, 1), along_wire(board, 1, 0, 0.5))
   is_finger = each(false, true)
   tab.press("o")
   if is_finger {
@@ -159,10 +160,10 @@ test "a tap hangs up a busy input, and connects an idle one" {
   (tab, board) = open_straight_board()
   tap(tab, board.point(0, 1))
   expect notice(tab) == "Input 2 hangs up. No switch has to move."
-  expect tab.texts(css("dd")) is ["5", ..]
+  expect counts(tab).streams == 5
 
   tap(tab, board.point(0, 3))
-  expect notice(tab).starts_with("Input 4 → output ") and tab.texts(css("dd")) is ["6", ..]
+  expect notice(tab).starts_with("Input 4 → output ") and counts(tab).streams == 6
 }
 
 // With the first and last columns' top switches both jammed straight, input 1 has to take the upper
@@ -171,7 +172,7 @@ test "jammed switches turn red, and refuse what they rule out until they're repa
   set_time_limit(8m)
   tab = open_board(8)
   board = layout_in(tab, 3)
-  (first, last) = (board.switch_center(1, 0), board.switch_center(5, 0))
+  (first, last) = (switch_at(board, 1, 1), switch_at(board, 5, 1))
   point_at(tab, first)
   expect label(tab) == "A straight switch. Click to jam it"
   tap(tab, first)
@@ -183,7 +184,7 @@ test "jammed switches turn red, and refuse what they rule out until they're repa
   draw_a_frame(tab)
   beside = vec2(board.switch_reach().x + 4, 0)
   expect is_red(color_at(tab, last)) and is_red(color_at(tab, last + beside))
-  expect not is_red(color_at(tab, board.switch_center(5, 2)))
+  expect not is_red(color_at(tab, switch_at(board, 5, 2)))
 
   drag(tab, board.point(0, 0), board.point(6, 1))
   expect notice(tab) == "No way was found around the jammed switches, so nothing has changed."
@@ -200,9 +201,9 @@ test "jams don't stop a tap or the traffic from giving idle inputs some free out
   tab = open_board(8)
   board = layout_in(tab, 3)
   tab.type("Traffic", "0")
-  for line in 0..8 by 2 {
-    tap(tab, board.switch_center(1, u32(line)))
-    tap(tab, board.switch_center(5, u32(line)))
+  for row in 1..=4 {
+    tap(tab, switch_at(board, 1, row))
+    tap(tab, switch_at(board, 5, row))
   }
 
   for input in 0..6 {
@@ -213,7 +214,7 @@ test "jams don't stop a tap or the traffic from giving idle inputs some free out
 
   tab.type("Traffic", "0")
   tab.type("Traffic", "8")
-  expect tab.texts(css("dd")) is ["8", ..]
+  expect counts(tab).streams == 8
 }
 
 test "pinching in numbers the jacks, and a drag from there pulls back to show the outputs" {

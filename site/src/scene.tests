@@ -2,8 +2,8 @@ import shading { Vec2, vec2 }
 import test_tabs { BrowserTab, wait }
 import ./column { Column }
 import ./looking {
-  along_wire, brightness, brightness_along, color_at, drag, draw_a_frame, is_red, layout_in, notice,
-  open_board, tap, call, explain, is_dark,
+  along_wire, brightness, brightness_along, color_at, drag, drag_call, draw_a_frame, explain,
+  is_dark, is_red, layout_in, notice, open_board, tap,
 }
 import ./plan { Plan }
 import ./requests { explain_call, middle_jam }
@@ -141,7 +141,7 @@ test "a stream that's hung up drains along its wire from left to right" {
 test "each step of an explanation has its own switches, and the streams of the request's moment" {
   set_time_limit(8m)
   tab = open_board(8)
-  call(tab, 1, 4)
+  drag_call(tab, 1, 4)
   tap(tab, layout_in(tab, 3).point(0, 1))
   tap(tab, layout_in(tab, 3).switch_center(2, 0))
   explain(tab)
@@ -166,7 +166,7 @@ test "an explanation has no beads, and afterward they're where they stood" {
   set_time_limit(8m)
   tab = open_board(8)
   tab.click("Pause")
-  call(tab, 1, 4)
+  drag_call(tab, 1, 4)
   before = beads_beside_input_3(tab)
   explain(tab)
   expect before.has(true) and not beads_beside_input_3(tab).has(true)
@@ -179,7 +179,7 @@ test "a jam shows at every step" {
   set_time_limit(8m)
   tab = open_board(8)
   tap(tab, layout_in(tab, 3).switch_center(3, middle_jam.line))
-  call(tab, 2, 6)
+  drag_call(tab, 2, 6)
   tab.click("Repair")
   explain(tab)
   layout = layout_in(tab, 3)
@@ -195,7 +195,7 @@ test "a jam shows at every step" {
 test "a step has its ring, its chain, its shaded halves and its loose ends" {
   set_time_limit(8m)
   tab = open_board(8)
-  call(tab, 1, 4)
+  drag_call(tab, 1, 4)
   explain(tab)
   layout = layout_in(tab, 3)
   (first, second) = (layout.switch_center(1, 0), layout.switch_center(5, 7))

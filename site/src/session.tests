@@ -1,7 +1,9 @@
-import shading { vec2 }
 import test_tabs { BrowserTab, css, wait }
 import ./layout { Layout }
-import ./looking { call, label, layout_in, notice, open_board, point_at, tap }
+import ./looking {
+  Counts, counts, drag_call, jam_all_20_switches, label, layout_in, notice, open_board, point_at,
+  switch_at, switch_label, tap,
+}
 
 with test_tabs
 
@@ -65,13 +67,13 @@ test "a pattern leaves an empty board empty, and moves a lone stream" {
   board = layout_in(tab, 8)
   tab.type("Traffic", "0")
   tab.click("Mirror")
-  expect tab.texts(css("dd")) is ["0", ..]
+  expect counts(tab).streams == 0
 
   dial(tab, 32, 200)
   tab.click("Mirror")
-  expect output_of(tab, board, 32) == 225 and tab.texts(css("dd")) is ["1", ..]
+  expect output_of(tab, board, 32) == 225 and counts(tab).streams == 1
   tab.click("Straight")
-  expect output_of(tab, board, 32) == 32 and tab.texts(css("dd")) is ["1", ..]
+  expect output_of(tab, board, 32) == 32 and counts(tab).streams == 1
 }
 
 test "with every switch jammed, a pattern is accepted only if the streams already follow it" {
@@ -79,16 +81,7 @@ test "with every switch jammed, a pattern is accepted only if the streams alread
   tab = open_board(8)
   board = layout_in(tab, 3)
   tab.click("Straight")
-  for post in 1..=5 {
-    for row in 0..4 {
-      tap(
-        tab,
-        vec2(board.post_x(u32(post)), board.top_left.y + board.size.y * (F32(row) + 0.5) / 4),
-      )
-    }
-  }
-
-  expect notice(tab).starts_with("20 switches are jammed")
+  jam_all_20_switches(tab, board)
   tap(tab, board.point(0, 0))
 
   tab.click("Mirror")
@@ -146,18 +139,12 @@ test "the notice of a band tells of just the inputs that were sent" {
 
 const opening_streams = "1→7 2→8 3→1 5→3 6→4 7→5"
 
-// The label of a switch on eight lines. People count columns and switches from 1.
-fn switch_label(tab: BrowserTab, board: Layout, column: u32, switch: u32) -> Text {
-  point_at(tab, vec2(board.post_x(column), board.switch_center(1, switch * 2 - 1).y))
-  label(tab)
-}
-
 test "an undo puts the streams and the switches back, so the same call does the same again" {
   set_time_limit(8m)
   tab = open_board(8)
   board = layout_in(tab, 3)
   expect tab.is_disabled("Undo")
-  call(tab, 1, 4)
+  drag_call(tab, 1, 4)
   wait(each(0s, 8s))
   expect not tab.is_disabled("Undo")
 
@@ -169,9 +156,9 @@ test "an undo puts the streams and the switches back, so the same call does the 
   expect switch_label(tab, board, 1, 1) == "A straight switch. Click to jam it"
   expect switch_label(tab, board, 5, 4) == "A straight switch. Click to jam it"
   expect switch_label(tab, board, 3, 4) == "A crossed switch. Click to jam it"
-  expect tab.texts(css("dd")) is ["6", _, "0"]
+  expect counts(tab) is Counts { streams: 6, astray: 0, .. }
 
-  call(tab, 1, 4)
+  drag_call(tab, 1, 4)
   expect notice(tab)
     == "Input 1 → output 4, trading with input 6. 3 switches flip, and 1 other stream makes way."
 }
@@ -179,8 +166,8 @@ test "an undo puts the streams and the switches back, so the same call does the 
 test "an undo goes back one step and no further" {
   set_time_limit(8m)
   tab = open_board(8)
-  call(tab, 1, 4)
-  call(tab, 3, 2)
+  drag_call(tab, 1, 4)
+  drag_call(tab, 3, 2)
   for _ in 0..2 { tab.press("u") }
   expect notice(tab) == "Undone. 1 switch flips."
   expect streams(tab, layout_in(tab, 3)) == "1→4 2→8 3→1 5→3 6→7 7→5"
@@ -194,10 +181,10 @@ test "an undo brings back a stream that was hung up, and hangs up one that was s
   tab.click("Undo")
   expect notice(tab) == "Undone. No switch has to move." and output_of(tab, board, 2) == 8
 
-  call(tab, 4, 6)
+  drag_call(tab, 4, 6)
   tab.click("Undo")
   expect notice(tab) == "Undone. 1 switch flips." and output_of(tab, board, 4) is none
-  expect tab.texts(css("dd")) is ["6", ..]
+  expect counts(tab).streams == 6
 
   // The keys still work, though the button that had the keyboard is now disabled.
   dial(tab, 8, 2)
@@ -254,15 +241,15 @@ test "Undo is disabled while a switch that it needs is jammed" {
   set_time_limit(8m)
   tab = open_board(8)
   board = layout_in(tab, 3)
-  call(tab, 1, 4)
-  tap(tab, board.switch_center(1, 0))
+  drag_call(tab, 1, 4)
+  tap(tab, switch_at(board, 1, 1))
   tab.press("u")
   expect tab.is_disabled("Undo") and notice(tab).starts_with("1 switch is jammed")
   expect output_of(tab, board, 1) == 4
 
   // The call didn't flip this one, and its jam outlasts the undo.
   tab.click("Repair")
-  tap(tab, board.switch_center(1, 7))
+  tap(tab, switch_at(board, 1, 4))
   tab.click("Undo")
   expect streams(tab, board) == opening_streams
   expect switch_label(tab, board, 1, 4) == "Jammed straight. Click to free it"
