@@ -72,7 +72,6 @@ test "a pause stops the beads" {
 }
 
 test "it opens paused only for someone who has asked for reduced motion" {
-  set_time_limit(8m)
   is_reduced = each(false, true)
   tab = open_tab("/")
   tab.set_reduced_motion(is_reduced)

@@ -8,7 +8,6 @@ fn press_keys(tab: BrowserTab, keys: Str) {
 }
 
 test "the keyboard alone can hang up, call, jam and free" {
-  set_time_limit(8m)
   tab = open_board(8)
   tab.press_in("8 lines", "shift+tab")
   expect tab.is_focused(css("canvas"))
@@ -27,7 +26,6 @@ test "the keyboard alone can hang up, call, jam and free" {
 }
 
 test "the keyboard can drag, with a preview, and can abandon the drag" {
-  set_time_limit(8m)
   tab = open_board(8)
   cost = "3 switches flip, and 1 other stream makes way."
   tab.focus(css("canvas"))
@@ -41,7 +39,6 @@ test "the keyboard can drag, with a preview, and can abandon the drag" {
 }
 
 test "the keyboard can bring any part of a zoomed board into view" {
-  set_time_limit(8m)
   tab = open_board(32)
   for _ in 0..3 { tab.click("Zoom in") }
   expect tab.count(css(".jack-number")) == 0

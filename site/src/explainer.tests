@@ -31,7 +31,6 @@ const trade_of_1_and_6: List<Text> = [
 ]
 
 test "a new board has nothing to explain, and then a call has its chain of conflicts" {
-  set_time_limit(8m)
   tab = open_board(8)
   explain(tab)
   expect tab.is_disabled("Explain") and not is_explaining(tab)
@@ -44,7 +43,6 @@ test "a new board has nothing to explain, and then a call has its chain of confl
 }
 
 test "an undo closes an explanation, and Explain passes over it" {
-  set_time_limit(8m)
   tab = open_board(8)
   drag_call(tab, 1, 4)
   explain(tab)
@@ -59,7 +57,6 @@ test "an undo closes an explanation, and Explain passes over it" {
 }
 
 test "a clear path is explained from the outer columns inward" {
-  set_time_limit(8m)
   tab = open_board(8)
   drag_call(tab, 2, 5)
   explain(tab)
@@ -72,7 +69,6 @@ test "a clear path is explained from the outer columns inward" {
 }
 
 test "a second try has more steps than the notice has flips" {
-  set_time_limit(8m)
   tab = open_board(8)
   tap(tab, switch_at(layout_in(tab, 3), 3, 3))
   drag_call(tab, 2, 6)

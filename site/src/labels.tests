@@ -25,7 +25,6 @@ test "the edges are named, in full and above their jacks, in a window or on a ph
 
 // They're at the inputs, at the outputs and beside the switch, and each pair is from the top down.
 test "a step numbers its own streams, and step 0 the broken ones" {
-  set_time_limit(8m)
   tab = open_board(8)
   drag_call(tab, 1, 4)
   explain(tab)
@@ -46,7 +45,6 @@ fn expect_label_to_fit(tab: BrowserTab, screen: Screen, finger: Vec2) {
 }
 
 test "on a phone, a drag's label is whole" {
-  set_time_limit(8m)
   screen = phone(360, 740)
   tab = open_board(8, screen: screen)
   board = layout_in(tab, 3)
@@ -58,7 +56,6 @@ test "on a phone, a drag's label is whole" {
 }
 
 test "on a phone, a switch's label is whole" {
-  set_time_limit(8m)
   screen = phone(390, 844)
   tab = open_board(8, screen: screen)
   board = layout_in(tab, 3)
@@ -85,7 +82,6 @@ test "on a small phone, a label that names three earlier outputs is whole" {
 }
 
 test "where there's room, a label is on the pointer's side that's toward the middle" {
-  set_time_limit(8m)
   tab = open_board(8)
   (board, canvas) = (layout_in(tab, 3), tab.bounding_box(css("canvas")))
   for (post, line) in [(1, 0), (1, 7), (5, 7), (5, 0)] {

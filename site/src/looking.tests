@@ -1,6 +1,11 @@
 // Helpers for the tests that open the page and look at it. A parameter that's named `input`,
 // `output`, `column` or `row` counts from 1, as the page does. A layout's `post` and `line` count
 // from 0.
+//
+// Most of those tests begin with `set_time_limit(8m)`. Their frames are run in software, so one that
+// lets time pass, draws or tries many screens can take minutes on a busy machine, and a run gets
+// only 30 seconds otherwise. Stet wants that line in each test, with the time written out, so no
+// helper or constant can hold it. A few clicks on a small board don't need it.
 import shading { Vec2, vec2 }
 import test_tabs { BoundingBox, BrowserTab, TestColor, css, open_blank_tab, wait }
 import ./layout { Layout }

@@ -89,7 +89,6 @@ test "a drag says what it would do, and does nothing if it's dropped short" {
 }
 
 test "an output can be dragged too, and an idle input that's dropped on a busy output takes a free one" {
-  set_time_limit(8m)
   tab = open_board(8)
   board = layout_in(tab, 3)
   tab.click("Straight")
@@ -248,7 +247,6 @@ test "pinching in numbers the jacks, and a drag from there pulls back to show th
 }
 
 test "the wheel zooms in, and a button shows the whole board again" {
-  set_time_limit(8m)
   tab = open_board(8)
   expect tab.count(css(".jack-number")) == 16
   tab.scroll_by(css("canvas"), 0.0, -400.0)

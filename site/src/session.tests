@@ -194,7 +194,6 @@ test "an undo brings back a stream that was hung up, and hangs up one that was s
 }
 
 test "changes of traffic are taken back together, but not with a click on an input" {
-  set_time_limit(8m)
   tab = open_board(8)
   board = layout_in(tab, 3)
   for traffic in ["4", "2"] { tab.type("Traffic", traffic) }
@@ -238,7 +237,6 @@ test "the operator's request can be undone, and it then rests" {
 }
 
 test "Undo is disabled while a switch that it needs is jammed" {
-  set_time_limit(8m)
   tab = open_board(8)
   board = layout_in(tab, 3)
   drag_call(tab, 1, 4)
