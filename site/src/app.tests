@@ -94,57 +94,6 @@ test "the board is drawn again, as it was left, after the GPU is lost" {
   expect is_red(color_at(tab, layout_in(tab, 3).point(6, 7)))
 }
 
-test "the controls fit on a phone, and leave most of it to the board" {
-  set_time_limit(8m)
-  tab = open_board(8)
-  tab.resize(390, 800)
-  expect not tab.overflows_horizontally(css("footer"))
-  expect tab.bounding_box(css("canvas")).height > 500.0
-}
-
-test "the controls are one row at 1,280 pixels, and all on the screen of an upright phone" {
-  set_time_limit(8m)
-  tab = open_board(8)
-  tab.resize(1280, 720)
-  groups = tab.bounding_boxes(css("main > footer > div"))
-  expect groups.size == 4 and groups.all(group => (group.y - groups[0].y).abs() < 8.0)
-
-  for width in [320, 360, 390] {
-    tab.resize(width, 700)
-    expect not tab.overflows_horizontally(css("main > footer"))
-    for group in tab.bounding_boxes(css("main > footer > div")) {
-      expect group.x >= 8.0 and group.x + group.width <= F64(width) - 8.0
-      expect group.y + group.height <= 700.0
-    }
-  }
-}
-
-test "the notice and the hint aren't cut off on a tablet" {
-  set_time_limit(8m)
-  tab = open_board(8)
-  tab.resize(1024, 768)
-  tab.click("Fold")
-  expect not tab.overflows_horizontally(css(".words p"))
-}
-
-// The operator's eighth move is a fold, which has the longest headline.
-test "the longest notice fits above the board in any window" {
-  set_time_limit(8m)
-  tab = open_board(256)
-  tab.click("Operator")
-  wait(27s)
-  tab.click("Pause")
-  expect notice(tab).starts_with("Operator: The lower half turns over")
-
-  upright = [320, 390, 400, 600, 899, 900, 1199, 1200, 1366, 1920].map(width => (width, 700))
-  for (width, height) in upright + [(568, 320), (667, 375), (932, 430)] {
-    tab.resize(width, height)
-    (words, board) = (tab.bounding_box(css(".words")), tab.bounding_box(css("canvas")))
-    expect not tab.overflows_horizontally(css(".words p"))
-    expect words.y >= 0.0 and words.y + words.height <= board.y
-  }
-}
-
 test "no run of presses and keys makes the page panic" {
   set_time_limit(8m)
   open_tab("/").run_random_steps(60)

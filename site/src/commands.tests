@@ -1,6 +1,7 @@
 import test_tabs { BrowserTab, css, open_tab, role, wait }
 import ./looking {
-  counts, is_within, notice, open_page, phone, sideways_phones, upright_phones, window,
+  counts, is_within, laptop, notice, open_page, phone, sideways_phones, tablet, upright_phones,
+  window,
 }
 
 with test_tabs
@@ -41,7 +42,7 @@ fn dialog_shows(tab: BrowserTab, target: Str) -> Bool {
 
 test "the help opens at its title and first words, even after it was read to the end" {
   set_time_limit(8m)
-  tab = open_page(each(window(1280, 720), phone(390, 844), phone(320, 568)))
+  tab = open_page(each(laptop, phone(390, 844), phone(320, 568)))
   (title, opening) = (css("dialog h2"), css("dialog p:first-of-type"))
   tab.press("?")
   expect tab.has_text(title, "How it works") and dialog_shows(tab, title)
@@ -59,7 +60,7 @@ test "the help opens at its title and first words, even after it was read to the
 // It presses every command's key, so a dialog that's added later is tried too.
 test "on any screen, each dialog opens at its top, and a wheel, a finger or keys reach its end" {
   set_time_limit(8m)
-  screen = each(upright_phones + sideways_phones + [window(1024, 768), window(1920, 1080)])
+  screen = each(upright_phones + sideways_phones + [tablet, window(1920, 1080)])
   tab = open_page(screen)
   (box, first, last) = (css("dialog"), css("dialog h2"), css("dialog footer"))
   var dialogs = 0

@@ -1,10 +1,9 @@
 import shading { vec2 }
 import test_tabs { BrowserTab, css, wait }
 import ./looking {
-  Counts, counts, drag, drag_call, explain, jam_all_20_switches, label, layout_in, notice,
-  on_screen, open_board, point_at, switch_at, tap,
+  Counts, answer, counts, drag, drag_call, explain, hint, jam_all_20_switches, label, layout_in,
+  notice, on_screen, open_board, point_at, switch_at, tap,
 }
-import ./requests
 
 with test_tabs
 
@@ -198,10 +197,6 @@ test "zoom and help leave it open, and every other control closes it" {
   expect counts(tab).streams == 3 and tab.is_visible("Connect")
 }
 
-fn hint(tab: BrowserTab) -> Text { tab.texts(css(".hint span")).join("") }
-
-fn answer(tab: BrowserTab) -> Text { tab.texts(css(".hint [role=status]")).join("") }
-
 test "a click on an input goes to its next flip, and nothing on the board makes a call or a jam" {
   set_time_limit(8m)
   tab = open_board(8)
@@ -281,33 +276,6 @@ test "a zoomed view follows the steps, and can be dragged away in between" {
   for _ in 0..3 { tab.click("Zoom in") }
   wait(100ms)
   expect (on_screen(tab, board, second) - middle).length() < 3
-}
-
-// It takes the step that has the longest words. Input 30 is idle.
-test "the words and the controls fit round the board in any window, and it doesn't move" {
-  set_time_limit(8m)
-  tab = open_board(256)
-  tab.click("Mirror")
-  explain(tab)
-  mirror = requests.explain_mirror(8)
-  longest = List.filled_by(733, at => at).max_by(at => report.step_words(mirror, at).size)
-
-  upright = [320, 390, 400, 559, 560, 899, 900, 1199, 1200, 1920].map(width => (width, 700))
-  for (width, height) in upright + [(568, 320), (667, 375), (932, 430)] {
-    tab.resize(width, height)
-    tab.type("Step", "0")
-    board = tab.bounding_box(css("canvas"))
-    tab.type("Step", "{longest else panic("there are steps")}")
-    wait(100ms)
-    tap(tab, layout_in(tab, 8).point(0, 29))
-    expect answer(tab) == "No flip moves input 30." and tab.bounding_box(css("canvas")) == board
-
-    text = tab.bounding_box(css(".words"))
-    expect text.y >= 0.0 and text.y + text.height <= board.y and board.height > F64(height) * 0.45
-    expect not tab.overflows_horizontally(css(".words p, .stepper, .broken"))
-    expect tab.bounding_box(css(".stepper")).y >= board.y + board.height
-    expect tab.bounding_box("Step").width > 180.0
-  }
 }
 
 test "the page's keys work from the slider, and Escape does under the button's tooltip" {

@@ -1,7 +1,7 @@
 import shading { Vec2 }
 import test_tabs { BoundingBox, BrowserTab, css, wait }
 import ./looking {
-  Screen, drag_call, explain, is_within, label, layout_in, open_board, phone, point_at,
+  Screen, drag_call, explain, is_within, label, layout_in, open_board, phone, point_at, resize,
   sideways_phones, slide_to, switch_at, touch, upright_phones,
 }
 import ./layout { Layout }
@@ -101,7 +101,7 @@ test "wherever a drag goes on any phone, even off the board, its label is whole 
   set_time_limit(8m)
   tab = open_board(8, screen: phone(320, 568))
   for screen in upright_phones + sideways_phones {
-    tab.resize(screen.width, screen.height)
+    resize(tab, screen)
     wait(200ms)
     board = layout_in(tab, 3)
     off_board = [vec2(F32(screen.width) - 1, -40), board.top_left + board.size + vec2(0, 50)]
@@ -127,7 +127,7 @@ test "wherever a finger rests on any phone, even the longest label is whole and 
 
   tab.click("Pause")
   for screen in upright_phones + sideways_phones + [phone(320, 460)] {
-    tab.resize(screen.width, screen.height)
+    resize(tab, screen)
     wait(200ms)
     var longest = 0
     for point in spread_over(layout_in(tab, 8)) {

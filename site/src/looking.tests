@@ -2,10 +2,10 @@
 // `output`, `column` or `row` counts from 1, as the page does. A layout's `post` and `line` count
 // from 0.
 //
-// Most of those tests begin with `set_time_limit(8m)`. Their frames are run in software, so one that
-// lets time pass, draws or tries many screens can take minutes on a busy machine, and a run gets
-// only 30 seconds otherwise. Stet wants that line in each test, with the time written out, so no
-// helper or constant can hold it. A few clicks on a small board don't need it.
+// Most of those tests begin with `set_time_limit(8m)`. Their frames are run in software, so one
+// that lets time pass, draws or tries many screens can take minutes on a busy machine, and a run
+// gets only 30 seconds otherwise. Stet wants that line in each test, with the time written out, so
+// no helper or constant can hold it. A few clicks on a small board don't need it.
 import shading { Vec2, vec2 }
 import test_tabs { BoundingBox, BrowserTab, TestColor, css, open_blank_tab, wait }
 import ./layout { Layout }
@@ -26,6 +26,21 @@ pub const sideways_phones: List<Screen> = [
   phone(568, 320), phone(667, 375), phone(844, 390), phone(932, 430),
 ]
 
+pub const tablet = window(1024, 768)
+pub const laptop = window(1280, 720)
+
+// These have a mouse. They're as wide as each phone, and on both sides of most of the widths at
+// which style.css changes the layout.
+pub const windows: List<Screen> = upright_phones.map(screen => window(screen.width, 700))
+  + [400, 559, 560, 600, 899, 900, 1199, 1200, 1366, 1920].map(width => window(width, 700))
+  + sideways_phones.map(screen => window(screen.width, screen.height))
+
+// These are for an upright touch screen, and are closest together where there's least room.
+pub const upright_widths: List<Int> =
+  List.filled_by(14, at => 320 + at * 10) + [339, 375, 399, 559, 560, 768, 899, 900]
+
+pub fn resize(tab: BrowserTab, screen: Screen) { tab.resize(screen.width, screen.height) }
+
 pub fn Screen.box(self) -> BoundingBox {
   BoundingBox { x: 0.0, y: 0.0, width: F64(@width), height: F64(@height) }
 }
@@ -43,7 +58,7 @@ pub fn open_page(screen: Screen) -> BrowserTab {
   tab = open_blank_tab()
   tab.add_gpu()
   if screen.has_touch { tab.add_touch_screen() }
-  tab.resize(screen.width, screen.height)
+  resize(tab, screen)
   tab.set_frame_rate(10)
   tab.set_gpu_drawing(false)
   tab.visit("/")
@@ -86,6 +101,11 @@ pub fn is_red(color: TestColor) -> Bool {
 pub fn is_dark(color: TestColor) -> Bool { max(color.r, max(color.g, color.b)) < 70 }
 
 pub fn notice(tab: BrowserTab) -> Text { tab.texts(css(".notice")).join("") }
+
+// Under an explanation's words, these are the hint and the answer to a click on an input.
+pub fn hint(tab: BrowserTab) -> Text { tab.texts(css(".hint span")).join("") }
+
+pub fn answer(tab: BrowserTab) -> Text { tab.texts(css(".hint [role=status]")).join("") }
 
 pub data Counts { streams: Int, delivered: Int, astray: Int }
 
