@@ -38,6 +38,16 @@ test "the keyboard can drag, with a preview, and can abandon the drag" {
   expect notice(tab) == "Input 1 → output 4, trading with input 6. {cost}"
 }
 
+test "the mouse takes over from the keyboard, and lets go of the stream that it held" {
+  tab = open_board(8)
+  tab.focus(css("canvas"))
+  press_keys(tab, "home space down")
+  expect label(tab).starts_with("Input 1 → output 2")
+
+  point_at(tab, layout_in(tab, 3).point(0, 2))
+  expect label(tab) == "Input 3 → output 1" and notice(tab).starts_with("A new board")
+}
+
 test "the keyboard can bring any part of a zoomed board into view" {
   tab = open_board(32)
   for _ in 0..3 { tab.click("Zoom in") }

@@ -226,6 +226,21 @@ test "a click on an input goes to its next flip, and nothing on the board makes 
   expect notice(tab).starts_with("Input 1 → output 4, ")
 }
 
+test "the hint tells of the input that's pointed at, and a pattern brings the board back" {
+  set_time_limit(8m)
+  tab = open_board(8)
+  drag_call(tab, 1, 4)
+  tab.hover(css("h1"))
+  explain(tab)
+  expect hint(tab) == "Click an input to go to its next flip."
+  point_at(tab, layout_in(tab, 3).point(0, 3))
+  expect hint(tab) == "Input 4 is idle"
+
+  tab.click("Riffle")
+  expect not is_explaining(tab) and tab.is_focused(css("canvas"))
+  expect notice(tab) == "The two halves are interleaved, as cards are. 7 switches flip."
+}
+
 test "the keys reach every step, every input and the way out" {
   set_time_limit(8m)
   tab = open_board(8)

@@ -1,9 +1,9 @@
 import test_tabs
 import test_tabs { BrowserTab, css, wait }
 import ./looking {
-  Counts, along_wire, brightness, color_at, counts, drag, draw_a_frame, is_dark, is_red, label,
-  layout_in, notice, on_screen, open_board, open_straight_board, phone, point_at, slide_to,
-  switch_at, tap, touch,
+  Counts, along_wire, brightness, color_at, counts, drag, drag_call, draw_a_frame, is_dark, is_red,
+  label, layout_in, notice, on_screen, open_board, open_straight_board, phone, point_at, slide_to,
+  switch_at, switch_label, tap, touch,
 }
 
 with test_tabs
@@ -194,6 +194,21 @@ test "jammed switches turn red, and refuse what they rule out until they're repa
   expect notice(tab).starts_with("Input 1 → output 2. ")
 }
 
+test "a switch that's jammed while a flip is due makes that flip first" {
+  set_time_limit(8m)
+  tab = open_board(8)
+  board = layout_in(tab, 3)
+  tab.click("Pause")
+  drag_call(tab, 1, 4)
+  tap(tab, switch_at(board, 1, 1))
+  expect label(tab) == "A straight switch, due to be jammed crossed. Click to free it"
+
+  tab.click("Play")
+  wait(8s)
+  expect switch_label(tab, board, 1, 1) == "Jammed crossed. Click to free it"
+  expect counts(tab).astray == 0
+}
+
 // With the two outer columns jammed straight, an input can reach only every other output.
 test "jams don't stop a tap or the traffic from giving idle inputs some free output" {
   set_time_limit(8m)
@@ -253,6 +268,21 @@ test "the wheel zooms in, and a button shows the whole board again" {
   expect tab.count(css(".jack-number")) == 0
   tab.click("Show all")
   expect tab.count(css(".jack-number")) == 16
+}
+
+test "a new board is zoomed and panned just as the old one was" {
+  set_time_limit(8m)
+  tab = open_board(8)
+  edges = css(".edge-name")
+  whole = tab.bounding_boxes(edges)
+  for _ in 0..2 { tab.click("Zoom in") }
+  zoomed = tab.bounding_boxes(edges)
+  expect zoomed != whole
+
+  tab.click("16 lines")
+  wait(200ms)
+  expect notice(tab) == "A new board, with 16 lines and 56 switches in 7 columns."
+  expect tab.bounding_boxes(edges) == zoomed and tab.is_enabled("Zoom out")
 }
 
 // Zooms right in on 256 lines, and brings the inputs or the outputs into view. It returns the

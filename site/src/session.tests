@@ -7,6 +7,8 @@ import ./looking {
 
 with test_tabs
 
+const refusal = "No way was found around the jammed switches, so nothing has changed."
+
 fn dial(tab: BrowserTab, input: Int, output: Int) {
   tab.click("Dial a call")
   tab.type("Input", "{input}")
@@ -85,7 +87,7 @@ test "with every switch jammed, a pattern is accepted only if the streams alread
   tap(tab, board.point(0, 0))
 
   tab.click("Mirror")
-  expect notice(tab) == "No way was found around the jammed switches, so nothing has changed."
+  expect notice(tab) == refusal
   expect streams(tab, board) == "2→2 3→3 5→5 6→6 7→7"
 
   tab.click("Straight")
@@ -251,4 +253,63 @@ test "Undo is disabled while a switch that it needs is jammed" {
   tab.click("Undo")
   expect streams(tab, board) == opening_streams
   expect switch_label(tab, board, 1, 4) == "Jammed straight. Click to free it"
+}
+
+fn has_nothing_to_undo_or_explain(tab: BrowserTab) -> Bool {
+  tab.is_disabled("Undo") and tab.is_disabled("Explain")
+}
+
+test "a refused call is foreseen by its label, and leaves nothing to undo or explain" {
+  set_time_limit(8m)
+  tab = open_board(8)
+  board = layout_in(tab, 3)
+  tap(tab, switch_at(board, 3, 2))
+  point_at(tab, board.point(0, 0))
+  tab.pointer_down()
+  point_at(tab, board.point(6, 2))
+  expect label(tab)
+    == "Input 1 → output 3, trading with input 5 The jammed switches are in the way."
+
+  tab.pointer_up()
+  expect notice(tab) == refusal and has_nothing_to_undo_or_explain(tab)
+}
+
+test "the operator rests after a refused call, but not after a jam" {
+  set_time_limit(8m)
+  has_call = each(true, false)
+  tab = open_board(8)
+  tab.click("Operator")
+  tap(tab, switch_at(layout_in(tab, 3), 3, 2))
+  if has_call {
+    drag_call(tab, 1, 3)
+    expect notice(tab) == refusal and has_nothing_to_undo_or_explain(tab)
+    wait(29s)
+    expect notice(tab) == refusal
+    wait(2s)
+  } else {
+    expect notice(tab).starts_with("1 switch is jammed")
+    wait(1s)
+  }
+
+  expect notice(tab).starts_with("Operator: ")
+}
+
+test "less traffic flips no switch, so it can be undone but not explained" {
+  set_time_limit(8m)
+  tab = open_board(8)
+  tab.type("Traffic", "4")
+  expect notice(tab) == "Streams on 4 of the 8 lines. No switch has to move."
+  expect streams(tab, layout_in(tab, 3)) == "1→7 2→8 5→3 6→4"
+  expect tab.is_enabled("Undo") and tab.is_disabled("Explain")
+}
+
+test "dialing a call that's already made leaves nothing to undo or explain" {
+  tab = open_board(8)
+  tab.press("d")
+  expect tab.is_visible("The lines are numbered from 1 at the top to 8.")
+  tab.type("Input", "1")
+  tab.type("Output", "7")
+  tab.click("Connect")
+  expect notice(tab) == "Input 1 → output 7. No switch has to move."
+  expect has_nothing_to_undo_or_explain(tab)
 }
