@@ -1,4 +1,5 @@
-// The board, with the clock that drives it.
+// The board, and all that goes on round it: the clock that drives it, the counts of its beads, the
+// history that Undo goes back to, and the glow and the sparks that a request leaves.
 import random
 import ./board { Board }
 import ./change { Change }
@@ -10,7 +11,7 @@ import ./patterns { Pattern }
 import ./plan { Depth, SwitchId, fits, has_jams_of, line_count }
 import ./reroute { has_room, spares }
 import ./router { all_follow, are_undamaged, carries }
-import ./search { Search }
+import ./spark { Spark }
 import ./tartan
 
 const opening_seed = 3
@@ -24,7 +25,7 @@ pub type Exchange {
   pub readonly phase: F64 = 0.0,
   pub readonly delivered: Int = 0,
   pub readonly astray: Int = 0,
-  pub readonly searches: List<Search> = [],
+  pub readonly sparks: List<Spark> = [],
   history: History = History(),
   glow: Glow,
   edits: Int = 0,
@@ -69,8 +70,10 @@ pub fn Exchange.new(depth: Depth) -> Exchange {
 }
 
 pub fn Exchange.request(edit self, wanted: Pairing, is_traffic: Bool = false) -> Change {
-  spec before = old @board.plan
-  claim if are_undamaged(before.columns) or carries(before.columns, wanted) { succeeds }
+  claim if are_undamaged(old @board.plan.columns) or carries(old @board.plan.columns, wanted) {
+    succeeds
+  }
+
   claim if succeeds {
     identical(@board.plan.pairing, wanted)
   } else {
@@ -79,54 +82,53 @@ pub fn Exchange.request(edit self, wanted: Pairing, is_traffic: Bool = false) ->
   }
 
   claim if succeeds {
-    @history.has_added(old @history, before, @board.plan, is_traffic)
+    @history.has_added(old @history, old @board.plan, @board.plan, is_traffic)
   }
 
-  claim if wanted.is_one_call_from(before.pairing)
-      and has_room(before.columns, before.pairing, wanted) {
-    succeeds and spares(@board.plan.columns, before.columns, before.pairing, wanted)
+  claim if wanted.is_one_call_from(old @board.plan.pairing)
+      and has_room(old @board.plan.columns, old @board.plan.pairing, wanted) {
+    succeeds
+      and spares(@board.plan.columns, old @board.plan.columns, old @board.plan.pairing, wanted)
   }
 
-  claim all_follow(@board.plan.columns, before.columns)
-  claim if succeeds { result.accounts_for(before, @board.plan) }
+  claim all_follow(@board.plan.columns, old @board.plan.columns)
+  claim if succeeds { result.accounts_for(old @board.plan, @board.plan) }
   claim identical(@board.columns, old @board.columns) and identical(@board.slots, old @board.slots)
 
   @edits += 1
-  found = copy @board.plan
+  before = copy @board.plan
   change = request_on(edit @board, wanted) catch blocked {
     if not is_traffic { @history.end_traffic() }
     fail blocked
   }
 
-  @history.add(found, @board.plan, is_traffic)
+  @history.add(before, @board.plan, is_traffic)
   @glow.stir(change)
-  @searches.push(Search.new(change.chains, @depth()))
+  @sparks.push(Spark.new(change.chains, @depth()))
   change
 }
 
 // Starts and hangs up streams, for a caller who doesn't mind which outputs the new ones get.
 pub fn Exchange.request_inputs(edit self, suggested: Pairing, is_traffic: Bool = false) -> Change {
-  spec before = old @board.plan
-
   // No jam can stop it, and a stream that wasn't to move keeps its output.
   claim succeeds and @board.plan.pairing.has_inputs_of(suggested)
   claim every input: Line {
-    if suggested.is_bystander(before.pairing, input) {
-      @board.plan.pairing.is_bystander(before.pairing, input)
+    if suggested.is_bystander(old @board.plan.pairing, input) {
+      @board.plan.pairing.is_bystander(old @board.plan.pairing, input)
     }
   }
 
   // Otherwise it's like any request.
-  claim @history.has_added(old @history, before, @board.plan, is_traffic)
-  claim if are_undamaged(before.columns) { identical(@board.plan.pairing, suggested) }
-  claim if suggested.is_one_call_from(before.pairing)
-      and has_room(before.columns, before.pairing, suggested) {
+  claim @history.has_added(old @history, old @board.plan, @board.plan, is_traffic)
+  claim if are_undamaged(old @board.plan.columns) { identical(@board.plan.pairing, suggested) }
+  claim if suggested.is_one_call_from(old @board.plan.pairing)
+      and has_room(old @board.plan.columns, old @board.plan.pairing, suggested) {
     identical(@board.plan.pairing, suggested)
-      and spares(@board.plan.columns, before.columns, before.pairing, suggested)
+      and spares(@board.plan.columns, old @board.plan.columns, old @board.plan.pairing, suggested)
   }
 
-  claim all_follow(@board.plan.columns, before.columns)
-  claim if succeeds { result.accounts_for(before, @board.plan) }
+  claim all_follow(@board.plan.columns, old @board.plan.columns)
+  claim if succeeds { result.accounts_for(old @board.plan, @board.plan) }
   claim identical(@board.columns, old @board.columns) and identical(@board.slots, old @board.slots)
 
   @request(suggested, is_traffic) catch _ { @request(@board.plan.as_wired(suggested), is_traffic) }
@@ -141,19 +143,18 @@ pub fn Exchange.can_undo(self) -> Bool {
 
 // Takes back the latest request that changed anything. It's none if it can't.
 pub fn Exchange.undo(edit self) -> Change? {
-  spec found = old @board.plan
   claim (result is not none) == (old self).can_undo()
   claim if result is some(change) {
     old @history.start is some(start)
       and @board.plan.is_back_at(start)
-      and change.names_disturbed(found, @board.plan)
+      and change.names_disturbed(old @board.plan, @board.plan)
       and @history.is_empty()
   } else {
     identical(self, old self)
   }
 
   // It moves no jammed switch, and starts no spark.
-  claim all_follow(@board.plan.columns, found.columns) and identical(@searches, old @searches)
+  claim all_follow(@board.plan.columns, old @board.plan.columns) and identical(@sparks, old @sparks)
   claim identical(@board.columns, old @board.columns) and identical(@board.slots, old @board.slots)
 
   start = copy try @history.start
@@ -179,12 +180,12 @@ pub fn Exchange.set_jammed(edit self, switch: SwitchId, is_jammed: Bool) {
 }
 
 pub fn Exchange.repair(edit self) {
-  claim are_undamaged(@board.plan.columns) and @board.plan.has_routes_of(old @board.plan)
+  claim are_undamaged(@board.plan.columns) and @board.plan.is_same_but_for_jams(old @board.plan)
 
   jams = @board.plan.jams()
   for done, switch in jams {
     // Only the plan's jams change, and those that are left are all in the rest of the list.
-    invariant @board.plan.has_routes_of(old @board.plan)
+    invariant @board.plan.is_same_but_for_jams(old @board.plan)
     invariant identical(@board.columns, old @board.columns)
       and identical(@board.slots, old @board.slots)
     invariant @ticks == old @ticks and @delivered == old @delivered
@@ -222,8 +223,8 @@ pub fn Exchange.advance(edit self, seconds: F64) {
   claim identical(@board.plan, old @board.plan)
 
   ticks = seconds * @ticks_per_second()
-  for edit search in @searches { search.advance(F32(ticks)) }
-  @searches.retain(search => not search.is_over())
+  for edit spark in @sparks { spark.advance(F32(ticks)) }
+  @sparks.retain(spark => not spark.is_over())
 
   @phase += ticks
   while @phase >= 1.0 {

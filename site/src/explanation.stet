@@ -65,7 +65,7 @@ pub fn Explanation.step(self, number: Size) -> Step {
 fn chain_ending(flips: [Flip], depth: Depth) -> List<Flip> {
   claim result.last() == flips.last()
 
-  start = flips.find_last_where(flip => not flip.follows) else return flips
+  start = flips.find_last_where(flip => not flip.continues_chain) else return flips
 
   // A layer has no conflicts when a second try is made, so any that come after are its doing.
   level = flips[start].level(depth)

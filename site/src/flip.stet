@@ -6,8 +6,8 @@ import ./plan { Depth, Plan, column_count }
 import ./router { all_follow, are_flipped_by }
 
 // In a conflict or a second try, `line` is the one on which the stream that needed the flip comes
-// from the nearer edge. `follows` is true if the flip was made necessary by the one before.
-pub data Flip { column: Size, line: Line, cause: Cause, follows: Bool }
+// from the nearer edge. `continues_chain` is true if the flip before made this one necessary.
+pub data Flip { column: Size, line: Line, cause: Cause, continues_chain: Bool }
 
 pub fn Flip.post(self) -> u32 { u32(@column + 1) }
 
@@ -54,14 +54,16 @@ spec fn is_on_board(level: Level, is_right: Bool, depth: Depth) -> Bool {
   level < if is_right { depth - 1 } else { depth }
 }
 
-spec fn fits(chain: Chain, depth: Depth) -> Bool {
+spec fn stays_on_board(chain: Chain, depth: Depth) -> Bool {
   every end in chain.flipped { is_on_board(chain.level, end.is_right, depth) }
 }
 
 // They're in the order that they were made.
 pub fn flips_in(chains: [Chain], depth: Depth) -> List<Flip> {
   require every chain in chains { chain.level < depth }
-  claim if (every chain in chains { fits(chain, depth) }) { are_flips_of(result, chains, depth) }
+  claim if (every chain in chains { stays_on_board(chain, depth) }) {
+    are_flips_of(result, chains, depth)
+  }
 
   var flips = List<Flip>()
   for chain in chains { flips += flips_along(chain, depth) }
@@ -94,7 +96,7 @@ fn flips_along(chain: Chain, depth: Depth) -> List<Flip> {
   claim every flip in result { flip.is_in(chain, depth) }
   claim every level: Level {
     every end: End {
-      if fits(chain, depth) and is_on_board(level, end.is_right, depth) {
+      if stays_on_board(chain, depth) and is_on_board(level, end.is_right, depth) {
         is_flipped_in(result, column_of(level, end.is_right, depth), level, end.line)
           == (chain.level == level and is_toggled_among(chain.flipped, level, end))
       }
@@ -104,7 +106,7 @@ fn flips_along(chain: Chain, depth: Depth) -> List<Flip> {
   var flips = List<Flip>()
   for at, next in chain.flipped {
     column = if next.is_right { column_count(depth) - 1 - chain.level } else { chain.level }
-    flips.push(Flip { column, line: next.line, cause: chain.cause, follows: at > 0 })
+    flips.push(Flip { column, line: next.line, cause: chain.cause, continues_chain: at > 0 })
   }
 
   flips

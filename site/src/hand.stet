@@ -6,7 +6,7 @@ import ./drag { Drag }
 import ./layout { Layout }
 import ./marks { Mark }
 import ./plan { Plan, SwitchId, line_count }
-import ./search { Search }
+import ./spark { Spark }
 import ./target { Target }
 import ./tartan
 
@@ -52,7 +52,7 @@ fn preview(drag: Drag, plan: Plan, layout: Layout) -> List<Mark> {
   }
 
   for input in trial.change.redirected { shown += highlight(input, trial.plan, layout) }
-  shown + Search.new(trial.change.chains, plan.depth).outline(layout)
+  shown + Spark.new(trial.change.chains, plan.depth).outline(layout)
 }
 
 // It sags from the input to the pointer, and the outputs that are free are lit to receive it.

@@ -34,7 +34,7 @@ pub spec fn History.has_added(
   }
 
   identical(@traffic, if is_traffic { some(first) } else { none })
-    and if after.has_routes_of(first.plan) {
+    and if after.is_same_but_for_jams(first.plan) {
       identical(@start, first.earlier_start)
     } else {
       identical(@start, some(first.plan))

@@ -25,7 +25,7 @@ test "an undo has no spark, and the streams that it moves glow" {
   _ = request_call(edit exchange, 0, 3)
   exchange.advance(100.0)
   expect exchange.undo() is some(Change { redirected: [0, 5], disturbed: [1], flip_count: 3, .. })
-  expect exchange.searches.is_empty()
+  expect exchange.sparks.is_empty()
 
   exchange.advance(0.3)
   expect [0, 1, 2, 5].map(input => exchange.dye(0, Line(input)).glow > 0.5)

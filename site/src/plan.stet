@@ -173,8 +173,8 @@ pub spec fn Plan.is_same_switch(self, a: SwitchId, b: SwitchId) -> Bool {
     and (a.line == b.line or a.line == @columns[a.column].twin(b.line))
 }
 
-// The pairing is the same, and every switch is set as it was, so no route has changed.
-pub spec fn Plan.has_routes_of(self, earlier: Plan) -> Bool {
+// The pairing is the same, and every switch is set as it was, even one that's on no route.
+pub spec fn Plan.is_same_but_for_jams(self, earlier: Plan) -> Bool {
   @depth == earlier.depth
     and identical(@pairing, earlier.pairing)
     and every at, column in @columns {
@@ -187,7 +187,7 @@ pub spec fn Plan.has_routes_of(self, earlier: Plan) -> Bool {
 // A jam alone makes no difference.
 pub fn Plan.differs_from(self, earlier: Plan) -> Bool {
   proved require earlier.depth == @depth
-  claim result != @has_routes_of(earlier)
+  claim result != @is_same_but_for_jams(earlier)
 
   @pairing != earlier.pairing or any at, column in @columns {
     any index in 0..max_lines {
@@ -198,7 +198,7 @@ pub fn Plan.differs_from(self, earlier: Plan) -> Bool {
 
 // This switch has been jammed or freed, and nothing else has changed.
 pub spec fn Plan.has_one_jam_set(self, earlier: Plan, switch: SwitchId, is_jammed: Bool) -> Bool {
-  @has_routes_of(earlier) and every at, column in @columns {
+  @is_same_but_for_jams(earlier) and every at, column in @columns {
     every line: Line {
       is_that_one = @is_same_switch(SwitchId { column: at, line }, switch)
       column.is_jammed(line)
@@ -210,8 +210,6 @@ pub spec fn Plan.has_one_jam_set(self, earlier: Plan, switch: SwitchId, is_jamme
 // Jams a switch where it's planned to stand, or frees it.
 pub fn Plan.set_jammed(edit self, column: Size, line: Line, is_jammed: Bool) {
   require column < @columns.size and line < line_count(@depth)
-  claim @columns[column].is_jammed(line) == is_jammed
-  claim @depth == old @depth and identical(@pairing, old @pairing)
   claim @has_one_jam_set(old self, SwitchId { column, line }, is_jammed)
 
   @columns[column].set_jammed(line, is_jammed)

@@ -88,7 +88,7 @@ pub fn Scene.draw(
     beads.draw(edit pass, @beads, stage)
     jacks.draw(edit pass, @jacks, stage)
     if not is_still {
-      marks.draw(edit pass, exchange.searches.flat_map(search => search.marks(layout)), stage)
+      marks.draw(edit pass, exchange.sparks.flat_map(spark => spark.marks(layout)), stage)
     }
 
     if overlay.dims_board { pass.fill_with_alpha(:alpha, _ => night.with_alpha(0.8)) }

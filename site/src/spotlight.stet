@@ -4,7 +4,7 @@ import shading { clamp, rgb, vec2, white }
 import ./column { Line }
 import ./layout { Layout }
 import ./marks { Mark }
-import ./search { gold }
+import ./spark { gold }
 import ./step { Step }
 import ./tartan
 

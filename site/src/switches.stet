@@ -13,7 +13,7 @@ import ./threads { Wire }
 const slate = rgb(0.009, 0.015, 0.034)
 const brass = rgb(0.075, 0.04, 0.008)
 const amber = rgb(1.3, 0.75, 0.15)
-const spark = rgb(3.0, 2.4, 1.5)
+const flash_color = rgb(3.0, 2.4, 1.5)
 
 // A throw takes this part of a tick, and then its flash fades over a few more.
 const throw_ticks: F32 = 0.25
@@ -89,7 +89,8 @@ fn Switch.color_at(self, at: Vec2, stage: Stage) -> Rgba {
 
   outside = stage.outside_switch(at)
   rim = stage.coverage(-outside - min(stage.layout.switch_corner() * 0.4, 1.2 / stage.zoom))
-  flash = spark * exp(-age / flash_ticks) * mix(saturate(4 / reach.y / stage.zoom).powi(2), 1, rim)
+  flash =
+    flash_color * exp(-age / flash_ticks) * mix(saturate(4 / reach.y / stage.zoom).powi(2), 1, rim)
   lamp = if @is_due { amber * rim } else { black }
   metal = if @is_jammed { rust(at / reach.y) } else { slate.mix(brass, crossing) }
   body = metal * (1 + rim * 2.2 - at.y / reach.y * 0.3) + flash + lamp

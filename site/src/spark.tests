@@ -9,23 +9,23 @@ import ./requests { drawn_switch, request_call }
 test "the spark rings each switch of a chain in turn, and then fades" {
   layout = Layout.new(3, vec2(1000, 824))
   ends = [End { is_right: true, line: 5 }, End { is_right: false, line: 2 }]
-  var search = Search.new([Chain(1, ends)], 3)
+  var spark = Spark.new([Chain(1, ends)], 3)
   (first, second) = (layout.switch_center(4, 5), layout.switch_center(2, 2))
-  expect ringed(search, layout) == [first.map(round)]
+  expect ringed(spark, layout) == [first.map(round)]
 
-  search.advance(1)
-  expect ringed(search, layout) == [first.map(round)]
-  expect search.marks(layout).any(mark => mark.from == first and mark.to == first.mix(second, 0.5))
+  spark.advance(1)
+  expect ringed(spark, layout) == [first.map(round)]
+  expect spark.marks(layout).any(mark => mark.from == first and mark.to == first.mix(second, 0.5))
 
-  search.advance(1.5)
-  expect ringed(search, layout) == [first.map(round), second.map(round)] and not search.is_over()
+  spark.advance(1.5)
+  expect ringed(spark, layout) == [first.map(round), second.map(round)] and not spark.is_over()
 
-  search.advance(14)
-  expect search.is_over()
+  spark.advance(14)
+  expect spark.is_over()
 }
 
-fn ringed(search: Search, layout: Layout) -> List<Vec2> {
-  search.marks(layout)
+fn ringed(spark: Spark, layout: Layout) -> List<Vec2> {
+  spark.marks(layout)
     .filter(mark => mark.shape is :outline)
     .map(mark => mark.from.mix(mark.to, 0.5).map(round))
 }
@@ -44,10 +44,10 @@ test "flipping each switch that the spark lands on gives the new plan" (seed: u3
       rng.choice(exchange.board.plan.pairing.busy_inputs()) else panic("a new exchange has streams")
     _ = request_call(edit exchange, input, Line(rng.below(lines))) catch _ { continue }
 
-    flips = exchange.searches.last()?.flips else panic("a request starts a search")
+    flips = exchange.sparks.last()?.flips else panic("a request starts a spark")
     for at, flip in flips {
       columns[flip.column].flip(flip.line)
-      if flip.follows { expect flip.post() + flips[at - 1].post() == 2 * depth }
+      if flip.continues_chain { expect flip.post() + flips[at - 1].post() == 2 * depth }
     }
 
     expect columns == exchange.board.plan.columns

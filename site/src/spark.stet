@@ -1,4 +1,4 @@
-// A replay of the router's work. A spark jumps from each switch that it flipped to the next, back
+// The spark, which replays the router's work. It jumps from each flipped switch to the next, back
 // and forth between a layer's two columns, and from the outer layers inward.
 import shading { rgb, saturate }
 import ./chain { Chain }
@@ -17,21 +17,21 @@ const slowest_jump: F32 = 2
 const longest_replay: F32 = 18
 const fade: F32 = 12
 
-pub type Search { flips: List<Flip>, age: F32 = 0 }
+pub type Spark { flips: List<Flip>, age: F32 = 0 }
 
-pub fn Search.new(chains: [Chain], depth: Depth) -> Search {
+pub fn Spark.new(chains: [Chain], depth: Depth) -> Spark {
   flips = flips_in(chains, depth)
-  Search { flips: if flips.size <= most_flips { flips } else { [] } }
+  Spark { flips: if flips.size <= most_flips { flips } else { [] } }
 }
 
-pub fn Search.advance(edit self, ticks: F32) { @age += ticks }
+pub fn Spark.advance(edit self, ticks: F32) { @age += ticks }
 
-pub fn Search.is_over(self) -> Bool { @age > F32(@flips.size) * @jump_ticks() + fade }
+pub fn Spark.is_over(self) -> Bool { @age > F32(@flips.size) * @jump_ticks() + fade }
 
-fn Search.jump_ticks(self) -> F32 { min(slowest_jump, longest_replay / F32(max(@flips.size, 1))) }
+fn Spark.jump_ticks(self) -> F32 { min(slowest_jump, longest_replay / F32(max(@flips.size, 1))) }
 
 // As far as the replay has got.
-pub fn Search.marks(self, layout: Layout) -> List<Mark> {
+pub fn Spark.marks(self, layout: Layout) -> List<Mark> {
   var shown = List<Mark>()
   for at in 0..@flips.size {
     since_landing = @age - F32(at) * @jump_ticks()
@@ -45,27 +45,27 @@ pub fn Search.marks(self, layout: Layout) -> List<Mark> {
 }
 
 // The whole of it at once.
-pub fn Search.outline(self, layout: Layout) -> List<Mark> {
+pub fn Spark.outline(self, layout: Layout) -> List<Mark> {
   var shown = List<Mark>()
   for at in 0..@flips.size { shown += @marks_for(at, 1, 0.7, layout) }
   shown
 }
 
 // The jump to one flip, and then a ring where it lands. `progress` runs from 0.0 to 1.0.
-fn Search.marks_for(self, at: Size, progress: F32, strength: F32, layout: Layout) -> List<Mark> {
+fn Spark.marks_for(self, at: Size, progress: F32, strength: F32, layout: Layout) -> List<Mark> {
   (flip, color) = (@flips[at], gold * (strength * strength))
   var shown = List<Mark>()
   if progress == 1 {
     shown.push(marks.around_switch(layout, flip.post(), flip.line, color))
   }
 
-  if not flip.follows { return shown }
+  if not flip.continues_chain { return shown }
 
   from = layout.switch_center(@flips[at - 1].post(), @flips[at - 1].line)
-  spark = from.mix(layout.switch_center(flip.post(), flip.line), progress)
-  shown.push(Mark { from, to: spark, width: 1.6, color: color, shape: :dashes })
+  tip = from.mix(layout.switch_center(flip.post(), flip.line), progress)
+  shown.push(Mark { from, to: tip, width: 1.6, color: color, shape: :dashes })
   if progress < 1 {
-    shown.push(Mark { from: spark, to: spark, width: 8, color: color * 3 })
+    shown.push(Mark { from: tip, to: tip, width: 8, color: color * 3 })
   }
 
   shown
