@@ -2,14 +2,14 @@
 import ./chain { Cause, Chain, End, is_toggled, is_toggled_among }
 import ./column { Column, Level, Line }
 import ./layout { row_at_level }
-import ./plan { Depth, Plan, column_count }
+import ./plan { Depth, Plan, SwitchId, column_count }
 import ./router { all_follow, are_flipped_by }
 
 // In a conflict or a second try, `line` is the one on which the stream that needed the flip comes
 // from the nearer edge. `continues_chain` is true if the flip before made this one necessary.
 pub data Flip { column: Size, line: Line, cause: Cause, continues_chain: Bool }
 
-pub fn Flip.post(self) -> u32 { u32(@column + 1) }
+pub fn Flip.switch(self) -> SwitchId { SwitchId { column: @column, line: @line } }
 
 pub fn Flip.level(self, depth: Depth) -> Int { min(@column, column_count(depth) - 1 - @column) }
 

@@ -5,7 +5,7 @@ import ./column { Line }
 import ./drag { Drag }
 import ./layout { Layout }
 import ./marks { Mark }
-import ./plan { Plan, SwitchId, line_count }
+import ./plan { Plan, line_count }
 import ./spark { Spark }
 import ./target { Target }
 import ./tartan
@@ -31,9 +31,7 @@ pub fn Hand.ring(self, layout: Layout) -> List<Mark> {
   match self {
     :over(:input(line)) => [marks.around_jack(layout, 0, line, white)]
     :over(:output(line)) => [marks.around_jack(layout, layout.last_post(), line, white)]
-    :over(:switch(SwitchId { column, line })) => [
-      marks.around_switch(layout, u32(column + 1), line, white),
-    ]
+    :over(:switch(switch)) => [marks.around_switch(layout, switch, white)]
     else => []
   }
 }

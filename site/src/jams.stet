@@ -14,7 +14,7 @@ const shadow_reach: F32 = 18
 
 pub fn draw(edit pass: RenderPass, jams: [SwitchId], stage: Stage) {
   if jams.is_empty() { return }
-  centers = jams.map(jam => stage.layout.switch_center(u32(jam.column + 1), jam.line))
+  centers = jams.map(jam => stage.layout.center_of(jam))
   pass.draw_quads(
     gpu.Buffer.of(centers),
     :alpha,

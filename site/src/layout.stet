@@ -2,14 +2,19 @@
 // use this, so it keeps to numbers that are quick on a GPU.
 //
 // A post is an upright that wires run between. Post 0 has the inputs, the last has the outputs, and
-// each of the others is a column of switches.
+// each of the others is a column of switches. Outside the shaders, a switch is named by its column,
+// in a `SwitchId`, and `post_of_column` and `column_of_post` go between the two.
 import shading { Vec2, clamp, vec2 }
-import ./plan { Depth }
+import ./plan { Depth, SwitchId }
 
 // The outer wires climb the farthest, so they get the widest gaps. A gap's share of the width is 1,
 // and a bonus that shrinks at each level.
 const bonus_kept: F32 = 0.6
 const lead_in_share: F32 = 1.1
+
+pub fn post_of_column(column: Size) -> u32 { u32(column + 1) }
+
+pub fn column_of_post(post: u32) -> Size { post - 1 }
 
 pub data Layout { depth: u32, top_left: Vec2, size: Vec2 }
 
@@ -76,6 +81,10 @@ pub fn Layout.wire(self, post: u32, line: u32) -> (Vec2, Vec2) {
 // A wire stops at the side of a switch, but runs to the middle of a jack.
 pub fn Layout.inset(self, post: u32) -> Vec2 {
   vec2(if @posts_from_edge(post) == 0 { 0 } else { @switch_reach().x }, 0)
+}
+
+pub fn Layout.center_of(self, switch: SwitchId) -> Vec2 {
+  @switch_center(post_of_column(switch.column), switch.line)
 }
 
 pub fn Layout.switch_center(self, post: u32, line: u32) -> Vec2 {

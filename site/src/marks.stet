@@ -4,6 +4,7 @@ import graphics { RenderPass }
 import shading { Quad, Rgb, Rgba, Vec2, fract, transparent, vec2 }
 import ./column { Line }
 import ./layout { Layout }
+import ./plan { SwitchId }
 import ./stage { Stage, distance_to_box, distance_to_segment, on_track }
 
 const pieces_in_a_switch = 6
@@ -37,8 +38,8 @@ pub fn around_jack(layout: Layout, post: u32, line: Line, color: Rgb) -> Mark {
   Mark { ..ring(center, reach.y + gap, color), from: center - end, to: center + end }
 }
 
-pub fn around_switch(layout: Layout, post: u32, line: Line, color: Rgb) -> Mark {
-  (center, reach) = (layout.switch_center(post, line), layout.switch_reach())
+pub fn around_switch(layout: Layout, switch: SwitchId, color: Rgb) -> Mark {
+  (center, reach) = (layout.center_of(switch), layout.switch_reach())
   corner = layout.switch_corner()
   gap = min(layout.row_height() * 0.5, 3)
   Mark {

@@ -71,7 +71,7 @@ pub fn advance(seconds: F64, size: Vec2) {
   if @followed != explainer.number {
     @followed = explainer.number
     if explainer.step?.flip() is some(flip) {
-      @viewport.center_on(@layout.switch_center(flip.post(), flip.line))
+      @viewport.center_on(@layout.center_of(flip.switch()))
     }
   }
 }

@@ -3,7 +3,6 @@ import browser
 import gpu
 import graphics { Frame }
 import ./beads
-import ./column { Line }
 import ./exchange { Exchange, Version }
 import ./film
 import ./jacks
@@ -48,9 +47,7 @@ fn Scene.of_step(step: Step, version: Version) -> Scene {
   Scene {
     version,
     step_number: step.number,
-    jams: still
-      .filter(switch => switch.is_jammed)
-      .map(switch => SwitchId { column: switch.post - 1, line: Line(switch.line) }),
+    jams: still.filter(switch => switch.is_jammed).map(switch => switch.id()),
     wires: gpu.Buffer.of(wires),
     switches: gpu.Buffer.of(still),
     beads: gpu.Buffer.of(List<beads.Bead>()),

@@ -1,6 +1,6 @@
 import shading { Vec2, vec2 }
 import test_tabs { BrowserTab, wait }
-import ./column { Column }
+import ./column { Column, Line }
 import ./looking {
   along_wire, brightness, brightness_along, color_at, drag, drag_call, draw_a_frame, explain,
   is_dark, is_red, layout_in, notice, open_board, tap,

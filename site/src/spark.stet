@@ -56,13 +56,13 @@ fn Spark.marks_for(self, at: Size, progress: F32, strength: F32, layout: Layout)
   (flip, color) = (@flips[at], gold * (strength * strength))
   var shown = List<Mark>()
   if progress == 1 {
-    shown.push(marks.around_switch(layout, flip.post(), flip.line, color))
+    shown.push(marks.around_switch(layout, flip.switch(), color))
   }
 
   if not flip.continues_chain { return shown }
 
-  from = layout.switch_center(@flips[at - 1].post(), @flips[at - 1].line)
-  tip = from.mix(layout.switch_center(flip.post(), flip.line), progress)
+  from = layout.center_of(@flips[at - 1].switch())
+  tip = from.mix(layout.center_of(flip.switch()), progress)
   shown.push(Mark { from, to: tip, width: 1.6, color: color, shape: :dashes })
   if progress < 1 {
     shown.push(Mark { from: tip, to: tip, width: 8, color: color * 3 })

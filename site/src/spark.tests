@@ -3,7 +3,7 @@ import shading { Vec2, round, vec2 }
 import ./chain { End }
 import ./column { Line }
 import ./exchange { Exchange }
-import ./plan { line_count }
+import ./plan { column_count, line_count }
 import ./requests { drawn_switch, request_call }
 
 test "the spark rings each switch of a chain in turn, and then fades" {
@@ -47,7 +47,9 @@ test "flipping each switch that the spark lands on gives the new plan" (seed: u3
     flips = exchange.sparks.last()?.flips else panic("a request starts a spark")
     for at, flip in flips {
       columns[flip.column].flip(flip.line)
-      if flip.continues_chain { expect flip.post() + flips[at - 1].post() == 2 * depth }
+      if flip.continues_chain {
+        expect flip.column + flips[at - 1].column == column_count(depth) - 1
+      }
     }
 
     expect columns == exchange.board.plan.columns

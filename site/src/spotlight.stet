@@ -2,7 +2,7 @@
 // each has a least size on the screen.
 import shading { clamp, rgb, vec2, white }
 import ./column { Line }
-import ./layout { Layout }
+import ./layout { Layout, post_of_column }
 import ./marks { Mark }
 import ./spark { gold }
 import ./step { Step }
@@ -79,11 +79,11 @@ fn loose_ends(step: Step, layout: Layout, zoom: F32) -> List<Mark> {
 
 // A chain can be hundreds of flips long, so the earlier ones are fainter.
 fn chain(step: Step, layout: Layout) -> List<Mark> {
-  centers = step.chain.map(flip => layout.switch_center(flip.post(), flip.line))
+  centers = step.chain.map(flip => layout.center_of(flip.switch()))
   var shown = List<Mark>()
   for at in 1..centers.size {
     (earlier, color) = (step.chain[at - 1], gold * max(0.25 / F32(centers.size - at), 0.07))
-    shown.push(marks.around_switch(layout, earlier.post(), earlier.line, color))
+    shown.push(marks.around_switch(layout, earlier.switch(), color))
     shown.push(Mark { from: centers[at - 1], to: centers[at], width: 1.6, color, shape: :dashes })
   }
 
@@ -92,9 +92,9 @@ fn chain(step: Step, layout: Layout) -> List<Mark> {
 
 fn ring(step: Step, layout: Layout, zoom: F32) -> List<Mark> {
   flip = step.flip() else return []
-  snug = Mark { ..marks.around_switch(layout, flip.post(), flip.line, ring_color), width: 3.5 }
+  snug = Mark { ..marks.around_switch(layout, flip.switch(), ring_color), width: 3.5 }
   if layout.switch_reach().length() * zoom > least_ring_radius * 0.8 { return [snug] }
-  center = layout.switch_center(flip.post(), flip.line)
+  center = layout.center_of(flip.switch())
   [Mark { ..marks.ring(center, least_ring_radius / zoom, ring_color), width: 2.5 }]
 }
 
@@ -104,8 +104,9 @@ fn halves(step: Step, layout: Layout, zoom: F32) -> List<Mark> {
   flip = step.flip() else return []
   if flip.cause is not :conflict | :second_try { return [] }
   level = flip.level(step.depth)
-  left = layout.wire(u32(level + 1), 0).0.x
-  right = layout.wire(layout.last_post() - u32(level + 2), 0).1.x
+  left_post = post_of_column(level)
+  right_post = layout.last_post() - left_post
+  (left, right) = (layout.wire(left_post, 0).0.x, layout.wire(right_post - 1, 0).1.x)
 
   // A half has a row for each of the switches that lead into it.
   rows = layout.line_count() >> (level + 1)

@@ -6,7 +6,8 @@ import shading { Quad, Rgb, Rgba, Vec2, black, exp, mix, rgb, saturate, smoothst
 import ./board { slots_per_gap }
 import ./column { Column, Line }
 import ./exchange { Exchange }
-import ./plan { Depth, line_count }
+import ./layout { column_of_post, post_of_column }
+import ./plan { Depth, SwitchId, line_count }
 import ./stage { Stage }
 import ./threads { Wire }
 
@@ -32,12 +33,16 @@ pub data Switch {
   lower_color: Rgb,
 }
 
+pub fn Switch.id(self) -> SwitchId {
+  SwitchId { column: column_of_post(@post), line: Line(@line) }
+}
+
 pub fn all(exchange: Exchange, wires: [Wire]) -> List<Switch> {
   var switches = at_rest(exchange.board.columns, exchange.depth(), wires)
   for edit switch in switches {
-    (at, line) = (switch.post - 1, Line(switch.line))
-    switch.is_due = switch.is_crossed != exchange.board.plan.columns[at].is_crossed(line)
-    switch.ticks_since_throw = F32(exchange.ticks_since_throw(at, line))
+    SwitchId { column, line } = switch.id()
+    switch.is_due = switch.is_crossed != exchange.board.plan.columns[column].is_crossed(line)
+    switch.ticks_since_throw = F32(exchange.ticks_since_throw(column, line))
   }
 
   switches
@@ -50,7 +55,7 @@ pub fn at_rest(columns: [Column], depth: Depth, wires: [Wire]) -> List<Switch> {
   for at, column in columns {
     for line in column.switches(lines) {
       switches.push(Switch {
-        post: u32(at + 1),
+        post: post_of_column(at),
         line,
         is_crossed: column.is_crossed(line),
         is_due: false,

@@ -3,7 +3,7 @@
 import shading { Vec2, vec2 }
 import ./column { Line }
 import ./flip { Flip }
-import ./layout { Layout }
+import ./layout { Layout, post_of_column }
 import ./spotlight { least_ring_radius }
 import ./step { Step }
 import ./viewport { Viewport }
@@ -35,7 +35,7 @@ pub fn all(step: Step, layout: Layout, viewport: Viewport) -> List<Tag> {
   at_switch = inputs.map(input => beside_switch(step, flip, input, layout, viewport))
 
   // One that has been pushed in from the side of the view may have come over the switch.
-  center = viewport.to_screen(layout.switch_center(flip.post(), flip.line))
+  center = viewport.to_screen(layout.center_of(flip.switch()))
   clearance = layout.switch_reach() * F32(viewport.zoom()) + reach
   (at_edges + arranged(at_switch, layout, viewport)).filter(
     tag => (tag.center.x - center.x).abs() >= clearance.x
@@ -50,7 +50,8 @@ fn beside_switch(step: Step, flip: Flip, input: Line, layout: Layout, viewport: 
   across =
     max(layout.switch_reach().x * F32(viewport.zoom()) + gap, least_ring_radius) + gap + reach.x
   offset = vec2(if is_on_right { across } else { -across }, 0)
-  Tag { center: viewport.to_screen(layout.point(flip.post(), line)) + offset, line: input, input }
+  on_switch = layout.point(post_of_column(flip.column), line)
+  Tag { center: viewport.to_screen(on_switch) + offset, line: input, input }
 }
 
 // Of one or two tags in a column, those that reach into the view are moved apart, and wholly

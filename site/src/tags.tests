@@ -15,7 +15,7 @@ test "every flip's streams are numbered in view, and no number covers the switch
   viewport.resize(size)
   viewport.follow(Motion { x: 0.0, y: 0.0, scale })
   for count, flip in explanation.flips {
-    (step, switch) = (explanation.step(count + 1), layout.switch_center(flip.post(), flip.line))
+    (step, switch) = (explanation.step(count + 1), layout.center_of(flip.switch()))
     viewport.center_on(switch)
     tags = all(step, layout, viewport)
     for at, tag in tags {

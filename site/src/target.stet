@@ -2,7 +2,7 @@
 import shading { Vec2 }
 import ./board { Board, slots_per_gap }
 import ./column { Line, first_lines }
-import ./layout { Layout }
+import ./layout { Layout, column_of_post }
 import ./plan { Plan, SwitchId }
 import ./stage { Stage, distance_to_segment }
 
@@ -57,7 +57,8 @@ pub fn on_post(post: u32, row: Line, plan: Plan, layout: Layout) -> Target {
   if post == layout.last_post() { return :output(row) }
   line = first_lines(layout.line_count()).first_where(line => layout.row_of(post, line) == row)
     else panic("a post has a line in every row")
-  :switch(SwitchId { column: post - 1, line: plan.columns[post - 1].switch_of(line) })
+  column = column_of_post(post)
+  :switch(SwitchId { column, line: plan.columns[column].switch_of(line) })
 }
 
 // This goes by the beads, as the picture does, since the plan can be many seconds ahead of them.
