@@ -11,6 +11,14 @@ import ./plan { Depth, Plan, SwitchId, line_count }
 import ./report
 import ./router { all_follow }
 
+// Why a pairing is asked for. An errand is the operator's, and the others are a person's.
+type Purpose =
+  | call(input: Line, output: Line)
+  | pattern(Pattern)
+  | click(input: Line)
+  | traffic(streams: Size)
+  | errand(headline: Text)
+
 pub var exchange = Exchange.new(8)
 pub var is_paused = Window.matches_media("(prefers-reduced-motion: reduce)")
 pub var has_operator = true
@@ -38,8 +46,7 @@ pub fn advance(seconds: F64, is_holding: Bool) {
   @exchange.advance(seconds)
   if not @has_operator or is_holding { return }
   errand = @operator.advance(seconds, @plan, edit @rng) else return
-  @notice = outcome_of(errand.wanted, errand.headline, speaker: "Operator: ")
-  @is_operators_notice = true
+  make_request(errand.wanted, :errand(errand.headline))
 }
 
 pub fn toggle_pause() { @is_paused = not @is_paused }
@@ -57,14 +64,11 @@ pub fn rebuild(new_depth: Depth) {
 pub fn weave(pattern: Pattern) {
   claim before Exchange.request(asked, wanted) { wanted.has_inputs_of(asked.board.plan.pairing) }
 
-  request(pattern.applied_to(@plan.pairing, @depth, edit @rng), pattern.summary)
+  make_request(pattern.applied_to(@plan.pairing, @depth, edit @rng), :pattern(pattern))
 }
 
 pub fn set_traffic(streams: Size) {
-  before = copy @exchange.board.plan
-  suggested = patterns.with_streams(@plan.pairing, @depth, streams, edit @rng)
-  change = request_inputs(suggested, is_traffic: true)
-  announce(record(before, change, report.traffic(streams, line_count(@depth))))
+  make_request(patterns.with_streams(@plan.pairing, @depth, streams, edit @rng), :traffic(streams))
 }
 
 pub fn connect(input: Line, output: Line) {
@@ -72,7 +76,7 @@ pub fn connect(input: Line, output: Line) {
     return announce(report.nothing_to_trade(input, output))
   }
 
-  request(wanted, report.connection(input, output, @plan))
+  make_request(wanted, :call(input, output))
 }
 
 // Hangs up a busy input, and gives an idle one any free output.
@@ -86,17 +90,10 @@ pub fn toggle(input: Line) {
     suggested.hang_up(input)
   }
 
-  before = copy @exchange.board.plan
-  change = request_inputs(suggested)
-  headline = match @plan.pairing.output_of[input] {
-    some(output) => report.stream(input, output)
-    none => report.hanging_up(input)
-  }
-
-  announce(record(before, change, headline))
+  make_request(suggested, :click(input))
 }
 
-// It isn't kept to be explained.
+// It asks for no pairing, and isn't kept to be explained.
 pub fn undo() {
   change = @exchange.undo() else return
   @operator.rest()
@@ -113,34 +110,56 @@ pub fn repair() {
   announce(report.jams(0))
 }
 
-fn request(wanted: Pairing, headline: Str) {
-  @operator.rest()
-  announce(outcome_of(wanted, headline))
-}
+// Every request for a pairing comes here, and this is all that follows one. The operator rests
+// after a person's, even if it's refused.
+fn make_request(wanted: Pairing, purpose: Purpose) {
+  is_operators = purpose is :errand(_)
+  speaker = if is_operators { "Operator: " } else { "" }
+  if not is_operators { @operator.rest() }
 
-fn request_inputs(suggested: Pairing, is_traffic: Bool = false) -> Change {
-  @operator.rest()
-  @exchange.request_inputs(suggested, is_traffic) catch _ { panic("no jam can stop it") }
-}
-
-// Asks the exchange for a pairing, and says what came of it.
-fn outcome_of(wanted: Pairing, headline: Str, speaker: Str = "") -> Text {
   before = copy @exchange.board.plan
-  change = @exchange.request(wanted) catch _ { return speaker + report.refusal }
-  record(before, change, speaker + headline)
+  change = ask_exchange(wanted, purpose) catch _ {
+    return announce(speaker + report.refusal, is_operators)
+  }
+
+  news = report.outcome(speaker + purpose.headline(before, @exchange.board.plan), change)
+  keep_to_explain(before, change, news)
+  announce(news, is_operators)
 }
 
-// Returns the notice of a request that has just been carried out, and keeps it to be explained.
-fn record(before: Plan, change: Change, headline: Str) -> Text {
+// A click and the traffic don't mind which outputs new streams get, so no jam can stop them.
+fn ask_exchange(wanted: Pairing, purpose: Purpose) -> Change {
+  match purpose {
+    :click(_) => @exchange.request_inputs(wanted)
+    :traffic(_) => @exchange.request_inputs(wanted, is_traffic: true)
+    :call(_, _) | :pattern(_) | :errand(_) => @exchange.request(wanted)
+  }
+}
+
+// How the notice begins, for a request that has been carried out.
+fn Purpose.headline(self, before: Plan, after: Plan) -> Text {
+  match self {
+    :call(input, output) => report.connection(input, output, before)
+    :pattern(pattern) => pattern.summary
+    :click(input) => match after.pairing.output_of[input] {
+      some(output) => report.stream(input, output)
+      none => report.hanging_up(input)
+    }
+    :traffic(streams) => report.traffic(streams, line_count(after.depth))
+    :errand(headline) => headline
+  }
+}
+
+// A request that flipped no switch leaves the earlier one to be explained.
+fn keep_to_explain(before: Plan, change: Change, news: Str) {
   proved require all_follow(@exchange.board.plan.columns, before.columns)
     and change.accounts_for(before, @exchange.board.plan)
 
-  news = report.outcome(headline, change)
   if change.flip_count > 0 {
     @latest = Explanation(before, @exchange.board.plan, change.chains, news)
   }
-
-  news
 }
 
-fn announce(news: Str) { (@notice, @is_operators_notice) = (news, false) }
+fn announce(news: Str, is_operators: Bool = false) {
+  (@notice, @is_operators_notice) = (news, is_operators)
+}
