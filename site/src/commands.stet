@@ -1,66 +1,103 @@
-// The keyboard's commands, and the dialogs that they and the buttons open.
+// What the page's keys and controls do, and the dialogs that they open.
 import widgets/shortcuts { Command }
 import ./dial { Dial }
 import ./explainer
 import ./help { Help }
+import ./patterns { Pattern }
+import ./plan { Depth }
 import ./pointer
 import ./session
 
-pub type Action = dial | explain | undo | pause | operator | repair | help | back_out
-type Popup = dial(closed_explanation: Bool) | help
+// Every key and control asks for one of these, but for zoom and the moves between an explanation's
+// steps, which leave it open.
+pub type Action = explain | help | back_out | operate(Control)
+
+// These work the real board, so each of them closes an explanation.
+pub type Control =
+  | size(Depth)
+  | pattern(Pattern)
+  | traffic(Size)
+  | operator
+  | undo
+  | dial
+  | repair
+  | pause
+
+type Popup = dial | help
 
 const commands: List<Command<Action>> = [
-  Command { id: :dial, label: "Dial a call", keys: "d" },
+  Command { id: :operate(:dial), label: "Dial a call", keys: "d" },
   Command { id: :explain, label: "Explain the latest call", keys: "e" },
-  Command { id: :undo, label: "Undo the latest request", keys: "u" },
-  Command { id: :pause, label: "Pause or play", keys: "p" },
-  Command { id: :operator, label: "Turn the operator on or off", keys: "o" },
-  Command { id: :repair, label: "Repair every switch", keys: "r" },
+  Command { id: :operate(:undo), label: "Undo the latest request", keys: "u" },
+  Command { id: :operate(:pause), label: "Pause or play", keys: "p" },
+  Command { id: :operate(:operator), label: "Turn the operator on or off", keys: "o" },
+  Command { id: :operate(:repair), label: "Repair every switch", keys: "r" },
   Command { id: :back_out, label: "Abandon a drag, or close an explanation", keys: "escape" },
   Command { id: :help, label: "Show this help", keys: "?" },
 ]
 
 var listener = shortcuts.Listener()
 var popup: Popup? = none
+var board_awaits_keyboard = false
 
+// U does nothing at all while Undo's button is disabled.
 pub fn press(event: KeyEvent) {
-  if @listener.press(event, commands) is some(action) { run(action) }
+  action = @listener.press(event, commands) else return
+  if action != :operate(:undo) or session.can_undo { run(action) }
 }
 
-pub fn run(command: Action) {
-  if command == :undo and not session.can_undo { return }
-  was_explaining = explainer.is_open
-  if command is :help | :explain { pointer.let_go() } else { return_to_board() }
-  match command {
-    :dial => @popup = :dial(closed_explanation: was_explaining)
+pub fn run(action: Action) {
+  // What the pointer is over may not be there afterward.
+  pointer.let_go()
+  match action {
     :explain => explainer.open()
-    :undo => session.undo()
     :help => @popup = :help
-    :pause => session.toggle_pause()
+    :back_out => close_explanation(action)
+    :operate(control) => {
+      close_explanation(action)
+      operate(control)
+    }
+  }
+
+  hand_over_keyboard()
+}
+
+fn operate(control: Control) {
+  match control {
+    :size(depth) => session.rebuild(depth)
+    :pattern(pattern) => session.weave(pattern)
+    :traffic(streams) => session.set_traffic(streams)
     :operator => session.toggle_operator()
+    :undo => session.undo()
+    :dial => @popup = :dial
     :repair => session.repair()
-    :back_out => {}
+    :pause => session.toggle_pause()
   }
 }
 
-// A control does this first. What the pointer is over may not be there afterward.
-pub fn return_to_board(keeps_keyboard: Bool = false) {
-  if explainer.is_open and not keeps_keyboard { Window.focus("board") }
-  pointer.let_go()
+// The keyboard then goes to the board. Only the Traffic slider keeps it, since whoever is turning
+// that may not have finished.
+fn close_explanation(cause: Action) {
+  if explainer.is_open and cause is not :operate(:traffic(_)) { @board_awaits_keyboard = true }
   explainer.close()
 }
 
-pub view Popups() {
-  if @popup is some(:dial(closed_explanation)) {
-    // The board can't take the keyboard while a dialog is open.
-    <Dial
-      on.close={
-        @popup = none
-        if closed_explanation { Window.focus("board") }
-      }
-    />
+// The board can't take the keyboard while a dialog is open, so it waits for that to close.
+fn hand_over_keyboard() {
+  if @board_awaits_keyboard and @popup is none {
+    @board_awaits_keyboard = false
+    Window.focus("board")
   }
+}
+
+fn close_popup() {
+  @popup = none
+  hand_over_keyboard()
+}
+
+pub view Popups() {
+  if @popup == :dial { <Dial on.close={close_popup()}/> }
   if @popup == :help {
-    <Help on.close={@popup = none}><shortcuts.Sheet commands={commands}/></Help>
+    <Help on.close={close_popup()}><shortcuts.Sheet commands={commands}/></Help>
   }
 }

@@ -62,10 +62,7 @@ view Sizes() {
         aria-label="{line_count(depth)} lines"
         aria-pressed={depth == session.depth}
         data-tip="Start again with {line_count(depth)} lines"
-        on.click={
-          commands.return_to_board()
-          session.rebuild(depth)
-        }
+        on.click={commands.run(:operate(:size(depth)))}
       >
         "{line_count(depth)}"
       </button>
@@ -79,10 +76,7 @@ view Patterns() {
       <button
         class="ghost"
         data-tip={pattern.summary}
-        on.click={
-          commands.return_to_board()
-          session.weave(pattern)
-        }
+        on.click={commands.run(:operate(:pattern(pattern)))}
       >
         {pattern.label}
       </button>
@@ -100,11 +94,7 @@ view Settings() {
         max={line_count(session.depth)}
         key={session.depth}
         value={session.stream_count}
-        on.input={
-          // Whoever is turning it may not have finished.
-          commands.return_to_board(keeps_keyboard: true)
-          session.set_traffic(value)
-        }
+        on.input={commands.run(:operate(:traffic(value)))}
       />
     </label>
     <label data-tip="Makes calls of its own while you leave the board alone">
@@ -112,7 +102,7 @@ view Settings() {
         type="checkbox"
         role="switch"
         checked={session.has_operator}
-        on.change={commands.run(:operator)}
+        on.change={commands.run(:operate(:operator))}
       />
       "Operator"
     </label>
@@ -131,14 +121,14 @@ view Tools() {
     >
       "Explain"
     </button>
-    <Tool label="Undo" command={:undo} disabled={not session.can_undo}>
+    <Tool label="Undo" command={:operate(:undo)} disabled={not session.can_undo}>
       <Icon name={icons.undo_2}/>
     </Tool>
-    <Tool label="Dial a call" command={:dial}><Icon name={icons.phone}/></Tool>
-    <Tool label="Repair" command={:repair} disabled={session.jams.is_empty()}>
+    <Tool label="Dial a call" command={:operate(:dial)}><Icon name={icons.phone}/></Tool>
+    <Tool label="Repair" command={:operate(:repair)} disabled={session.jams.is_empty()}>
       <Icon name={icons.wrench}/>
     </Tool>
-    <Tool label={if session.is_paused { @play_label } else { "Pause" }} command={:pause}>
+    <Tool label={if session.is_paused { @play_label } else { "Pause" }} command={:operate(:pause)}>
       <Icon name={if session.is_paused { icons.play } else { icons.pause }}/>
     </Tool>
     <Tool label="How it works" command={:help}><Icon name={icons.info}/></Tool>
