@@ -3,6 +3,7 @@ import browser
 import gpu
 import graphics
 import shading { vec2 }
+import ./camera
 import ./commands
 import ./explainer
 import ./labels
@@ -40,14 +41,15 @@ task play {
     seconds = min(now - last_frame, 250.0) / 1000.0
     last_frame = now
     let_time_pass(seconds)
-    pointer.advance(seconds, vec2(F32(canvas.client_width), F32(canvas.client_height)))
+    camera.advance(vec2(F32(canvas.client_width), F32(canvas.client_height)))
+    pointer.advance(seconds)
 
     if not scene.shows(session.exchange, explainer.step) {
       scene = Scene.of(session.exchange, explainer.step)
     }
 
     graphics.resize_to_display(canvas)
-    scene.draw(canvas, session.exchange, pointer.layout, pointer.viewport, pointer.overlay)
+    scene.draw(canvas, session.exchange, camera.layout, camera.viewport, pointer.overlay)
   }
 }
 

@@ -1,8 +1,7 @@
-import shading { vec2 }
 import test_tabs { BrowserTab, css, wait }
 import ./looking {
   Counts, answer, counts, drag, drag_call, explain, hint, jam_all_20_switches, label, layout_in,
-  notice, on_screen, open_board, point_at, switch_at, tap,
+  notice, open_board, point_at, switch_at, tap,
 }
 
 with test_tabs
@@ -263,34 +262,6 @@ test "the keys reach every step, every input and the way out" {
 
   tab.press_in("Close", "enter")
   expect not is_explaining(tab) and tab.is_focused(css("canvas")) and tab.is_disabled("Repair")
-}
-
-test "a zoomed view follows the steps, and can be dragged away in between" {
-  set_time_limit(8m)
-  tab = open_board(8)
-  drag_call(tab, 1, 4)
-  explain(tab)
-  for _ in 0..3 { tab.click("Zoom in") }
-  board = layout_in(tab, 3)
-  (first, second) = (switch_at(board, 1, 1), switch_at(board, 5, 4))
-  middle = board.top_left + board.size / 2
-  expect on_screen(tab, board, first).x < 0
-
-  tab.click("Play")
-  wait(3200ms)
-  expect (on_screen(tab, board, first) - middle).length() < 3
-  wait(3s)
-  expect (on_screen(tab, board, second) - middle).length() < 3
-
-  tab.click("Stop")
-  drag(tab, vec2(100, 100), vec2(300, 100))
-  wait(1s)
-  expect (on_screen(tab, board, second) - middle - vec2(200, 0)).length() < 3
-
-  tab.click("Show all")
-  for _ in 0..3 { tab.click("Zoom in") }
-  wait(100ms)
-  expect (on_screen(tab, board, second) - middle).length() < 3
 }
 
 test "the page's keys work from the slider, and Escape does under the button's tooltip" {

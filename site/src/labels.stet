@@ -1,6 +1,7 @@
 // The words that are laid over the board.
 import shading { vec2 }
 import widgets/floating
+import ./camera
 import ./column { first_lines }
 import ./explainer
 import ./pointer
@@ -17,7 +18,7 @@ const most_bytes_at_full_size = 200
 // in the window.
 pub view PointerLabel() {
   label = pointer.label else return
-  (at, middle) = (pointer.on_screen, pointer.viewport.size / 2)
+  (at, middle) = (pointer.on_screen, camera.viewport.size / 2)
   placement = floating.Placement {
     side: if at.y > middle.y { :top } else { :bottom },
     align: if at.x > middle.x { :end } else { :start },
@@ -45,7 +46,7 @@ pub view PointerLabel() {
 
 // They stand in the margin above the jacks, and move with the board, so they cover none of it.
 pub view EdgeNames() {
-  (layout, viewport) = (pointer.layout, pointer.viewport)
+  (layout, viewport) = (camera.layout, camera.viewport)
 
   for post in [0, layout.last_post()] {
     at = viewport.to_screen(vec2(layout.post_x(post), layout.top_left.y))
@@ -61,7 +62,7 @@ pub view EdgeNames() {
 
 // Each input and output is numbered, once the rows are far enough apart to read.
 pub view JackNumbers() {
-  (layout, viewport) = (pointer.layout, pointer.viewport)
+  (layout, viewport) = (camera.layout, camera.viewport)
 
   if layout.row_height() * F32(viewport.zoom()) < least_row_for_numbers { return }
 
@@ -88,7 +89,7 @@ pub view JackNumbers() {
 pub view StreamNumbers() {
   step = explainer.step else return
 
-  for at, tag in tags.all(step, pointer.layout, pointer.viewport) key at {
+  for at, tag in tags.all(step, camera.layout, camera.viewport) key at {
     color = tartan.color_of(tag.input, step.depth).to_srgb() * 255
     <span
       class="stream-number"

@@ -2,6 +2,7 @@
 import icons { Icon }
 import extra/zoomable/buttons
 import widgets/tooltips
+import ./camera
 import ./commands { Action }
 import ./explainer
 import ./patterns { Pattern }
@@ -133,9 +134,9 @@ view Tools() {
     </Tool>
     <Tool label="How it works" command={:help}><Icon name={icons.info}/></Tool>
     <buttons.Buttons
-      can_zoom_in={pointer.viewport.zoom() < most_zoom}
-      can_zoom_out={pointer.viewport.zoom() > 1.0}
-      on.zoom={pointer.zoom(value)}
+      can_zoom_in={camera.viewport.zoom() < most_zoom}
+      can_zoom_out={camera.viewport.zoom() > 1.0}
+      on.zoom={camera.zoom(value)}
     />
   </div>
 }

@@ -2,27 +2,25 @@
 // pointer does, by moving a cursor.
 import shading { Vec2, vec2 }
 import extra/gestures
+import ./camera
 import ./column { Line }
 import ./cursor { Cursor }
 import ./drag { Drag }
 import ./exchange { Exchange }
 import ./explainer
 import ./hand { Hand }
-import ./layout { Layout }
 import ./marks { Overlay }
 import ./report
 import ./session
 import ./spotlight
 import ./stage { Stage }
 import ./target
-import ./viewport { Viewport }
 
 // How many of the screen's pixels the pointer may miss by.
 const slack: F32 = 6
 
 pub var hand = Hand.away
 pub var on_screen = Vec2.zero()
-pub var viewport = Viewport()
 
 var pointers = gestures.Pointers.new()
 var cursor = Cursor()
@@ -33,20 +31,20 @@ var grasped: Line? = none
 // A person can zoom in to pick out an input, and the view then pulls back to show the outputs.
 var pulls_back = false
 
-// The step of an explanation that the view last went to.
-var followed: Size? = none
-
-pub live layout = Layout.new(session.depth, @viewport.size)
 live is_dragging = @hand is :dragging(_)
 
 pub live is_holding = @is_dragging or (@hand is :over(_) and @pointers.count() > 0)
 
 pub live overlay = match explainer.step {
   some(step) => Overlay {
-    marks: spotlight.over_board(step, @layout, F32(@viewport.zoom())) + @hand.ring(@layout),
-    shades: spotlight.under_board(step, @layout, F32(@viewport.zoom())),
+    marks: spotlight.over_board(step, camera.layout, F32(camera.viewport.zoom()))
+      + @hand.ring(camera.layout),
+    shades: spotlight.under_board(step, camera.layout, F32(camera.viewport.zoom())),
   }
-  none => Overlay { marks: @hand.marks(session.exchange.board, @layout), dims_board: @is_dragging }
+  none => Overlay {
+    marks: @hand.marks(session.exchange.board, camera.layout),
+    dims_board: @is_dragging,
+  }
 }
 
 pub live pointed_input: Line? = if @hand is :over(:input(input)) { input } else { none }
@@ -59,32 +57,17 @@ pub live label: Text? = match @hand {
   :dragging(drag) => report.dragging(drag, session.plan)
 }
 
-// Call this on each frame, with the canvas's size.
-pub fn advance(seconds: F64, size: Vec2) {
-  if size != @viewport.size { @viewport.resize(size) }
-
+// Call this on each frame.
+pub fn advance(seconds: F64) {
   if @is_dragging and @pulls_back {
-    @viewport.glide_out(seconds)
+    camera.glide_out(seconds)
     move_drag()
   }
-
-  if @followed != explainer.number {
-    @followed = explainer.number
-    if explainer.step?.flip() is some(flip) {
-      @viewport.center_on(@layout.center_of(flip.switch()))
-    }
-  }
-}
-
-// A button points at nothing, so in an explanation it zooms in on the step's switch.
-pub fn zoom(scale: F64) {
-  @viewport.zoom_on_middle(scale)
-  @followed = none
 }
 
 pub fn turn_wheel(event: PointerEvent) {
   event.prevent_default()
-  @viewport.follow(gestures.wheel(event, always_zooms: true))
+  camera.follow(gestures.wheel(event, always_zooms: true))
   if @pointers.count() == 0 { hover(event) }
 }
 
@@ -102,13 +85,13 @@ pub fn move(event: PointerEvent) {
     @on_screen = position_of(event)
     if not @is_dragging {
       start_drag(input)
-      @pulls_back = @viewport.to_screen(@layout.point(@layout.last_post(), 0)).x > @viewport.size.x
+      @pulls_back = camera.are_outputs_out_of_view()
     }
 
     move_drag()
   } else {
     @hand = :away
-    @viewport.follow(motion)
+    camera.follow(motion)
   }
 }
 
@@ -137,20 +120,24 @@ pub fn press_key(event: KeyEvent) {
     "Enter" | " " if event.repeat => {}
     " " if input_in_reach() is some(input) => {
       start_drag(input)
-      (@cursor, @pulls_back) = (@cursor.at_outputs(@layout), false)
+      (@cursor, @pulls_back) = (@cursor.at_outputs(camera.layout), false)
     }
     "Enter" | " " => {
       click_or_drop()
       let_go()
     }
-    else => @cursor = @cursor.after(event.key, @layout) else return
+    else => @cursor = @cursor.after(event.key, camera.layout) else return
   }
 
   event.prevent_default()
-  point = @cursor.point(@layout)
-  @viewport.bring_into_view(point)
-  @on_screen = @viewport.to_screen(point)
-  if @is_dragging { move_drag() } else { @hand = :over(@cursor.target(session.plan, @layout)) }
+  point = @cursor.point(camera.layout)
+  camera.bring_into_view(point)
+  @on_screen = camera.viewport.to_screen(point)
+  if @is_dragging {
+    move_drag()
+  } else {
+    @hand = :over(@cursor.target(session.plan, camera.layout))
+  }
 }
 
 // The input that a drag from here would take.
@@ -173,7 +160,7 @@ fn click_or_drop() {
   match @hand {
     :over(:input(input)) if explainer.is_open => {
       // The view goes to the flip, even if that's the step which it's already at.
-      if explainer.go_to_input(input) { @followed = none }
+      if explainer.go_to_input(input) { camera.center_on_step_again() }
     }
     _ if explainer.is_open => {}
     :dragging(Drag { input, aim: some(aim), .. }) => session.connect(input, aim.output)
@@ -187,15 +174,16 @@ fn start_drag(input: Line) { @hand = :dragging(Drag { input, at: Vec2.zero() }) 
 
 fn move_drag() {
   if edit @hand is :dragging(drag) {
-    drag.move_to(@viewport.to_board(@on_screen), session.plan, @layout)
+    drag.move_to(camera.viewport.to_board(@on_screen), session.plan, camera.layout)
   }
 }
 
 fn hover(event: PointerEvent) {
   @on_screen = position_of(event)
-  pixel = F32(1.0 / @viewport.zoom())
-  stage = Stage { layout: @layout, phase: F32(session.exchange.phase), pixel }
-  found = target.at(@viewport.to_board(@on_screen), session.exchange.board, stage, slack * pixel)
+  pixel = F32(1.0 / camera.viewport.zoom())
+  stage = Stage { layout: camera.layout, phase: F32(session.exchange.phase), pixel }
+  found =
+    target.at(camera.viewport.to_board(@on_screen), session.exchange.board, stage, slack * pixel)
   @hand = if found is some(thing) { :over(thing) } else { :away }
 }
 

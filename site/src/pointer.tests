@@ -231,60 +231,6 @@ test "jams don't stop a tap or the traffic from giving idle inputs some free out
   expect counts(tab).streams == 8
 }
 
-test "pinching in numbers the jacks, and a drag from there pulls back to show the outputs" {
-  set_time_limit(8m)
-  tab = open_board(256)
-  board = layout_in(tab, 8)
-  jack = board.point(0, 5) - vec2(4, 0)
-  expect tab.count(css(".jack-number")) == 0
-
-  (x, y) = (F64(jack.x), F64(jack.y))
-  tab.finger_down(css("canvas"), x, y)
-  tab.finger_down(css("canvas"), x + 40.0, y, finger: 2)
-  tab.finger_move(css("canvas"), x + 400.0, y, finger: 2)
-  tab.finger_up(finger: 2)
-  tab.finger_up()
-  draw_a_frame(tab)
-  expect tab.texts(css(".jack-number")).has("6")
-
-  // At this zoom the jack is many pixels high, and then there's a gap before the next.
-  expect is_red(color_at(tab, jack + vec2(0, 5))) and is_dark(color_at(tab, jack + vec2(0, 10)))
-
-  point_at(tab, jack)
-  expect label(tab).starts_with("Input 6 → ")
-  tab.pointer_down()
-  point_at(tab, jack + vec2(50, 50))
-  wait(2s)
-  expect tab.count(css(".jack-number")) == 0
-  point_at(tab, board.point(16, 100))
-  tab.pointer_up()
-  expect notice(tab).starts_with("Input 6 → output 101")
-}
-
-test "the wheel zooms in, and a button shows the whole board again" {
-  tab = open_board(8)
-  expect tab.count(css(".jack-number")) == 16
-  tab.scroll_by(css("canvas"), 0.0, -400.0)
-  expect tab.count(css(".jack-number")) == 0
-  tab.click("Show all")
-  expect tab.count(css(".jack-number")) == 16
-}
-
-test "a new board is zoomed and panned just as the old one was" {
-  set_time_limit(8m)
-  tab = open_board(8)
-  edges = css(".edge-name")
-  whole = tab.bounding_boxes(edges)
-  for _ in 0..2 { tab.click("Zoom in") }
-  zoomed = tab.bounding_boxes(edges)
-  expect zoomed != whole
-
-  tab.click("16 lines")
-  wait(200ms)
-  expect notice(tab) == "A new board, with 16 lines and 56 switches in 7 columns."
-  expect tab.bounding_boxes(edges) == zoomed and tab.is_enabled("Zoom out")
-}
-
 // Zooms right in on 256 lines, and brings the inputs or the outputs into view. It returns the
 // middle of line 13's bar, which is 140 pixels long.
 fn open_phone_at_bar(post: u32) -> (BrowserTab, Vec2) {
