@@ -6,6 +6,7 @@ import shading { vec2 }
 import ./camera
 import ./commands
 import ./explainer
+import ./feedback
 import ./labels
 import ./panels
 import ./pointer
@@ -49,7 +50,7 @@ task play {
     }
 
     graphics.resize_to_display(canvas)
-    scene.draw(canvas, session.exchange, camera.layout, camera.viewport, pointer.overlay)
+    scene.draw(canvas, session.exchange, camera.layout, camera.viewport, feedback.overlay)
   }
 }
 

@@ -4,6 +4,7 @@ import widgets/floating
 import ./camera
 import ./column { first_lines }
 import ./explainer
+import ./feedback
 import ./pointer
 import ./report
 import ./tags
@@ -17,7 +18,7 @@ const most_bytes_at_full_size = 200
 // It goes on the side of the pointer that's toward the board's middle, and the panel then keeps it
 // in the window.
 pub view PointerLabel() {
-  label = pointer.label else return
+  label = feedback.label else return
   (at, middle) = (pointer.on_screen, camera.viewport.size / 2)
   placement = floating.Placement {
     side: if at.y > middle.y { :top } else { :bottom },

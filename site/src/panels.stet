@@ -5,9 +5,9 @@ import widgets/tooltips
 import ./camera
 import ./commands { Action }
 import ./explainer
+import ./feedback
 import ./patterns { Pattern }
 import ./plan { Depth, line_count }
-import ./pointer
 import ./report
 import ./session
 import ./viewport { most_zoom }
@@ -38,7 +38,7 @@ view Words() {
     <p class="hint">
       if explainer.step is some(step) {
         <strong role="status">{explainer.remark}</strong>
-        <span>{report.step_hint(step, pointer.pointed_input)}</span>
+        <span>{report.step_hint(step, feedback.pointed_input)}</span>
       } else {
         "Drag an input to an output, then press Explain or E. Click a switch to jam it. Scroll or pinch to zoom."
       }

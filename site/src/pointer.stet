@@ -1,18 +1,14 @@
-// Turns the events on the canvas into requests, and into moves of the view. The keyboard works as a
-// pointer does, by moving a cursor.
+// Reads the mouse, fingers and keys on the canvas, and keeps track of what they're over or holding.
+// The keyboard works as a pointer does, by moving a cursor.
 import shading { Vec2, vec2 }
 import extra/gestures
 import ./camera
+import ./clicks
 import ./column { Line }
 import ./cursor { Cursor }
 import ./drag { Drag }
-import ./exchange { Exchange }
-import ./explainer
 import ./hand { Hand }
-import ./marks { Overlay }
-import ./report
 import ./session
-import ./spotlight
 import ./stage { Stage }
 import ./target
 
@@ -31,31 +27,8 @@ var grasped: Line? = none
 // A person can zoom in to pick out an input, and the view then pulls back to show the outputs.
 var pulls_back = false
 
-live is_dragging = @hand is :dragging(_)
-
+pub live is_dragging = @hand is :dragging(_)
 pub live is_holding = @is_dragging or (@hand is :over(_) and @pointers.count() > 0)
-
-pub live overlay = match explainer.step {
-  some(step) => Overlay {
-    marks: spotlight.over_board(step, camera.layout, F32(camera.viewport.zoom()))
-      + @hand.ring(camera.layout),
-    shades: spotlight.under_board(step, camera.layout, F32(camera.viewport.zoom())),
-  }
-  none => Overlay {
-    marks: @hand.marks(session.exchange.board, camera.layout),
-    dims_board: @is_dragging,
-  }
-}
-
-pub live pointed_input: Line? = if @hand is :over(:input(input)) { input } else { none }
-
-// The words beside the pointer. An explanation has none, since they might cover its switch.
-pub live label: Text? = match @hand {
-  _ if explainer.is_open => none
-  :away => none
-  :over(target) => report.describe(target, session.exchange.board)
-  :dragging(drag) => report.dragging(drag, session.plan)
-}
 
 // Call this on each frame.
 pub fn advance(seconds: F64) {
@@ -75,7 +48,7 @@ pub fn press(event: PointerEvent) {
   if event.button != 0 { return }
   @pointers.press(event)
   hover(event)
-  @grasped = if @pointers.count() == 1 { input_in_reach() } else { none }
+  @grasped = if @pointers.count() == 1 { clicks.input_in_reach(@hand) } else { none }
 }
 
 pub fn move(event: PointerEvent) {
@@ -98,7 +71,7 @@ pub fn move(event: PointerEvent) {
 pub fn lift(event: PointerEvent) {
   if @pointers.count() == 0 { return }
   is_tap = @pointers.lift(event)
-  if is_tap or @is_dragging { click_or_drop() }
+  if is_tap or @is_dragging { clicks.click_or_drop(@hand) }
   let_go()
   if is_tap and not event.touch { hover(event) }
 }
@@ -118,12 +91,12 @@ pub fn press_key(event: KeyEvent) {
   if event.ctrl or event.alt or event.meta or @pointers.count() > 0 { return }
   match event.key {
     "Enter" | " " if event.repeat => {}
-    " " if input_in_reach() is some(input) => {
+    " " if clicks.input_in_reach(@hand) is some(input) => {
       start_drag(input)
       (@cursor, @pulls_back) = (@cursor.at_outputs(camera.layout), false)
     }
     "Enter" | " " => {
-      click_or_drop()
+      clicks.click_or_drop(@hand)
       let_go()
     }
     else => @cursor = @cursor.after(event.key, camera.layout) else return
@@ -137,36 +110,6 @@ pub fn press_key(event: KeyEvent) {
     move_drag()
   } else {
     @hand = :over(@cursor.target(session.plan, camera.layout))
-  }
-}
-
-// The input that a drag from here would take.
-fn input_in_reach() -> Line? {
-  match @hand {
-    _ if explainer.is_open => none
-    :over(:stream(_)) => none
-    :over(target) => target.input_in(session.plan)
-    else => none
-  }
-}
-
-fn click_or_drop() {
-  claim if old explainer.is_open {
-    Exchange.request never called
-      and Exchange.set_jammed never called
-      and Exchange.undo never called
-  }
-
-  match @hand {
-    :over(:input(input)) if explainer.is_open => {
-      // The view goes to the flip, even if that's the step which it's already at.
-      if explainer.go_to_input(input) { camera.center_on_step_again() }
-    }
-    _ if explainer.is_open => {}
-    :dragging(Drag { input, aim: some(aim), .. }) => session.connect(input, aim.output)
-    :over(:input(input)) => session.toggle(input)
-    :over(:switch(switch)) => session.toggle_jam(switch)
-    else => {}
   }
 }
 
