@@ -1,7 +1,7 @@
 import test_tabs { css, open_tab, wait }
 import ./looking {
-  Counts, along_wire, color_at, counts, draw_a_frame, is_dark, is_red, layout_in, notice,
-  open_board,
+  Counts, along_wire, color_at, counts, drag_call, draw_a_frame, is_dark, is_red, label, layout_in,
+  notice, open_board, point_at,
 }
 
 with test_tabs
@@ -97,4 +97,25 @@ test "the board is drawn again, as it was left, after the GPU is lost" {
 test "no run of presses and keys makes the page panic" {
   set_time_limit(8m)
   open_tab("/").run_random_steps(60)
+}
+
+test "the README's first call goes as it says" {
+  set_time_limit(8m)
+  tab = open_board(8)
+  drag_call(tab, 1, 4)
+  expect notice(tab)
+    == "Input 1 → output 4, trading with input 6. 3 switches flip, and 1 other stream makes way."
+
+  for button in ["Explain", "Next"] { tab.click(button) }
+  expect notice(tab)
+    == "Flip 1 of 3: column 1, switch 1 is now crossed. Input 1 went into the upper half, but output 4 was fed from the lower. Input 2 moves too."
+
+  for _ in 0..2 { tab.click("Next") }
+  expect tab.is_visible("Broken: 0")
+
+  for button in ["Close", "Undo"] { tab.click(button) }
+  expect notice(tab) == "Undone. 3 switches flip, and 1 other stream makes way."
+  wait(100ms)
+  point_at(tab, layout_in(tab, 3).point(0, 0))
+  expect label(tab).starts_with("Input 1 → output 7")
 }
